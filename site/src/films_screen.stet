@@ -1,0 +1,51 @@
+// The first screen: the films that this person works on, and a form to start another.
+import ../../src/films { ListedFilm }
+import ./layout { Field, Shell }
+import ./wording
+
+view FilmsScreen() at "/" in Shell {
+  live my_films = await Server.films.mine()
+
+  <title>"Your films"</title>
+  <main class="flow">
+    <h1>"Your films"</h1>
+    if @my_films.is_empty() {
+      <p class="empty">
+        "You aren't on any film yet. Start one below, or ask its arranger to invite you."
+      </p>
+    } else {
+      <ul class="films">
+        for film in @my_films { <FilmCard film={film}/> }
+      </ul>
+    }
+    <NewFilmForm/>
+  </main>
+}
+
+view FilmCard(film: ListedFilm) {
+  <li class="film card stack">
+    <div class="row">
+      <h2>{film.title}</h2>
+      <span class="badge end">{wording.part_name(film.my_part)}</span>
+    </div>
+  </li>
+}
+
+view NewFilmForm() {
+  <section>
+    <hgroup>
+      <h2>"Start a film"</h2>
+      <p>"You'll be its arranger, who lists the cues and approves their edits."</p>
+    </hgroup>
+    <form
+      class="inline-form"
+      on.submit={
+        _ = await Server.films.start(form)
+        form.reset()
+      }
+    >
+      <Field label="Title" name="title" required autocomplete="off"/>
+      <button class="primary">"Start film"</button>
+    </form>
+  </section>
+}
