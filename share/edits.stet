@@ -1,0 +1,134 @@
+// Works out how to join the clean takes.
+import ./edit_rules { has_fewest_joins, is_clean_in, is_covered, is_edit, is_usable, leads_up_to }
+import ./music { Bar, Piece, Score, Stretch, Take }
+
+// Returns an edit with the fewest joins, or none if there's no edit at all. Staying in each take
+// for as long as possible is enough, since leaving one sooner never opens up a longer piece.
+pub fn best_edit(score: Score, takes: [Take]) -> List<Piece>? {
+  claim if result is some(found) {
+    is_edit(score, takes, found) and has_fewest_joins(score, takes, found)
+  }
+
+  claim if result is none {
+    any bar in 1..=score.bars { not is_covered(score, takes, bar) }
+  }
+
+  var pieces = List<Piece>(), next: Int = 1
+  while next <= score.bars {
+    invariant leads_up_to(score, takes, pieces, next)
+    invariant 1 <= next <= score.bars + 1
+    invariant next == 1 or next == score.bars + 1 or score.join_points.has(next)
+
+    // No edit gets further with this many pieces.
+    invariant every other: List<Piece> {
+      if is_edit(score, takes, other) and pieces.size > 0 {
+        pieces.size <= other.size and other[pieces.size - 1].bars.last < next
+      }
+    }
+
+    piece = try longest_piece(score, takes, next)
+    next = piece.bars.last + 1
+    pieces.push(piece)
+  }
+
+  pieces
+}
+
+// Returns the usable piece that runs furthest from `first`. Of equally long ones it prefers the
+// latest take, since an orchestra plays a passage again in order to play it better.
+pub fn longest_piece(score: Score, takes: [Take], first: Bar) -> Piece? {
+  require first <= score.bars and score.may_enter(first)
+  claim if result is some(found) { found.bars.first == first and is_usable(score, takes, found) }
+  claim every other: Piece {
+    if is_usable(score, takes, other) and other.bars.first <= first <= other.bars.last {
+      result is some(found) and other.bars.last <= found.bars.last
+    }
+  }
+
+  var longest: Piece? = none
+  for index, recording in takes {
+    invariant if longest is some(found) {
+      found.bars.first == first and is_usable(score, takes, found)
+    }
+
+    invariant every other: Piece {
+      if other.take_number <= index
+          and is_usable(score, takes, other)
+          and other.bars.first <= first <= other.bars.last {
+        longest is some(found) and other.bars.last <= found.bars.last
+      }
+    }
+
+    last = last_exit(score, recording, first) else continue
+    if longest is some(found) and found.bars.last > last { continue }
+    longest = Piece { take_number: index + 1, bars: Stretch { first, last } }
+  }
+
+  longest
+}
+
+// Returns the last bar after which an edit could leave this take, if it entered at `first`.
+fn last_exit(score: Score, recording: Take, first: Bar) -> Bar? {
+  claim if result is some(last) { can_run(score, recording, first, last) }
+  claim every other: Bar {
+    if can_run(score, recording, first, other) { result is some(last) and other <= last }
+  }
+
+  var exit: Bar? = none
+  for bar in first..=score.bars {
+    if not recording.is_clean(bar) { break }
+    if score.may_leave(bar) { exit = bar }
+  }
+
+  exit
+}
+
+spec fn can_run(score: Score, recording: Take, first: Int, last: Bar) -> Bool {
+  first <= last <= score.bars
+    and score.may_leave(last)
+    and every bar in first..=last { recording.is_clean(bar) }
+}
+
+// Whether these pieces are an edit of the cue, with however many joins.
+pub fn holds(score: Score, takes: [Take], pieces: [Piece]) -> Bool {
+  claim result == is_edit(score, takes, pieces)
+
+  var next: Int = 1
+  for done, piece in pieces {
+    invariant leads_up_to(score, takes, pieces[..done], next)
+
+    if piece.bars.first != next or not can_use(score, takes, piece) { return false }
+    next = piece.bars.last + 1
+  }
+
+  next == score.bars + 1
+}
+
+pub fn can_use(score: Score, takes: [Take], piece: Piece) -> Bool {
+  claim result == is_usable(score, takes, piece)
+
+  Stretch { first, last } = piece.bars
+  if not (1 <= piece.take_number <= takes.size) { return false }
+  if last > score.bars or not score.may_enter(first) or not score.may_leave(last) { return false }
+  for bar in first..=last {
+    if not takes[piece.take_number - 1].is_clean(bar) { return false }
+  }
+
+  true
+}
+
+// The harm that the rules are there to prevent: the audience never hears a hole or a spoiled bar.
+pub proof fn every_bar_is_heard_clean(score: Score, takes: [Take], pieces: [Piece], bar: Int) {
+  require is_edit(score, takes, pieces) and 1 <= bar <= score.bars
+  claim any piece in pieces {
+    piece.bars.first <= bar <= piece.bars.last and is_clean_in(takes, piece.take_number, bar)
+  }
+}
+
+// Nor do they hear a bar twice.
+pub proof fn no_bar_is_repeated(score: Score, takes: [Take], pieces: [Piece], i: Int, j: Int) {
+  require is_edit(score, takes, pieces) and 0 <= i < j < pieces.size
+  claim pieces[i].bars.last < pieces[j].bars.first
+
+  if j > i + 1 { no_bar_is_repeated(score, takes, pieces, i, j - 1) }
+}
