@@ -48,5 +48,7 @@ pub spec fn has_fewest_joins(score: Score, takes: [Take], pieces: [Piece]) -> Bo
 // Some usable piece has this bar. A bar can be clean and still not be covered, if its take goes
 // wrong before the next place to join.
 pub spec fn is_covered(score: Score, takes: [Take], bar: Int) -> Bool {
-  any piece: Piece { is_usable(score, takes, piece) and piece.bars.first <= bar <= piece.bars.last }
+  any piece: Piece {
+    is_usable(score, takes, piece) and piece.bars.first <= bar <= piece.bars.last
+  }
 }

@@ -1,10 +1,20 @@
 // The films that someone works on.
+import calls { Edit }
 import server/backend { Tx, User }
 import server/private_rows { Private }
-import ./access
+import ./access { Action }
 import ./state { Film, Part, State, Title }
 
 pub data ListedFilm { key id: Text, title: Text, my_part: Part }
+
+// What each of a film's screens needs to know about it.
+pub data Heading { id: Text, title: Title, my_part: Part, allowed: List<Action> }
+
+export query heading(user: User, db: State, film_id: Text) -> Heading {
+  viewer = access.viewer(db, user, film_id)
+  title = access.film(db, viewer).title
+  Heading { id: film_id, title, my_part: viewer.part, allowed: viewer.allowed() }
+}
 
 // Gives the newest first.
 export query mine(user: User, db: State) -> List<ListedFilm> {
@@ -20,4 +30,11 @@ export mutation start(user: User, edit db: State, edit tx: Tx, title: Title) -> 
   db.films.insert(id, Private(id, Film { title }))
   db.crew.insert((id, user.id), :arranger)
   id
+}
+
+export mutation rename(user: User, edit db: State, film_id: Text, title: Edit<Title>) -> Title {
+  var film = access.film(db, access.permit(db, user, film_id, :manage))
+  film.title = title.over(film.title)
+  db.films.put(film_id, Private(film_id, film))
+  film.title
 }

@@ -26,6 +26,9 @@ pub type State {
 
   // By film id and user id.
   pub crew: store.Table<(Text, Text), Part, store.InMemory, CrewIndexes> = store.Table(),
+
+  // By film id and email address, in lower case. The address needn't have an account yet.
+  pub invitations: store.Table<(Text, Text), Part, store.InMemory, CrewIndexes> = store.Table(),
 }
 
 pub State is store.Tables
@@ -42,6 +45,11 @@ pub fn State.part_of(self, film_id: Str, user_id: Str) -> Part? {
   claim result == @crew.row((film_id, user_id))
 
   @crew.get((film_id, user_id))
+}
+
+// An account keeps the capitals that it joined with, but an invitation's address has none.
+pub fn address_of(accounts: members.Members, user_id: Str) -> Text {
+  accounts.get(user_id).map(account => account.name.lower_ascii()) else ""
 }
 
 pub const database = saved_state.Database<State>.new()
@@ -66,7 +74,7 @@ pub State is saved_state.Stored {
   // nothing is saved. state.tests breaks each of them on purpose.
   fn rules(before: State, after: State, edit tx: saved_state.Tx) {
     // A new table won't compile until it's listed here. Give it a rule, or write `name: _`.
-    State { names, films, crew } = after
+    State { names, films, crew, invitations } = after
 
     only_own_name = names.all_changes(before.names, (member_id, _, _) => member_id == tx.user_id)
     tx.guard_rule(
@@ -91,5 +99,27 @@ pub State is saved_state.Stored {
 
     kept_arranger = tx.keeps_rule("a film's only arranger is whoever started it", one_arranger)
     proved require kept_arranger
+
+    by_invitation = crew.all_changes(before.crew, ((film_id, user_id), _, now) => {
+      if now is none or now == :arranger { return true }
+      address = address_of(tx.members, tx.user_id)
+      user_id == tx.user_id and before.invitations.get((film_id, address)) == now
+    })
+
+    tx.guard_rule("people join a crew by accepting an invitation", by_invitation)
+
+    fair_removal = crew.all_changes(before.crew, ((film_id, user_id), _, now) => {
+      now is not none or user_id == tx.user_id or before.part_of(film_id, tx.user_id) == :arranger
+    })
+
+    kept_removal = tx.keeps_rule("only the arranger removes someone else", fair_removal)
+    proved require kept_removal
+
+    arranger_invites = invitations.all_changes(before.invitations, ((film_id, _), _, now) => {
+      now is none or before.part_of(film_id, tx.user_id) == :arranger
+    })
+
+    kept_invitations = tx.keeps_rule("only the arranger invites", arranger_invites)
+    proved require kept_invitations
   }
 }

@@ -43,3 +43,19 @@ test "a film's only arranger is whoever started it" {
   expect not is_allowed(each("ada", "eli"), db => db.crew.put(("f", "eli"), :arranger))
   expect not is_allowed(each("ada", "eli"), db => db.crew.remove(("f", "ada")))
 }
+
+test "nobody joins a crew without an invitation, or is given a part by someone else" {
+  expect not is_allowed(each("mal", "ada"), db => db.crew.put(("f", "mal"), :listener))
+  expect not is_allowed(each("lou", "ada"), db => db.crew.put(("f", "lou"), :engineer))
+}
+
+test "only the arranger removes someone else" {
+  expect is_allowed(each("ada", "lou"), db => db.crew.remove(("f", "lou")))
+  expect not is_allowed(each("eli", "mal"), db => db.crew.remove(("f", "lou")))
+}
+
+test "only the arranger invites" {
+  key: (Text, Text) = ("f", "mal@example.com")
+  expect is_allowed("ada", db => db.invitations.put(key, :engineer))
+  expect not is_allowed(each("eli", "mal"), db => db.invitations.put(key, :engineer))
+}

@@ -1,0 +1,90 @@
+// Who works on a film. The arranger invites an address, and whoever owns it accepts or declines.
+import calls
+import email { Email }
+import server/backend { Tx, User }
+import ./access { Invitation }
+import ./account
+import ./state { database, Part, State }
+
+pub data Member { key id: Text, name: Text, part: Part }
+pub data Invitee { key address: Text, part: Part }
+
+// `invited` is empty for all but the arranger.
+pub data Crew { members: List<Member>, invited: List<Invitee> }
+
+export query list(user: User, db: State, film_id: Text) -> Crew {
+  viewer = access.viewer(db, user, film_id)
+  members = access.crew(db, viewer)
+    .map(((id, part)) => { Member { id, name: account.name_of(db, id), part } })
+
+  Crew {
+    members: members.sorted_by(member => (Int(member.part), member.name[..])),
+    invited: access.open_invitations(db, viewer)
+      .map(((address, part)) => Invitee { address, part }),
+  }
+}
+
+// The answer doesn't show whether the address has an account. Inviting it again changes the part.
+export mutation invite(
+  user: User,
+  edit db: State,
+  edit tx: Tx,
+  film_id: Text,
+  email: Email,
+  part: Part,
+) {
+  _ = access.permit(db, user, film_id, :manage)
+  if part is :arranger {
+    fail calls.invalid("A film has only one arranger.", field: "part")
+  }
+
+  address = "{email}"
+  if tx.members.by_name(address) is some(member) and db.crew.has((film_id, member.id)) {
+    fail calls.invalid("They're already on the crew.", field: "email")
+  }
+
+  db.invitations.put((film_id, address), part)
+}
+
+export mutation cancel_invitation(user: User, edit db: State, film_id: Text, address: Text) {
+  _ = access.permit(db, user, film_id, :manage)
+  if not db.invitations.has((film_id, address)) {
+    fail calls.invalid("That invitation has already been answered or canceled.")
+  }
+
+  db.invitations.remove((film_id, address))
+}
+
+export query my_invitations(user: User) -> List<Invitation> {
+  address = state.address_of(database.members(), user.id)
+  access.invitations_to(database.state(), address)
+}
+
+export mutation answer(user: User, edit db: State, edit tx: Tx, film_id: Text, accepts: Bool) {
+  address = state.address_of(tx.members, user.id)
+  invitation = access.invitation(db, address, film_id)
+    else fail calls.not_found("That invitation is no longer open.")
+
+  db.invitations.remove((film_id, address))
+  if accepts and invitation.part != :arranger and not db.crew.has((film_id, user.id)) {
+    db.crew.insert((film_id, user.id), invitation.part)
+  }
+}
+
+export mutation remove(user: User, edit db: State, film_id: Text, member_id: Text) {
+  _ = access.permit(db, user, film_id, :manage)
+  take_off_crew(edit db, film_id, member_id)
+}
+
+export mutation leave(user: User, edit db: State, film_id: Text) {
+  _ = access.viewer(db, user, film_id)
+  take_off_crew(edit db, film_id, user.id)
+}
+
+fn take_off_crew(edit db: State, film_id: Str, member_id: Str) {
+  if db.part_of(film_id, member_id) == :arranger {
+    fail calls.invalid("The arranger can't leave her own film.")
+  }
+
+  db.crew.remove((film_id, member_id))
+}

@@ -1,0 +1,85 @@
+import server/scenarios { TestClient }
+import ./account { joined }
+import ./main { play }
+import ./films
+
+// Ada arranges Harbor Lights. Eli is its engineer, and Lou listens.
+pub data Studio { film: Text, ada: TestClient, eli: TestClient, lou: TestClient }
+
+pub fn studio() -> Studio {
+  ada = joined("ada")
+  film = ada.send(Server.films.start("Harbor Lights"))
+  (eli, lou) = (hired(ada, film, "eli", :engineer), hired(ada, film, "lou", :listener))
+  Studio { film, ada, eli, lou }
+}
+
+pub fn hired(arranger: TestClient, film: Str, name: Str, part: Part) -> TestClient {
+  newcomer = joined(name)
+  arranger.send(Server.crew.invite(film, address_of(name), part))
+  newcomer.send(Server.crew.answer(film, true))
+  newcomer
+}
+
+pub fn address_of(name: Str) -> Email { Email.read("{name}@example.com") else panic("it's valid") }
+
+pub fn member_id(member: TestClient, film: Str, name: Str) -> Text {
+  members = member.send(Server.crew.list(film)).members
+  copy (members.first_where(it => it.name == name) else panic("not on the crew")).id
+}
+
+test "an invitation waits for its address, however that was capitalized" with scenarios {
+  play(() => {
+    Studio { film, ada, .. } = studio()
+    ada.send(Server.crew.invite(film, address_of("Kim"), :engineer))
+    (kim, mal) = (joined(each("kim", "KIM")), joined("mal"))
+    expect kim.send(Server.crew.my_invitations())
+      == [Invitation { film_id: film, title: "Harbor Lights", arranger: "ada", part: :engineer }]
+    expect kim.send(Server.films.heading(film)) fails e and e.kind is :not_found
+    expect mal.send(Server.crew.answer(film, true)) fails e and e.kind is :not_found
+
+    kim.send(Server.crew.answer(film, true))
+    expect kim.send(Server.films.heading(film)).allowed == [:record]
+  })
+}
+
+test "an invitation can't be used once it's canceled, declined or spent" with scenarios {
+  play(() => {
+    (Studio { film, ada, .. }, kim) = (studio(), joined("kim"))
+    ada.send(Server.crew.invite(film, address_of("kim"), :engineer))
+    match each("canceled", "declined", "spent") {
+      "canceled" => ada.send(Server.crew.cancel_invitation(film, "kim@example.com"))
+      "declined" => kim.send(Server.crew.answer(film, false))
+      else => {
+        kim.send(Server.crew.answer(film, true))
+        ada.send(Server.crew.remove(film, member_id(ada, film, "kim")))
+      }
+    }
+
+    expect kim.send(Server.crew.answer(film, true)) fails e
+      and e.message == "That invitation is no longer open."
+    expect kim.send(Server.films.mine()).is_empty()
+  })
+}
+
+test "only the arranger manages the crew, and she stays on it" with scenarios {
+  play(() => {
+    Studio { film, ada, eli, lou } = studio()
+    ada.send(Server.crew.invite(film, address_of("kim"), :listener))
+    for other in [eli, lou] {
+      expect other.send(Server.crew.list(film)).invited.is_empty()
+      for call in [
+        Server.crew.invite(film, address_of("mal"), :engineer),
+        Server.crew.cancel_invitation(film, "kim@example.com"),
+        Server.crew.remove(film, member_id(ada, film, "lou")),
+      ] {
+        expect other.send(call) fails e and e.kind is :forbidden
+      }
+    }
+
+    expect ada.send(Server.crew.leave(film)) fails e and e.kind is :invalid
+    expect ada.send(Server.crew.invite(film, address_of("mal"), :arranger)) fails e
+      and e.message == "A film has only one arranger."
+    expect ada.send(Server.crew.invite(film, address_of("Eli"), :listener)) fails e
+      and e.message == "They're already on the crew."
+  })
+}
