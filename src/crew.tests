@@ -1,4 +1,5 @@
-import server/scenarios { TestClient }
+import test_tabs { css }
+import server/scenarios { TestClient, becomes_true }
 import ./account { joined }
 import ./main { play }
 import ./films
@@ -81,5 +82,49 @@ test "only the arranger manages the crew, and she stays on it" with scenarios {
       and e.message == "A film has only one arranger."
     expect ada.send(Server.crew.invite(film, address_of("Eli"), :listener)) fails e
       and e.message == "They're already on the crew."
+  })
+}
+
+// ## Through the page
+
+test "someone is invited, accepts, and loses the film when they're removed"
+    with scenarios, test_tabs {
+  play(() => {
+    Studio { film, ada, .. } = studio()
+    (desk, kim) = (ada.open_tab("/films/{film}/crew"), joined("kim").open_tab("/"))
+    desk.type("Email", "kim@example.com")
+    desk.click("Invite")
+    expect desk.texts(css(".who small"))
+      == ["Arranger", "Engineer", "Listener", "Engineer, hasn't accepted yet"]
+
+    offer = "ada has invited you to Harbor Lights, as its engineer."
+    expect becomes_true(15s, () => kim.is_visible(offer))
+    kim.click("Accept Harbor Lights")
+    kim.visit("/films/{film}/crew")
+    expect kim.texts(css(".who"))
+      == ["ada Arranger", "eli Engineer", "kim Engineer", "lou Listener"]
+    expect not kim.is_visible("Invite") and not kim.is_visible("Remove lou")
+
+    expect becomes_true(15s, () => desk.is_visible("Remove kim"))
+    desk.click("Remove kim")
+    desk.click(css("dialog button", text: "Remove"))
+    expect becomes_true(15s, () => kim.has_text(css("h1"), "you aren't on its crew"))
+  })
+}
+
+test "the arranger renames the film, and a listener leaves it" with scenarios, test_tabs {
+  play(() => {
+    Studio { film, ada, lou, .. } = studio()
+    desk = ada.open_tab("/films/{film}/crew")
+    desk.type("Title", "Fog")
+    desk.click("Rename")
+    expect lou.send(Server.films.rename(film, calls.Edit.of("Fog", "Mist"))) fails e
+      and e.kind is :forbidden
+
+    tab = lou.open_tab("/films/{film}/crew")
+    expect tab.texts(css("h1")) == ["Fog"]
+    tab.click("Leave this film")
+    tab.click("Leave")
+    expect tab.address() == "/" and tab.count(css(".film")) == 0
   })
 }

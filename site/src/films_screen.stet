@@ -1,14 +1,19 @@
 // The first screen: the films that this person works on, and a form to start another.
+import router
+import ../../src/access { Invitation }
+import ../../src/crew
 import ../../src/films { ListedFilm }
 import ./layout { Field, Shell }
 import ./wording
 
 view FilmsScreen() at "/" in Shell {
   live my_films = await Server.films.mine()
+  live invitations = await Server.crew.my_invitations()
 
   <title>"Your films"</title>
   <main class="flow">
     <h1>"Your films"</h1>
+    for invitation in @invitations { <InvitationCard invitation={invitation}/> }
     if @my_films.is_empty() {
       <p class="empty">
         "You aren't on any film yet. Start one below, or ask its arranger to invite you."
@@ -22,10 +27,32 @@ view FilmsScreen() at "/" in Shell {
   </main>
 }
 
+view InvitationCard(invitation: Invitation) {
+  <div class="invitation card row">
+    <p>
+      "{invitation.arranger} has invited you to " <strong>{invitation.title}</strong>
+      ", as its {invitation.part.name}."
+    </p>
+    <button
+      class="primary end"
+      aria-label="Accept {invitation.title}"
+      on.click={await Server.crew.answer(invitation.film_id, true)}
+    >
+      "Accept"
+    </button>
+    <button
+      aria-label="Decline {invitation.title}"
+      on.click={await Server.crew.answer(invitation.film_id, false)}
+    >
+      "Decline"
+    </button>
+  </div>
+}
+
 view FilmCard(film: ListedFilm) {
   <li class="film card stack">
     <div class="row">
-      <h2>{film.title}</h2>
+      <h2><a href="/films/{film.id}/crew">{film.title}</a></h2>
       <span class="badge end">{wording.part_name(film.my_part)}</span>
     </div>
   </li>
@@ -40,8 +67,9 @@ view NewFilmForm() {
     <form
       class="inline-form"
       on.submit={
-        _ = await Server.films.start(form)
+        id = await Server.films.start(form)
         form.reset()
+        router.push("/films/{id}/crew")
       }
     >
       <Field label="Title" name="title" required autocomplete="off"/>
