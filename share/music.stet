@@ -12,7 +12,7 @@ pub fn Stretch.bar_count(self) -> Int { @last - @first + 1 }
 
 // A cue's length, and where a join would be inaudible. `join_points` has each bar that may be the
 // first one after a join.
-pub data Score { bars: Bar, join_points: Set<Int> }
+pub data Score { bars: Bar, join_points: Set<Int> } where join_points.all(bar => 2 <= bar <= bars)
 
 // Whether an edit may begin to use a take at this bar.
 pub fn Score.may_enter(self, bar: Int) -> Bool { bar == 1 or @join_points.has(bar) }
@@ -22,6 +22,7 @@ pub fn Score.may_leave(self, bar: Bar) -> Bool { bar == @bars or @join_points.ha
 
 // `take` is a reserved word, so the code calls one of these a recording.
 pub data Take { played: Stretch, spoiled: Set<Int>, note: Text, logged_at: Moment }
+  where spoiled.all(bar => played.has(bar))
 
 pub fn Take.is_clean(self, bar: Int) -> Bool { @played.has(bar) and not @spoiled.has(bar) }
 
