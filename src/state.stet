@@ -4,6 +4,7 @@ import server/members
 import server/private_rows { Private }
 import server/saved_state
 import server/store
+import ./crew_rules
 import ./roles { Role }
 
 // A form shows the message that follows each `where`.
@@ -73,8 +74,8 @@ pub State is saved_state.Stored {
   // This runs after every change, whichever mutation, job or sign-up made it. If a rule is broken,
   // nothing is saved. state.tests breaks each of them on purpose.
   fn rules(before: State, after: State, edit tx: saved_state.Tx) {
-    // A new table won't compile until it's listed here. Give it a rule, or write `name: _`.
-    State { names, films, crew, invitations } = after
+    // A new table won't compile until it's listed here, as a reminder to give it a rule.
+    State { names, films: _, crew: _, invitations: _ } = after
 
     only_own_name = names.all_changes(before.names, (member_id, _, _) => member_id == tx.user_id)
     tx.guard_rule(
@@ -82,44 +83,34 @@ pub State is saved_state.Stored {
       only_own_name or tx.role >= Role.staff.rank(),
     )
 
-    by_arranger = films.all_changes(before.films, (id, old_film, _) => {
-      old_film is none or before.part_of(id, tx.user_id) == :arranger
-    })
-
-    kept_films = tx.keeps_rule("only its arranger changes a film", by_arranger)
+    kept_films = tx.keeps_rule(
+      "only its arranger changes a film",
+      crew_rules.only_arranger_changes_film(before, after, tx.user_id),
+    )
     proved require kept_films
 
-    one_arranger = crew.all_changes(before.crew, ((film_id, user_id), was, now) => {
-      if now == :arranger {
-        return user_id == tx.user_id and not before.films.has(film_id)
-      }
-
-      was != :arranger or not films.has(film_id)
-    })
-
-    kept_arranger = tx.keeps_rule("a film's only arranger is whoever started it", one_arranger)
+    kept_arranger = tx.keeps_rule(
+      "a film's only arranger is whoever started it",
+      crew_rules.starter_stays_arranger(before, after, tx.user_id),
+    )
     proved require kept_arranger
 
-    by_invitation = crew.all_changes(before.crew, ((film_id, user_id), _, now) => {
-      if now is none or now == :arranger { return true }
-      address = address_of(tx.members, tx.user_id)
-      user_id == tx.user_id and before.invitations.get((film_id, address)) == now
-    })
+    kept_newcomers = tx.keeps_rule(
+      "people join a crew by accepting an invitation",
+      crew_rules.newcomers_were_invited(before, after, tx),
+    )
+    proved require kept_newcomers
 
-    tx.guard_rule("people join a crew by accepting an invitation", by_invitation)
+    kept_removals = tx.keeps_rule(
+      "only the arranger removes someone else",
+      crew_rules.only_arranger_removes_others(before, after, tx.user_id),
+    )
+    proved require kept_removals
 
-    fair_removal = crew.all_changes(before.crew, ((film_id, user_id), _, now) => {
-      now is not none or user_id == tx.user_id or before.part_of(film_id, tx.user_id) == :arranger
-    })
-
-    kept_removal = tx.keeps_rule("only the arranger removes someone else", fair_removal)
-    proved require kept_removal
-
-    arranger_invites = invitations.all_changes(before.invitations, ((film_id, _), _, now) => {
-      now is none or before.part_of(film_id, tx.user_id) == :arranger
-    })
-
-    kept_invitations = tx.keeps_rule("only the arranger invites", arranger_invites)
+    kept_invitations = tx.keeps_rule(
+      "only the arranger invites",
+      crew_rules.only_arranger_invites(before, after, tx.user_id),
+    )
     proved require kept_invitations
   }
 }
