@@ -4,6 +4,7 @@ import calls
 import server/backend { User }
 import server/private_rows { Reader }
 import ./account
+import ./cue { Cue }
 import ./state { Film, Part, State }
 
 // A member of one film's crew. Only this module can make one, so an export can't skip the check.
@@ -57,6 +58,20 @@ pub fn film_ids(db: State, user: User) -> List<Text> {
 pub fn film(db: State, viewer: Viewer) -> Film {
   stored = db.films.get(viewer.film_id()) else fail no_such_film()
   stored.read(viewer.reader) else fail no_such_film()
+}
+
+// ## Cues
+
+pub fn cue(db: State, viewer: Viewer, id: Str) -> Cue {
+  stored = db.cues.get((viewer.film_id(), id)) else fail no_such_cue()
+  stored.read(viewer.reader) else fail no_such_cue()
+}
+
+fn no_such_cue() -> calls.CallError { calls.not_found("That cue isn't in this film any more.") }
+
+// Gives each of the film's cues with its id, oldest first.
+pub fn cues(db: State, viewer: Viewer) -> List<(Text, Cue)> {
+  db.cues.all().under(viewer.film_id()).keys().map(key => (key.1, cue(db, viewer, key.1)))
 }
 
 // ## Crews

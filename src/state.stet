@@ -5,6 +5,8 @@ import server/private_rows { Private }
 import server/saved_state
 import server/store
 import ./crew_rules
+import ./cue { Cue }
+import ./cue_rules
 import ./roles { Role }
 
 // A form shows the message that follows each `where`.
@@ -30,6 +32,7 @@ pub type State {
 
   // By film id and email address, in lower case. The address needn't have an account yet.
   pub invitations: store.Table<(Text, Text), Part, store.InMemory, CrewIndexes> = store.Table(),
+  pub cues: store.Table<(Text, Text), Private<Cue>> = store.Table(),  // by film id and cue id
 }
 
 pub State is store.Tables
@@ -75,7 +78,7 @@ pub State is saved_state.Stored {
   // nothing is saved. state.tests breaks each of them on purpose.
   fn rules(before: State, after: State, edit tx: saved_state.Tx) {
     // A new table won't compile until it's listed here, as a reminder to give it a rule.
-    State { names, films: _, crew: _, invitations: _ } = after
+    State { names, films: _, crew: _, invitations: _, cues: _ } = after
 
     only_own_name = names.all_changes(before.names, (member_id, _, _) => member_id == tx.user_id)
     tx.guard_rule(
@@ -112,5 +115,28 @@ pub State is saved_state.Stored {
       crew_rules.only_arranger_invites(before, after, tx.user_id),
     )
     proved require kept_invitations
+
+    kept_scores = tx.keeps_rule(
+      "only the arranger adds, changes or deletes a cue",
+      all_cue_changes(before, after, tx.user_id, cue_rules.only_arranger_writes),
+    )
+    proved require kept_scores
   }
+}
+
+// Tests each cue that has changed, in the way that cue_rules.stet describes.
+fn all_cue_changes(
+  before: State,
+  after: State,
+  user_id: Str,
+  passes: fn(Cue?, Cue?, Part?) -> Bool,
+) -> Bool {
+  after.cues.all_changes(before.cues, ((film_id, _), was, now) => {
+    passes(opened(was), opened(now), before.part_of(film_id, user_id))
+  })
+}
+
+fn opened(row: Private<Cue>?) -> Cue? {
+  stored = try row
+  stored.read(private_rows.read_as(stored.owner))
 }

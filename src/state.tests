@@ -1,5 +1,6 @@
 // These tests break each rule in `State.rules` on purpose. The mutations never do, so nothing else
 // would notice if a rule were weakened or removed.
+import ../share/music { score_of }
 
 // Ada arranges one film. Eli is its engineer, and Lou listens.
 fn sample_state() -> State {
@@ -8,7 +9,16 @@ fn sample_state() -> State {
   sample.crew.insert(("f", "ada"), :arranger)
   sample.crew.insert(("f", "eli"), :engineer)
   sample.crew.insert(("f", "lou"), :listener)
+  sample.cues.insert(("f", "c"), Private("f", sample_cue()))
   sample
+}
+
+fn sample_cue() -> Cue {
+  Cue { slate: "1M1", title: "Main Title", score: score_of(16, [9]) }
+}
+
+fn may_save(user_id: Str, changed: Cue) -> Bool {
+  is_allowed(user_id, db => db.cues.put(("f", "c"), Private("f", changed)))
 }
 
 fn film_called(title: Title) -> Private<Film> { Private("f", Film { title }) }
@@ -58,4 +68,15 @@ test "only the arranger invites" {
   key: (Text, Text) = ("f", "mal@example.com")
   expect is_allowed("ada", db => db.invitations.put(key, :engineer))
   expect not is_allowed(each("eli", "mal"), db => db.invitations.put(key, :engineer))
+}
+
+test "only the arranger adds, changes or deletes a cue" {
+  user_id = each("ada", "eli", "lou", "mal")
+  is_arranger = user_id == "ada"
+  expect may_save(user_id, Cue { ..sample_cue(), score: score_of(16, [5, 9]) }) == is_arranger
+  expect may_save(user_id, Cue { ..sample_cue(), slate: "1M2" }) == is_arranger
+  expect may_save(user_id, Cue { ..sample_cue(), title: "Chase" }) == is_arranger
+  expect is_allowed(user_id, db => db.cues.remove(("f", "c"))) == is_arranger
+  expect is_allowed(user_id, db => db.cues.put(("f", "d"), Private("f", sample_cue())))
+    == is_arranger
 }

@@ -1,0 +1,100 @@
+// A film's cues, which its arranger lists.
+import calls { Edit, Seen }
+import unicode
+import server/backend { Tx, User }
+import server/private_rows { Private }
+import ../share/bar_lists
+import ../share/music { Bar, Score }
+import ./access { Viewer }
+import ./cue { Cue, Slate }
+import ./state { State, Title }
+
+const max_cues = 300
+
+pub type BarList = Text where it.size <= 5_000, "That list is too long."
+
+// What the arranger fills in. `join_points` is a list such as "9, 17, 25".
+pub data CueEntry { slate: Slate, title: Title, bars: Bar, join_points: BarList = "" }
+
+pub data ShownCue { key id: Text, entry: CueEntry, score: Score }
+
+fn entry_of(saved: Cue) -> CueEntry {
+  join_points = bar_lists.write(saved.score.join_points)
+  CueEntry { slate: saved.slate, title: saved.title, bars: saved.score.bars, join_points }
+}
+
+fn shown(id: Str, saved: Cue) -> ShownCue {
+  ShownCue { id, entry: entry_of(saved), score: saved.score }
+}
+
+export query one(user: User, db: State, film_id: Text, id: Text) -> ShownCue {
+  shown(id, access.cue(db, access.viewer(db, user, film_id), id))
+}
+
+export query list(user: User, db: State, film_id: Text) -> List<ShownCue> {
+  access.cues(db, access.viewer(db, user, film_id)).map(((id, saved)) => shown(id, saved))
+}
+
+// Returns the new cue's id.
+export mutation add(
+  user: User,
+  edit db: State,
+  edit tx: Tx,
+  film_id: Text,
+  entry: CueEntry,
+) -> Text {
+  viewer = access.permit(db, user, film_id, :arrange)
+  if db.cues.count_under(film_id) >= max_cues {
+    fail calls.invalid("A film can have up to {max_cues} cues.")
+  }
+
+  id = tx.new_id()
+  check_slate_is_free(db, viewer, id, entry.slate)
+  added = Cue { slate: entry.slate, title: entry.title, score: read_score(entry) }
+  db.cues.insert((film_id, id), Private(film_id, added))
+  id
+}
+
+export mutation change(
+  user: User,
+  edit db: State,
+  film_id: Text,
+  id: Text,
+  change: Edit<CueEntry>,
+) -> CueEntry {
+  viewer = access.permit(db, user, film_id, :arrange)
+  var saved = access.cue(db, viewer, id)
+  entry = change.over(entry_of(saved))
+  check_slate_is_free(db, viewer, id, entry.slate)
+  saved = Cue { slate: entry.slate, title: entry.title, score: read_score(entry) }
+  db.cues.put((film_id, id), Private(film_id, saved))
+  entry_of(saved)
+}
+
+export mutation delete(user: User, edit db: State, film_id: Text, id: Text, seen: Seen<CueEntry>) {
+  saved = access.cue(db, access.permit(db, user, film_id, :arrange), id)
+  seen.check_unchanged(entry_of(saved))
+  db.cues.remove((film_id, id))
+}
+
+// The recordings are labeled by slate, so two cues with the same one would be mixed up.
+fn check_slate_is_free(db: State, viewer: Viewer, own_id: Str, slate: Str) {
+  for (id, other) in access.cues(db, viewer) {
+    if id != own_id and unicode.name_key(other.slate) == unicode.name_key(slate) {
+      fail calls.invalid("That's already the slate of {other.title}.", field: "slate")
+    }
+  }
+}
+
+fn read_score(entry: CueEntry) -> Score {
+  var join_points = bar_lists.read(entry.join_points)
+    else fail calls.invalid("List bar numbers, as in 9, 17, 25.", field: "join_points")
+
+  // A take can always begin at bar 1, so listing it does no harm.
+  join_points.swap_remove(1)
+  if join_points.any(bar => bar > entry.bars) {
+    fail calls.invalid("The cue ends at bar {entry.bars}.", field: "join_points")
+  }
+
+  Score { bars: entry.bars, join_points }
+}

@@ -1,0 +1,68 @@
+import server/scenarios { TestClient }
+import ./crew { Studio, studio }
+import ./main { play }
+import ./films
+
+// Lists a cue of 32 bars that can be joined at every eighth, and returns its id.
+pub fn add_cue(
+  arranger: TestClient,
+  film: Str,
+  slate: Slate = "1M1",
+  title: Title = "Main Title",
+) -> Text {
+  entry = CueEntry { slate, title, bars: 32, join_points: "9, 17, 25" }
+  arranger.send(Server.cues.add(film, entry))
+}
+
+test "a cue's join points are tidied, and bad ones are explained" with scenarios {
+  play(() => {
+    Studio { film, ada, .. } = studio()
+    entry = CueEntry { slate: "1M1", title: "Main Title", bars: 16, join_points: "16 1 5-7" }
+    id = ada.send(Server.cues.add(film, entry))
+    expect ada.send(Server.cues.one(film, id)).entry.join_points == "5–7, 16"
+
+    too_late = CueEntry { ..entry, slate: "1M2", join_points: "17" }
+    expect ada.send(Server.cues.add(film, too_late)) fails e
+      and e.message == "The cue ends at bar 16."
+    in_words = CueEntry { ..too_late, join_points: "letter B" }
+    expect ada.send(Server.cues.add(film, in_words)) fails e and e.field == "join_points"
+  })
+}
+
+test "two cues of a film can't share a slate, but two films can" with scenarios {
+  play(() => {
+    Studio { film, ada, .. } = studio()
+    _ = add_cue(ada, film, "1M1")
+    expect add_cue(ada, film, each("1M1", "1m1", " 1M1 ")) fails e
+      and e.message == "That's already the slate of Main Title."
+    _ = add_cue(ada, ada.send(Server.films.start("Fog")), "1M1")
+  })
+}
+
+test "only the arranger adds, changes or deletes a cue" with scenarios {
+  play(() => {
+    Studio { film, ada, eli, lou } = studio()
+    id = add_cue(ada, film)
+    entry = ada.send(Server.cues.one(film, id)).entry
+    longer = Edit.of(entry, CueEntry { ..entry, bars: 40 })
+    for other in [eli, lou] {
+      expect add_cue(other, film, "1M2") fails e
+        and e.message == "Only the arranger can change the cues."
+      expect other.send(Server.cues.change(film, id, longer)) fails e and e.kind is :forbidden
+      expect other.send(Server.cues.delete(film, id, Seen.of(entry))) fails e
+        and e.kind is :forbidden
+    }
+
+    expect ada.send(Server.cues.change(film, id, longer)).bars == 40
+    expect ada.send(Server.cues.delete(film, id, Seen.of(entry))) fails e
+      and e.code == "changed_elsewhere"
+  })
+}
+
+test "a cue can't be reached through another film" with scenarios {
+  play(() => {
+    Studio { film, ada, eli, .. } = studio()
+    (id, own_film) = (add_cue(ada, film), eli.send(Server.films.start("Fog")))
+    expect eli.send(Server.cues.one(own_film, id)) fails e and e.kind is :not_found
+  })
+}
