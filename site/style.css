@@ -3,7 +3,29 @@
 /* Blue ink on manuscript paper. Green, amber and red are kept for the state of the music. */
 @palette { color: #34479c; gray: warm }
 
-:root { --font-heading: "Iowan Old Style", "Palatino Linotype", Palatino, Georgia, serif }
+:root {
+  --font-heading: "Iowan Old Style", "Palatino Linotype", Palatino, Georgia, serif;
+  --clean: light-dark(#27795a, #5cc196);
+  --clean-tint: color-mix(in srgb, var(--clean) 22%, var(--background));
+  --stranded: light-dark(#e0a030, #d9a441);
+  --spoiled: light-dark(#c2362f, #f2766e);
+  --on-state: light-dark(#fff, #15130f);
+}
+
+h1 { overflow-wrap: anywhere }
+form { container-type: inline-size }
+dialog.roomy { width: min(44rem, 100% - 1.5rem); max-width: none }
+
+.slate {
+  padding: 0.12em 0.45em;
+  border-radius: 0.25em;
+  background: var(--foreground);
+  color: var(--background);
+  font: 600 0.8em var(--font-sans);
+  white-space: nowrap;
+  vertical-align: 0.08em;
+  print-color-adjust: exact;
+}
 
 .sign-in { width: 100%; max-width: 24rem; margin-inline: auto }
 .signed-out { visibility: hidden }

@@ -1,3 +1,4 @@
+import test_tabs { css }
 import server/scenarios { TestClient }
 import ./crew { Studio, studio }
 import ./main { play }
@@ -64,5 +65,50 @@ test "a cue can't be reached through another film" with scenarios {
     Studio { film, ada, eli, .. } = studio()
     (id, own_film) = (add_cue(ada, film), eli.send(Server.films.start("Fog")))
     expect eli.send(Server.cues.one(own_film, id)) fails e and e.kind is :not_found
+  })
+}
+
+// ## Through the page
+
+test "the arranger lists a cue, picks its join points, changes it and deletes it"
+    with scenarios, test_tabs {
+  play(() => {
+    Studio { film, ada, .. } = studio()
+    tab = ada.open_tab("/films/{film}")
+    tab.click("Add a cue")
+    tab.type("Slate", "2M4")
+    tab.type("Title", "The Storm")
+    tab.type("Length in bars", "25")
+    tab.click("Every 8 bars")
+    tab.click("Bar 17")
+    tab.click("Bar 12")
+    expect tab.texts(css("[aria-pressed=true]")) == ["9", "12", "25"]
+    tab.click("Add")
+    tab.click("2M4 The Storm")
+    expect tab.is_visible("25 bars, with joins permitted before bars 9, 12, 25")
+
+    tab.click("Change cue")
+    tab.type("Length in bars", "24")
+    tab.click("Save")
+    expect tab.is_visible("The cue ends at bar 24.")
+    tab.type("Joins may fall just before bars", "")
+    tab.click("Save")
+    expect tab.is_visible("24 bars, with no place for a join")
+
+    tab.click("Change cue")
+    tab.click("Delete cue")
+    tab.click("Delete")
+    expect tab.address() == "/films/{film}" and tab.has_text(css(".empty"), "List the first cue")
+  })
+}
+
+test "only the arranger is offered the buttons for cues" with scenarios, test_tabs {
+  play(() => {
+    Studio { film, ada, eli, .. } = studio()
+    _ = add_cue(ada, film)
+    tab = eli.open_tab("/films/{film}")
+    expect not tab.is_visible("Add a cue")
+    tab.click("1M1 Main Title")
+    expect not tab.is_visible("Change cue")
   })
 }

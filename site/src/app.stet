@@ -5,6 +5,8 @@ import site
 import ./layout { Plain }
 import ./account_screen
 import ./crew_screen
+import ./cue_screen
+import ./film_screen
 import ./films_screen
 import ./people_screen
 import ./reset_screens

@@ -2,7 +2,7 @@
 import ../../src/films { Heading }
 import ./wording
 
-pub type Section = crew
+pub type Section = cues | crew
 
 pub view FilmHeader(film: Heading, current: Section) {
   <header class="film-header">
@@ -11,6 +11,9 @@ pub view FilmHeader(film: Heading, current: Section) {
       <h1>{film.title}</h1>
     </hgroup>
     <nav aria-label="This film">
+      <a href="/films/{film.id}" aria-current={if current is :cues { "page" }}>
+        "Cues"
+      </a>
       <a href="/films/{film.id}/crew" aria-current={if current is :crew { "page" }}>
         "Crew"
       </a>

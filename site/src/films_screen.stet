@@ -52,7 +52,7 @@ view InvitationCard(invitation: Invitation) {
 view FilmCard(film: ListedFilm) {
   <li class="film card stack">
     <div class="row">
-      <h2><a href="/films/{film.id}/crew">{film.title}</a></h2>
+      <h2><a href="/films/{film.id}">{film.title}</a></h2>
       <span class="badge end">{wording.part_name(film.my_part)}</span>
     </div>
   </li>
@@ -69,7 +69,7 @@ view NewFilmForm() {
       on.submit={
         id = await Server.films.start(form)
         form.reset()
-        router.push("/films/{id}/crew")
+        router.push("/films/{id}")
       }
     >
       <Field label="Title" name="title" required autocomplete="off"/>
