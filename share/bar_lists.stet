@@ -1,6 +1,8 @@
 // Sets of bars as people write them, such as "5, 9–12".
 import ./music { Bar, Stretch }
 
+pub type BarList = Text where it.size <= 5_000, "That list is too long."
+
 // Returns none unless the text has only bars and ranges, with commas or spaces between them. A
 // range may have a hyphen or a dash.
 pub fn read(text: Str) -> Set<Int>? {

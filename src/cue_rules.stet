@@ -10,3 +10,21 @@ pub fn only_arranger_writes(was: Cue?, now: Cue?, part: Part?) -> Bool {
       and earlier.title == later.title
       and earlier.score == later.score)
 }
+
+pub fn only_engineer_records(was: Cue?, now: Cue?, part: Part?) -> Bool {
+  later = now else return true
+  earlier = was else return later.takes.is_empty()
+  part == :engineer or earlier.takes == later.takes
+}
+
+// A correction can change anything about a take but when it was logged, so that identifies it.
+pub fn keeps_log(was: Cue?, now: Cue?) -> Bool {
+  earlier = was else return true
+  later = now else return earlier.takes.is_empty()
+  if later.takes.size < earlier.takes.size { return false }
+  for index, recording in earlier.takes {
+    if later.takes[index].logged_at != recording.logged_at { return false }
+  }
+
+  true
+}

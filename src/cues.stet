@@ -2,21 +2,25 @@
 import calls { Edit, Seen }
 import unicode
 import server/backend { Tx, User }
-import server/private_rows { Private }
-import ../share/bar_lists
-import ../share/music { Bar, Score }
+import ../share/bar_lists { BarList }
+import ../share/coverage
+import ../share/music { Bar, Score, Stretch, Take }
 import ./access { Viewer }
 import ./cue { Cue, Slate }
 import ./state { State, Title }
 
 const max_cues = 300
 
-pub type BarList = Text where it.size <= 5_000, "That list is too long."
-
 // What the arranger fills in. `join_points` is a list such as "9, 17, 25".
 pub data CueEntry { slate: Slate, title: Title, bars: Bar, join_points: BarList = "" }
 
-pub data ShownCue { key id: Text, entry: CueEntry, score: Score }
+pub data ShownCue {
+  key id: Text,
+  entry: CueEntry,
+  score: Score,
+  takes: List<Take>,
+  to_record: List<Stretch>,
+}
 
 fn entry_of(saved: Cue) -> CueEntry {
   join_points = bar_lists.write(saved.score.join_points)
@@ -24,7 +28,13 @@ fn entry_of(saved: Cue) -> CueEntry {
 }
 
 fn shown(id: Str, saved: Cue) -> ShownCue {
-  ShownCue { id, entry: entry_of(saved), score: saved.score }
+  ShownCue {
+    id,
+    entry: entry_of(saved),
+    score: saved.score,
+    takes: saved.takes,
+    to_record: coverage.gaps(saved.score, saved.takes),
+  }
 }
 
 export query one(user: User, db: State, film_id: Text, id: Text) -> ShownCue {
@@ -51,7 +61,7 @@ export mutation add(
   id = tx.new_id()
   check_slate_is_free(db, viewer, id, entry.slate)
   added = Cue { slate: entry.slate, title: entry.title, score: read_score(entry) }
-  db.cues.insert((film_id, id), Private(film_id, added))
+  db.add_cue(film_id, id, added)
   id
 }
 
@@ -63,17 +73,26 @@ export mutation change(
   change: Edit<CueEntry>,
 ) -> CueEntry {
   viewer = access.permit(db, user, film_id, :arrange)
-  var saved = access.cue(db, viewer, id)
+  saved = access.cue(db, viewer, id)
   entry = change.over(entry_of(saved))
   check_slate_is_free(db, viewer, id, entry.slate)
-  saved = Cue { slate: entry.slate, title: entry.title, score: read_score(entry) }
-  db.cues.put((film_id, id), Private(film_id, saved))
-  entry_of(saved)
+  if not saved.takes.all(recording => recording.played.last <= entry.bars) {
+    reached = saved.takes.map(recording => recording.played.last).max() else never
+    fail calls.invalid("A take has already played up to bar {reached}.", field: "bars")
+  }
+
+  changed = Cue { ..saved, slate: entry.slate, title: entry.title, score: read_score(entry) }
+  db.save_cue(film_id, id, changed)
+  entry_of(changed)
 }
 
 export mutation delete(user: User, edit db: State, film_id: Text, id: Text, seen: Seen<CueEntry>) {
   saved = access.cue(db, access.permit(db, user, film_id, :arrange), id)
   seen.check_unchanged(entry_of(saved))
+  if not saved.takes.is_empty() {
+    fail calls.invalid("This cue has takes, which are never erased.")
+  }
+
   db.cues.remove((film_id, id))
 }
 

@@ -51,6 +51,14 @@ pub fn State.part_of(self, film_id: Str, user_id: Str) -> Part? {
   @crew.get((film_id, user_id))
 }
 
+pub fn State.add_cue(edit self, film_id: Str, id: Str, take added: Cue) {
+  @cues.insert((film_id, id), Private(film_id, added))
+}
+
+pub fn State.save_cue(edit self, film_id: Str, id: Str, take changed: Cue) {
+  @cues.put((film_id, id), Private(film_id, changed))
+}
+
 // An account keeps the capitals that it joined with, but an invitation's address has none.
 pub fn address_of(accounts: members.Members, user_id: Str) -> Text {
   accounts.get(user_id).map(account => account.name.lower_ascii()) else ""
@@ -121,6 +129,18 @@ pub State is saved_state.Stored {
       all_cue_changes(before, after, tx.user_id, cue_rules.only_arranger_writes),
     )
     proved require kept_scores
+
+    kept_takes = tx.keeps_rule(
+      "only an engineer logs or corrects a take",
+      all_cue_changes(before, after, tx.user_id, cue_rules.only_engineer_records),
+    )
+    proved require kept_takes
+
+    kept_log = tx.keeps_rule(
+      "a logged take is never erased or renumbered",
+      all_cue_changes(before, after, tx.user_id, (was, now, _) => cue_rules.keeps_log(was, now)),
+    )
+    proved require kept_log
   }
 }
 

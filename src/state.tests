@@ -1,6 +1,6 @@
 // These tests break each rule in `State.rules` on purpose. The mutations never do, so nothing else
 // would notice if a rule were weakened or removed.
-import ../share/music { score_of }
+import ../share/music { Take, played, score_of }
 
 // Ada arranges one film. Eli is its engineer, and Lou listens.
 fn sample_state() -> State {
@@ -10,11 +10,20 @@ fn sample_state() -> State {
   sample.crew.insert(("f", "eli"), :engineer)
   sample.crew.insert(("f", "lou"), :listener)
   sample.cues.insert(("f", "c"), Private("f", sample_cue()))
+  sample.cues.insert(("f", "unplayed"), Private("f", new_cue()))
   sample
 }
 
+fn sample_takes() -> List<Take> {
+  [played(1, 16, [12]), Take { ..played(9, 16), logged_at: Moment.epoch() + 5m }]
+}
+
+fn new_cue() -> Cue {
+  Cue { slate: "1M2", title: "Chase", score: score_of(16, []) }
+}
+
 fn sample_cue() -> Cue {
-  Cue { slate: "1M1", title: "Main Title", score: score_of(16, [9]) }
+  Cue { slate: "1M1", title: "Main Title", score: score_of(16, [9]), takes: sample_takes() }
 }
 
 fn may_save(user_id: Str, changed: Cue) -> Bool {
@@ -76,7 +85,22 @@ test "only the arranger adds, changes or deletes a cue" {
   expect may_save(user_id, Cue { ..sample_cue(), score: score_of(16, [5, 9]) }) == is_arranger
   expect may_save(user_id, Cue { ..sample_cue(), slate: "1M2" }) == is_arranger
   expect may_save(user_id, Cue { ..sample_cue(), title: "Chase" }) == is_arranger
-  expect is_allowed(user_id, db => db.cues.remove(("f", "c"))) == is_arranger
-  expect is_allowed(user_id, db => db.cues.put(("f", "d"), Private("f", sample_cue())))
-    == is_arranger
+  expect is_allowed(user_id, db => db.cues.remove(("f", "unplayed"))) == is_arranger
+  expect is_allowed(user_id, db => db.cues.put(("f", "d"), Private("f", new_cue()))) == is_arranger
+}
+
+test "only an engineer logs or corrects a take" {
+  user_id = each("ada", "eli", "lou", "mal")
+  var (longer, corrected) = (sample_cue(), sample_cue())
+  longer.takes.push(played(1, 8))
+  corrected.takes[0].spoiled.add(13)
+  expect may_save(user_id, longer) == (user_id == "eli")
+  expect may_save(user_id, corrected) == (user_id == "eli")
+  expect not is_allowed("ada", db => db.cues.put(("f", "d"), Private("f", longer)))
+}
+
+test "a logged take is never erased or renumbered" {
+  expect not is_allowed("ada", db => db.cues.remove(("f", "c")))
+  expect not may_save("eli", Cue { ..sample_cue(), takes: sample_takes()[..1] })
+  expect not may_save("eli", Cue { ..sample_cue(), takes: sample_takes().reversed() })
 }

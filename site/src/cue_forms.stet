@@ -55,9 +55,11 @@ pub view ChangeCueDialog(film_id: Text, cue: ShownCue, on.close) {
       <h2>"Change {cue.entry.slate}"</h2>
       <CueFields entry={edit @draft}/>
       <footer>
-        <button type="button" class="ghost danger aside" on.click={await delete()}>
-          "Delete cue"
-        </button>
+        if cue.takes.is_empty() {
+          <button type="button" class="ghost danger aside" on.click={await delete()}>
+            "Delete cue"
+          </button>
+        }
         <button type="button" on.click={on.close()}>"Cancel"</button>
         <button class="primary">"Save"</button>
       </footer>

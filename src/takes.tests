@@ -1,0 +1,130 @@
+import tasks
+import server/scenarios { TestClient, kill, start }
+import ../share/music { Bar, bars }
+import ./crew { Studio, hired, studio }
+import ./cues { CueEntry, ShownCue, add_cue }
+import ./main { play }
+
+// The studio, with one cue of 32 bars that can be joined before bars 9, 17 and 25.
+pub data Session { film: Text, cue: Text, ada: TestClient, eli: TestClient, lou: TestClient }
+
+pub fn session() -> Session {
+  Studio { film, ada, eli, lou } = studio()
+  Session { cue: add_cue(ada, film), film, ada, eli, lou }
+}
+
+pub fn Session.shown(self) -> ShownCue { @lou.send(Server.cues.one(@film, @cue)) }
+pub fn Session.address(self) -> Text { "/films/{@film}/cues/{@cue}" }
+
+pub fn Session.record(self, first: Bar, last: Bar, spoiled: Str = "") {
+  number = @shown().takes.size + 1
+  @eli.send(Server.takes.log(@film, @cue, number, TakeEntry { first, last, spoiled }))
+}
+
+pub fn Session.correct(self, number: Int, first: Bar, last: Bar, spoiled: Str = "") {
+  was = take_entry.entry_of(@shown().takes[number - 1])
+  change = Edit.of(was, TakeEntry { first, last, spoiled })
+  _ = @eli.send(Server.takes.correct(@film, @cue, number, change))
+}
+
+pub fn Session.rescore(self, length: Bar, join_points: Str) {
+  was = @shown().entry
+  change = Edit.of(was, CueEntry { ..was, bars: length, join_points })
+  _ = @ada.send(Server.cues.change(@film, @cue, change))
+}
+
+const whole_cue = TakeEntry { first: 1, last: 32 }
+
+test "what's left to record follows each take and correction" with scenarios {
+  play(() => {
+    today = session()
+    today.record(1, 20, "3")
+    expect today.shown().to_record == [bars(1, 8), bars(17, 32)]
+    today.record(17, 32)
+    expect today.shown().to_record == [bars(1, 8)]
+    today.correct(1, 1, 20, "10")
+    expect today.shown().to_record == [bars(9, 16)]
+  })
+}
+
+test "an engineer's slips are explained" with scenarios {
+  play(() => {
+    today = session()
+    expect today.record(1, 33) fails e and e.message == "The cue ends at bar 32."
+    expect today.record(9, 8) fails e and e.message == "A take can't end before it begins."
+    expect today.record(9, 16, each("8", "16-17")) fails e
+      and e.message == "This take only played bars 9–16."
+    expect today.record(9, 16, "oboe") fails e and e.field == "spoiled"
+    expect today.shown().takes.is_empty()
+  })
+}
+
+test "only an engineer logs or corrects a take, and only one that exists" with scenarios {
+  play(() => {
+    today = session()
+    Session { film, cue, ada, eli, lou } = copy today
+    today.record(1, 32)
+    change = Edit.of(whole_cue, TakeEntry { ..whole_cue, spoiled: "5" })
+    for other in [ada, lou] {
+      expect other.send(Server.takes.log(film, cue, 2, whole_cue)) fails e
+        and e.message == "Only an engineer can log or correct a take."
+      expect other.send(Server.takes.correct(film, cue, 1, change)) fails e and e.kind is :forbidden
+    }
+
+    for number in [Int.min_value(), 0, 2] {
+      expect eli.send(Server.takes.correct(film, cue, number, change)) fails e
+        and e.kind is :not_found
+    }
+  })
+}
+
+test "a correction from an old screen doesn't undo a newer mark" with scenarios {
+  play(() => {
+    today = session()
+    today.record(1, 32)
+    today.correct(1, 1, 32, "5")
+    late = Edit.of(whole_cue, TakeEntry { ..whole_cue, note: "Lovely" })
+    expect today.eli.send(Server.takes.correct(today.film, today.cue, 1, late)) fails e
+      and e.code == "changed_elsewhere"
+  })
+}
+
+test "a cue isn't deleted, or cut short, from under its takes" with scenarios {
+  play(() => {
+    today = session()
+    today.record(1, 30)
+    deleting = Server.cues.delete(today.film, today.cue, calls.Seen.of(today.shown().entry))
+    expect today.ada.send(deleting) fails e and e.message.contains("has takes")
+    expect today.rescore(29, "9") fails e and e.message == "A take has already played up to bar 30."
+    today.rescore(30, "9")
+    expect today.shown().to_record.is_empty()
+  })
+}
+
+test "when three engineers log the same take at once, it's saved once" with scenarios {
+  play(() => {
+    simulate(only: [], () => {
+      today = session()
+      engineers =
+        ["kim", "max"].map(name => hired(today.ada, today.film, name, :engineer)) + [today.eli]
+      logging = Server.takes.log(today.film, today.cue, 1, whole_cue)
+      replies = tasks.map_index(engineers.size, i => engineers[i].post_call(logging))
+      expect replies.count(reply => reply.status() == 200) == 1
+      expect replies.count(reply => reply.contains("the next take is 2")) == 2
+      expect today.shown().takes.size == 1
+    })
+  })
+}
+
+test "a take is saved once, even if the server crashes or its disk fails" with scenarios {
+  play(() => {
+    today = session()
+    same_call = today.eli.with_header("idempotency-key", "first-take")
+    logging = Server.takes.log(today.film, today.cue, 1, whole_cue)
+    _ = simulate(() => same_call.post_call(logging))
+    same_call.send(logging)
+    kill()
+    start([])
+    expect today.shown().takes.size == 1
+  })
+}
