@@ -104,6 +104,15 @@ pub fn holds(score: Score, takes: [Take], pieces: [Piece]) -> Bool {
   next == score.bars + 1
 }
 
+// Whether no edit has fewer joins than this one.
+pub fn is_shortest(score: Score, takes: [Take], pieces: [Piece]) -> Bool {
+  proved require is_edit(score, takes, pieces)
+  claim result == has_fewest_joins(score, takes, pieces)
+
+  best = best_edit(score, takes) else panic("there's an edit, so there's a best one")
+  pieces.size <= best.size
+}
+
 pub fn can_use(score: Score, takes: [Take], piece: Piece) -> Bool {
   claim result == is_usable(score, takes, piece)
 

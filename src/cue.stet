@@ -1,10 +1,70 @@
-// A cue as it's saved.
-import ../share/music { Score, Take }
+// A cue as it's saved, and how its approval is given and lost.
+import calls
+import ../share/edit_rules { has_fewest_joins, is_edit }
+import ../share/edits
+import ../share/music { Piece, Score, Take }
 import ./state { Title }
 
 // The short name that's called before a take, such as 3M2 for the second cue in the third reel.
 pub type Slate = Text
   where not it.is_blank() and it.char_count() <= 12, "Enter a slate of up to 12 characters."
 
-pub data Cue { slate: Slate, title: Title, score: Score, takes: List<Take> = [] }
-  where takes.all(recording => recording.played.last <= score.bars)
+// Why an approved edit stopped being good.
+pub type Cause =
+  | spoiled(take_number: Int, bar: Int)
+  | not_played(take_number: Int, bar: Int)
+  | new_score
+
+pub type Approval =
+  | not_given
+  | given(pieces: List<Piece>, at: Moment)
+  | lapsed(cause: Cause, at: Moment)
+
+pub data Cue {
+  slate: Slate,
+  title: Title,
+  score: Score,
+  takes: List<Take> = [],
+  approval: Approval = :not_given,
+} where takes.all(recording => recording.played.last <= score.bars)
+
+pub fn Cue.approve(edit self, pieces: List<Piece>, now: Moment) {
+  claim succeeds == (is_edit(@score, @takes, pieces) and has_fewest_joins(@score, @takes, pieces))
+  claim if succeeds { @approval == :given(pieces, now) }
+
+  if not edits.holds(@score, @takes, pieces) {
+    fail calls.invalid("That isn't an edit of this cue's clean takes.")
+  }
+
+  if not edits.is_shortest(@score, @takes, pieces) {
+    fail calls.invalid("There's an edit with fewer joins.")
+  }
+
+  @approval = :given(pieces, now)
+}
+
+// Ends the approval if its edit is no longer good. The lapse is saved, and not worked out when the
+// cue is read, so that taking a mark off again doesn't bring the approval back.
+pub fn Cue.review_approval(edit self, now: Moment) {
+  claim if old @approval is :given(pieces, _) and not is_edit(@score, @takes, pieces) {
+    @approval is :lapsed(_, _)
+  } else {
+    @approval == old @approval
+  }
+
+  if @approval is :given(pieces, _) and not edits.holds(@score, @takes, pieces) {
+    @approval = :lapsed(cause_of_lapse(@takes, pieces), now)
+  }
+}
+
+fn cause_of_lapse(takes: [Take], pieces: [Piece]) -> Cause {
+  for piece in pieces {
+    recording = takes[piece.take_number - 1]
+    for bar in piece.bars.first..=piece.bars.last {
+      if recording.spoiled.has(bar) { return :spoiled(piece.take_number, bar) }
+      if not recording.played.has(bar) { return :not_played(piece.take_number, bar) }
+    }
+  }
+
+  :new_score
+}

@@ -4,9 +4,10 @@ import unicode
 import server/backend { Tx, User }
 import ../share/bar_lists { BarList }
 import ../share/coverage
-import ../share/music { Bar, Score, Stretch, Take }
+import ../share/edits
+import ../share/music { Bar, Piece, Score, Stretch, Take }
 import ./access { Viewer }
-import ./cue { Cue, Slate }
+import ./cue { Approval, Cue, Slate }
 import ./state { State, Title }
 
 const max_cues = 300
@@ -14,12 +15,16 @@ const max_cues = 300
 // What the arranger fills in. `join_points` is a list such as "9, 17, 25".
 pub data CueEntry { slate: Slate, title: Title, bars: Bar, join_points: BarList = "" }
 
+// What the arranger decides on. `proposed` is none until the cue is covered.
+pub data Choice { proposed: List<Piece>?, approval: Approval }
+
 pub data ShownCue {
   key id: Text,
   entry: CueEntry,
   score: Score,
   takes: List<Take>,
   to_record: List<Stretch>,
+  choice: Choice,
 }
 
 fn entry_of(saved: Cue) -> CueEntry {
@@ -34,7 +39,12 @@ fn shown(id: Str, saved: Cue) -> ShownCue {
     score: saved.score,
     takes: saved.takes,
     to_record: coverage.gaps(saved.score, saved.takes),
+    choice: choice_for(saved),
   }
+}
+
+pub fn choice_for(saved: Cue) -> Choice {
+  Choice { proposed: edits.best_edit(saved.score, saved.takes), approval: saved.approval }
 }
 
 export query one(user: User, db: State, film_id: Text, id: Text) -> ShownCue {
@@ -68,6 +78,7 @@ export mutation add(
 export mutation change(
   user: User,
   edit db: State,
+  edit tx: Tx,
   film_id: Text,
   id: Text,
   change: Edit<CueEntry>,
@@ -82,7 +93,7 @@ export mutation change(
   }
 
   changed = Cue { ..saved, slate: entry.slate, title: entry.title, score: read_score(entry) }
-  db.save_cue(film_id, id, changed)
+  db.save_cue(film_id, id, changed, tx.now)
   entry_of(changed)
 }
 

@@ -19,7 +19,12 @@ import ./state { database }
 
 // Only a film's crew can look inside its rows, though someone who is invited is told its title.
 // This doesn't cover a copy of what's in a row.
-claim never uses private_rows.read_as except [access.viewer, access.invitation, state.State.rules]
+claim never uses private_rows.read_as except [
+  access.viewer,
+  access.invitation,
+  state.State.rules,
+  state.State.invariants,
+]
 
 fn main() {
   system.private_file_modes()  // so that this machine's other users can't read what it saves

@@ -3,6 +3,7 @@ import server/backend
 import server/http
 import ./account
 import ./account_mail
+import ./approvals
 import ./crew
 import ./cues
 import ./films
@@ -21,6 +22,7 @@ pub fn config() -> http.Config {
 // A file's add_routes serves its queries and mutations.
 pub fn add(edit router: backend.Router) {
   account.add_routes(edit router)
+  approvals.add_routes(edit router)
   crew.add_routes(edit router)
   cues.add_routes(edit router)
   films.add_routes(edit router)

@@ -55,7 +55,9 @@ pub fn State.add_cue(edit self, film_id: Str, id: Str, take added: Cue) {
   @cues.insert((film_id, id), Private(film_id, added))
 }
 
-pub fn State.save_cue(edit self, film_id: Str, id: Str, take changed: Cue) {
+// Every change to a cue comes through here, so none has to remember that an approval can lapse.
+pub fn State.save_cue(edit self, film_id: Str, id: Str, take changed: Cue, now: Moment) {
+  changed.review_approval(now)
   @cues.put((film_id, id), Private(film_id, changed))
 }
 
@@ -141,6 +143,27 @@ pub State is saved_state.Stored {
       all_cue_changes(before, after, tx.user_id, (was, now, _) => cue_rules.keeps_log(was, now)),
     )
     proved require kept_log
+
+    kept_approvals = tx.keeps_rule(
+      "only the arranger approves, and only an edit with the fewest joins",
+      all_cue_changes(before, after, tx.user_id, cue_rules.only_arranger_approves),
+    )
+    proved require kept_approvals
+
+    kept_standing = tx.keeps_rule(
+      "only the arranger ends an approval whose edit is still good",
+      all_cue_changes(before, after, tx.user_id, cue_rules.good_approval_stands),
+    )
+    proved require kept_standing
+  }
+
+  // A new release also tests this on the rows that it starts with.
+  fn invariants(before: State, after: State, edit checks: saved_state.Checks) {
+    kept_edits = checks.keeps_rule(
+      "an approved edit covers its cue with clean takes, joined where that's permitted",
+      after.cues.all_changes(before.cues, (_, _, now) => cue_rules.approval_holds(opened(now))),
+    )
+    proved require kept_edits
   }
 }
 

@@ -1,6 +1,6 @@
 // These tests break each rule in `State.rules` on purpose. The mutations never do, so nothing else
 // would notice if a rule were weakened or removed.
-import ../share/music { Take, played, score_of }
+import ../share/music { Piece, Take, piece, played, score_of }
 
 // Ada arranges one film. Eli is its engineer, and Lou listens.
 fn sample_state() -> State {
@@ -26,15 +26,22 @@ fn sample_cue() -> Cue {
   Cue { slate: "1M1", title: "Main Title", score: score_of(16, [9]), takes: sample_takes() }
 }
 
-fn may_save(user_id: Str, changed: Cue) -> Bool {
-  is_allowed(user_id, db => db.cues.put(("f", "c"), Private("f", changed)))
+fn may_save(user_id: Str, changed: Cue) -> Bool { may_change(user_id, sample_cue(), changed) }
+
+fn may_change(user_id: Str, was: Cue, changed: Cue) -> Bool {
+  var before = sample_state()
+  before.cues.put(("f", "c"), Private("f", was))
+  is_allowed_from(before, user_id, 0, db => db.cues.put(("f", "c"), Private("f", changed)))
 }
 
 fn film_called(title: Title) -> Private<Film> { Private("f", Film { title }) }
 
 // Returns whether the rules let `user_id` make this edit to the sample.
 fn is_allowed(user_id: Str, role: Int = 0, make_edit: fn(edit State)) -> Bool {
-  before = sample_state()
+  is_allowed_from(sample_state(), user_id, role, make_edit)
+}
+
+fn is_allowed_from(before: State, user_id: Str, role: Int, make_edit: fn(edit State)) -> Bool {
   var after = copy before, tx = saved_state.fake_tx(user_id, Moment.epoch(), role)
   make_edit(edit after)
   saved_state.run_rules(before, after, edit tx)
@@ -103,4 +110,34 @@ test "a logged take is never erased or renumbered" {
   expect not is_allowed("ada", db => db.cues.remove(("f", "c")))
   expect not may_save("eli", Cue { ..sample_cue(), takes: sample_takes()[..1] })
   expect not may_save("eli", Cue { ..sample_cue(), takes: sample_takes().reversed() })
+}
+
+fn approved_cue(pieces: List<Piece> = [piece(1, 1, 8), piece(2, 9, 16)]) -> Cue {
+  Cue { ..sample_cue(), approval: :given(pieces, Moment.epoch()) }
+}
+
+fn lapsed(was: Cue) -> Cue { Cue { ..was, approval: :lapsed(:new_score, Moment.epoch()) } }
+
+test "only the arranger approves, and only an edit with the fewest joins" {
+  user_id = each("ada", "eli", "lou", "mal")
+  expect may_save(user_id, approved_cue()) == (user_id == "ada")
+  expect may_change(user_id, lapsed(sample_cue()), approved_cue()) == (user_id == "ada")
+
+  takes = sample_takes() + [played(1, 16)]
+  expect not may_change(user_id, Cue { ..sample_cue(), takes }, Cue { ..approved_cue(), takes })
+}
+
+test "only the arranger ends an approval whose edit is still good" {
+  user_id = each("ada", "eli", "lou")
+  expect may_change(user_id, approved_cue(), sample_cue()) == (user_id == "ada")
+  expect may_change(user_id, approved_cue(), lapsed(sample_cue())) == (user_id == "ada")
+}
+
+test "an approved edit never has a spoiled bar or a forbidden join" {
+  var spoiled = approved_cue()
+  spoiled.takes[1].spoiled.add(16)
+  expect not may_change("eli", approved_cue(), spoiled)
+  expect may_change("eli", approved_cue(), lapsed(spoiled))
+  expect not may_change("ada", approved_cue(), Cue { ..approved_cue(), score: score_of(16, [5]) })
+  expect not may_save("ada", approved_cue([piece(1, 1, 8), piece(1, 9, 16)]))
 }

@@ -31,13 +31,14 @@ export mutation log(
   }
 
   saved.takes.push(entry.read(saved.score, tx.now))
-  db.save_cue(film_id, cue_id, saved)
+  db.save_cue(film_id, cue_id, saved, tx.now)
 }
 
 // This is how bars are marked as spoiled after a playback, and how a slip is put right.
 export mutation correct(
   user: User,
   edit db: State,
+  edit tx: Tx,
   film_id: Text,
   cue_id: Text,
   number: Int,
@@ -49,6 +50,6 @@ export mutation correct(
   logged = saved.takes[number - 1]
   corrected = change.over(take_entry.entry_of(logged)).read(saved.score, logged.logged_at)
   saved.takes[number - 1] = corrected
-  db.save_cue(film_id, cue_id, saved)
+  db.save_cue(film_id, cue_id, saved, tx.now)
   take_entry.entry_of(corrected)
 }

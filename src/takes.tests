@@ -1,37 +1,10 @@
 import tasks
 import server/scenarios { TestClient, kill, start }
-import ../share/music { Bar, bars }
-import ./crew { Studio, hired, studio }
-import ./cues { CueEntry, ShownCue, add_cue }
+import ../share/music { bars }
+import ./crew { hired }
 import ./main { play }
-
-// The studio, with one cue of 32 bars that can be joined before bars 9, 17 and 25.
-pub data Session { film: Text, cue: Text, ada: TestClient, eli: TestClient, lou: TestClient }
-
-pub fn session() -> Session {
-  Studio { film, ada, eli, lou } = studio()
-  Session { cue: add_cue(ada, film), film, ada, eli, lou }
-}
-
-pub fn Session.shown(self) -> ShownCue { @lou.send(Server.cues.one(@film, @cue)) }
-pub fn Session.address(self) -> Text { "/films/{@film}/cues/{@cue}" }
-
-pub fn Session.record(self, first: Bar, last: Bar, spoiled: Str = "") {
-  number = @shown().takes.size + 1
-  @eli.send(Server.takes.log(@film, @cue, number, TakeEntry { first, last, spoiled }))
-}
-
-pub fn Session.correct(self, number: Int, first: Bar, last: Bar, spoiled: Str = "") {
-  was = take_entry.entry_of(@shown().takes[number - 1])
-  change = Edit.of(was, TakeEntry { first, last, spoiled })
-  _ = @eli.send(Server.takes.correct(@film, @cue, number, change))
-}
-
-pub fn Session.rescore(self, length: Bar, join_points: Str) {
-  was = @shown().entry
-  change = Edit.of(was, CueEntry { ..was, bars: length, join_points })
-  _ = @ada.send(Server.cues.change(@film, @cue, change))
-}
+import ./sessions { Session, session }
+import ./cues
 
 const whole_cue = TakeEntry { first: 1, last: 32 }
 

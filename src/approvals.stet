@@ -1,0 +1,40 @@
+// The arranger's approval of a cue's edit.
+import calls { Seen }
+import server/backend { Tx, User }
+import ../share/music { Piece }
+import ./access
+import ./cues { Choice }
+import ./state { State }
+
+// She may have swapped in other takes than the proposed ones, so the page sends the pieces that are
+// on her screen, and only those can be saved.
+export mutation approve(
+  user: User,
+  edit db: State,
+  edit tx: Tx,
+  film_id: Text,
+  cue_id: Text,
+  seen: Seen<Choice>,
+  pieces: List<Piece>,
+) {
+  var saved = access.cue(db, access.permit(db, user, film_id, :approve), cue_id)
+  seen.check_unchanged(cues.choice_for(saved), changed_meanwhile)
+  saved.approve(pieces, tx.now)
+  db.save_cue(film_id, cue_id, saved, tx.now)
+}
+
+export mutation withdraw(
+  user: User,
+  edit db: State,
+  edit tx: Tx,
+  film_id: Text,
+  cue_id: Text,
+  seen: Seen<Choice>,
+) {
+  var saved = access.cue(db, access.permit(db, user, film_id, :approve), cue_id)
+  seen.check_unchanged(cues.choice_for(saved), changed_meanwhile)
+  saved.approval = :not_given
+  db.save_cue(film_id, cue_id, saved, tx.now)
+}
+
+const changed_meanwhile = "The edit has changed since you saw it. Have another look."

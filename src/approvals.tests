@@ -1,0 +1,124 @@
+import tasks
+import server/scenarios { TestClient, kill, start }
+import ../share/music { piece }
+import ../share/take_entry { TakeEntry }
+import ./main { play }
+import ./sessions { covered_session }
+import ./takes
+
+fn two_pieces() -> List<Piece> { [piece(1, 1, 16), piece(2, 17, 32)] }
+
+test "only the arranger approves an edit, or withdraws her approval" with scenarios {
+  play(() => {
+    today = covered_session()
+    other = if each(true, false) { copy today.eli } else { copy today.lou }
+    expect other.send(today.approving(two_pieces())) fails e
+      and e.message == "Only the arranger can approve an edit."
+    today.approve()
+    expect today.approval() is :given(pieces, _) and pieces == two_pieces()
+
+    withdrawing = Server.approvals.withdraw(today.film, today.cue, Seen.of(today.shown().choice))
+    expect other.send(withdrawing) fails e and e.kind is :forbidden
+    today.ada.send(withdrawing)
+    expect today.approval() is :not_given
+  })
+}
+
+test "she can approve any edit with the fewest joins, and nothing else" with scenarios {
+  play(() => {
+    today = covered_session()
+    not_edits: List<List<Piece>> = [
+      [],
+      [piece(1, 1, 32)],
+      [piece(1, 1, 16)],
+      [piece(1, 1, 12), piece(2, 13, 32)],
+    ]
+    for pieces in not_edits {
+      expect today.ada.send(today.approving(pieces)) fails e and e.message.contains("isn't an edit")
+    }
+
+    roundabout = [piece(1, 1, 8), piece(2, 9, 24), piece(1, 25, 32)]
+    expect today.ada.send(today.approving(roundabout)) fails e and e.message.contains("fewer joins")
+    today.ada.send(today.approving([piece(1, 1, 8), piece(2, 9, 32)]))
+  })
+}
+
+test "spoiling one of its bars ends an approval for good, even after a restart" with scenarios {
+  play(() => {
+    today = covered_session()
+    today.approve()
+    today.correct(2, 9, 32, "32")
+    expect today.approval() is :lapsed(:spoiled(2, 32), _)
+    today.correct(2, 9, 32)
+    kill()
+    start([])
+    expect today.approval() is :lapsed(:spoiled(2, 32), _)
+    today.approve()
+    expect today.approval() is :given(_, _)
+  })
+}
+
+test "an approval lapses even if another take could stand in" with scenarios {
+  play(() => {
+    today = covered_session()
+    today.approve()
+    today.correct(1, 1, 32, "16, 20")
+    expect today.approval() is :lapsed(:spoiled(1, 16), _)
+    expect today.shown().choice.proposed == some([piece(1, 1, 8), piece(2, 9, 32)])
+  })
+}
+
+test "an approval outlasts whatever leaves its edit good" with scenarios {
+  play(() => {
+    today = covered_session()
+    today.approve()
+    today.correct(1, 1, 32, "17-32")
+    today.correct(2, 10, 32, "16")
+    today.rescore(32, "5, 17")
+    today.record(1, 32)
+    expect today.approval() is :given(pieces, _) and pieces == two_pieces()
+    expect today.shown().choice.proposed == some([piece(3, 1, 32)])
+  })
+}
+
+test "an approval lapses if a take turns out shorter" with scenarios {
+  play(() => {
+    today = covered_session()
+    today.approve()
+    today.correct(2, 9, 30)
+    expect today.approval() is :lapsed(:not_played(2, 31), _)
+  })
+}
+
+test "an approval lapses if the cue grows, or loses the join that it uses" with scenarios {
+  play(() => {
+    today = covered_session()
+    today.approve()
+    (length, join_points) = each((33, "9, 17"), (32, "9, 25"))
+    today.rescore(length, join_points)
+    expect today.approval() is :lapsed(:new_score, _)
+  })
+}
+
+test "whichever of an approval and a spoiled bar comes first, the approval doesn't stand"
+    with scenarios {
+  play(() => {
+    simulate(only: [], () => {
+      today = covered_session()
+      was = TakeEntry { first: 9, last: 32 }
+      spoiled = calls.Edit.of(was, TakeEntry { ..was, spoiled: "30" })
+      spoiling = Server.takes.correct(today.film, today.cue, 2, spoiled)
+      approving = today.approving(two_pieces())
+      replies = tasks.map_index(2, i => {
+        if i == 0 { today.ada.post_call(approving) } else { today.eli.post_call(spoiling) }
+      })
+
+      expect replies[1].status() == 200
+      if replies[0].status() == 200 {
+        expect today.approval() is :lapsed(:spoiled(2, 30), _)
+      } else {
+        expect replies[0].contains("Have another look") and today.approval() is :not_given
+      }
+    })
+  })
+}

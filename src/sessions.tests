@@ -1,0 +1,54 @@
+// A recording session for scenes to start from, with a method for each thing that people do in it.
+import calls { Edit, ExportCall, Seen }
+import server/scenarios { TestClient }
+import ../share/music { Bar, Piece }
+import ../share/take_entry { TakeEntry }
+import ./approvals
+import ./crew { Studio, studio }
+import ./cue { Approval }
+import ./cues { CueEntry, ShownCue, add_cue }
+import ./takes
+
+// The studio, with one cue of 32 bars that can be joined before bars 9, 17 and 25.
+pub data Session { film: Text, cue: Text, ada: TestClient, eli: TestClient, lou: TestClient }
+
+pub fn session() -> Session {
+  Studio { film, ada, eli, lou } = studio()
+  Session { cue: add_cue(ada, film), film, ada, eli, lou }
+}
+
+pub fn Session.shown(self) -> ShownCue { @lou.send(Server.cues.one(@film, @cue)) }
+pub fn Session.address(self) -> Text { "/films/{@film}/cues/{@cue}" }
+
+pub fn Session.record(self, first: Bar, last: Bar, spoiled: Str = "") {
+  number = @shown().takes.size + 1
+  @eli.send(Server.takes.log(@film, @cue, number, TakeEntry { first, last, spoiled }))
+}
+
+pub fn Session.correct(self, number: Int, first: Bar, last: Bar, spoiled: Str = "") {
+  was = take_entry.entry_of(@shown().takes[number - 1])
+  change = Edit.of(was, TakeEntry { first, last, spoiled })
+  _ = @eli.send(Server.takes.correct(@film, @cue, number, change))
+}
+
+pub fn Session.rescore(self, length: Bar, join_points: Str) {
+  was = @shown().entry
+  change = Edit.of(was, CueEntry { ..was, bars: length, join_points })
+  _ = @ada.send(Server.cues.change(@film, @cue, change))
+}
+
+pub fn Session.approving(self, pieces: List<Piece>) -> ExportCall<()> {
+  Server.approvals.approve(@film, @cue, Seen.of(@shown().choice), pieces)
+}
+
+pub fn Session.approve(self) { @ada.send(@approving(@shown().choice.proposed else [])) }
+
+pub fn Session.approval(self) -> Approval { @shown().choice.approval }
+
+// Take 1 went wrong in bar 20, so the proposed edit goes over to take 2 at bar 17.
+pub fn covered_session() -> Session {
+  today = session()
+  today.record(1, 32, "20")
+  today.record(9, 32)
+  today
+}
