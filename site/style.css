@@ -40,3 +40,6 @@ fieldset[name=code] { display: contents }
 .inline-form > div { flex: 1 1 12rem }
 .inline-form > button { margin-top: 1.65rem }
 .inline-form > .form-error { flex-basis: 100% }
+
+/* A section inside a grid of our own has a heading and then its content, with no line above it. */
+.records > section { display: grid; grid-template-columns: minmax(0, 1fr); gap: 0.75rem }

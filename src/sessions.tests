@@ -22,7 +22,7 @@ pub fn Session.address(self) -> Text { "/films/{@film}/cues/{@cue}" }
 
 pub fn Session.record(self, first: Bar, last: Bar, spoiled: Str = "") {
   number = @shown().takes.size + 1
-  @eli.send(Server.takes.log(@film, @cue, number, TakeEntry { first, last, spoiled }))
+  @eli.send(Server.takes.log(@film, @cue, Seen.of(number), TakeEntry { first, last, spoiled }))
 }
 
 pub fn Session.correct(self, number: Int, first: Bar, last: Bar, spoiled: Str = "") {

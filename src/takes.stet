@@ -1,5 +1,5 @@
 // The engineer's log of takes.
-import calls { Edit }
+import calls { Edit, Seen }
 import server/backend { Tx, User }
 import ../share/take_entry { TakeEntry }
 import ./access
@@ -15,7 +15,7 @@ export mutation log(
   edit tx: Tx,
   film_id: Text,
   cue_id: Text,
-  number: Int,
+  number: Seen<Int>,
   entry: TakeEntry,
 ) {
   var saved = access.cue(db, access.permit(db, user, film_id, :record), cue_id)
@@ -24,11 +24,10 @@ export mutation log(
   }
 
   next = saved.takes.size + 1
-  if number != next {
-    fail calls.invalid(
-      "The log has moved on, and the next take is {next}. Check that yours isn't in it already."
-    )
-  }
+  number.check_unchanged(
+    next,
+    "The log has moved on, and the next take is {next}. Check that yours isn't in it already.",
+  )
 
   saved.takes.push(entry.read(saved.score, tx.now))
   db.save_cue(film_id, cue_id, saved, tx.now)

@@ -39,7 +39,7 @@ test "only an engineer logs or corrects a take, and only one that exists" with s
     today.record(1, 32)
     change = Edit.of(whole_cue, TakeEntry { ..whole_cue, spoiled: "5" })
     for other in [ada, lou] {
-      expect other.send(Server.takes.log(film, cue, 2, whole_cue)) fails e
+      expect other.send(Server.takes.log(film, cue, Seen.of(2), whole_cue)) fails e
         and e.message == "Only an engineer can log or correct a take."
       expect other.send(Server.takes.correct(film, cue, 1, change)) fails e and e.kind is :forbidden
     }
@@ -66,7 +66,7 @@ test "a cue isn't deleted, or cut short, from under its takes" with scenarios {
   play(() => {
     today = session()
     today.record(1, 30)
-    deleting = Server.cues.delete(today.film, today.cue, calls.Seen.of(today.shown().entry))
+    deleting = Server.cues.delete(today.film, today.cue, Seen.of(today.shown().entry))
     expect today.ada.send(deleting) fails e and e.message.contains("has takes")
     expect today.rescore(29, "9") fails e and e.message == "A take has already played up to bar 30."
     today.rescore(30, "9")
@@ -80,7 +80,7 @@ test "when three engineers log the same take at once, it's saved once" with scen
       today = session()
       engineers =
         ["kim", "max"].map(name => hired(today.ada, today.film, name, :engineer)) + [today.eli]
-      logging = Server.takes.log(today.film, today.cue, 1, whole_cue)
+      logging = Server.takes.log(today.film, today.cue, Seen.of(1), whole_cue)
       replies = tasks.map_index(engineers.size, i => engineers[i].post_call(logging))
       expect replies.count(reply => reply.status() == 200) == 1
       expect replies.count(reply => reply.contains("the next take is 2")) == 2
@@ -93,7 +93,7 @@ test "a take is saved once, even if the server crashes or its disk fails" with s
   play(() => {
     today = session()
     same_call = today.eli.with_header("idempotency-key", "first-take")
-    logging = Server.takes.log(today.film, today.cue, 1, whole_cue)
+    logging = Server.takes.log(today.film, today.cue, Seen.of(1), whole_cue)
     _ = simulate(() => same_call.post_call(logging))
     same_call.send(logging)
     kill()

@@ -1,12 +1,16 @@
-// One cue.
+// One cue: what to record next, its takes, and its edit.
 import ../../src/cues { ShownCue }
 import ./cue_forms { ChangeCueDialog }
 import ./layout { Shell }
+import ./next_card { NextCard }
+import ./take_forms { LogTakeForm }
+import ./take_log { TakeLog }
 import ../../src/films
 
 view CueScreen(film_id: Text, id: Text) at "/films/{film_id}/cues/{id}" in Shell {
   live film = await Server.films.heading(film_id)
   live cue = await Server.cues.one(film_id, id)
+  live may_record = @film.allowed.has(:record)
   var is_changing = false
 
   <title>"{@cue.entry.slate} {@cue.entry.title}"</title>
@@ -21,6 +25,15 @@ view CueScreen(film_id: Text, id: Text) at "/films/{film_id}/cues/{id}" in Shell
         <button on.click={@is_changing = true}>"Change cue"</button>
       }
     </header>
+    <div class="desk">
+      <NextCard to_record={@cue.to_record} take_number={@cue.takes.size + 1}/>
+      if @may_record {
+        <aside><LogTakeForm film_id={film_id} cue={@cue}/></aside>
+      }
+      <div class="records">
+        <TakeLog film_id={film_id} cue={@cue} may_record={@may_record}/>
+      </div>
+    </div>
     if @is_changing {
       <ChangeCueDialog film_id={film_id} cue={@cue} on.close={@is_changing = false}/>
     }

@@ -1,0 +1,2 @@
+.pair { display: grid; grid-template-columns: 1fr 1fr; gap: 0.75rem }
+.hint { margin-top: -0.6rem }

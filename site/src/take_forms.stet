@@ -1,0 +1,92 @@
+// The engineer's forms, which log a take and correct one.
+import calls
+import editing { Draft }
+import widgets/dialog
+import widgets/toasts
+import ../../share/bar_lists
+import ../../share/music { Stretch, Take }
+import ../../share/take_entry { TakeEntry }
+import ../../src/cues { ShownCue }
+import ../../src/takes
+import ./bar_picker { BarPicker }
+import ./layout { Field }
+
+// It starts with the proposed stretch, so a take that went to plan is one press.
+pub view LogTakeForm(film_id: Text, cue: ShownCue) {
+  live number = cue.takes.size + 1
+  live decision = calls.deciding_on(@number)
+  live planned = cue.to_record.first() else Stretch { first: 1, last: cue.score.bars }
+  var draft = Draft<TakeEntry>.blank().preset((edit new) => {
+    new.first.set(@planned.first)
+    new.last.set(@planned.last)
+  })
+
+  <form
+    class="card"
+    aria-label="Log a take"
+    edits={edit @draft}
+    key={cue.id}
+    on.submit={
+      logged = copy @number
+      await Server.takes.log(film_id, cue.id, @decision.seen, form)
+      form.reset()
+      toasts.show("Take {logged} is in the log.", kind: :success)
+    }
+  >
+    <h2>"Take {@number}"</h2>
+    <TakeFields entry={edit @draft} cue={cue}/>
+    <button class="primary">"Log take {@number}"</button>
+  </form>
+}
+
+pub view CorrectTakeDialog(film_id: Text, cue: ShownCue, number: Int, recording: Take, on.close) {
+  var draft = Draft.of(take_entry.entry_of(recording))
+
+  <dialog.AlertDialog aria-label="Correct take {number}" class="roomy" on.close={on.close()}>
+    <form
+      edits={edit @draft}
+      key={number}
+      on.submit={
+        await Server.takes.correct(film_id, cue.id, number, form)
+        await on.close()
+      }
+    >
+      <h2>"Correct take {number}"</h2>
+      <TakeFields entry={edit @draft} cue={cue}/>
+      <footer>
+        <button type="button" on.click={on.close()}>"Cancel"</button>
+        <button class="primary">"Save"</button>
+      </footer>
+    </form>
+  </dialog.AlertDialog>
+}
+
+view TakeFields(edit entry: Draft<TakeEntry>, cue: ShownCue) {
+  <div class="pair">
+    <Field label="From bar" inputmode="numeric" value={edit @entry.first} required/>
+    <Field label="To bar" inputmode="numeric" value={edit @entry.last} required/>
+  </div>
+  <Field label="Spoiled bars" value={edit @entry.spoiled} placeholder="None" autocomplete="off"/>
+  if @entry.first.value() is some(first)
+      and @entry.last.value() is some(last)
+      and first <= last <= cue.score.bars {
+    played = Stretch { first, last }
+    <BarPicker
+      bars={played}
+      typed={@entry.spoiled.text()}
+      mark={:spoiled}
+      on.change={@entry.spoiled.set(value)}
+    />
+    <div class="row hint">
+      <small class="muted">"Press a bar that went wrong."</small>
+      <button
+        type="button"
+        class="small ghost end"
+        on.click={@entry.spoiled.set(bar_lists.numbers(played))}
+      >
+        "Spoil them all"
+      </button>
+    </div>
+  }
+  <Field label="Note" value={edit @entry.note} autocomplete="off"/>
+}
