@@ -13,6 +13,7 @@
 }
 
 h1 { overflow-wrap: anywhere }
+hgroup > h1:has(.slate) { margin-block: 0.5rem 0.4rem }
 form { container-type: inline-size }
 dialog.roomy { width: min(44rem, 100% - 1.5rem); max-width: none }
 
@@ -43,3 +44,7 @@ fieldset[name=code] { display: contents }
 
 /* A section inside a grid of our own has a heading and then its content, with no line above it. */
 .records > section { display: grid; grid-template-columns: minmax(0, 1fr); gap: 0.75rem }
+
+/* The box that a cue's bars are drawn along. Music runs left to right in every language. */
+.track { position: relative; height: 1.6rem; direction: ltr }
+.track.thin { height: 1rem }

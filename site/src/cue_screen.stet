@@ -5,6 +5,7 @@ import ./layout { Shell }
 import ./next_card { NextCard }
 import ./take_forms { LogTakeForm }
 import ./take_log { TakeLog }
+import ./timeline { Timeline }
 import ../../src/films
 
 view CueScreen(film_id: Text, id: Text) at "/films/{film_id}/cues/{id}" in Shell {
@@ -31,6 +32,12 @@ view CueScreen(film_id: Text, id: Text) at "/films/{film_id}/cues/{id}" in Shell
         <aside><LogTakeForm film_id={film_id} cue={@cue}/></aside>
       }
       <div class="records">
+        <Timeline
+          score={@cue.score}
+          takes={@cue.takes}
+          pieces={@cue.choice.proposed else []}
+          next={@cue.to_record.first()}
+        />
         <TakeLog film_id={film_id} cue={@cue} may_record={@may_record}/>
       </div>
     </div>

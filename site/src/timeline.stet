@@ -1,0 +1,110 @@
+// A cue drawn from left to right, with a lane for its coverage, its edit and each of its takes.
+import ../../share/bar_lists
+import ../../share/coverage
+import ../../share/music { Bar, Piece, Score, Stretch, Take }
+import ./spans { CoverageTrack, NamedSpan, Span, Swatch, percent }
+
+// `pieces` is empty while there's no edit.
+pub view Timeline(score: Score, takes: [Take], pieces: [Piece], next: Stretch?) {
+  live runs = coverage.runs(score, takes)
+
+  <section class="timeline card" aria-label="Timeline">
+    <div class="scroller" tabindex="0">
+      // A long cue scrolls sideways, so that one bar can still be seen.
+      <div class="lanes" style.min-width="{score.bars * 4 + 80}px">
+        <Guides score={score} next={next}/>
+        <Lane name="Bar"><Ruler score={score}/></Lane>
+        <Lane name="Coverage"><CoverageTrack runs={@runs} length={score.bars}/></Lane>
+        if not pieces.is_empty() {
+          <Lane name="Edit"><EditTrack pieces={pieces} length={score.bars}/></Lane>
+        }
+        for index, recording in takes key index {
+          used = pieces.filter(piece => piece.take_number == index + 1)
+          <Lane name="Take {index + 1}">
+            <TakeTrack recording={recording} used={used} length={score.bars}/>
+          </Lane>
+        }
+      </div>
+    </div>
+    <Legend has_edit={not pieces.is_empty()}/>
+  </section>
+}
+
+view Lane(name: Str, children: view()) {
+  <div class="lane" role="group" aria-label={name}><span class="name">{name}</span>children()</div>
+}
+
+// The marks that run down through every lane.
+view Guides(score: Score, next: Stretch?) {
+  <div class="guides" aria-hidden="true">
+    if next is some(bars) { <Span bars={bars} length={score.bars} paint={:next}/> }
+    for bar in score.join_points.keys().sorted() {
+      <span class="join" style.left="{percent(bar - 1, score.bars)}%"></span>
+    }
+  </div>
+}
+
+view Ruler(score: Score) {
+  <div class="track ruler">
+    for bar in numbered_bars(score) {
+      <span style.left="{percent(bar - 1, score.bars)}%">"{bar}"</span>
+    }
+  </div>
+}
+
+// Numbers the join points first, and then every fourth bar where there's still room.
+fn numbered_bars(score: Score) -> List<Int> {
+  room = score.bars.ceil_div(20)
+  var candidates = [1] + score.join_points.keys().sorted()
+  for bar in 5..=score.bars by 4 { candidates.push(bar) }
+
+  var numbered = List<Int>()
+  for bar in candidates {
+    fits = bar + room <= score.bars + 1 and numbered.all(other => (other - bar).abs() >= room)
+    if fits { numbered.push(bar) }
+  }
+
+  numbered.sorted()
+}
+
+view EditTrack(pieces: [Piece], length: Bar) {
+  <div class="track">
+    for piece in pieces key piece.bars.first {
+      <NamedSpan
+        bars={piece.bars}
+        length={length}
+        paint={:piece}
+        meaning="Take {piece.take_number}"
+      >
+        "T{piece.take_number}"
+      </NamedSpan>
+    }
+  </div>
+}
+
+view TakeTrack(recording: Take, used: [Piece], length: Bar) {
+  <div class="track thin">
+    <NamedSpan bars={recording.played} length={length} paint={:clean} meaning="Played"/>
+    for bars in bar_lists.stretches(recording.spoiled) key bars.first {
+      <NamedSpan bars={bars} length={length} paint={:spoiled} meaning="Spoiled"/>
+    }
+    for piece in used key piece.bars.first {
+      <NamedSpan bars={piece.bars} length={length} paint={:used} meaning="In the edit"/>
+    }
+  </div>
+}
+
+view Legend(has_edit: Bool) {
+  <ul class="legend" aria-label="Legend">
+    if has_edit {
+      <Swatch paint={:used} label="In the edit"/>
+    } else {
+      <Swatch paint={:covered} label={spans.meaning_of(:covered)}/>
+      <Swatch paint={:stranded} label={spans.meaning_of(:stranded)}/>
+      <Swatch paint={:missing} label={spans.meaning_of(:missing)}/>
+    }
+    <Swatch paint={:clean} label="Played clean"/>
+    <Swatch paint={:spoiled} label="Spoiled"/>
+    <li class="join-key">"Join permitted"</li>
+  </ul>
+}

@@ -1,0 +1,60 @@
+// Reads the drawing back, by its labels and by where its boxes are on the screen.
+import test_tabs { BrowserTab, css }
+import server/scenarios
+import ./main { play }
+import ./sessions { covered_session, session }
+
+with scenarios
+
+// Describes each box in a lane by its label, and by the bars of 32 that it's drawn over.
+pub fn lane(tab: BrowserTab, name: Str) -> List<Text> {
+  track: Text = ".lane[aria-label='{name}'] .track"
+  whole = tab.bounding_box(css(track))
+  var found = List<Text>()
+  for index, box in tab.bounding_boxes(css("{track} .span")) {
+    (from, to) = (barline_at(box.x, whole), barline_at(box.x + box.width, whole))
+    found.push("{tab.name_of(css("{track} .span:nth-child({index + 1})"))} at {from + 1}-{to}")
+  }
+
+  found
+}
+
+fn barline_at(x: F64, track: test_tabs.BoundingBox) -> Int {
+  ((x - track.x) * 32.0 / track.width).round().to_int_clamped(-99, 99)
+}
+
+test "coverage tells usable bars from clean ones that can't be joined" with test_tabs {
+  play(() => {
+    today = session()
+    today.record(1, 20, "11-12")
+    today.record(12, 28)
+    tab = today.lou.open_tab(today.address())
+    expect lane(tab, "Coverage") == [
+      "Covered: bars 1–8 at 1-8",
+      "Clean, but can't be joined: bars 9–10 at 9-10",
+      "No clean take: bar 11 at 11-11",
+      "Clean, but can't be joined: bars 12–16 at 12-16",
+      "Covered: bars 17–24 at 17-24",
+      "Clean, but can't be joined: bars 25–28 at 25-28",
+      "No clean take: bars 29–32 at 29-32",
+    ]
+    expect lane(tab, "Take 1") == ["Played: bars 1–20 at 1-20", "Spoiled: bars 11–12 at 11-12"]
+    expect lane(tab, "Take 2") == ["Played: bars 12–28 at 12-28"]
+
+    track = tab.bounding_box(css(".coverage"))
+    expect tab.bounding_boxes(css(".join")).map(box => barline_at(box.x, track)) == [8, 16, 24]
+    expect barline_at(tab.bounding_box(css(".span.next")).x, track) == 8
+    expect tab.texts(css(".ruler span")) == ["1", "5", "9", "13", "17", "21", "25", "29"]
+    expect tab.bounding_boxes(css(".ruler span")).map(box => barline_at(box.x, track))
+      == [0, 4, 8, 12, 16, 20, 24, 28]
+  })
+}
+
+test "an edit is drawn in its own lane, and over the takes that it uses" with test_tabs {
+  play(() => {
+    today = covered_session()
+    tab = today.lou.open_tab(today.address())
+    expect lane(tab, "Edit") == ["Take 1: bars 1–16 at 1-16", "Take 2: bars 17–32 at 17-32"]
+    expect lane(tab, "Take 2") == ["Played: bars 9–32 at 9-32", "In the edit: bars 17–32 at 17-32"]
+  })
+}
