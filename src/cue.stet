@@ -33,7 +33,7 @@ pub fn Cue.approve(edit self, pieces: List<Piece>, now: Moment) {
   claim if succeeds { @approval == :given(pieces, now) }
 
   if not edits.holds(@score, @takes, pieces) {
-    fail calls.invalid("That isn't an edit of this cue's clean takes.")
+    fail calls.invalid("That isn't an edit of the clean takes. A bar may have just been spoiled.")
   }
 
   if not edits.is_shortest(@score, @takes, pieces) {

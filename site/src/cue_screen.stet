@@ -1,17 +1,20 @@
 // One cue: what to record next, its takes, and its edit.
 import ../../src/cues { ShownCue }
+import ../../src/films
 import ./cue_forms { ChangeCueDialog }
+import ./cue_status { CueStatus }
+import ./edit_sections { ApprovedEdit, ProposedEdit }
 import ./layout { Shell }
-import ./next_card { NextCard }
+import ./swaps { Swaps }
 import ./take_forms { LogTakeForm }
 import ./take_log { TakeLog }
 import ./timeline { Timeline }
-import ../../src/films
 
 view CueScreen(film_id: Text, id: Text) at "/films/{film_id}/cues/{id}" in Shell {
   live film = await Server.films.heading(film_id)
   live cue = await Server.cues.one(film_id, id)
   live may_record = @film.allowed.has(:record)
+  live may_approve = @film.allowed.has(:approve)
   var is_changing = false
 
   <title>"{@cue.entry.slate} {@cue.entry.title}"</title>
@@ -27,17 +30,12 @@ view CueScreen(film_id: Text, id: Text) at "/films/{film_id}/cues/{id}" in Shell
       }
     </header>
     <div class="desk">
-      <NextCard to_record={@cue.to_record} take_number={@cue.takes.size + 1}/>
+      <CueStatus cue={@cue} may_approve={@may_approve}/>
       if @may_record {
         <aside><LogTakeForm film_id={film_id} cue={@cue}/></aside>
       }
       <div class="records">
-        <Timeline
-          score={@cue.score}
-          takes={@cue.takes}
-          pieces={@cue.choice.proposed else []}
-          next={@cue.to_record.first()}
-        />
+        <TimelineAndEdits film_id={film_id} cue={@cue} may_approve={@may_approve}/>
         <TakeLog film_id={film_id} cue={@cue} may_record={@may_record}/>
       </div>
     </div>
@@ -45,6 +43,33 @@ view CueScreen(film_id: Text, id: Text) at "/films/{film_id}/cues/{id}" in Shell
       <ChangeCueDialog film_id={film_id} cue={@cue} on.close={@is_changing = false}/>
     }
   </main>
+}
+
+// The timeline draws the approved edit, or else the one that's on offer.
+view TimelineAndEdits(film_id: Text, cue: ShownCue, may_approve: Bool) {
+  var picks: Swaps = Map()
+  live offered = swaps.applied(@picks, cue.choice.proposed else [])
+  live approved = if cue.choice.approval is :given(pieces, _) { some(pieces) } else { none }
+  live is_better = @approved.map(pieces => @offered.size < pieces.size) else true
+
+  <Timeline
+    score={cue.score}
+    takes={cue.takes}
+    pieces={@approved else @offered}
+    next={cue.to_record.first()}
+  />
+  if @approved is some(pieces) {
+    <ApprovedEdit film_id={film_id} cue={cue} pieces={pieces} may_approve={may_approve}/>
+  }
+  if not @offered.is_empty() and @is_better {
+    <ProposedEdit
+      film_id={film_id}
+      cue={cue}
+      pieces={@offered}
+      picks={edit @picks}
+      may_approve={may_approve}
+    />
+  }
 }
 
 fn about(cue: ShownCue) -> Text {

@@ -4,6 +4,7 @@ import editing { Draft }
 import widgets/dialog
 import widgets/toasts
 import ../../share/bar_lists
+import ../../share/edits
 import ../../share/music { Stretch, Take }
 import ../../share/take_entry { TakeEntry }
 import ../../src/cues { ShownCue }
@@ -53,12 +54,27 @@ pub view CorrectTakeDialog(film_id: Text, cue: ShownCue, number: Int, recording:
     >
       <h2>"Correct take {number}"</h2>
       <TakeFields entry={edit @draft} cue={cue}/>
+      if @draft.value() is some(entry) and would_lapse(cue, number, entry) {
+        <p class="alert warning" role="status">
+          "The approved edit uses these bars. If you save this, its approval will lapse."
+        </p>
+      }
       <footer>
         <button type="button" on.click={on.close()}>"Cancel"</button>
         <button class="primary">"Save"</button>
       </footer>
     </form>
   </dialog.AlertDialog>
+}
+
+fn would_lapse(cue: ShownCue, number: Int, entry: TakeEntry) -> Bool {
+  :given(pieces, _) = cue.choice.approval else return false
+  var corrected = copy cue.takes
+  corrected[number - 1] = entry.read(cue.score, corrected[number - 1].logged_at) catch _ {
+    return false
+  }
+
+  not edits.holds(cue.score, corrected, pieces)
 }
 
 view TakeFields(edit entry: Draft<TakeEntry>, cue: ShownCue) {

@@ -12,12 +12,8 @@ LogRow is fields.Fields
 
 pub view TakeLog(film_id: Text, cue: ShownCue, may_record: Bool) {
   var correcting: Int? = none
-  live table = data_table.table(
-    rows_of(cue),
-    row => "{row.number}",
-    columns(may_record),
-    is_paged: false,
-  )
+  live table =
+    data_table.table(rows_of(cue), row => "{row.number}", columns(may_record), is_paged: false)
 
   <section class="take-log">
     <h2>"Take log"</h2>

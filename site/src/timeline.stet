@@ -85,11 +85,11 @@ view EditTrack(pieces: [Piece], length: Bar) {
 view TakeTrack(recording: Take, used: [Piece], length: Bar) {
   <div class="track thin">
     <NamedSpan bars={recording.played} length={length} paint={:clean} meaning="Played"/>
-    for bars in bar_lists.stretches(recording.spoiled) key bars.first {
-      <NamedSpan bars={bars} length={length} paint={:spoiled} meaning="Spoiled"/>
-    }
     for piece in used key piece.bars.first {
       <NamedSpan bars={piece.bars} length={length} paint={:used} meaning="In the edit"/>
+    }
+    for bars in bar_lists.stretches(recording.spoiled) key bars.first {
+      <NamedSpan bars={bars} length={length} paint={:spoiled} meaning="Spoiled"/>
     }
   </div>
 }

@@ -1,0 +1,96 @@
+// A cue's proposed edit and its approved one, with the arranger's buttons.
+import calls
+import widgets/dialog
+import ../../share/edits
+import ../../share/music { Piece }
+import ../../src/approvals
+import ../../src/cues { ShownCue }
+import ./edit_table { EditTable }
+import ./swaps { Swaps }
+import ./wording
+
+// `pieces` is the proposal with her own `picks` in it.
+pub view ProposedEdit(
+  film_id: Text,
+  cue: ShownCue,
+  pieces: List<Piece>,
+  edit picks: Swaps,
+  may_approve: Bool,
+) {
+  live is_replacement = cue.choice.approval is :given(_, _)
+  live is_good = edits.holds(cue.score, cue.takes, pieces)
+  live decision = calls.deciding_on(cue.choice)
+
+  <section class="proposed">
+    <header class="row">
+      <h2>
+        "{if @is_replacement { "Shorter edit" } else { "Proposed edit" }}, with {wording.joins(pieces)}"
+      </h2>
+      if may_approve {
+        <button
+          class="primary end"
+          disabled={not @is_good}
+          on.click={await Server.approvals.approve(film_id, cue.id, @decision.seen, pieces)}
+        >
+          if @is_replacement { "Approve this instead" } else { "Approve this edit" }
+        </button>
+      }
+    </header>
+    if not @is_good {
+      <p class="alert warning" role="alert">
+        "A take that you picked is no longer clean there. Pick another."
+      </p>
+    }
+    <EditTable label="Proposed edit" pieces={pieces} takes={cue.takes}>
+      view source(position, name) {
+        if may_approve
+            and cue.choice.proposed?.get(position) is some(proposed)
+            and pieces.get(position) is some(piece) {
+          <TakeChoice cue={cue} piece={piece} on.pick={@picks[proposed] = value}/>
+        } else {
+          <strong>{name}</strong>
+        }
+      }
+    </EditTable>
+  </section>
+}
+
+view TakeChoice(cue: ShownCue, piece: Piece, on.pick: Int) {
+  live numbers = swaps.candidates(cue.score, cue.takes, piece)
+
+  if @numbers == [piece.take_number] {
+    <strong>"Take {piece.take_number}"</strong>
+  } else {
+    <select
+      aria-label="Take from bar {piece.bars.first}"
+      value={piece.take_number}
+      on.change={on.pick(value)}
+    >
+      if not @numbers.has(piece.take_number) {
+        <option value={piece.take_number}>"Take {piece.take_number} ✕"</option>
+      }
+      for number in @numbers { <option value={number}>"Take {number}"</option> }
+    </select>
+  }
+}
+
+pub view ApprovedEdit(film_id: Text, cue: ShownCue, pieces: [Piece], may_approve: Bool) {
+  live decision = calls.deciding_on(cue.choice)
+
+  fn withdraw() {
+    detail = "The edit will wait for you to approve it again."
+    if await dialog.confirm("Withdraw your approval?", detail, "Withdraw") {
+      await Server.approvals.withdraw(film_id, cue.id, @decision.seen)
+    }
+  }
+
+  <section class="approved">
+    <header class="row">
+      <h2>"Approved edit, with {wording.joins(pieces)}"</h2>
+      if may_approve {
+        <button class="end" on.click={await withdraw()}>"Withdraw approval"</button>
+      }
+    </header>
+    <EditTable label="Approved edit" pieces={pieces} takes={cue.takes}/>
+  </section>
+}

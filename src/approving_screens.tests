@@ -1,0 +1,111 @@
+// What the arranger does on a cue's screen, and what everyone else sees of it.
+import test_tabs { BrowserTab, css }
+import server/scenarios { becomes_true, wait }
+import ../share/music { piece }
+import ./main { play }
+import ./sessions { covered_session, session }
+
+with scenarios
+
+fn rows(tab: BrowserTab, section: Str) -> List<Text> {
+  tab.texts(css(".{section} tbody tr:has(td + td)"))
+}
+
+fn verdict(tab: BrowserTab) -> List<Text> { tab.texts(css(".verdict strong, .call")) }
+
+test "the arranger approves, the engineer spoils a bar, and both see it lapse" with test_tabs {
+  play(() => {
+    today = covered_session()
+    (desk, booth) = (today.ada.open_tab(today.address()), today.eli.open_tab(today.address()))
+    the_edit: List<Text> = ["1–16 Take 1 Join before bar 17", "17–32 Take 2 End"]
+    expect verdict(booth) == ["Covered"] and rows(booth, "proposed") == the_edit
+    expect booth.is_visible("Proposed edit, with 1 join")
+      and not booth.is_visible("Approve this edit")
+
+    desk.click("Approve this edit")
+    expect becomes_true(5s, () => verdict(booth) == ["Approved"])
+    expect rows(booth, "approved") == the_edit and booth.count(css(".proposed")) == 0
+    expect not booth.is_visible("Withdraw approval")
+
+    booth.click("Correct take 2")
+    booth.click(css("dialog button", text: "16"))
+    expect booth.count(css("dialog .alert")) == 0
+    booth.click(css("dialog button", text: "18"))
+    expect booth.has_text(css("dialog .alert"), "its approval will lapse")
+    booth.click("Save")
+    expect becomes_true(5s, () => verdict(desk) == ["Take 3, bars 17–24"])
+    expect desk.has_text(css(".lapse"), "when bar 18 of take 2 was marked as spoiled.")
+    expect desk.count(css(".approved, .proposed")) == 0
+  })
+}
+
+test "she picks an earlier take, approves it, and withdraws her approval" with test_tabs {
+  play(() => {
+    today = session()
+    for spoiled in ["", "4", ""] { today.record(1, 32, spoiled) }
+    desk = today.ada.open_tab(today.address())
+    expect desk.value("Take from bar 1") == "3" and desk.count(css(".proposed option")) == 2
+    desk.type("Take from bar 1", "Take 1")
+    desk.click("Approve this edit")
+    expect rows(desk, "approved") == ["1–32 Take 1 End"]
+      and desk.is_visible("Approved edit, with no joins")
+    expect desk.texts(css(".span.piece")) == ["T1"]
+
+    desk.click("Withdraw approval")
+    desk.click("Withdraw")
+    expect verdict(desk) == ["Covered"] and today.approval() is :not_given
+  })
+}
+
+test "if the take that she picked is spoiled, she has to pick again" with test_tabs {
+  play(() => {
+    today = session()
+    for _ in 0..2 { today.record(1, 32) }
+    desk = today.ada.open_tab(today.address())
+    desk.type("Take from bar 1", "Take 1")
+    today.correct(1, 1, 32, "9")
+    expect becomes_true(5s, () => desk.is_disabled("Approve this edit"))
+    expect desk.has_text(css(".proposed .alert"), "no longer clean")
+    desk.type("Take from bar 1", "Take 2")
+    desk.click("Approve this edit")
+    expect today.approval() is :given(pieces, _) and pieces == [piece(2, 1, 32)]
+  })
+}
+
+test "a shorter edit is offered beside the approved one" with test_tabs {
+  play(() => {
+    today = covered_session()
+    today.approve()
+    today.record(1, 32)
+    desk = today.ada.open_tab(today.address())
+    expect desk.texts(css(".span.piece")) == ["T1", "T2"] and rows(desk, "approved").size == 2
+    expect desk.is_visible("Shorter edit, with no joins")
+    desk.click("Approve this instead")
+    expect rows(desk, "approved") == ["1–32 Take 3 End"] and desk.count(css(".proposed")) == 0
+  })
+}
+
+test "an edit that changed as she watched isn't approved by her next press" with test_tabs {
+  play(() => {
+    today = covered_session()
+    desk = today.ada.open_tab(today.address())
+    today.record(17, 32)
+    expect becomes_true(5s, () => desk.texts(css(".span.piece")) == ["T1", "T3"])
+    desk.click("Approve this edit")
+    expect today.approval() is :not_given and desk.has_text(css("body"), "has changed")
+    desk.click("Approve this edit")
+    expect verdict(desk) == ["Approved"]
+  })
+}
+
+test "an approval that's overtaken by a spoiled bar is refused in words" with test_tabs {
+  play(() => {
+    today = covered_session()
+    desk = today.ada.open_tab(today.address())
+    desk.set_network(:late_request(2s))
+    desk.click("Approve this edit")
+    today.correct(1, 1, 32, "2, 20")
+    wait(10s)
+    expect today.approval() is :not_given and desk.has_text(css("body"), "Have another look.")
+  })
+}
