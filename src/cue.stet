@@ -24,6 +24,7 @@ pub data Cue {
   slate: Slate,
   title: Title,
   score: Score,
+  is_cut: Bool = false,  // A cue that's cut from the film keeps its takes, but isn't asked for.
   takes: List<Take> = [],
   approval: Approval = :not_given,
 } where takes.all(recording => recording.played.last <= score.bars)

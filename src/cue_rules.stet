@@ -9,7 +9,8 @@ pub fn only_arranger_writes(was: Cue?, now: Cue?, part: Part?) -> Bool {
   part == :arranger
     or (earlier.slate == later.slate
       and earlier.title == later.title
-      and earlier.score == later.score)
+      and earlier.score == later.score
+      and earlier.is_cut == later.is_cut)
 }
 
 pub fn only_engineer_records(was: Cue?, now: Cue?, part: Part?) -> Bool {

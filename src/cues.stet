@@ -13,7 +13,13 @@ import ./state { State, Title }
 const max_cues = 300
 
 // What the arranger fills in. `join_points` is a list such as "9, 17, 25".
-pub data CueEntry { slate: Slate, title: Title, bars: Bar, join_points: BarList = "" }
+pub data CueEntry {
+  slate: Slate,
+  title: Title,
+  bars: Bar,
+  join_points: BarList = "",
+  is_cut: Bool = false,
+}
 
 // What the arranger decides on. `proposed` is none until the cue is covered.
 pub data Choice { proposed: List<Piece>?, approval: Approval }
@@ -29,7 +35,13 @@ pub data ShownCue {
 
 fn entry_of(saved: Cue) -> CueEntry {
   join_points = bar_lists.write(saved.score.join_points)
-  CueEntry { slate: saved.slate, title: saved.title, bars: saved.score.bars, join_points }
+  CueEntry {
+    slate: saved.slate,
+    title: saved.title,
+    bars: saved.score.bars,
+    join_points,
+    is_cut: saved.is_cut,
+  }
 }
 
 fn shown(id: Str, saved: Cue) -> ShownCue {
@@ -51,10 +63,6 @@ export query one(user: User, db: State, film_id: Text, id: Text) -> ShownCue {
   shown(id, access.cue(db, access.viewer(db, user, film_id), id))
 }
 
-export query list(user: User, db: State, film_id: Text) -> List<ShownCue> {
-  access.cues(db, access.viewer(db, user, film_id)).map(((id, saved)) => shown(id, saved))
-}
-
 // Returns the new cue's id.
 export mutation add(
   user: User,
@@ -70,7 +78,13 @@ export mutation add(
 
   id = tx.new_id()
   check_slate_is_free(db, viewer, id, entry.slate)
-  added = Cue { slate: entry.slate, title: entry.title, score: read_score(entry) }
+  added = Cue {
+    slate: entry.slate,
+    title: entry.title,
+    score: read_score(entry),
+    is_cut: entry.is_cut,
+  }
+
   db.add_cue(film_id, id, added)
   id
 }
@@ -92,7 +106,14 @@ export mutation change(
     fail calls.invalid("A take has already played up to bar {reached}.", field: "bars")
   }
 
-  changed = Cue { ..saved, slate: entry.slate, title: entry.title, score: read_score(entry) }
+  changed = Cue {
+    ..saved,
+    slate: entry.slate,
+    title: entry.title,
+    score: read_score(entry),
+    is_cut: entry.is_cut,
+  }
+
   db.save_cue(film_id, id, changed, tx.now)
   entry_of(changed)
 }

@@ -5,7 +5,14 @@ import server/private_rows { Private }
 import ./access { Action }
 import ./state { Film, Part, State, Title }
 
-pub data ListedFilm { key id: Text, title: Text, my_part: Part }
+// The counts leave out cues that have been cut.
+pub data ListedFilm {
+  key id: Text,
+  title: Text,
+  my_part: Part,
+  cue_count: Int,
+  approved_count: Int,
+}
 
 // What each of a film's screens needs to know about it.
 pub data Heading { id: Text, title: Title, my_part: Part, allowed: List<Action> }
@@ -20,7 +27,14 @@ export query heading(user: User, db: State, film_id: Text) -> Heading {
 export query mine(user: User, db: State) -> List<ListedFilm> {
   access.film_ids(db, user).reversed().map(id => {
     viewer = access.viewer(db, user, id)
-    ListedFilm { id, title: access.film(db, viewer).title, my_part: viewer.part }
+    cues = access.cues(db, viewer).map(((_, saved)) => saved).filter(saved => not saved.is_cut)
+    ListedFilm {
+      id,
+      title: access.film(db, viewer).title,
+      my_part: viewer.part,
+      cue_count: cues.size,
+      approved_count: cues.count(saved => saved.approval is :given(_, _)),
+    }
   })
 }
 

@@ -8,6 +8,7 @@ import ./crew
 import ./cues
 import ./films
 import ./people
+import ./progress
 import ./reset
 import ./state { database }
 import ./takes
@@ -27,6 +28,7 @@ pub fn add(edit router: backend.Router) {
   cues.add_routes(edit router)
   films.add_routes(edit router)
   people.add_routes(edit router)
+  progress.add_routes(edit router)
   reset.add_routes(edit router)
   takes.add_routes(edit router)
   backend.add_sign_out(edit router, database)

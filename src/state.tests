@@ -92,6 +92,7 @@ test "only the arranger adds, changes or deletes a cue" {
   expect may_save(user_id, Cue { ..sample_cue(), score: score_of(16, [5, 9]) }) == is_arranger
   expect may_save(user_id, Cue { ..sample_cue(), slate: "1M2" }) == is_arranger
   expect may_save(user_id, Cue { ..sample_cue(), title: "Chase" }) == is_arranger
+  expect may_save(user_id, Cue { ..sample_cue(), is_cut: true }) == is_arranger
   expect is_allowed(user_id, db => db.cues.remove(("f", "unplayed"))) == is_arranger
   expect is_allowed(user_id, db => db.cues.put(("f", "d"), Private("f", new_cue()))) == is_arranger
 }

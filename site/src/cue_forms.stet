@@ -54,6 +54,10 @@ pub view ChangeCueDialog(film_id: Text, cue: ShownCue, on.close) {
     >
       <h2>"Change {cue.entry.slate}"</h2>
       <CueFields entry={edit @draft}/>
+      <label>
+        <input type="checkbox" checked={edit @draft.is_cut}/>
+        "Cut from the film, so the orchestra isn't asked for it"
+      </label>
       <footer>
         if cue.takes.is_empty() {
           <button type="button" class="ghost danger aside" on.click={await delete()}>

@@ -12,7 +12,11 @@ pub view CueStatus(cue: ShownCue, may_approve: Bool) {
         "The approval lapsed on {locale.date_time(at)}, when {explain(cause)}."
       </p>
     }
-    if cue.choice.approval is :given(_, at) {
+    if cue.entry.is_cut {
+      <p class="alert">
+        "This cue has been cut from the film, so the orchestra isn't asked for it."
+      </p>
+    } else if cue.choice.approval is :given(_, at) {
       <Verdict title="Approved" class="verdict card done">
         "The arranger approved the edit on {locale.date_time(at)}."
       </Verdict>

@@ -1,20 +1,28 @@
-// A film's cues.
+// A film's cues, and how far each has got.
 import icons { Icon }
-import ../../src/cues { ShownCue }
+import ../../src/films
+import ../../src/progress { ListedCue }
 import ./cue_forms { NewCueDialog }
+import ./cue_list { CueList }
 import ./film_header { FilmHeader }
 import ./layout { Shell }
-import ../../src/films
+import ./next_card { NextCard }
 
 view FilmScreen(film_id: Text) at "/films/{film_id}" in Shell {
   live film = await Server.films.heading(film_id)
-  live all_cues = await Server.cues.list(film_id)
+  live so_far = await Server.progress.of_film(film_id)
   live may_arrange = @film.allowed.has(:arrange)
   var is_adding = false
 
   <title>{@film.title}</title>
   <main class="flow">
     <FilmHeader film={@film} current={:cues}/>
+    if not @so_far.cues.is_empty() {
+      <div class="summary">
+        if @so_far.up_next is some(cue) { <UpNext film_id={film_id} cue={cue}/> }
+        <Totals cues={@so_far.cues}/>
+      </div>
+    }
     <header>
       <h2>"Cues"</h2>
       if @may_arrange {
@@ -23,24 +31,46 @@ view FilmScreen(film_id: Text) at "/films/{film_id}" in Shell {
         </button>
       }
     </header>
-    if @all_cues.is_empty() {
+    if not @so_far.cues.is_empty() {
+      <CueList film_id={film_id} cues={@so_far.cues}/>
+    } else if @may_arrange {
       <p class="empty">
-        if @may_arrange {
-          "List the first cue, with its length and the places where it can be joined."
-        } else {
-          "The arranger hasn't listed any cues yet."
-        }
+        "List the first cue, with its length and the places where it can be joined."
       </p>
+    } else {
+      <p class="empty">"The arranger hasn't listed any cues yet."</p>
     }
-    <ul class="list">
-      for cue in @all_cues { <li><CueRow film_id={film_id} cue={cue}/></li> }
-    </ul>
     if @is_adding {
       <NewCueDialog film_id={film_id} on.close={@is_adding = false}/>
     }
   </main>
 }
 
-view CueRow(film_id: Text, cue: ShownCue) {
-  <a href="/films/{film_id}/cues/{cue.id}">"{cue.entry.slate} {cue.entry.title}"</a>
+view UpNext(film_id: Text, cue: ListedCue) {
+  <NextCard to_record={cue.to_record} take_number={cue.take_count + 1}>
+    <a class="up-next" href="/films/{film_id}/cues/{cue.id}" aria-label="Go to {cue.slate}">
+      "{cue.slate} {cue.title}"
+    </a>
+  </NextCard>
+}
+
+// Cues that have been cut don't count.
+view Totals(cues: [ListedCue]) {
+  live kept = cues.filter(cue => cue.status != :cut)
+  live bars_left = @kept.sum(cue => cue.to_record.sum(gap => gap.bar_count()))
+
+  <dl class="stats">
+    <div>
+      <dt>"Bars to record"</dt>
+      <dd>"{@bars_left} " <small>"of {@kept.sum(cue => Int(cue.bars))}"</small></dd>
+    </div>
+    <div>
+      <dt>"Edits to approve"</dt>
+      <dd>"{@kept.count(cue => cue.status is :to_approve)}"</dd>
+    </div>
+    <div>
+      <dt>"Cues approved"</dt>
+      <dd>"{@kept.count(cue => cue.status is :approved)} " <small>"of {@kept.size}"</small></dd>
+    </div>
+  </dl>
 }

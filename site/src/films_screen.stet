@@ -55,6 +55,18 @@ view FilmCard(film: ListedFilm) {
       <h2><a href="/films/{film.id}">{film.title}</a></h2>
       <span class="badge end">{wording.part_name(film.my_part)}</span>
     </div>
+    <progress
+      aria-label="Cues approved"
+      value={film.approved_count}
+      max={max(film.cue_count, 1)}
+    ></progress>
+    <p class="muted">
+      if film.cue_count == 0 {
+        "No cues yet"
+      } else {
+        "{film.approved_count} of {film.cue_count.with_noun("cue", "cues")} approved"
+      }
+    </p>
   </li>
 }
 

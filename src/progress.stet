@@ -1,0 +1,68 @@
+// How far a film's recording has got, and which cue the orchestra should turn to.
+import server/backend { User }
+import ../share/coverage { Run }
+import ../share/music { Bar, Stretch }
+import ./access
+import ./cue { Cue }
+import ./state { State }
+
+pub type Status = to_record | to_approve | approved | cut
+
+pub data ListedCue {
+  key id: Text,
+  slate: Text,
+  title: Text,
+  bars: Bar,
+  status: Status,
+  has_lapsed: Bool,
+  take_count: Int,
+  last_played_at: Moment?,
+  runs: List<Run>,
+  to_record: List<Stretch>,
+}
+
+// `up_next` is none when there's nothing left to record.
+pub data Progress { cues: List<ListedCue>, up_next: ListedCue? }
+
+export query of_film(user: User, db: State, film_id: Text) -> Progress {
+  viewer = access.viewer(db, user, film_id)
+  cues = access.cues(db, viewer).map(((id, saved)) => listed(id, saved))
+  Progress { up_next: up_next(cues), cues }
+}
+
+fn listed(id: Str, saved: Cue) -> ListedCue {
+  to_record = coverage.gaps(saved.score, saved.takes)
+  ListedCue {
+    id,
+    slate: saved.slate,
+    title: saved.title,
+    bars: saved.score.bars,
+    status: status_of(saved.is_cut, saved.approval is :given(_, _), to_record.is_empty()),
+    has_lapsed: saved.approval is :lapsed(_, _),
+    take_count: saved.takes.size,
+    last_played_at: saved.takes.last()?.logged_at,
+    runs: coverage.runs(saved.score, saved.takes),
+    to_record,
+  }
+}
+
+table status_of(is_cut: Bool, is_approved: Bool, is_covered: Bool) -> Status {
+  true  | _     | _     => :cut
+  false | true  | _     => :approved
+  false | false | true  => :to_approve
+  false | false | false => :to_record
+}
+
+// The orchestra finishes the cue that's on its stands before it turns to the first unfinished one.
+fn up_next(cues: [ListedCue]) -> ListedCue? {
+  claim (result is none) == (every cue in cues { cue.status != :to_record })
+  claim if result is some(cue) { cue.status == :to_record }
+
+  played = cues.filter(cue => cue.last_played_at is not none)
+  if played.max_by(cue => cue.last_played_at else never) is some(latest)
+      and latest.status is :to_record {
+    return latest
+  }
+
+  cues.first_where(cue => cue.status is :to_record)
+}

@@ -1,0 +1,75 @@
+import test_tabs { BrowserTab, css }
+import server/scenarios { becomes_true, wait }
+import ./cues { CueEntry, add_cue }
+import ./main { play }
+import ./sessions { Session, covered_session, session }
+
+with scenarios
+
+// Lists another cue of 32 bars, and returns the same session with that cue on the stands.
+pub fn turn_to(today: Session, slate: cue.Slate, title: state.Title) -> Session {
+  wait(1m)
+  Session { ..today, cue: add_cue(today.ada, today.film, slate, title) }
+}
+
+pub fn slate_up_next(today: Session) -> Text? {
+  today.lou.send(Server.progress.of_film(today.film)).up_next?.slate
+}
+
+fn figures(tab: BrowserTab) -> List<Text> { tab.texts(css(".stats dd")) }
+
+test "the orchestra finishes the cue that it's on, and then turns to the first unfinished one" {
+  play(() => {
+    first = session()
+    (second, third) = (turn_to(first, "1M2", "Chase"), turn_to(first, "1M3", "Dawn"))
+    expect slate_up_next(first) == "1M1"
+    second.record(1, 8)
+    third.record(1, 16)
+    expect slate_up_next(first) == "1M3"
+    third.record(17, 32)
+    expect slate_up_next(first) == "1M1"
+    first.record(1, 32)
+    second.record(9, 32)
+    expect slate_up_next(first) is none
+    third.correct(2, 17, 32, "18")
+    expect slate_up_next(first) == "1M3"
+  })
+}
+
+test "the film's screen adds up its cues, and leaves out one that's cut" with test_tabs {
+  play(() => {
+    approved = covered_session()
+    approved.approve()
+    turn_to(approved, "1M2", "Chase").record(1, 32)
+    lapsed = turn_to(approved, "1M3", "Dawn")
+    lapsed.record(1, 32)
+    lapsed.approve()
+    lapsed.correct(1, 1, 32, "1")
+    _ = turn_to(approved, "1M4", "Pier")
+    begun = turn_to(approved, "1M5", "Finale")
+    begun.record(1, 20, "9")
+
+    tab = approved.lou.open_tab("/films/{approved.film}")
+    expect tab.texts(css(".cue-row")) == [
+      "1M1 Main Title 32 bars, 2 takes Approved",
+      "1M2 Chase 32 bars, 1 take To approve",
+      "1M3 Dawn 32 bars, 1 take Approval lapsed",
+      "1M4 Pier 32 bars, 0 takes Not begun",
+      "1M5 Finale 32 bars, 1 take 24 bars to go",
+    ]
+    expect figures(tab) == ["64 of 160", "1", "1 of 5"]
+    expect tab.texts(css(".up-next, .call")) == ["1M5 Finale", "Take 2, bars 9–32"]
+    expect tab.name_of(css("li:nth-child(3) .covered")) == "Covered: bars 9–32"
+
+    desk = approved.ada.open_tab(begun.address())
+    desk.click("Change cue")
+    desk.click(css("input[type=checkbox]"))
+    desk.click("Save")
+    expect desk.has_text(css(".alert"), "cut from the film") and desk.count(css(".call")) == 0
+    expect becomes_true(5s, () => figures(tab) == ["40 of 128", "1", "1 of 4"])
+    expect tab.texts(css(".up-next, .call")) == ["1M3 Dawn", "Take 2, bars 1–8"]
+
+    tab.visit("/")
+    expect tab.is_visible("1 of 4 cues approved")
+  })
+}
