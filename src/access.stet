@@ -3,6 +3,7 @@
 import calls
 import server/backend { User }
 import server/private_rows { Reader }
+import ../share/running_order
 import ./account
 import ./cue { Cue }
 import ./state { Film, Part, State }
@@ -69,9 +70,11 @@ pub fn cue(db: State, viewer: Viewer, id: Str) -> Cue {
 
 fn no_such_cue() -> calls.CallError { calls.not_found("That cue isn't in this film any more.") }
 
-// Gives each of the film's cues with its id, oldest first.
+// Gives each of the film's cues with its id, in running order.
 pub fn cues(db: State, viewer: Viewer) -> List<(Text, Cue)> {
-  db.cues.all().under(viewer.film_id()).keys().map(key => (key.1, cue(db, viewer, key.1)))
+  var ids = db.cues.all().under(viewer.film_id()).keys().map(key => key.1)
+  running_order.sort(edit ids, film(db, viewer).running_order, id => id)
+  ids.map(id => (id, cue(db, viewer, id)))
 }
 
 // ## Crews

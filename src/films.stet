@@ -2,6 +2,7 @@
 import calls { Edit }
 import server/backend { Tx, User }
 import server/private_rows { Private }
+import ../share/running_order
 import ./access { Action }
 import ./state { Film, Part, State, Title }
 
@@ -51,4 +52,19 @@ export mutation rename(user: User, edit db: State, film_id: Text, title: Edit<Ti
   film.title = title.over(film.title)
   db.films.put(film_id, Private(film_id, film))
   film.title
+}
+
+export mutation move_cue(
+  user: User,
+  edit db: State,
+  edit tx: Tx,
+  film_id: Text,
+  cue_id: Text,
+  before: Text?,
+) {
+  viewer = access.permit(db, user, film_id, :arrange)
+  var ids = access.cues(db, viewer).map(((id, _)) => id)
+  running_order.move(edit ids, cue_id, before)
+  film = Film { ..access.film(db, viewer), running_order: ids, reordered_at: tx.now }
+  db.films.put(film_id, Private(film_id, film))
 }

@@ -27,7 +27,7 @@ pub data Progress { cues: List<ListedCue>, up_next: ListedCue? }
 export query of_film(user: User, db: State, film_id: Text) -> Progress {
   viewer = access.viewer(db, user, film_id)
   cues = access.cues(db, viewer).map(((id, saved)) => listed(id, saved))
-  Progress { up_next: up_next(cues), cues }
+  Progress { up_next: up_next(cues, access.film(db, viewer).reordered_at), cues }
 }
 
 fn listed(id: Str, saved: Cue) -> ListedCue {
@@ -54,11 +54,13 @@ table status_of(is_cut: Bool, is_approved: Bool, is_covered: Bool) -> Status {
 }
 
 // The orchestra finishes the cue that's on its stands before it turns to the first unfinished one.
-fn up_next(cues: [ListedCue]) -> ListedCue? {
+// Reordering the cues is how the arranger moves it on sooner.
+fn up_next(cues: [ListedCue], reordered_at: Moment?) -> ListedCue? {
   claim (result is none) == (every cue in cues { cue.status != :to_record })
   claim if result is some(cue) { cue.status == :to_record }
 
-  played = cues.filter(cue => cue.last_played_at is not none)
+  played =
+    cues.filter(cue => cue.last_played_at is some(at) and at > (reordered_at else Moment.epoch()))
   if played.max_by(cue => cue.last_played_at else never) is some(latest)
       and latest.status is :to_record {
     return latest

@@ -3,6 +3,7 @@ import server/scenarios { becomes_true, wait }
 import ./cues { CueEntry, add_cue }
 import ./main { play }
 import ./sessions { Session, covered_session, session }
+import ./films
 
 with scenarios
 
@@ -71,5 +72,28 @@ test "the film's screen adds up its cues, and leaves out one that's cut" with te
 
     tab.visit("/")
     expect tab.is_visible("1 of 4 cues approved")
+  })
+}
+
+test "the arranger reorders the cues, which moves the orchestra on" with test_tabs {
+  play(() => {
+    first = session()
+    (_, third) = (turn_to(first, "1M2", "Chase"), turn_to(first, "1M3", "Dawn"))
+    first.record(1, 8)
+    expect first.eli.send(Server.films.move_cue(first.film, third.cue, first.cue)) fails e
+      and e.kind is :forbidden
+
+    desk = first.ada.open_tab("/films/{first.film}")
+    desk.set_network(:late_request(2s))
+    desk.press_in(css("li:nth-child(3) button"), "space")
+    for key in ["up", "up", "space"] { desk.press(key) }
+    expect desk.texts(css(".cue-row .slate")) == ["1M3", "1M1", "1M2"]
+    expect becomes_true(10s, () => desk.is_visible("Go to 1M3"))
+
+    _ = turn_to(first, "1M4", "Pier")
+    expect first.lou.open_tab("/films/{first.film}").texts(css(".cue-row .slate"))
+      == ["1M3", "1M1", "1M2", "1M4"]
+    first.record(9, 16)
+    expect slate_up_next(first) == "1M1"
   })
 }

@@ -19,7 +19,8 @@ pub type Title = Text
 // What someone does on one film.
 pub type Part = arranger | engineer | listener
 
-pub data Film { title: Title }
+// `running_order` has the cues' ids as the arranger last ordered them. Newer cues come after those.
+pub data Film { title: Title, running_order: List<Text> = [], reordered_at: Moment? = none }
 
 // An unreleased film is confidential, so its rows are private. Their owner is the film's id.
 pub type State {

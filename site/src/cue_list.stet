@@ -1,4 +1,7 @@
 // A row for each of a film's cues, with its coverage.
+import extra/sortable { Sortable }
+import ../../share/running_order
+import ../../src/films
 import ../../src/progress { ListedCue }
 import ./spans { CoverageTrack }
 
@@ -8,10 +11,35 @@ pub view CueList(film_id: Text, cues: [ListedCue]) {
   </ul>
 }
 
+// The arranger's list, which she can drag into another order. A move shows before it's saved.
+pub view SortableCueList(film_id: Text, cues: [ListedCue]) {
+  live in_order = {
+    var ids = cues.map(cue => cue.id), sorted: List<ListedCue> = cues
+    for call in Server.films.move_cue.pending {
+      running_order.move(edit ids, call.args.cue_id, call.args.before)
+    }
+
+    running_order.sort(edit sorted, ids, cue => cue.id)
+    sorted
+  }
+
+  <Sortable
+    class="cues"
+    label="Cues"
+    items={@in_order}
+    id={cue => cue.id}
+    name={cue => cue.slate}
+    by_handle_only={true}
+    on.move={Server.films.move_cue(film_id, value.id, value.before)}
+  >
+    view row(cue) { <CueRow film_id={film_id} cue={cue}/> }
+  </Sortable>
+}
+
 view CueRow(film_id: Text, cue: ListedCue) {
   <div class="cue-row" class.cut={cue.status is :cut}>
     <div class="cue-name">
-      <a href="/films/{film_id}/cues/{cue.id}" draggable="false">
+      <a href="/films/{film_id}/cues/{cue.id}">
         <span class="slate">{cue.slate}</span> " {cue.title}"
       </a>
       <small class="muted">

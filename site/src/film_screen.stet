@@ -3,7 +3,7 @@ import icons { Icon }
 import ../../src/films
 import ../../src/progress { ListedCue }
 import ./cue_forms { NewCueDialog }
-import ./cue_list { CueList }
+import ./cue_list { CueList, SortableCueList }
 import ./film_header { FilmHeader }
 import ./layout { Shell }
 import ./next_card { NextCard }
@@ -24,14 +24,16 @@ view FilmScreen(film_id: Text) at "/films/{film_id}" in Shell {
       </div>
     }
     <header>
-      <h2>"Cues"</h2>
+      <h2>"Cues, in running order"</h2>
       if @may_arrange {
         <button class="primary" on.click={@is_adding = true}>
           <Icon name={icons.plus}/>"Add a cue"
         </button>
       }
     </header>
-    if not @so_far.cues.is_empty() {
+    if @may_arrange and @so_far.cues.size > 1 {
+      <SortableCueList film_id={film_id} cues={@so_far.cues}/>
+    } else if not @so_far.cues.is_empty() {
       <CueList film_id={film_id} cues={@so_far.cues}/>
     } else if @may_arrange {
       <p class="empty">
