@@ -97,3 +97,24 @@ test "the arranger reorders the cues, which moves the orchestra on" with test_ta
     expect slate_up_next(first) == "1M1"
   })
 }
+
+test "the studio display follows the session from cue to cue" with test_tabs {
+  play(() => {
+    first = session()
+    second = turn_to(first, "1M2", "Chase")
+    first.rescore(32, "2-32")
+    display = first.lou.open_tab("/films/{first.film}")
+    display.click("Studio display")
+    expect board(display) == ["1M1 Main Title", "Take 1", "bars 1–32"]
+
+    first.record(1, 32, "3, 5-6, 9, 11, 13, 32")
+    later = "Then bars 5–6, bar 9, bar 11, and 2 more."
+    expect becomes_true(5s, () => board(display) == ["1M1 Main Title", "Take 2", "bar 3", later])
+    first.record(1, 32)
+    expect becomes_true(5s, () => board(display) == ["1M2 Chase", "Take 1", "bars 1–32"])
+    second.record(1, 32)
+    expect becomes_true(5s, () => display.is_visible("Every cue is covered"))
+  })
+}
+
+fn board(display: BrowserTab) -> List<Text> { display.texts(css(".board > :is(h1, p)")) }

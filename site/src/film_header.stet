@@ -17,6 +17,7 @@ pub view FilmHeader(film: Heading, current: Section) {
       <a href="/films/{film.id}/crew" aria-current={if current is :crew { "page" }}>
         "Crew"
       </a>
+      <a href="/films/{film.id}/stand">"Studio display"</a>
     </nav>
   </header>
 }

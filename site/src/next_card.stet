@@ -12,7 +12,15 @@ pub view NextCard(to_record: [Stretch], take_number: Int, children: view()) {
     children()
     <p class="call">"Take {take_number}, {bar_lists.named(next)}"</p>
     if to_record.size > 1 {
-      <p class="later">"Then {locale.list(to_record[1..].map(bar_lists.named))}."</p>
+      <p class="later">{afterward(to_record)}</p>
     }
   </div>
+}
+
+// Names the few stretches that follow the first.
+pub fn afterward(to_record: [Stretch]) -> Text {
+  named = min(to_record.size, 4)
+  var parts = to_record[1..named].map(bar_lists.named)
+  if to_record.size > named { parts.push("{to_record.size - named} more") }
+  "Then {locale.list(parts)}."
 }

@@ -1,0 +1,39 @@
+// A display for the studio floor, which can be read from the back desks. It follows the session.
+import ../../share/bar_lists
+import ../../src/films
+import ../../src/progress { ListedCue }
+import ./layout { Layout }
+import ./next_card
+import ./spans { CoverageTrack }
+
+view StandScreen(film_id: Text) at "/films/{film_id}/stand" in Layout {
+  live film = await Server.films.heading(film_id)
+  live so_far = await Server.progress.of_film(film_id)
+
+  task live { await Server.follow_changes() }
+
+  <title>"On the stand: {@film.title}"</title>
+  <main class="stand dark">
+    <a href="/films/{film_id}">"← {@film.title}"</a>
+    <div class="board" role="status">
+      if @so_far.up_next is some(cue) {
+        <Call cue={cue}/>
+      } else if @so_far.cues.all(cue => cue.status is :cut) {
+        <h1>"No cues yet"</h1>
+      } else {
+        <h1>"Every cue is covered"</h1>
+        <p class="then">"Thank you, everyone."</p>
+      }
+    </div>
+  </main>
+}
+
+view Call(cue: ListedCue) {
+  next = cue.to_record.first() else return
+
+  <h1><span class="slate">{cue.slate}</span> " {cue.title}"</h1>
+  <p class="take">"Take {cue.take_count + 1}"</p>
+  <p class="bars">{bar_lists.named(next)}</p>
+  <CoverageTrack runs={cue.runs} length={cue.bars}/>
+  if cue.to_record.size > 1 { <p class="then">{next_card.afterward(cue.to_record)}</p> }
+}
