@@ -1,10 +1,38 @@
 // The arranger's approval of a cue's edit.
 import calls { Seen }
 import server/backend { Tx, User }
-import ../share/music { Piece }
+import ../share/music { Piece, Take }
 import ./access
+import ./cue { Cue }
 import ./cues { Choice }
 import ./state { State }
+
+pub data ApprovedCue {
+  key id: Text,
+  slate: Text,
+  title: Text,
+  pieces: List<Piece>,
+  takes: List<Take>,
+  approved_at: Moment,
+}
+
+// `waiting` has the slates of the other cues. Those that have been cut are in neither list.
+pub data Sheet { approved: List<ApprovedCue> = [], waiting: List<Text> = [] }
+
+export query sheet(user: User, db: State, film_id: Text) -> Sheet {
+  var found = Sheet {}
+  for (id, saved) in access.cues(db, access.viewer(db, user, film_id)) {
+    if saved.is_cut { continue }
+    if saved.approval is :given(pieces, approved_at) {
+      Cue { slate, title, takes, .. } = saved
+      found.approved.push(ApprovedCue { id, slate, title, pieces, takes, approved_at })
+    } else {
+      found.waiting.push(saved.slate)
+    }
+  }
+
+  found
+}
 
 // She may have swapped in other takes than the proposed ones, so the page sends the pieces that are
 // on her screen, and only those can be saved.

@@ -3,6 +3,7 @@ import test_tabs { BrowserTab, css }
 import server/scenarios { becomes_true, wait }
 import ../share/music { piece }
 import ./main { play }
+import ./progress { turn_to }
 import ./sessions { covered_session, session }
 
 with scenarios
@@ -107,5 +108,28 @@ test "an approval that's overtaken by a spoiled bar is refused in words" with te
     today.correct(1, 1, 32, "2, 20")
     wait(10s)
     expect today.approval() is :not_given and desk.has_text(css("body"), "Have another look.")
+  })
+}
+
+test "the edit sheet has the edits as they were approved, and only while that stands"
+    with test_tabs {
+  play(() => {
+    first = covered_session()
+    tab = first.lou.open_tab("/films/{first.film}/edits")
+    expect tab.has_text(css(".empty"), "once the arranger has approved it")
+
+    first.approve()
+    first.record(1, 32)
+    (second, third) = (turn_to(first, "1M2", "Chase"), turn_to(first, "1M3", "Dawn"))
+    for today in [copy second, third] { today.record(1, 32) }
+    second.approve()
+    expect becomes_true(5s, () => tab.texts(css(".entry h2")) == ["1M1 Main Title", "1M2 Chase"])
+    expect rows(tab, "entry")
+      == ["1–16 Take 1 Join before bar 17", "17–32 Take 2 End", "1–32 Take 1 End"]
+    expect tab.is_visible("Not approved yet: 1M3.")
+
+    first.correct(2, 9, 32, "17")
+    expect becomes_true(5s, () => tab.is_visible("Not approved yet: 1M1 and 1M3."))
+    expect rows(tab, "entry") == ["1–32 Take 1 End"]
   })
 }

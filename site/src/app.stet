@@ -6,6 +6,7 @@ import ./layout { Plain }
 import ./account_screen
 import ./crew_screen
 import ./cue_screen
+import ./edit_sheet_screen
 import ./film_screen
 import ./films_screen
 import ./people_screen

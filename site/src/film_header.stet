@@ -2,7 +2,7 @@
 import ../../src/films { Heading }
 import ./wording
 
-pub type Section = cues | crew
+pub type Section = cues | edits | crew
 
 pub view FilmHeader(film: Heading, current: Section) {
   <header class="film-header">
@@ -13,6 +13,9 @@ pub view FilmHeader(film: Heading, current: Section) {
     <nav aria-label="This film">
       <a href="/films/{film.id}" aria-current={if current is :cues { "page" }}>
         "Cues"
+      </a>
+      <a href="/films/{film.id}/edits" aria-current={if current is :edits { "page" }}>
+        "Edit sheet"
       </a>
       <a href="/films/{film.id}/crew" aria-current={if current is :crew { "page" }}>
         "Crew"
