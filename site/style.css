@@ -15,7 +15,14 @@
 h1 { overflow-wrap: anywhere }
 hgroup > h1:has(.slate) { margin-block: 0.5rem 0.4rem }
 form { container-type: inline-size }
-dialog.roomy { width: min(44rem, 100% - 1.5rem); max-width: none }
+
+/* It hangs from the top, so that the bars don't move from under the pointer when it grows. */
+dialog.roomy { width: min(44rem, 100% - 1.5rem); max-width: none; max-height: 90dvh; margin-top: 5dvh }
+
+.alert { max-width: none }
+.flow > section { border-top: 1px solid var(--border); padding-top: 1.25rem }
+.visitor { padding-block: 12vh 2rem }
+.crew > li { gap: 0.75rem }
 
 .slate {
   padding: 0.12em 0.45em;
@@ -48,3 +55,13 @@ fieldset[name=code] { display: contents }
 /* The box that a cue's bars are drawn along. Music runs left to right in every language. */
 .track { position: relative; height: 1.6rem; direction: ltr }
 .track.thin { height: 1rem }
+
+.legend {
+  display: flex;
+  flex-wrap: wrap;
+  gap: 0.3rem 1rem;
+  padding: 0;
+  color: var(--muted-foreground);
+  font-size: 0.78rem;
+  list-style: none;
+}

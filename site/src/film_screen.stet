@@ -7,6 +7,7 @@ import ./cue_list { CueList, SortableCueList }
 import ./film_header { FilmHeader }
 import ./layout { Shell }
 import ./next_card { NextCard }
+import ./spans { CoverageSwatches }
 
 view FilmScreen(film_id: Text) at "/films/{film_id}" in Shell {
   live film = await Server.films.heading(film_id)
@@ -41,6 +42,9 @@ view FilmScreen(film_id: Text) at "/films/{film_id}" in Shell {
       </p>
     } else {
       <p class="empty">"The arranger hasn't listed any cues yet."</p>
+    }
+    if not @so_far.cues.is_empty() {
+      <ul class="legend" aria-label="Legend"><CoverageSwatches/></ul>
     }
     if @is_adding {
       <NewCueDialog film_id={film_id} on.close={@is_adding = false}/>

@@ -23,7 +23,7 @@ pub view Layout(children: view()) {
 }
 
 // Goes around the screens that a visitor can see.
-pub view Plain(children: view()) in Layout { <main class="flow narrow">children()</main> }
+pub view Plain(children: view()) in Layout { <main class="flow narrow visitor">children()</main> }
 
 // Goes around the screens that need an account.
 pub view Shell(children: view()) in Layout {

@@ -27,6 +27,7 @@
 }
 
 .piece {
+  z-index: 2;
   border-radius: 4px;
   outline: 1px solid var(--card);
   background: var(--foreground);

@@ -47,7 +47,7 @@ table paint_of(cover: Cover) -> Paint {
   :missing  => :missing
 }
 
-pub table meaning_of(cover: Cover) -> Str {
+table meaning_of(cover: Cover) -> Str {
   :covered  => "Covered"
   :stranded => "Clean, but can't be joined"
   :missing  => "No clean take"
@@ -55,4 +55,10 @@ pub table meaning_of(cover: Cover) -> Str {
 
 pub view Swatch(paint: Paint, label: Str) {
   <li class="key"><span class="swatch {paint.name}"></span>{label}</li>
+}
+
+pub view CoverageSwatches() {
+  for cover in Cover.all {
+    <Swatch paint={paint_of(cover)} label={meaning_of(cover)}/>
+  }
 }

@@ -1,23 +1,16 @@
-.scroller { overflow-x: auto }
+.timeline { container-type: inline-size }
+
 .lanes {
   --name-width: 4.75rem;
   position: relative;
   display: grid;
   gap: 0.4rem;
-  width: max(100%, 34rem); /* The ruler's numbers need this much room. */
   padding-block: 0.3rem;
 }
 
 .lane { display: grid; grid-template-columns: var(--name-width) 1fr; align-items: center }
 
-.name {
-  position: sticky;
-  left: 0;
-  z-index: 2;
-  background: var(--card);
-  color: var(--muted-foreground);
-  font-size: 0.8rem;
-}
+.name { color: var(--muted-foreground); font-size: 0.8rem }
 
 .guides { position: absolute; inset: 0 0 0 var(--name-width); pointer-events: none }
 .join { position: absolute; inset-block: 0; z-index: 1; border-left: 1px dashed var(--muted-foreground) }
@@ -30,14 +23,11 @@
   font-variant-numeric: tabular-nums;
 }
 
-.legend {
-  display: flex;
-  flex-wrap: wrap;
-  gap: 0.3rem 1rem;
-  padding: 0;
-  color: var(--muted-foreground);
-  font-size: 0.78rem;
-  list-style: none;
-}
-
 .join-key { padding-left: 0.45rem; border-left: 1px dashed }
+
+/* The whole cue always fits, so a narrow ruler has room for only half of its numbers. */
+@container (width < 36rem) {
+  .lanes { --name-width: 4rem }
+  .ruler span { font-size: 0.65rem }
+  .ruler span:nth-child(even) { display: none }
+}

@@ -2,29 +2,26 @@
 import ../../share/bar_lists
 import ../../share/coverage
 import ../../share/music { Bar, Piece, Score, Stretch, Take }
-import ./spans { CoverageTrack, NamedSpan, Span, Swatch, percent }
+import ./spans { CoverageSwatches, CoverageTrack, NamedSpan, Span, Swatch, percent }
 
 // `pieces` is empty while there's no edit.
 pub view Timeline(score: Score, takes: [Take], pieces: [Piece], next: Stretch?) {
   live runs = coverage.runs(score, takes)
 
   <section class="timeline card" aria-label="Timeline">
-    <div class="scroller" tabindex="0">
-      // A long cue scrolls sideways, so that one bar can still be seen.
-      <div class="lanes" style.min-width="{score.bars * 4 + 80}px">
-        <Guides score={score} next={next}/>
-        <Lane name="Bar"><Ruler score={score}/></Lane>
-        <Lane name="Coverage"><CoverageTrack runs={@runs} length={score.bars}/></Lane>
-        if not pieces.is_empty() {
-          <Lane name="Edit"><EditTrack pieces={pieces} length={score.bars}/></Lane>
-        }
-        for index, recording in takes key index {
-          used = pieces.filter(piece => piece.take_number == index + 1)
-          <Lane name="Take {index + 1}">
-            <TakeTrack recording={recording} used={used} length={score.bars}/>
-          </Lane>
-        }
-      </div>
+    <div class="lanes">
+      <Guides score={score} next={next}/>
+      <Lane name="Bar"><Ruler score={score}/></Lane>
+      <Lane name="Coverage"><CoverageTrack runs={@runs} length={score.bars}/></Lane>
+      if not pieces.is_empty() {
+        <Lane name="Edit"><EditTrack pieces={pieces} length={score.bars}/></Lane>
+      }
+      for index, recording in takes key index {
+        used = pieces.filter(piece => piece.take_number == index + 1)
+        <Lane name="Take {index + 1}">
+          <TakeTrack recording={recording} used={used} length={score.bars}/>
+        </Lane>
+      }
     </div>
     <Legend has_edit={not pieces.is_empty()}/>
   </section>
@@ -99,9 +96,7 @@ view Legend(has_edit: Bool) {
     if has_edit {
       <Swatch paint={:used} label="In the edit"/>
     } else {
-      <Swatch paint={:covered} label={spans.meaning_of(:covered)}/>
-      <Swatch paint={:stranded} label={spans.meaning_of(:stranded)}/>
-      <Swatch paint={:missing} label={spans.meaning_of(:missing)}/>
+      <CoverageSwatches/>
     }
     <Swatch paint={:clean} label="Played clean"/>
     <Swatch paint={:spoiled} label="Spoiled"/>
