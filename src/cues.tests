@@ -75,6 +75,7 @@ test "the arranger lists a cue, picks its join points, changes it and deletes it
   play(() => {
     Studio { film, ada, .. } = studio()
     tab = ada.open_tab("/films/{film}")
+    expect not tab.is_visible("Invite an engineer")
     tab.click("Add a cue")
     tab.type("Slate", "2M4")
     tab.type("Title", "The Storm")

@@ -16,12 +16,19 @@ pub data ListedFilm {
 }
 
 // What each of a film's screens needs to know about it.
-pub data Heading { id: Text, title: Title, my_part: Part, allowed: List<Action> }
+pub data Heading {
+  id: Text,
+  title: Title,
+  my_part: Part,
+  allowed: List<Action>,
+  has_engineer: Bool,
+}
 
 export query heading(user: User, db: State, film_id: Text) -> Heading {
   viewer = access.viewer(db, user, film_id)
   title = access.film(db, viewer).title
-  Heading { id: film_id, title, my_part: viewer.part, allowed: viewer.allowed() }
+  has_engineer = access.crew(db, viewer).any(((_, part)) => part is :engineer)
+  Heading { id: film_id, title, my_part: viewer.part, allowed: viewer.allowed(), has_engineer }
 }
 
 // Gives the newest first.

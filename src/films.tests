@@ -14,6 +14,8 @@ test "a newcomer starts two films, and is their arranger" with scenarios, test_t
       tab.click("Start film")
     }
 
+    tab.click("Invite an engineer")
+    expect tab.is_visible("Invite someone")
     tab.visit("/")
     expect tab.texts(css(".film h2")) == ["Fog", "Harbor Lights"]
     expect tab.texts(css(".film .badge")) == ["Arranger", "Arranger"]

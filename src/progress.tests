@@ -118,3 +118,15 @@ test "the studio display follows the session from cue to cue" with test_tabs {
 }
 
 fn board(display: BrowserTab) -> List<Text> { display.texts(css(".board > :is(h1, p)")) }
+
+test "a covered cue leads the engineer on to the next" with test_tabs {
+  play(() => {
+    first = session()
+    second = turn_to(first, "1M2", "Chase")
+    booth = first.eli.open_tab(first.address())
+    expect not booth.is_visible("Next: 1M2")
+    booth.click("Log take 1")
+    booth.click("Next: 1M2")
+    expect booth.address() == second.address() and booth.is_visible("Log take 1")
+  })
+}

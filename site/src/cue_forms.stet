@@ -54,6 +54,11 @@ pub view ChangeCueDialog(film_id: Text, cue: ShownCue, on.close) {
     >
       <h2>"Change {cue.entry.slate}"</h2>
       <CueFields entry={edit @draft}/>
+      if cue.choice.approval is :given(_, _) {
+        <p class="alert warning">
+          "Your approval will lapse if you change the length, or remove a join that the edit uses."
+        </p>
+      }
       <label>
         <input type="checkbox" checked={edit @draft.is_cut}/>
         "Cut from the film, so the orchestra isn't asked for it"

@@ -1,6 +1,8 @@
 // One cue: what to record next, its takes, and its edit.
+import icons { Icon }
 import ../../src/cues { ShownCue }
 import ../../src/films
+import ../../src/progress
 import ./cue_forms { ChangeCueDialog }
 import ./cue_status { CueStatus }
 import ./edit_sections { ApprovedEdit, ProposedEdit }
@@ -25,6 +27,7 @@ view CueScreen(film_id: Text, id: Text) at "/films/{film_id}/cues/{id}" in Shell
         <h1><span class="slate">{@cue.entry.slate}</span> " {@cue.entry.title}"</h1>
         <p class="about">{about(@cue)}</p>
       </hgroup>
+      if @cue.to_record.is_empty() or @cue.entry.is_cut { <OnwardLink film_id={film_id}/> }
       if @film.allowed.has(:arrange) {
         <button on.click={@is_changing = true}>"Change cue"</button>
       }
@@ -43,6 +46,17 @@ view CueScreen(film_id: Text, id: Text) at "/films/{film_id}/cues/{id}" in Shell
       <ChangeCueDialog film_id={film_id} cue={@cue} on.close={@is_changing = false}/>
     }
   </main>
+}
+
+// Leads from a finished cue to the one that the orchestra turns to.
+view OnwardLink(film_id: Text) {
+  live so_far = Server.progress.of_film(film_id)
+
+  if @so_far?.up_next is some(next) {
+    <a class="button" href="/films/{film_id}/cues/{next.id}">
+      "Next: {next.slate}"<Icon name={icons.arrow_right}/>
+    </a>
+  }
 }
 
 // The timeline draws the approved edit, or else the one that's on offer.

@@ -18,6 +18,13 @@ view FilmScreen(film_id: Text) at "/films/{film_id}" in Shell {
   <title>{@film.title}</title>
   <main class="flow">
     <FilmHeader film={@film} current={:cues}/>
+    if @film.allowed.has(:manage) and not @film.has_engineer {
+      <p class="alert">
+        <span>
+          "Nobody can log takes yet. " <a href="/films/{film_id}/crew">"Invite an engineer"</a>
+        </span>
+      </p>
+    }
     if not @so_far.cues.is_empty() {
       <div class="summary">
         if @so_far.up_next is some(cue) { <UpNext film_id={film_id} cue={cue}/> }
