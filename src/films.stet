@@ -22,13 +22,21 @@ pub data Heading {
   my_part: Part,
   allowed: List<Action>,
   has_engineer: Bool,
+  has_cues: Bool,
 }
 
 export query heading(user: User, db: State, film_id: Text) -> Heading {
   viewer = access.viewer(db, user, film_id)
   title = access.film(db, viewer).title
   has_engineer = access.crew(db, viewer).any(((_, part)) => part is :engineer)
-  Heading { id: film_id, title, my_part: viewer.part, allowed: viewer.allowed(), has_engineer }
+  Heading {
+    id: film_id,
+    title,
+    my_part: viewer.part,
+    allowed: viewer.allowed(),
+    has_engineer,
+    has_cues: db.cues.count_under(film_id) > 0,
+  }
 }
 
 // Gives the newest first.
@@ -74,4 +82,16 @@ export mutation move_cue(
   running_order.move(edit ids, cue_id, before)
   film = Film { ..access.film(db, viewer), running_order: ids, reordered_at: tx.now }
   db.films.put(film_id, Private(film_id, film))
+}
+
+// This is for a film that was started by mistake, so it can't take any work with it.
+export mutation delete(user: User, edit db: State, film_id: Text) {
+  _ = access.permit(db, user, film_id, :manage)
+  if db.cues.count_under(film_id) > 0 {
+    fail calls.invalid("A film that has cues can't be deleted.")
+  }
+
+  db.films.remove(film_id)
+  _ = db.crew.remove_range(:under(film_id))
+  _ = db.invitations.remove_range(:under(film_id))
 }

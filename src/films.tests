@@ -1,6 +1,8 @@
 import test_tabs { css, open_tab }
 import server/scenarios
 import ./account { join_by_form, joined }
+import ./crew { Studio, address_of, studio }
+import ./cues { add_cue }
 import ./main { play }
 
 test "a newcomer starts two films, and is their arranger" with scenarios, test_tabs {
@@ -26,5 +28,28 @@ test "a film isn't listed for someone who isn't on its crew" with scenarios {
   play(() => {
     _ = joined("ada").send(Server.films.start("Harbor Lights"))
     expect joined("mal").send(Server.films.mine()).is_empty()
+  })
+}
+
+test "the arranger deletes a film, along with its crew and invitations" with scenarios, test_tabs {
+  play(() => {
+    (Studio { film, ada, eli, .. }, kim) = (studio(), joined("kim"))
+    ada.send(Server.crew.invite(film, address_of("kim"), :listener))
+    expect eli.send(Server.films.delete(film)) fails e and e.kind is :forbidden
+    tab = ada.open_tab("/films/{film}/crew")
+    tab.click("Delete this film")
+    tab.click("Delete")
+    expect tab.address() == "/" and tab.count(css(".film")) == 0
+    expect eli.send(Server.films.mine()).is_empty()
+    expect kim.send(Server.crew.my_invitations()).is_empty()
+  })
+}
+
+test "a film that has cues can't be deleted" with scenarios, test_tabs {
+  play(() => {
+    Studio { film, ada, .. } = studio()
+    _ = add_cue(ada, film)
+    expect not ada.open_tab("/films/{film}/crew").is_visible("Delete this film")
+    expect ada.send(Server.films.delete(film)) fails e and e.message.contains("has cues")
   })
 }

@@ -27,6 +27,7 @@ view CrewScreen(film_id: Text) at "/films/{film_id}/crew" in Shell {
     if @may_manage {
       <InviteForm film_id={film_id}/>
       <RenameForm film={@film}/>
+      if not @film.has_cues { <DeleteButton film={@film}/> }
     } else {
       <LeaveButton film={@film}/>
     }
@@ -131,6 +132,22 @@ view LeaveButton(film: Heading) {
       }
     >
       "Leave this film"
+    </button>
+  </p>
+}
+
+view DeleteButton(film: Heading) {
+  <p>
+    <button
+      class="danger"
+      on.click={
+        if await dialog.confirm("Delete {film.title}?", accept: "Delete", is_destructive: true) {
+          await Server.films.delete(film.id)
+          router.push("/")
+        }
+      }
+    >
+      "Delete this film"
     </button>
   </p>
 }
