@@ -1,9 +1,18 @@
+import calls { Seen }
 import server/access_test { Customer }
+import server/request_search
 import server/scenarios { anonymous }
 import server/two_worlds
+import ../share/take_entry { TakeEntry }
 import ./account { joined, signed_in }
+import ./approvals
+import ./crew { address_of, hired }
+import ./cues { add_cue }
 import ./main { play }
-import ./people { invited }
+import ./people { id_of, invited }
+import ./sessions { Session, session }
+import ./takes
+import ./films
 
 // This fails if a user can see or change what's another's, or use what's only for staff. It finds
 // each export by itself. Whatever the app is meant to share is listed here.
@@ -31,24 +40,91 @@ test "only staff can tell what a member's email address is" with scenarios {
   })
 }
 
+test "nobody outside the crew, not even an admin, can tell how a session is going" with scenarios {
+  set_time_limit(5m)
+  two_worlds.run(
+    play,
+    worlds => {
+      (today, invitee) = (session(), joined("kim"))
+      today.ada.send(Server.crew.invite(today.film, address_of("kim"), :listener))
+      outsiders = [joined("mal"), invitee, signed_in("admin"), anonymous()]
+      _ = worlds.secretly(owner: today.eli, outsiders: outsiders, () => {
+        entry = TakeEntry { first: 1, last: 32, spoiled: "7", note: "Horn split" }
+        today.eli.post_call(Server.takes.log(today.film, today.cue, Seen.of(1), entry))
+      })
+    },
+    except: ["POST /_calls/crew/answer"],
+  )  // Accepting an invitation is meant to let them see.
+}
+
+// A request that broke a rule would get a 500, where it should have been refused in words.
+// Each seed takes about half a minute, so this tries two of them.
+test "no request breaks a rule or panics" with scenarios {
+  set_time_limit(10m)
+  request_search.run(play, each(0, 1), set_up_users)
+}
+
 // List what a lower role may use after `except`, so that a route that's added later is refused too.
 const only_for_admins = """
   /_calls/people/* except /_calls/people/list /_calls/people/invite /_calls/people/withdraw
   /_calls/people/set_disabled
   """
 
-// This is called for each of two users, on one server. If the test can't make an export work, it
-// prints a line to add here, and a release waits for that.
+const not_for_listeners = """
+  /_calls/approvals/* /_calls/cues/* /_calls/takes/* except /_calls/approvals/sheet /_calls/cues/one
+  """
+
+// This is called for each of two customers, on one server. A customer is a film's crew. If the test
+// can't make an export work, it prints a line to add here, and a release waits for that.
 fn set_up_users(name: Str) -> Customer {
-  (user, signed_out, admin) = (joined(name), joined("old-{name}"), signed_in("admin"))
+  (today, signed_out, admin) = (crew_for(name), joined("old-{name}"), signed_in("admin"))
   expect signed_out.post("/_calls/sign_out", "").status() == 204
   ((clerk, _), (leaver, leaver_id)) =
     (invited("clerk-{name}", :staff), invited("left-{name}", :staff))
+  today.ada.send(Server.crew.invite(today.film, address_of("left-{name}"), :engineer))
+  leaver.send(Server.crew.answer(today.film, true))
+  admin.send(Server.people.invite("new-{name}", "new-{name}@example.com", :member))
+  admin.send(Server.people.invite("gone-{name}", "gone-{name}@example.com", :member))
+  admin.send(Server.people.withdraw(id_of(admin, "gone-{name}")))
+  use_the_film(today, name)
   Customer {
-    people: [user],
-    staff: [copy admin, copy clerk],  // They may see every user's data.
+    people: [copy today.ada, copy today.eli, copy today.lou],
+    staff: [copy admin, copy clerk],  // They may see every user's account.
     staff_only: ["/_calls/people/*"],
-    refused: [(signed_out, "/_calls/account/my_name"), (clerk, only_for_admins)],
+    refused: [
+      (signed_out, "/_calls/account/my_name"),
+      (clerk, only_for_admins),
+      (copy today.lou, not_for_listeners),
+    ],
     leavers: [(leaver, admin.new_call(Server.people.set_disabled(leaver_id, true)))],
   }
+}
+
+fn crew_for(name: Str) -> Session {
+  ada = joined(name)
+  film = ada.send(Server.films.start("Film of {name}"))
+  (eli, lou) =
+    (hired(ada, film, "eli-{name}", :engineer), hired(ada, film, "lou-{name}", :listener))
+  Session { cue: add_cue(ada, film, "1M1", "Cue of {name}"), film, ada, eli, lou }
+}
+
+// Sends the requests that the test can't make up by itself.
+fn use_the_film(today: Session, name: Str) {
+  Session { film, ada, eli, .. } = today
+  today.record(1, 32, "20")
+  today.record(17, 32)
+  today.correct(2, 9, 32)
+  today.approve()
+  ada.send(Server.approvals.withdraw(film, today.cue, Seen.of(today.shown().choice)))
+  today.rescore(32, "9, 17")
+  today.approve()
+
+  spare = add_cue(ada, film, "1M2", "Spare cue of {name}")
+  ada.send(Server.cues.delete(film, spare, Seen.of(ada.send(Server.cues.one(film, spare)).entry)))
+
+  sequel = eli.send(Server.films.start("Sequel of {name}"))
+  inviting = Server.crew.invite(sequel, address_of(name), :listener)
+  eli.send(inviting)
+  eli.send(Server.crew.cancel_invitation(sequel, "{name}@example.com"))
+  eli.send(inviting)
 }
