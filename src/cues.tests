@@ -113,3 +113,12 @@ test "only the arranger is offered the buttons for cues" with scenarios, test_ta
     expect not tab.is_visible("Change cue")
   })
 }
+
+test "a film holds 300 cues, and says so when it's full" with scenarios {
+  set_time_limit(2m)
+  play(() => {
+    Studio { film, ada, .. } = studio()
+    for number in 1..=300 { _ = add_cue(ada, film, "M{number}") }
+    expect add_cue(ada, film, "M301") fails e and e.message == "A film can have up to 300 cues."
+  })
+}

@@ -101,3 +101,19 @@ test "a take is saved once, even if the server crashes or its disk fails" with s
     expect today.shown().takes.size == 1
   })
 }
+
+test "the longest cue, with the most takes, is still joined and approved" with scenarios {
+  set_time_limit(2m)
+  play(() => {
+    today = session()
+    today.rescore(999, "2-999")
+    for number in 1..=200 {
+      entry = TakeEntry { first: number * 5 - 4, last: min(number * 5, 999) }
+      today.eli.send(Server.takes.log(today.film, today.cue, Seen.of(number), entry))
+    }
+
+    expect today.record(1, 999) fails e and e.message == "A cue can have up to 200 takes."
+    today.approve()
+    expect today.approval() is :given(pieces, _) and pieces.size == 200
+  })
+}
