@@ -60,8 +60,11 @@ fieldset[name=code] { display: contents }
   display: flex;
   flex-wrap: wrap;
   gap: 0.3rem 1rem;
+  margin-top: 1rem;
   padding: 0;
   color: var(--muted-foreground);
   font-size: 0.78rem;
   list-style: none;
 }
+
+@media print { .shell > header { display: none } }

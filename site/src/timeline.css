@@ -17,8 +17,9 @@
 
 .ruler span {
   position: absolute;
-  bottom: 0.15rem;
-  padding-left: 0.25rem;
+  bottom: -0.2rem;
+  padding: 0 0 0.3rem 0.2rem;
+  border-left: 1px solid var(--input);
   font-size: 0.75rem;
   font-variant-numeric: tabular-nums;
 }
