@@ -5,7 +5,7 @@ import ../../share/edits
 import ../../share/music { Piece }
 import ../../src/approvals
 import ../../src/cues { ShownCue }
-import ./edit_table { EditTable }
+import ./edit_table { EditTable, Pick }
 import ./swaps { Swaps }
 import ./wording
 
@@ -20,6 +20,16 @@ pub view ProposedEdit(
   live is_replacement = cue.choice.approval is :given(_, _)
   live is_good = edits.holds(cue.score, cue.takes, pieces)
   live decision = calls.deciding_on(cue.choice)
+  live candidates: List<List<Int>> = if may_approve {
+    pieces.map(piece => swaps.candidates(cue.score, cue.takes, piece))
+  } else {
+    []
+  }
+
+  fn swap(pick: Pick) {
+    proposed = cue.choice.proposed?.get(pick.position) else return
+    @picks[proposed] = pick.take_number
+  }
 
   <section class="proposed">
     <header class="row">
@@ -41,37 +51,14 @@ pub view ProposedEdit(
         "A take that you picked is no longer clean there. Pick another."
       </p>
     }
-    <EditTable label="Proposed edit" pieces={pieces} takes={cue.takes}>
-      view source(position, name) {
-        if may_approve
-            and cue.choice.proposed?.get(position) is some(proposed)
-            and pieces.get(position) is some(piece) {
-          <TakeChoice cue={cue} piece={piece} on.pick={@picks[proposed] = value}/>
-        } else {
-          <strong>{name}</strong>
-        }
-      }
-    </EditTable>
+    <EditTable
+      label="Proposed edit"
+      pieces={pieces}
+      takes={cue.takes}
+      candidates={@candidates}
+      on.pick={swap(value)}
+    />
   </section>
-}
-
-view TakeChoice(cue: ShownCue, piece: Piece, on.pick: Int) {
-  live numbers = swaps.candidates(cue.score, cue.takes, piece)
-
-  if @numbers == [piece.take_number] {
-    <strong>"Take {piece.take_number}"</strong>
-  } else {
-    <select
-      aria-label="Take from bar {piece.bars.first}"
-      value={piece.take_number}
-      on.change={on.pick(value)}
-    >
-      if not @numbers.has(piece.take_number) {
-        <option value={piece.take_number}>"Take {piece.take_number} ✕"</option>
-      }
-      for number in @numbers { <option value={number}>"Take {number}"</option> }
-    </select>
-  }
 }
 
 pub view ApprovedEdit(film_id: Text, cue: ShownCue, pieces: [Piece], may_approve: Bool) {

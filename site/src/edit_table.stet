@@ -8,25 +8,49 @@ data EditRow { position: Int, bars: Text, source: Text, join: Text, note: Text }
 
 EditRow is fields.Fields
 
-// `source` draws the take of the piece at a position, for a caller that lets it be changed.
+pub data Pick { position: Int, take_number: Int }
+
+// `candidates` has the takes that can be picked for each piece. Without it, the edit is only shown.
 pub view EditTable(
   label: Str,
   pieces: [Piece],
   takes: [Take],
-  source: view(Int, Text) = view(_position, name) { <strong>{name}</strong> },
+  candidates: [List<Int>] = [],
+  on.pick: Pick,
 ) {
   live table =
     data_table.table(rows_of(pieces, takes), row => "{row.position}", columns(), is_paged: false)
 
-  <data_table.Table table={@table} label={label} class="edit-table">
+  <data_table.Table table={@table} label={label}>
     view cell(row, field) {
-      if field == "source" {
-        source(row.position, row.source)
-      } else {
+      if field != "source" {
         "{@table.cell_text(row, field)}"
+      } else if pieces.get(row.position) is some(piece)
+          and candidates.get(row.position) is some(numbers)
+          and numbers != [piece.take_number] {
+        <TakeChoice
+          piece={piece}
+          numbers={numbers}
+          on.pick={on.pick(Pick { position: row.position, take_number: value })}
+        />
+      } else {
+        <strong>{row.source}</strong>
       }
     }
   </data_table.Table>
+}
+
+view TakeChoice(piece: Piece, numbers: [Int], on.pick: Int) {
+  <select
+    aria-label="Take from bar {piece.bars.first}"
+    value={piece.take_number}
+    on.change={on.pick(value)}
+  >
+    if not numbers.has(piece.take_number) {
+      <option value={piece.take_number}>"Take {piece.take_number} ✕"</option>
+    }
+    for number in numbers { <option value={number}>"Take {number}"</option> }
+  </select>
 }
 
 fn columns() -> List<data_table.Column> {
