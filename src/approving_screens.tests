@@ -1,10 +1,15 @@
 // What the arranger does on a cue's screen, and what everyone else sees of it.
+import calls
 import test_tabs { BrowserTab, css }
 import server/scenarios { becomes_true, wait }
 import ../share/music { piece }
+import ../share/take_entry { TakeEntry }
+import ./cues { CueEntry }
 import ./main { play }
 import ./progress { turn_to }
 import ./sessions { covered_session, session }
+import ./takes
+import ./takes
 
 with scenarios
 
@@ -131,5 +136,42 @@ test "the edit sheet has the edits as they were approved, and only while that st
     first.correct(2, 9, 32, "17")
     expect becomes_true(5s, () => tab.is_visible("Not approved yet: 1M1 and 1M3."))
     expect rows(tab, "entry") == ["1–32 Take 1 End"]
+  })
+}
+
+test "the edit sheet has each take's own note, and leaves out a cue that's cut" with test_tabs {
+  play(() => {
+    today = session()
+    for number, entry in [
+      TakeEntry { first: 1, last: 8, note: "Warm" },
+      TakeEntry { first: 9, last: 32, note: "Brisk" },
+    ] {
+      today.eli.send(Server.takes.log(today.film, today.cue, calls.Seen.of(number + 1), entry))
+    }
+
+    today.approve()
+    tab = today.lou.open_tab("/films/{today.film}/edits")
+    expect rows(tab, "entry") == ["1–8 Take 1 Join before bar 9 Warm", "9–32 Take 2 End Brisk"]
+    expect tab.is_visible("Every cue has an approved edit.")
+
+    was = today.shown().entry
+    cutting = calls.Edit.of(was, CueEntry { ..was, is_cut: true })
+    _ = today.ada.send(Server.cues.change(today.film, today.cue, cutting))
+    expect becomes_true(5s, () => tab.count(css(".entry")) == 0)
+  })
+}
+
+test "the screen says why an approval lapsed, if it wasn't for a spoiled bar" with test_tabs {
+  play(() => {
+    today = covered_session()
+    today.approve()
+    today.rescore(32, "9")
+    desk = today.ada.open_tab(today.address())
+    expect desk.has_text(css(".lapse"), "when the cue's length or join points were changed.")
+
+    today.approve()
+    today.correct(2, 9, 30)
+    reason = "when take 2 turned out not to include bar 31."
+    expect becomes_true(5s, () => desk.has_text(css(".lapse"), reason))
   })
 }

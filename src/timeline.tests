@@ -55,6 +55,8 @@ test "an edit is drawn in its own lane, and over the takes that it uses" with te
     today = covered_session()
     tab = today.lou.open_tab(today.address())
     expect lane(tab, "Edit") == ["Take 1: bars 1–16 at 1-16", "Take 2: bars 17–32 at 17-32"]
+    expect lane(tab, "Take 1")
+      == ["Played: bars 1–32 at 1-32", "In the edit: bars 1–16 at 1-16", "Spoiled: bar 20 at 20-20"]
     expect lane(tab, "Take 2") == ["Played: bars 9–32 at 9-32", "In the edit: bars 17–32 at 17-32"]
   })
 }
