@@ -6,6 +6,7 @@ The brief leaves these open. Each says what the app does until the owner decides
 - **A later take allows fewer joins than the approved edit has. Does the approval lapse?** No. The arranger has heard and accepted that edit, so it stands, and she is offered the shorter one beside it.
 - **Which bars are an edit's own?** Those of the takes that it uses, where it uses them. Spoiling bar 12 of take 3 leaves the approval alone if the edit has bar 12 from take 5.
 - **Do two takes have to overlap at a join?** No. A join falls on a barline: one take has to be clean up to it, and the next from it.
+- **Can a cue be shortened after it's been played?** Not to before the last bar of any take, since the log would no longer match the score. The arranger cuts the old cue and lists a new one.
 - **What if a film's arranger leaves?** Nobody takes over. The crew can still read the log and add takes, but nothing more can be approved.
 
 ## Rules that always hold
@@ -18,6 +19,7 @@ Anyone can create an account. A person has at most one part on each film, and it
 | The arranger, who started it | Rename it, invite and remove its crew, list its cues with their lengths and join points, put them in order, and approve an edit or withdraw her approval |
 | An engineer | Log takes, and correct them later |
 | A listener, such as the conductor | Only look |
+| Someone who is invited | See its title and its arranger's name, and accept or decline |
 | Anyone else, even the site's staff and admins | Nothing. They aren't shown that it exists |
 
 - Nobody is put on a crew unless the arranger invited their address and they accepted.
@@ -39,3 +41,16 @@ Anyone can create an account. A person has at most one part on each film, and it
 - An approved edit never has a spoiled bar. Her approval lapses as soon as the engineer marks one.
 - An approval that has lapsed never comes back by itself, even if the mark is taken off.
 - Nothing that an engineer does ends an approval while its edit is still good.
+
+## Other rules that a user would notice
+- A join point is named by the bar that follows it. Listing bar 1 is ignored.
+- A bar counts as covered only if one take is clean from the join point before it to the one after it. Other clean bars are drawn as "Clean, but can't be joined", and are asked for again.
+- The next stretch is the cue's first gap. Gaps that touch are asked for as one.
+- The orchestra stays on the cue that it last played until that's covered, or the arranger reorders the cues. It then turns to the first unfinished cue in the running order, where new cues go last.
+- The proposed edit stays in each take for as long as it can, and prefers the latest of equally long ones.
+- An approval also lapses if a take that it uses turns out shorter, if the cue's length changes, or if a join that it uses is no longer permitted.
+- Takes are numbered from 1 in each cue. An engineer whose form has a number that's just been used is stopped, and asked to check the log. A take that was logged by mistake is marked as wholly spoiled.
+- A cue can be deleted only while it has no takes. Otherwise it's marked as cut, which leaves it out of the totals, the edit sheet and what's up next. A film can be deleted only while it has no cues.
+- No two cues of a film have the same slate, whatever their capitals.
+- An invitation to a crew isn't mailed and doesn't expire. To change someone's part, the arranger removes them and invites them again.
+- A cue has up to 999 bars and 200 takes, and a film up to 300 cues.
