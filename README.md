@@ -29,7 +29,7 @@ For every change that the server can make (`State.rules` and `State.invariants`,
 The proofs take Stet's store and accounts on trust.
 
 ## What's only tested
-- That outsiders see nothing of a film. The compiler checks that only src/access.stet and the store's rules can open a film's rows, and it's proved that the `Viewer` for that goes only to its crew. That no reply leaks anything is tested, with a few account routes left out, which `stet test` lists.
+- That outsiders see nothing of a film. The compiler checks that only src/access.stet and the store's rules can open a film's rows, and it's proved that the `Viewer` for that goes only to its crew. That no reply leaks anything is tested, though not every route is tried in every way, and `stet test` lists those gaps.
 - That what's saved is what the person typed or was looking at, including how a list such as "5, 9-12" is read.
 - Which cue is up next, the totals, and everything on the page. Tests read back its figures, tables and drawings.
 - Old screens, people acting at once, lost replies, crashes and restarts.

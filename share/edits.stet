@@ -141,3 +141,13 @@ pub proof fn no_bar_is_repeated(score: Score, takes: [Take], pieces: [Piece], i:
 
   if j > i + 1 { no_bar_is_repeated(score, takes, pieces, i, j - 1) }
 }
+
+// If there's any edit at all, one is found.
+pub proof fn no_edit_is_missed(score: Score, takes: [Take], pieces: [Piece]) {
+  require is_edit(score, takes, pieces)
+  claim best_edit(score, takes) is not none
+
+  prove every bar in 1..=score.bars { is_covered(score, takes, bar) } by {
+    every_bar_is_heard_clean(score, takes, pieces, bar)
+  }
+}
