@@ -2,6 +2,7 @@
 import calls { Edit, Seen }
 import unicode
 import server/backend { Tx, User }
+import ../share/bar_list_rules { is_list, lists }
 import ../share/bar_lists { BarList }
 import ../share/coverage
 import ../share/edits
@@ -21,6 +22,20 @@ pub data CueEntry {
   is_cut: Bool = false,
 }
 
+// The score has the length and just the join points that she listed. Bar 1 follows no join.
+spec fn CueEntry.describes_score(self, score: Score) -> Bool {
+  score.bars == @bars
+    and every bar: Int { score.join_points.has(bar) == (bar != 1 and lists(@join_points, bar)) }
+}
+
+spec fn CueEntry.describes(self, saved: Cue) -> Bool {
+  saved.slate == @slate and saved.title == @title and saved.is_cut == @is_cut and @describes_score(saved.score)
+}
+
+spec fn CueEntry.has_valid_join_points(self) -> Bool {
+  is_list(@join_points) and every bar: Int { if lists(@join_points, bar) { bar <= @bars } }
+}
+
 // What the arranger decides on. `proposed` is none until the cue is covered.
 pub data Choice { proposed: List<Piece>?, approval: Approval }
 
@@ -33,7 +48,10 @@ pub data ShownCue {
   choice: Choice,
 }
 
+// A change starts from this, so changing only the title keeps every join point.
 fn entry_of(saved: Cue) -> CueEntry {
+  claim result.describes(saved) and result.has_valid_join_points()
+
   join_points = bar_lists.write(saved.score.join_points)
   CueEntry {
     slate: saved.slate,
@@ -138,6 +156,9 @@ fn check_slate_is_free(db: State, viewer: Viewer, own_id: Str, slate: Str) {
 }
 
 fn read_score(entry: CueEntry) -> Score {
+  claim succeeds == entry.has_valid_join_points()
+  claim if succeeds { entry.describes_score(result) }
+
   var join_points = bar_lists.read(entry.join_points)
     else fail calls.invalid("List bar numbers, as in 9, 17, 25.", field: "join_points")
 

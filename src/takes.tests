@@ -1,6 +1,6 @@
 import tasks
 import server/scenarios { TestClient, kill, start }
-import ../share/music { bars }
+import ../share/music { Take, bars }
 import ./crew { hired }
 import ./main { play }
 import ./sessions { Session, session }
@@ -17,6 +17,20 @@ test "what's left to record follows each take and correction" with scenarios {
     expect today.shown().to_record == [bars(1, 8)]
     today.correct(1, 1, 20, "10")
     expect today.shown().to_record == [bars(9, 16)]
+  })
+}
+
+test "correcting only a note keeps the take's marks, and the other takes" with scenarios {
+  play(() => {
+    today = session()
+    today.record(1, 32, "32, 1 - 3, 17")
+    today.record(9, 16, "12")
+    before = today.shown().takes
+    was = take_entry.entry_of(before[0])
+    change = Edit.of(was, TakeEntry { ..was, note: "Horn split" })
+    _ = today.eli.send(Server.takes.correct(today.film, today.cue, 1, change))
+    expect before[0].spoiled.keys().sorted() == [1, 2, 3, 17, 32]
+    expect today.shown().takes == [Take { ..before[0], note: "Horn split" }, before[1]]
   })
 }
 
