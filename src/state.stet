@@ -145,6 +145,17 @@ pub State is saved_state.Stored {
     )
     proved require kept_log
 
+    kept_other_takes = tx.keeps_rule(
+      "a change logs or corrects just one of a cue's takes",
+      all_cue_changes(
+        before,
+        after,
+        tx.user_id,
+        (was, now, _) => cue_rules.touches_one_take(was, now),
+      ),
+    )
+    proved require kept_other_takes
+
     kept_approvals = tx.keeps_rule(
       "only the arranger approves, and only an edit with the fewest joins",
       all_cue_changes(before, after, tx.user_id, cue_rules.only_arranger_approves),
@@ -165,6 +176,18 @@ pub State is saved_state.Stored {
       after.cues.all_changes(before.cues, (_, _, now) => cue_rules.approval_holds(opened(now))),
     )
     proved require kept_edits
+
+    kept_cues_in_reach = checks.keeps_rule(
+      "a cue belongs to a film that exists, whose crew can open it",
+      crew_rules.cues_stay_in_reach(before, after),
+    )
+    proved require kept_cues_in_reach
+
+    kept_crews = checks.keeps_rule(
+      "a crew belongs to a film that exists, and can open it",
+      crew_rules.crews_have_their_film(before, after),
+    )
+    proved require kept_crews
   }
 }
 

@@ -66,6 +66,7 @@ test "a film's only arranger is whoever started it" {
     db.crew.put(("g", "mal"), :arranger)
   })
 
+  expect not is_allowed("mal", db => db.films.put("g", Private("g", Film { title: "Fog" })))
   expect not is_allowed(each("ada", "eli"), db => db.crew.put(("f", "eli"), :arranger))
   expect not is_allowed(each("ada", "eli"), db => db.crew.remove(("f", "ada")))
 }
@@ -73,6 +74,19 @@ test "a film's only arranger is whoever started it" {
 test "nobody joins a crew without an invitation, or is given a part by someone else" {
   expect not is_allowed(each("mal", "ada"), db => db.crew.put(("f", "mal"), :listener))
   expect not is_allowed(each("lou", "ada"), db => db.crew.put(("f", "lou"), :engineer))
+}
+
+test "an invitation gives only its own part, and is used up" {
+  // The fake transaction has no accounts, so everyone's address is blank.
+  var invited = sample_state()
+  invited.invitations.put(("f", ""), :listener)
+  (part, is_used_up) = (each(Part.listener, :engineer), each(true, false))
+  may_join = is_allowed_from(invited, "kim", 0, db => {
+    db.crew.put(("f", "kim"), part)
+    if is_used_up { db.invitations.remove(("f", "")) }
+  })
+
+  expect may_join == (part == :listener and is_used_up)
 }
 
 test "only the arranger removes someone else" {
@@ -111,6 +125,61 @@ test "a logged take is never erased or renumbered" {
   expect not is_allowed("ada", db => db.cues.remove(("f", "c")))
   expect not may_save("eli", Cue { ..sample_cue(), takes: sample_takes()[..1] })
   expect not may_save("eli", Cue { ..sample_cue(), takes: sample_takes().reversed() })
+}
+
+test "a change logs or corrects just one of a cue's takes" {
+  var changed = sample_cue()
+  changed.takes[each(0, 1)].spoiled.add(13)
+  expect may_save("eli", changed)
+  expect not may_save("eli", Cue { ..changed, takes: changed.takes + [played(1, 8)] })
+  expect not may_save("eli", Cue {
+    ..sample_cue(),
+    takes: sample_takes() + [played(1, 8), played(1, 8)],
+  })
+
+  for edit recording in changed.takes { recording.note = "Too slow" }
+  expect not may_save("eli", changed)
+}
+
+test "two takes that were logged at the same moment can't change places" {
+  twins = Cue { ..sample_cue(), takes: [played(1, 8), played(9, 16)] }
+  expect not may_change("eli", twins, Cue { ..twins, takes: twins.takes.reversed() })
+}
+
+fn delete_film(edit db: State) {
+  db.films.remove("f")
+  _ = db.crew.remove_range(:under("f"))
+}
+
+fn with_no_cues() -> State {
+  var sample = sample_state()
+  sample.cues.clear()
+  sample
+}
+
+test "a cue belongs to a film that exists, whose crew can open it" {
+  expect not is_allowed("ada", db => delete_film(edit db))
+  expect is_allowed_from(with_no_cues(), "ada", 0, db => delete_film(edit db))
+  expect not is_allowed("ada", db => db.cues.put(("f", "c"), Private("g", sample_cue())))
+  expect not is_allowed_from(with_no_cues(), "ada", 0, db => {
+    delete_film(edit db)
+    db.cues.put(("f", "d"), Private("f", new_cue()))
+  })
+
+  var stranded = sample_state()
+  stranded.cues.put(("g", "d"), Private("g", new_cue()))
+  expect crew_rules.cues_stay_in_reach(State {}, sample_state())
+  expect not crew_rules.cues_stay_in_reach(State {}, stranded)
+}
+
+test "a crew belongs to a film that exists, and can open it" {
+  expect not is_allowed("mal", db => db.crew.put(("g", "mal"), :arranger))
+  expect not is_allowed("ada", db => db.films.put("f", Private("g", Film { title: "Fog" })))
+  expect not is_allowed_from(with_no_cues(), "ada", 0, db => db.films.remove("f"))
+  expect not is_allowed_from(with_no_cues(), "ada", 0, db => {
+    delete_film(edit db)
+    db.invitations.put(("f", "kim@example.com"), :listener)
+  })
 }
 
 fn approved_cue(pieces: List<Piece> = [piece(1, 1, 8), piece(2, 9, 16)]) -> Cue {
