@@ -28,7 +28,8 @@ Anyone can create an account. A person has at most one part on each film, and it
 ### Takes
 - Only an engineer logs or corrects a take.
 - A take stays within its cue, and only bars that were played can be spoiled.
-- A logged take is never erased, and never changes its number.
+- A take is saved with just the bars, marks and note that the engineer sent. Logging or correcting one changes no other.
+- A logged take is never erased, and never changes its number. Its film and that film's arranger stay too.
 
 ### Edits
 - An edit covers every bar of the cue once, with a take that is clean there.
@@ -39,7 +40,9 @@ Anyone can create an account. A person has at most one part on each film, and it
 ### Approval
 - Only the film's arranger approves an edit, and it's exactly the edit that she was looking at.
 - An approved edit never has a spoiled bar. Her approval lapses as soon as the engineer marks one.
+- An approval is given or withdrawn only when she asks for that, and never along with another change.
 - An approval that has lapsed never comes back by itself, even if the mark is taken off.
+- A lapse says when it happened, and names a take and a bar that the edit lost, or else the changed score. It stays until she approves again, and can't be withdrawn.
 - Nothing that an engineer does ends an approval while its edit is still good.
 
 ## Other rules that a user would notice

@@ -61,6 +61,8 @@ export mutation withdraw(
 ) {
   var saved = access.cue(db, access.permit(db, user, film_id, :approve), cue_id)
   seen.check_unchanged(cues.choice_for(saved), changed_meanwhile)
+  if saved.approval is not :given(_, _) { fail calls.invalid("There's no approval to withdraw.") }
+
   saved.approval = :not_given
   db.save_cue(film_id, cue_id, saved, tx.now)
 }

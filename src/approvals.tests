@@ -58,6 +58,21 @@ test "spoiling one of its bars ends an approval for good, even after a restart" 
   })
 }
 
+test "withdrawing doesn't wipe a lapse, and needs an approval to withdraw" with scenarios {
+  play(() => {
+    today = covered_session()
+    if each(true, false) {
+      today.approve()
+      today.correct(2, 9, 32, "32")
+    }
+
+    choice = today.shown().choice
+    expect today.ada.send(Server.approvals.withdraw(today.film, today.cue, Seen.of(choice))) fails e
+      and e.message == "There's no approval to withdraw."
+    expect today.approval() == choice.approval
+  })
+}
+
 test "an approval lapses even if another take could stand in" with scenarios {
   play(() => {
     today = covered_session()

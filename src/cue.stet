@@ -1,8 +1,9 @@
 // A cue as it's saved, and how its approval is given and lost.
 import calls
-import ../share/edit_rules { has_fewest_joins, is_edit }
+import ../share/edit_rules { has_fewest_joins, is_clean_in, is_edit }
 import ../share/edits
 import ../share/music { Piece, Score, Take }
+import ./cue_rules { is_true_cause }
 import ./state { Title }
 
 // The short name that's called before a take, such as 3M2 for the second cue in the third reel.
@@ -48,7 +49,7 @@ pub fn Cue.approve(edit self, pieces: List<Piece>, now: Moment) {
 // cue is read, so that taking a mark off again doesn't bring the approval back.
 pub fn Cue.review_approval(edit self, now: Moment) {
   claim if old @approval is :given(pieces, _) and not is_edit(@score, @takes, pieces) {
-    @approval is :lapsed(_, _)
+    @approval is :lapsed(cause, at) and at == now and is_true_cause(cause, @takes, pieces)
   } else {
     @approval == old @approval
   }
@@ -59,7 +60,13 @@ pub fn Cue.review_approval(edit self, now: Moment) {
 }
 
 fn cause_of_lapse(takes: [Take], pieces: [Piece]) -> Cause {
-  for piece in pieces {
+  claim is_true_cause(result, takes, pieces)
+
+  for done, piece in pieces {
+    invariant every i in 0..done {
+      every bar in pieces[i].bars.first..=pieces[i].bars.last { is_clean_in(takes, pieces[i].take_number, bar) }
+    }
+
     recording = takes[piece.take_number - 1]
     for bar in piece.bars.first..=piece.bars.last {
       if recording.spoiled.has(bar) { return :spoiled(piece.take_number, bar) }

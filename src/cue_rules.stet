@@ -1,8 +1,9 @@
 // The tests behind the rules in `State.rules` about cues. Each is given one cue as it was and as it
 // is now, and the part that the person who changed it has on its film.
+import ../share/edit_rules { is_clean_in }
 import ../share/edits
-import ../share/music { Take }
-import ./cue { Cue }
+import ../share/music { Piece, Take }
+import ./cue { Cause, Cue }
 import ./state { Part }
 
 pub fn only_arranger_writes(was: Cue?, now: Cue?, part: Part?) -> Bool {
@@ -73,6 +74,57 @@ pub fn good_approval_stands(was: Cue?, now: Cue?, part: Part?) -> Bool {
   part == :arranger
     or later.approval == earlier.approval
     or not edits.holds(later.score, later.takes, pieces)
+}
+
+// So retitling a cue can't approve it, and an engineer's mark can't pass for a withdrawal.
+pub fn decision_stands_alone(was: Cue?, now: Cue?, part: Part?) -> Bool {
+  later = now else return true
+  earlier = was else return later.approval is :not_given
+  if later.approval == earlier.approval or later.approval is :lapsed(_, _) { return true }
+  part == :arranger and Cue { ..earlier, approval: later.approval } == later
+}
+
+pub fn lapse_is_true(was: Cue?, now: Cue?, time: Moment) -> Bool {
+  (some(earlier), some(later)) = (was, now) else return true
+  :lapsed(cause, at) = later.approval else return true
+  if later.approval == earlier.approval { return true }
+  :given(pieces, _) = earlier.approval else return false
+  at == time
+    and not edits.holds(later.score, later.takes, pieces)
+    and is_true_cause(cause, later.takes, pieces)
+}
+
+// The score is to blame only if none of the takes is.
+pub fn is_true_cause(cause: Cause, takes: [Take], pieces: [Piece]) -> Bool {
+  match cause {
+    :spoiled(number, bar) =>
+      uses(pieces, number, bar) and 1 <= number <= takes.size and takes[number - 1].spoiled.has(bar)
+    :not_played(number, bar) =>
+      uses(pieces, number, bar) and 1 <= number <= takes.size and not takes[number - 1].played.has(bar)
+    :new_score => pieces.all(piece => is_clean_throughout(takes, piece))
+  }
+}
+
+fn uses(pieces: [Piece], take_number: Int, bar: Int) -> Bool {
+  pieces.any(piece => piece.take_number == take_number and piece.bars.has(bar))
+}
+
+fn is_clean_throughout(takes: [Take], piece: Piece) -> Bool {
+  claim result == every bar in piece.bars.first..=piece.bars.last { is_clean_in(takes, piece.take_number, bar) }
+
+  if not (1 <= piece.take_number <= takes.size) { return false }
+  for bar in piece.bars.first..=piece.bars.last {
+    if not takes[piece.take_number - 1].is_clean(bar) { return false }
+  }
+
+  true
+}
+
+pub fn lapse_is_kept(was: Cue?, now: Cue?) -> Bool {
+  (some(earlier), some(later)) = (was, now) else return true
+  earlier.approval is not :lapsed(_, _)
+    or later.approval == earlier.approval
+    or later.approval is :given(_, _)
 }
 
 pub fn approval_holds(now: Cue?) -> Bool {

@@ -167,6 +167,34 @@ pub State is saved_state.Stored {
       all_cue_changes(before, after, tx.user_id, cue_rules.good_approval_stands),
     )
     proved require kept_standing
+
+    kept_decisions = tx.keeps_rule(
+      "giving or withdrawing an approval changes nothing else about its cue",
+      all_cue_changes(before, after, tx.user_id, cue_rules.decision_stands_alone),
+    )
+    proved require kept_decisions
+
+    kept_causes = tx.keeps_rule(
+      "an approval lapses only when its edit stops being good, and says when and why",
+      all_cue_changes(
+        before,
+        after,
+        tx.user_id,
+        (was, now, _) => cue_rules.lapse_is_true(was, now, tx.now),
+      ),
+    )
+    proved require kept_causes
+
+    kept_lapses = tx.keeps_rule(
+      "a lapse stays until the arranger approves again",
+      all_cue_changes(
+        before,
+        after,
+        tx.user_id,
+        (was, now, _) => cue_rules.lapse_is_kept(was, now),
+      ),
+    )
+    proved require kept_lapses
   }
 
   // A new release also tests this on the rows that it starts with.

@@ -1,6 +1,7 @@
 // These tests break each rule in `State.rules` on purpose. The mutations never do, so nothing else
 // would notice if a rule were weakened or removed.
 import ../share/music { Piece, Take, piece, played, score_of }
+import ./cue { Cause }
 
 // Ada arranges one film. Eli is its engineer, and Lou listens.
 fn sample_state() -> State {
@@ -186,7 +187,16 @@ fn approved_cue(pieces: List<Piece> = [piece(1, 1, 8), piece(2, 9, 16)]) -> Cue 
   Cue { ..sample_cue(), approval: :given(pieces, Moment.epoch()) }
 }
 
-fn lapsed(was: Cue) -> Cue { Cue { ..was, approval: :lapsed(:new_score, Moment.epoch()) } }
+fn lapsed(was: Cue, cause: Cause = :new_score) -> Cue {
+  Cue { ..was, approval: :lapsed(cause, Moment.epoch()) }
+}
+
+// The engineer has marked bar 16 of take 2, which the edit uses.
+fn spoiled_cue() -> Cue {
+  var marked = approved_cue()
+  marked.takes[1].spoiled.add(16)
+  marked
+}
 
 test "only the arranger approves, and only an edit with the fewest joins" {
   user_id = each("ada", "eli", "lou", "mal")
@@ -200,14 +210,58 @@ test "only the arranger approves, and only an edit with the fewest joins" {
 test "only the arranger ends an approval whose edit is still good" {
   user_id = each("ada", "eli", "lou")
   expect may_change(user_id, approved_cue(), sample_cue()) == (user_id == "ada")
-  expect may_change(user_id, approved_cue(), lapsed(sample_cue())) == (user_id == "ada")
+  expect not may_change(user_id, approved_cue(), lapsed(sample_cue()))
+}
+
+test "giving or withdrawing an approval changes nothing else about its cue" {
+  other_edit = approved_cue([piece(1, 1, 8), piece(1, 9, 16)])
+  expect not may_save("ada", Cue { ..approved_cue(), title: "Chase" })
+  expect not may_change("ada", other_edit, Cue { ..approved_cue(), slate: "1M9" })
+  expect not may_change("ada", approved_cue(), Cue { ..sample_cue(), is_cut: true })
+  expect not may_change("eli", approved_cue(), Cue { ..spoiled_cue(), approval: :not_given })
+  expect not is_allowed("ada", db => db.cues.put(("f", "d"), Private("f", lapsed(new_cue()))))
+  expect may_change("ada", approved_cue(), Cue { ..approved_cue(), title: "Chase" })
+}
+
+test "a lapse names a take and a bar that the edit has lost" {
+  expect may_change("eli", approved_cue(), lapsed(spoiled_cue(), :spoiled(2, 16)))
+
+  // Bar 12 of take 1 is spoiled too, but the edit doesn't use it.
+  wrong: Cause = each(
+    :spoiled(1, 12),
+    :spoiled(1, 16),
+    :spoiled(2, 15),
+    :spoiled(3, 16),
+    :not_played(2, 16),
+    :new_score,
+  )
+  expect not may_change("eli", approved_cue(), lapsed(spoiled_cue(), wrong))
+}
+
+test "a lapse can blame a shorter take, or a new score" {
+  var shorter = approved_cue()
+  shorter.takes[1].played.last = 15
+  expect may_change("eli", approved_cue(), lapsed(shorter, :not_played(2, 16)))
+  expect not may_change("eli", approved_cue(), lapsed(shorter, :not_played(2, 8)))
+  expect not may_change("eli", approved_cue(), lapsed(shorter, each(:spoiled(2, 16), :new_score)))
+  expect may_change("ada", approved_cue(), lapsed(Cue { ..sample_cue(), score: score_of(16, [5]) }))
+}
+
+test "only an approval that was given can lapse, and it's dated when it does" {
+  expect not may_save(each("ada", "eli"), lapsed(sample_cue()))
+  misdated = Cue { ..spoiled_cue(), approval: :lapsed(:spoiled(2, 16), Moment.epoch() + 1m) }
+  expect not may_change("eli", approved_cue(), misdated)
+}
+
+test "a lapse stays until the arranger approves again" {
+  (user_id, was) = (each("ada", "eli"), lapsed(sample_cue(), :spoiled(2, 16)))
+  expect not may_change(user_id, was, sample_cue())
+  expect not may_change(user_id, was, lapsed(sample_cue(), :new_score))
 }
 
 test "an approved edit never has a spoiled bar or a forbidden join" {
-  var spoiled = approved_cue()
-  spoiled.takes[1].spoiled.add(16)
-  expect not may_change("eli", approved_cue(), spoiled)
-  expect may_change("eli", approved_cue(), lapsed(spoiled))
+  expect not may_change("eli", approved_cue(), spoiled_cue())
+  expect may_change("eli", approved_cue(), lapsed(spoiled_cue(), :spoiled(2, 16)))
   expect not may_change("ada", approved_cue(), Cue { ..approved_cue(), score: score_of(16, [5]) })
   expect not may_save("ada", approved_cue([piece(1, 1, 8), piece(1, 9, 16)]))
 }
