@@ -21,6 +21,10 @@ pub spec fn names(word: [u8], bar: Int) -> Bool {
   ends_of(word) is some((first, last)) and first <= bar <= last
 }
 
-pub spec fn is_list(text: [u8]) -> Bool { every word in words_of(text) { is_range(word) } }
+pub spec fn is_list(text: [u8]) -> Bool {
+  every word in words_of(text) { is_range(word) }
+}
 
-pub spec fn lists(text: [u8], bar: Int) -> Bool { any word in words_of(text) { names(word, bar) } }
+pub spec fn lists(text: [u8], bar: Int) -> Bool {
+  any word in words_of(text) { names(word, bar) }
+}

@@ -109,6 +109,7 @@ pub fn is_shortest(score: Score, takes: [Take], pieces: [Piece]) -> Bool {
   proved require is_edit(score, takes, pieces)
   claim result == has_fewest_joins(score, takes, pieces)
 
+  proof no_edit_is_missed(score, takes, pieces)
   best = best_edit(score, takes) else panic("there's an edit, so there's a best one")
   pieces.size <= best.size
 }

@@ -18,9 +18,9 @@ pub spec fn TakeEntry.describes(self, recording: Take) -> Bool {
 
 // It stays within the cue, and only marks bars that were played.
 pub spec fn TakeEntry.fits(self, score: Score) -> Bool {
-  @first <= @last <= score.bars
-    and is_list(@spoiled)
-    and every bar: Int { if lists(@spoiled, bar) { @first <= bar <= @last } }
+  @first <= @last <= score.bars and is_list(@spoiled) and every bar: Int {
+    if lists(@spoiled, bar) { @first <= bar <= @last }
+  }
 }
 
 // A correction starts from this, so changing only the note keeps every mark.

@@ -1,6 +1,8 @@
 // The arranger's approval of a cue's edit.
 import calls { Seen }
 import server/backend { Tx, User }
+import ../share/edit_rules { has_fewest_joins, is_edit }
+import ../share/edits
 import ../share/music { Piece, Take }
 import ./access
 import ./cue { Cue }
@@ -45,26 +47,63 @@ export mutation approve(
   seen: Seen<Choice>,
   pieces: List<Piece>,
 ) {
+  spec earlier = (old db).saved_cue(film_id, cue_id)
+  claim succeeds
+    == ((old db).part_of(film_id, user.id) == :arranger
+      and earlier is some(was)
+      and is_up_to_date(seen.value, was)
+      and is_edit(was.score, was.takes, pieces)
+      and has_fewest_joins(was.score, was.takes, pieces))
+
+  claim if succeeds {
+    earlier is some(was)
+      and db.saved_cue(film_id, cue_id) is some(now)
+      and identical(now, Cue { ..was, approval: :given(pieces, tx.now) })
+  }
+
+  claim db.differs_only_in_cue(old db, film_id, cue_id)
+  claim never panics
+
   var saved = access.cue(db, access.permit(db, user, film_id, :approve), cue_id)
   seen.check_unchanged(cues.choice_for(saved), changed_meanwhile)
   saved.approve(pieces, tx.now)
-  db.save_cue(film_id, cue_id, saved, tx.now)
+  db.save_decision(film_id, cue_id, saved)
 }
 
 export mutation withdraw(
   user: User,
   edit db: State,
-  edit tx: Tx,
   film_id: Text,
   cue_id: Text,
   seen: Seen<Choice>,
 ) {
+  spec earlier = (old db).saved_cue(film_id, cue_id)
+  claim succeeds
+    == ((old db).part_of(film_id, user.id) == :arranger
+      and earlier is some(was)
+      and is_up_to_date(seen.value, was)
+      and was.approval is :given(_, _))
+
+  claim if succeeds {
+    earlier is some(was)
+      and db.saved_cue(film_id, cue_id) is some(now)
+      and identical(now, Cue { ..was, approval: :not_given })
+  }
+
+  claim db.differs_only_in_cue(old db, film_id, cue_id)
+  claim never panics
+
   var saved = access.cue(db, access.permit(db, user, film_id, :approve), cue_id)
   seen.check_unchanged(cues.choice_for(saved), changed_meanwhile)
   if saved.approval is not :given(_, _) { fail calls.invalid("There's no approval to withdraw.") }
 
   saved.approval = :not_given
-  db.save_cue(film_id, cue_id, saved, tx.now)
+  db.save_decision(film_id, cue_id, saved)
+}
+
+// Neither the proposal nor the approval has changed since her screen was drawn.
+spec fn is_up_to_date(seen: Choice, saved: Cue) -> Bool {
+  seen.proposed == edits.best_edit(saved.score, saved.takes) and seen.approval == saved.approval
 }
 
 const changed_meanwhile = "The edit has changed since you saw it. Have another look."

@@ -27,7 +27,9 @@ pub fn newcomers_were_invited(before: State, after: State, tx: Tx) -> Bool {
   after.crew.all_changes(before.crew, ((film_id, member_id), _, now) => {
     if now is none or now == :arranger { return true }
     address = state.address_of(tx.members, tx.user_id)
-    member_id == tx.user_id and before.invitations.get((film_id, address)) == now and not after.invitations.has((film_id, address))
+    member_id == tx.user_id
+      and before.invitations.get((film_id, address)) == now
+      and not after.invitations.has((film_id, address))
   })
 }
 

@@ -64,7 +64,9 @@ fn cause_of_lapse(takes: [Take], pieces: [Piece]) -> Cause {
 
   for done, piece in pieces {
     invariant every i in 0..done {
-      every bar in pieces[i].bars.first..=pieces[i].bars.last { is_clean_in(takes, pieces[i].take_number, bar) }
+      every bar in pieces[i].bars.first..=pieces[i].bars.last {
+        is_clean_in(takes, pieces[i].take_number, bar)
+      }
     }
 
     recording = takes[piece.take_number - 1]

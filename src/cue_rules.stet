@@ -40,16 +40,20 @@ pub fn touches_one_take(was: Cue?, now: Cue?) -> Bool {
 }
 
 fn differ_in_one_place(earlier: [Take], later: [Take]) -> Bool {
-  claim result == (earlier.size <= later.size <= earlier.size + 1 and every i in 0..earlier.size {
-    if later[i] != earlier[i] {
-      later.size == earlier.size and every j in i + 1..earlier.size { later[j] == earlier[j] }
-    }
-  })
+  claim result
+    == (earlier.size <= later.size <= earlier.size + 1 and every i in 0..earlier.size {
+      if later[i] != earlier[i] {
+        later.size == earlier.size and every j in i + 1..earlier.size { later[j] == earlier[j] }
+      }
+    })
 
   if not (earlier.size <= later.size <= earlier.size + 1) { return false }
   var changed: Int? = none
   for index, recording in earlier {
-    invariant if changed is some(at) { 0 <= at < index and later[at] != earlier[at] and later.size == earlier.size }
+    invariant if changed is some(at) {
+      0 <= at < index and later[at] != earlier[at] and later.size == earlier.size
+    }
+
     invariant every i in 0..index { later[i] == earlier[i] or changed == i }
 
     if later[index] == recording { continue }
@@ -99,8 +103,9 @@ pub fn is_true_cause(cause: Cause, takes: [Take], pieces: [Piece]) -> Bool {
   match cause {
     :spoiled(number, bar) =>
       uses(pieces, number, bar) and 1 <= number <= takes.size and takes[number - 1].spoiled.has(bar)
-    :not_played(number, bar) =>
-      uses(pieces, number, bar) and 1 <= number <= takes.size and not takes[number - 1].played.has(bar)
+    :not_played(number, bar) => uses(pieces, number, bar)
+      and 1 <= number <= takes.size
+      and not takes[number - 1].played.has(bar)
     :new_score => pieces.all(piece => is_clean_throughout(takes, piece))
   }
 }
@@ -110,7 +115,9 @@ fn uses(pieces: [Piece], take_number: Int, bar: Int) -> Bool {
 }
 
 fn is_clean_throughout(takes: [Take], piece: Piece) -> Bool {
-  claim result == every bar in piece.bars.first..=piece.bars.last { is_clean_in(takes, piece.take_number, bar) }
+  claim result == every bar in piece.bars.first..=piece.bars.last {
+    is_clean_in(takes, piece.take_number, bar)
+  }
 
   if not (1 <= piece.take_number <= takes.size) { return false }
   for bar in piece.bars.first..=piece.bars.last {

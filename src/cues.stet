@@ -24,16 +24,22 @@ pub data CueEntry {
 
 // The score has the length and just the join points that she listed. Bar 1 follows no join.
 spec fn CueEntry.describes_score(self, score: Score) -> Bool {
-  score.bars == @bars
-    and every bar: Int { score.join_points.has(bar) == (bar != 1 and lists(@join_points, bar)) }
+  score.bars == @bars and every bar: Int {
+    score.join_points.has(bar) == (bar != 1 and lists(@join_points, bar))
+  }
 }
 
 spec fn CueEntry.describes(self, saved: Cue) -> Bool {
-  saved.slate == @slate and saved.title == @title and saved.is_cut == @is_cut and @describes_score(saved.score)
+  saved.slate == @slate
+    and saved.title == @title
+    and saved.is_cut == @is_cut
+    and @describes_score(saved.score)
 }
 
 spec fn CueEntry.has_valid_join_points(self) -> Bool {
-  is_list(@join_points) and every bar: Int { if lists(@join_points, bar) { bar <= @bars } }
+  is_list(@join_points) and every bar: Int {
+    if lists(@join_points, bar) { bar <= @bars }
+  }
 }
 
 // What the arranger decides on. `proposed` is none until the cue is covered.
@@ -143,7 +149,7 @@ export mutation delete(user: User, edit db: State, film_id: Text, id: Text, seen
     fail calls.invalid("This cue has takes, which are never erased.")
   }
 
-  db.cues.remove((film_id, id))
+  db.remove_cue(film_id, id)
 }
 
 // The recordings are labeled by slate, so two cues with the same one would be mixed up.

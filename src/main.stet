@@ -13,6 +13,7 @@ import server/http
 import server/private_rows
 import server/saved_state
 import ./access
+import ./approvals
 import ./people
 import ./routes
 import ./state { database }
@@ -25,6 +26,9 @@ claim never uses private_rows.read_as except [
   state.State.rules,
   state.State.invariants,
 ]
+
+// An approval is only given or withdrawn by the two requests that ask for that.
+claim never uses state.State.save_decision except [approvals.approve, approvals.withdraw]
 
 fn main() {
   system.private_file_modes()  // so that this machine's other users can't read what it saves

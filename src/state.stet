@@ -33,7 +33,9 @@ pub type State {
 
   // By film id and email address, in lower case. The address needn't have an account yet.
   pub invitations: store.Table<(Text, Text), Part, store.InMemory, CrewIndexes> = store.Table(),
-  pub cues: store.Table<(Text, Text), Private<Cue>> = store.Table(),  // by film id and cue id
+
+  // By film id and cue id. Other modules change one through the methods below.
+  pub readonly cues: store.Table<(Text, Text), Private<Cue>> = store.Table(),
 }
 
 pub State is store.Tables
@@ -52,15 +54,38 @@ pub fn State.part_of(self, film_id: Str, user_id: Str) -> Part? {
   @crew.get((film_id, user_id))
 }
 
+// The cue that's saved under these ids, for claims about what a route saves or sends.
+pub spec fn State.saved_cue(self, film_id: Str, id: Str) -> Cue? {
+  (try @cues.row((film_id, id))).read(private_rows.read_as(film_id))
+}
+
+// Nothing has changed but this one cue.
+pub spec fn State.differs_only_in_cue(self, earlier: State, film_id: Str, id: Str) -> Bool {
+  identical(self, State { ..earlier, cues: @cues })
+    and @cues.differs_only_at(earlier.cues, (film_id, id))
+}
+
 pub fn State.add_cue(edit self, film_id: Str, id: Str, take added: Cue) {
+  proved require added.takes.is_empty() and added.approval is :not_given
+
   @cues.insert((film_id, id), Private(film_id, added))
 }
 
-// Every change to a cue comes through here, so none has to remember that an approval can lapse.
+// Every change to a score or a take comes through here, so none has to remember that an approval
+// can lapse. None can give or withdraw one either.
 pub fn State.save_cue(edit self, film_id: Str, id: Str, take changed: Cue, now: Moment) {
+  proved require @saved_cue(film_id, id)?.approval == changed.approval
+
   changed.review_approval(now)
   @cues.put((film_id, id), Private(film_id, changed))
 }
+
+// This is the only way to give or withdraw an approval, and main.stet says who may call it.
+pub fn State.save_decision(edit self, film_id: Str, id: Str, take decided: Cue) {
+  @cues.put((film_id, id), Private(film_id, decided))
+}
+
+pub fn State.remove_cue(edit self, film_id: Str, id: Str) { @cues.remove((film_id, id)) }
 
 // An account keeps the capitals that it joined with, but an invitation's address has none.
 pub fn address_of(accounts: members.Members, user_id: Str) -> Text {

@@ -1,8 +1,13 @@
 // The engineer's log of takes.
 import calls { Edit, Seen }
 import server/backend { Tx, User }
+import ../share/bar_list_rules { lists }
+import ../share/bar_lists
+import ../share/edit_rules { is_edit }
+import ../share/music { Piece }
 import ../share/take_entry { TakeEntry }
 import ./access
+import ./cue
 import ./state { State }
 
 const max_takes = 200
@@ -18,6 +23,26 @@ export mutation log(
   number: Seen<Int>,
   entry: TakeEntry,
 ) {
+  spec earlier = (old db).saved_cue(film_id, cue_id)
+  claim succeeds
+    == ((old db).part_of(film_id, user.id) == :engineer
+      and earlier is some(was)
+      and number.value == was.takes.size + 1 <= 200
+      and entry.fits(was.score))
+
+  claim if succeeds {
+    (earlier, db.saved_cue(film_id, cue_id)) is (some(was), some(now))
+      and now.takes.size == number.value
+      and now.takes[..was.takes.size] == was.takes
+      and entry.describes(now.takes[number.value - 1])
+      and now.takes[number.value - 1].logged_at == tx.now
+  }
+
+  claim db.differs_only_in_cue(old db, film_id, cue_id)
+
+  // That would take an approval that names a missing take, which `State.invariants` rules out.
+  claim never panics except [cue.cause_of_lapse]
+
   var saved = access.cue(db, access.permit(db, user, film_id, :record), cue_id)
   if saved.takes.size >= max_takes {
     fail calls.invalid("A cue can have up to {max_takes} takes.")
@@ -43,12 +68,53 @@ export mutation correct(
   number: Int,
   change: Edit<TakeEntry>,
 ) -> TakeEntry {
+  spec earlier = (old db).saved_cue(film_id, cue_id)
+  claim succeeds
+    == ((old db).part_of(film_id, user.id) == :engineer
+      and earlier is some(was)
+      and 1 <= number <= was.takes.size
+      and change.over(take_entry.entry_of(was.takes[number - 1])) returns entry
+      and entry.fits(was.score))
+
+  claim if succeeds {
+    (earlier, db.saved_cue(film_id, cue_id)) is (some(was), some(now))
+      and now.takes.size == was.takes.size
+      and (every i in 0..was.takes.size { i == number - 1 or now.takes[i] == was.takes[i] })
+      and change.over(take_entry.entry_of(was.takes[number - 1])).describes(now.takes[number - 1])
+      and result.describes(now.takes[number - 1])
+  }
+
+  // Marking a bar that the approved edit has from this take ends the approval there and then.
+  claim if succeeds
+      and earlier?.approval is some(:given(pieces, _))
+      and uses_a_marked_bar(pieces, number, result.spoiled) {
+    db.saved_cue(film_id, cue_id)?.approval is some(:lapsed(_, _))
+  }
+
+  claim db.differs_only_in_cue(old db, film_id, cue_id)
+
+  // That a saved take's marks and note fit back in the form is only tested.
+  claim never panics except [cue.cause_of_lapse, take_entry.entry_of, bar_lists.stretches]
+
   var saved = access.cue(db, access.permit(db, user, film_id, :record), cue_id)
   if not (1 <= number <= saved.takes.size) { fail calls.not_found("There's no such take.") }
 
   logged = saved.takes[number - 1]
   corrected = change.over(take_entry.entry_of(logged)).read(saved.score, logged.logged_at)
   saved.takes[number - 1] = corrected
+  reply = take_entry.entry_of(corrected)
+  prove if saved.approval is :given(pieces, _)
+      and uses_a_marked_bar(pieces, number, reply.spoiled) {
+    not is_edit(saved.score, saved.takes, pieces)
+  }
+
   db.save_cue(film_id, cue_id, saved, tx.now)
-  take_entry.entry_of(corrected)
+  reply
+}
+
+spec fn uses_a_marked_bar(pieces: [Piece], take_number: Int, marks: Str) -> Bool {
+  any piece in pieces {
+    piece.take_number == take_number
+      and any bar in piece.bars.first..=piece.bars.last { lists(marks, bar) }
+  }
 }

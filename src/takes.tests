@@ -34,6 +34,19 @@ test "correcting only a note keeps the take's marks, and the other takes" with s
   })
 }
 
+test "a take with the most marks and the longest note can still be corrected" with scenarios {
+  play(() => {
+    today = session()
+    today.rescore(999, "")
+    marks = List.filled_by(333, i => "{i * 3 + 1}-{i * 3 + 2}").join(" ")
+    entry = TakeEntry { first: 1, last: 999, spoiled: marks, note: "𝄞".repeat(300) }
+    today.eli.send(Server.takes.log(today.film, today.cue, Seen.of(1), entry))
+    expect today.shown().takes[0].spoiled.size == 666
+    today.correct(1, 1, 999, "999")
+    expect today.shown().takes[0].spoiled.keys() == [999]
+  })
+}
+
 test "an engineer's slips are explained" with scenarios {
   play(() => {
     today = session()
