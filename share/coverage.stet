@@ -1,5 +1,5 @@
 // Works out which bars an edit could already use, and which are still to be recorded.
-import ./edit_rules { is_between_joins, is_covered, is_edit }
+import ./edit_rules { is_between_joins, is_clean_in, is_covered, is_edit }
 import ./edits
 import ./music { Bar, Piece, Score, Stretch, Take }
 
@@ -76,10 +76,15 @@ pub data Run { bars: Stretch, cover: Cover }
 
 // Divides the whole cue into runs of bars that are in the same state, for drawing.
 pub fn runs(score: Score, takes: [Take]) -> List<Run> {
+  claim draws_up_to(score, takes, result, score.bars + 1)
+
   to_record = gaps(score, takes)
   var found = List<Run>()
-  for bar in 1..=score.bars {
+  for bar in 1..score.bars + 1 {
+    invariant draws_up_to(score, takes, found, bar)
+
     cover = cover_of(bar, to_record, takes)
+    prove cover == true_cover(score, takes, bar)
     if found.last() is some(run) and run.cover == cover {
       found[found.size - 1].bars = Stretch { first: run.bars.first, last: bar }
     } else {
@@ -88,6 +93,28 @@ pub fn runs(score: Score, takes: [Take]) -> List<Run> {
   }
 
   found
+}
+
+// The runs follow one another from bar 1 until just before `next`, and each bar is drawn as it is.
+spec fn draws_up_to(score: Score, takes: [Take], drawn: [Run], next: Int) -> Bool {
+  (every i in 0..drawn.size {
+    every bar in drawn[i].bars.first..=drawn[i].bars.last {
+      drawn[i].cover == true_cover(score, takes, bar)
+    }
+  })
+    and (every i in 1..drawn.size {
+      drawn[i].bars.first == drawn[i - 1].bars.last + 1 and drawn[i].cover != drawn[i - 1].cover
+    })
+    and if drawn.size == 0 {
+      next == 1
+    } else {
+      drawn[0].bars.first == 1 and drawn[drawn.size - 1].bars.last + 1 == next
+    }
+}
+
+spec fn true_cover(score: Score, takes: [Take], bar: Int) -> Cover {
+  if is_covered(score, takes, bar) { return :covered }
+  if (any i in 0..takes.size { is_clean_in(takes, i + 1, bar) }) { :stranded } else { :missing }
 }
 
 fn cover_of(bar: Bar, to_record: [Stretch], takes: [Take]) -> Cover {

@@ -72,8 +72,33 @@ fn no_such_cue() -> calls.CallError { calls.not_found("That cue isn't in this fi
 
 // Gives each of the film's cues with its id, in running order.
 pub fn cues(db: State, viewer: Viewer) -> List<(Text, Cue)> {
-  var ids = db.cues.all().under(viewer.film_id()).keys().map(key => key.1)
+  claim succeeds == db.can_open(viewer.film_id())
+  claim if succeeds {
+    every item in result {
+      db.saved_cue(viewer.film_id(), item.0) is some(saved) and identical(item.1, saved)
+    }
+  }
+
+  claim if succeeds {
+    every id: Text {
+      if db.saved_cue(viewer.film_id(), id) is not none {
+        any item in result { item.0 == id }
+      }
+    }
+  }
+
+  claim if succeeds { result.all_distinct(item => item.0) }
+
+  keys = db.cues.all().under(viewer.film_id()).keys()
+  var ids = keys.map(key => key.1)
+  prove every i in 0..keys.size { keys[i].0 == viewer.film_id() }
+  prove every i in 0..keys.size {
+    every j in 0..i { keys[i] != keys[j] }
+  }
+
+  prove ids.all_distinct(id => id)
   running_order.sort(edit ids, film(db, viewer).running_order, id => id)
+  prove ids.all_distinct(id => id)
   ids.map(id => (id, cue(db, viewer, id)))
 }
 

@@ -22,8 +22,60 @@ pub data ApprovedCue {
 pub data Sheet { approved: List<ApprovedCue> = [], waiting: List<Text> = [] }
 
 export query sheet(user: User, db: State, film_id: Text) -> Sheet {
+  claim succeeds == (db.part_of(film_id, user.id) is not none and db.can_open(film_id))
+
+  // Nothing is printed for cutting together but an edit whose approval stands.
+  claim if succeeds {
+    every entry in result.approved {
+      db.saved_cue(film_id, entry.id) is some(saved) and entry.shows(saved)
+    }
+  }
+
+  claim if succeeds {
+    every slate in result.waiting {
+      any id: Text {
+        db.saved_cue(film_id, id) is some(saved) and is_waiting(saved) and saved.slate == slate
+      }
+    }
+  }
+
+  claim if succeeds {
+    every id: Text {
+      if db.saved_cue(film_id, id) is some(saved) { result.accounts_for(id, saved) }
+    }
+  }
+
+  sheet_of(access.cues(db, access.viewer(db, user, film_id)))
+}
+
+spec fn ApprovedCue.shows(self, saved: Cue) -> Bool {
+  not saved.is_cut
+    and saved.approval == :given(@pieces, @approved_at)
+    and @slate == saved.slate
+    and @title == saved.title
+    and @takes == saved.takes
+}
+
+spec fn is_waiting(saved: Cue) -> Bool { not saved.is_cut and saved.approval is not :given(_, _) }
+
+spec fn Sheet.accounts_for(self, id: Str, saved: Cue) -> Bool {
+  if is_waiting(saved) { return @waiting.has(saved.slate) }
+  saved.is_cut or any entry in @approved { entry.id == id }
+}
+
+fn sheet_of(listed: [(Text, Cue)]) -> Sheet {
+  claim every entry in result.approved {
+    any item in listed { item.0 == entry.id and entry.shows(item.1) }
+  }
+
+  claim every slate in result.waiting {
+    any item in listed { is_waiting(item.1) and item.1.slate == slate }
+  }
+
+  claim every item in listed { result.accounts_for(item.0, item.1) }
+
   var found = Sheet {}
-  for (id, saved) in access.cues(db, access.viewer(db, user, film_id)) {
+  for (id, saved) in listed {
     if saved.is_cut { continue }
     if saved.approval is :given(pieces, approved_at) {
       Cue { slate, title, takes, .. } = saved

@@ -84,6 +84,19 @@ pub fn choice_for(saved: Cue) -> Choice {
 }
 
 export query one(user: User, db: State, film_id: Text, id: Text) -> ShownCue {
+  claim succeeds
+    == (db.part_of(film_id, user.id) is not none and db.saved_cue(film_id, id) is not none)
+  claim if succeeds {
+    db.saved_cue(film_id, id) is some(saved)
+      and result.id == id
+      and result.entry.describes(saved)
+      and result.score == saved.score
+      and result.takes == saved.takes
+      and result.to_record == coverage.gaps(saved.score, saved.takes)
+      and result.choice.proposed == edits.best_edit(saved.score, saved.takes)
+      and result.choice.approval == saved.approval
+  }
+
   shown(id, access.cue(db, access.viewer(db, user, film_id), id))
 }
 

@@ -1,6 +1,7 @@
 // How far a film's recording has got, and which cue the orchestra should turn to.
 import server/backend { User }
 import ../share/coverage { Run }
+import ../share/edits
 import ../share/music { Bar, Stretch }
 import ./access
 import ./cue { Cue }
@@ -25,13 +26,55 @@ pub data ListedCue {
 pub data Progress { cues: List<ListedCue>, up_next: ListedCue? }
 
 export query of_film(user: User, db: State, film_id: Text) -> Progress {
+  claim succeeds == (db.part_of(film_id, user.id) is not none and db.can_open(film_id))
+  claim if succeeds {
+    every cue in result.cues {
+      db.saved_cue(film_id, cue.id) is some(saved) and cue.shows(saved)
+    }
+  }
+
+  claim if succeeds {
+    result.cues.all_distinct(cue => cue.id) and every id: Text {
+      if db.saved_cue(film_id, id) is not none {
+        any cue in result.cues { cue.id == id }
+      }
+    }
+  }
+
+  claim if succeeds {
+    if result.up_next is some(next) {
+      result.cues.has(next) and next.status == :to_record
+    } else {
+      every cue in result.cues { cue.status != :to_record }
+    }
+  }
+
   viewer = access.viewer(db, user, film_id)
   cues = access.cues(db, viewer).map(((id, saved)) => listed(id, saved))
   Progress { up_next: up_next(cues, access.film(db, viewer).reordered_at), cues }
 }
 
+spec fn ListedCue.shows(self, saved: Cue) -> Bool {
+  is_approved = saved.approval is :given(_, _)
+  has_edit = edits.best_edit(saved.score, saved.takes) is not none
+  @slate == saved.slate
+    and @title == saved.title
+    and @bars == saved.score.bars
+    and @take_count == saved.takes.size
+    and @last_played_at == saved.takes.last()?.logged_at
+    and @runs == coverage.runs(saved.score, saved.takes)
+    and @to_record == coverage.gaps(saved.score, saved.takes)
+    and @has_lapsed == (saved.approval is :lapsed(_, _))
+    and (@status == :cut) == saved.is_cut
+    and (@status == :approved) == (not saved.is_cut and is_approved)
+    and (@status == :to_approve) == (not saved.is_cut and not is_approved and has_edit)
+}
+
 fn listed(id: Str, saved: Cue) -> ListedCue {
+  claim result.id == id and result.shows(saved)
+
   to_record = coverage.gaps(saved.score, saved.takes)
+  proof coverage.done_means_there_is_an_edit(saved.score, saved.takes)
   ListedCue {
     id,
     slate: saved.slate,
@@ -57,7 +100,7 @@ table status_of(is_cut: Bool, is_approved: Bool, is_covered: Bool) -> Status {
 // Reordering the cues is how the arranger moves it on sooner.
 fn up_next(cues: [ListedCue], reordered_at: Moment?) -> ListedCue? {
   claim (result is none) == (every cue in cues { cue.status != :to_record })
-  claim if result is some(cue) { cue.status == :to_record }
+  claim if result is some(cue) { cues.has(cue) and cue.status == :to_record }
 
   played =
     cues.filter(cue => cue.last_played_at is some(at) and at > (reordered_at else Moment.epoch()))

@@ -59,6 +59,14 @@ pub spec fn State.saved_cue(self, film_id: Str, id: Str) -> Cue? {
   (try @cues.row((film_id, id))).read(private_rows.read_as(film_id))
 }
 
+// The film exists, and its crew can read its rows. `invariants` keeps that true of any film that
+// has a crew.
+pub spec fn State.can_open(self, film_id: Str) -> Bool {
+  @films.row(film_id)?.owner == film_id and every id: Text {
+    if @cues.row((film_id, id)) is some(row) { row.owner == film_id }
+  }
+}
+
 // Nothing has changed but this one cue.
 pub spec fn State.differs_only_in_cue(self, earlier: State, film_id: Str, id: Str) -> Bool {
   identical(self, State { ..earlier, cues: @cues })
