@@ -108,6 +108,33 @@ export mutation add(
   film_id: Text,
   entry: CueEntry,
 ) -> Text {
+  claim if succeeds {
+    db.saved_cue(film_id, result) is some(saved)
+      and entry.describes(saved)
+      and saved.takes.is_empty()
+      and saved.approval is :not_given
+  }
+
+  claim if succeeds {
+    (old db).cues.row((film_id, result)) is none
+      and is_slate_free(old db, film_id, result, entry.slate)
+  }
+
+  claim if succeeds {
+    db.differs_only_in_cue(old db, film_id, result)
+  } else {
+    identical(db, old db)
+  }
+
+  claim if succeeds { (old db).part_of(film_id, user.id) == :arranger }
+  claim if (old db).part_of(film_id, user.id) == :arranger
+      and (old db).can_open(film_id)
+      and (old db).cues.count_under(film_id) < 300
+      and is_slate_free(old db, film_id, none, entry.slate)
+      and entry.has_valid_join_points() {
+    succeeds
+  }
+
   viewer = access.permit(db, user, film_id, :arrange)
   if db.cues.count_under(film_id) >= max_cues {
     fail calls.invalid("A film can have up to {max_cues} cues.")
@@ -134,9 +161,29 @@ export mutation change(
   id: Text,
   change: Edit<CueEntry>,
 ) -> CueEntry {
+  spec earlier = (old db).saved_cue(film_id, id)
+  claim succeeds
+    == ((old db).part_of(film_id, user.id) == :arranger
+      and (old db).can_open(film_id)
+      and earlier is some(was)
+      and change.over(entry_of(was)) returns typed
+      and is_slate_free(old db, film_id, id, typed.slate)
+      and typed.has_valid_join_points()
+      and every recording in was.takes { recording.played.last <= typed.bars })
+
+  claim if succeeds {
+    (earlier, db.saved_cue(film_id, id)) is (some(was), some(now))
+      and change.over(entry_of(was)).describes(now)
+      and result.describes(now)
+      and identical(now.takes, was.takes)
+  }
+
+  claim db.differs_only_in_cue(old db, film_id, id)
+
   viewer = access.permit(db, user, film_id, :arrange)
   saved = access.cue(db, viewer, id)
   entry = change.over(entry_of(saved))
+  spec sent = entry
   check_slate_is_free(db, viewer, id, entry.slate)
   if not saved.takes.all(recording => recording.played.last <= entry.bars) {
     reached = saved.takes.map(recording => recording.played.last).max() else never
@@ -151,7 +198,10 @@ export mutation change(
     is_cut: entry.is_cut,
   }
 
+  prove sent.describes(changed)
   db.save_cue(film_id, id, changed, tx.now)
+  prove db.saved_cue(film_id, id) is some(now)
+    and identical(now, Cue { ..changed, approval: now.approval })
   entry_of(changed)
 }
 
@@ -165,8 +215,20 @@ export mutation delete(user: User, edit db: State, film_id: Text, id: Text, seen
   db.remove_cue(film_id, id)
 }
 
+// No cue of the film has this slate, apart from the one with `own_id`.
+spec fn is_slate_free(db: State, film_id: Str, own_id: Str?, slate: Str) -> Bool {
+  every id: Text {
+    if own_id != id and db.saved_cue(film_id, id) is some(other) {
+      unicode.name_key(other.slate) != unicode.name_key(slate)
+    }
+  }
+}
+
 // The recordings are labeled by slate, so two cues with the same one would be mixed up.
 fn check_slate_is_free(db: State, viewer: Viewer, own_id: Str, slate: Str) {
+  claim succeeds
+    == (db.can_open(viewer.film_id()) and is_slate_free(db, viewer.film_id(), own_id, slate))
+
   for (id, other) in access.cues(db, viewer) {
     if id != own_id and unicode.name_key(other.slate) == unicode.name_key(slate) {
       fail calls.invalid("That's already the slate of {other.title}.", field: "slate")
