@@ -6,8 +6,8 @@ import server/two_worlds
 import ../share/take_entry { TakeEntry }
 import ./account { joined, signed_in }
 import ./approvals
-import ./crew { address_of, hired }
-import ./cues { add_cue }
+import ./crew { address_of, hired, member_id }
+import ./cues { CueEntry, add_cue }
 import ./main { play }
 import ./people { id_of, invited }
 import ./sessions { Session, session }
@@ -24,7 +24,18 @@ test "each route keeps users apart" with scenarios {
   ])
 }
 
-// The test above lets a `:shared` route send anything. This one plays a scene twice, changing only
+// This is a test of its own because the one above has staff change the arranger's account, which
+// signs her out before she can remove anyone.
+test "someone who is removed from a crew keeps no way into the film" with scenarios {
+  set_time_limit(5m)
+  access_test.run(play, set_up_removal, [
+    :shared("/_calls/account/join"),
+    :shared("/_calls/reset/*"),
+    :untested("/_calls/people/*"),
+  ])
+}
+
+// The first test lets a `:shared` route send anything. This one plays a scene twice, changing only
 // a secret, and fails if any route then sends an outsider something different. Copy it for each
 // thing that your app hides, such as a private title or a bid.
 test "only staff can tell what a member's email address is" with scenarios {
@@ -57,6 +68,25 @@ test "nobody outside the crew, not even an admin, can tell how a session is goin
   )  // Accepting an invitation is meant to let them see.
 }
 
+// privacy.stet proves that asking about someone else's film is refused. This is for a leak through
+// a film of one's own, such as a count or a slate that's taken.
+test "those who have left a film can't tell what it lists, even from their own" with scenarios {
+  set_time_limit(5m)
+  two_worlds.run(play, worlds => {
+    Session { film, ada, eli, lou, .. } = session()
+    ada.send(Server.crew.remove(film, member_id(ada, film, "eli")))
+    lou.send(Server.crew.leave(film))
+    own_film = eli.send(Server.films.start("Fog"))
+    entry = CueEntry { slate: "1M2", title: "The Butler Did It", bars: 8 }
+    _ = worlds.secretly(
+      owner: ada,
+      outsiders: [eli, lou],
+      () => ada.post_call(Server.cues.add(film, entry)),
+    )
+    _ = add_cue(eli, own_film, "1M2")
+  })
+}
+
 // A request that broke a rule would get a 500, where it should have been refused in words.
 // Each seed takes about half a minute, so this tries two of them.
 test "no request breaks a rule or panics" with scenarios {
@@ -86,6 +116,9 @@ fn set_up_users(name: Str) -> Customer {
   admin.send(Server.people.invite("new-{name}", "new-{name}@example.com", :member))
   admin.send(Server.people.invite("gone-{name}", "gone-{name}@example.com", :member))
   admin.send(Server.people.withdraw(id_of(admin, "gone-{name}")))
+
+  // Lou reads the cue between the requests below, so the test can't try them all as Lou.
+  bystander = hired(today.ada, today.film, "bystander-{name}", :listener)
   use_the_film(today, name)
   Customer {
     people: [copy today.ada, copy today.eli, copy today.lou],
@@ -95,8 +128,20 @@ fn set_up_users(name: Str) -> Customer {
       (signed_out, "/_calls/account/my_name"),
       (clerk, only_for_admins),
       (copy today.lou, not_for_listeners),
+      (bystander, not_for_listeners),
     ],
     leavers: [(leaver, admin.new_call(Server.people.set_disabled(leaver_id, true)))],
+  }
+}
+
+fn set_up_removal(name: Str) -> Customer {
+  today = crew_for(name)
+  spare = hired(today.ada, today.film, "spare-{name}", :engineer)
+  removing = Server.crew.remove(today.film, member_id(today.ada, today.film, "spare-{name}"))
+  use_the_film(today, name)
+  Customer {
+    people: [copy today.ada, copy today.eli, copy today.lou],
+    leavers: [(spare, today.ada.new_call(removing))],
   }
 }
 

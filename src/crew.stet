@@ -13,6 +13,8 @@ pub data Invitee { key address: Text, part: Part }
 pub data Crew { members: List<Member>, invited: List<Invitee> }
 
 export query list(user: User, db: State, film_id: Text) -> Crew {
+  claim if succeeds and db.part_of(film_id, user.id) != :arranger { result.invited.is_empty() }
+
   viewer = access.viewer(db, user, film_id)
   members = access.crew(db, viewer)
     .map(((id, part)) => { Member { id, name: account.name_of(db, id), part } })
@@ -61,6 +63,20 @@ export query my_invitations(user: User) -> List<Invitation> {
 }
 
 export mutation answer(user: User, edit db: State, edit tx: Tx, film_id: Text, accepts: Bool) {
+  spec offer = (old db).invitations.row((film_id, state.address_of((old tx).members, user.id)))
+  claim if offer is none {
+    fails calls.CallError(told)
+      and identical(told, calls.not_found("That invitation is no longer open."))
+  }
+
+  claim if not accepts { identical(db.crew, (old db).crew) }
+  claim if succeeds
+      and accepts
+      and offer != :arranger
+      and (old db).part_of(film_id, user.id) is none {
+    db.part_of(film_id, user.id) == offer
+  }
+
   address = state.address_of(tx.members, user.id)
   invitation = access.invitation(db, address, film_id)
     else fail calls.not_found("That invitation is no longer open.")
@@ -72,11 +88,19 @@ export mutation answer(user: User, edit db: State, edit tx: Tx, film_id: Text, a
 }
 
 export mutation remove(user: User, edit db: State, film_id: Text, member_id: Text) {
+  claim succeeds
+    == ((old db).part_of(film_id, user.id) == :arranger
+      and (old db).part_of(film_id, member_id) != :arranger)
+  claim if succeeds { db.part_of(film_id, member_id) is none }
+
   _ = access.permit(db, user, film_id, :manage)
   take_off_crew(edit db, film_id, member_id)
 }
 
 export mutation leave(user: User, edit db: State, film_id: Text) {
+  claim succeeds == ((old db).part_of(film_id, user.id) is some(:engineer | :listener))
+  claim if succeeds { db.part_of(film_id, user.id) is none }
+
   _ = access.viewer(db, user, film_id)
   take_off_crew(edit db, film_id, user.id)
 }

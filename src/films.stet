@@ -41,6 +41,10 @@ export query heading(user: User, db: State, film_id: Text) -> Heading {
 
 // Gives the newest first.
 export query mine(user: User, db: State) -> List<ListedFilm> {
+  claim if succeeds {
+    every film in result { db.part_of(film.id, user.id) == film.my_part }
+  }
+
   access.film_ids(db, user).reversed().map(id => {
     viewer = access.viewer(db, user, id)
     cues = access.cues(db, viewer).map(((_, saved)) => saved).filter(saved => not saved.is_cut)
