@@ -19,7 +19,7 @@ pub fn piece(take_number: Int, first: Bar, last: Bar) -> Piece {
 pub type SixBits = u8 where it < 64
 pub data SmallSession { joins: SixBits, clean_bars: List<SixBits> } where clean_bars.size <= 4
 
-fn bars_in(bits: SixBits) -> List<Int> {
+pub fn bars_in(bits: SixBits) -> List<Int> {
   [1, 2, 3, 4, 5, 6].filter(bar => (bits >> (bar - 1)) & 1 == 1)
 }
 

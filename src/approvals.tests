@@ -1,9 +1,9 @@
 import tasks
 import server/scenarios { TestClient, kill, start }
-import ../share/music { piece }
+import ../share/music { SixBits, SmallSession, bars_in, piece }
 import ../share/take_entry { TakeEntry }
 import ./main { play }
-import ./sessions { covered_session }
+import ./sessions { Session, covered_session, session }
 import ./takes
 
 fn two_pieces() -> List<Piece> { [piece(1, 1, 16), piece(2, 17, 32)] }
@@ -135,5 +135,92 @@ test "whichever of an approval and a spoiled bar comes first, the approval doesn
         expect replies[0].contains("Have another look") and today.approval() is :not_given
       }
     })
+  })
+}
+
+// ## Against a plain model
+// The claims stop at the exports, so this goes through real requests, the disk and restarts.
+
+type TakeIndex = Int where 0 <= it < 4
+
+type Step =
+  | log(clean: SixBits)
+  | correct(TakeIndex, clean: SixBits)
+  | rejoin(SixBits)
+  | approve
+  | withdraw
+  | restart
+
+type Steps = List<Step> where it.size <= 12
+
+// An approved edit is the number of the take that each bar comes from.
+type Verdict = not_given | given(List<Int>) | lapsed
+
+fn take_for_each_bar(pieces: [Piece]) -> List<Int> {
+  pieces.flat_map(piece => List.filled(piece.bars.bar_count(), piece.take_number))
+}
+
+fn is_good(model: SmallSession, numbers: [Int]) -> Bool {
+  [1, 2, 3, 4, 5, 6].all(bar => {
+    is_join = bar > 1 and numbers[bar - 1] != numbers[bar - 2]
+    bars_in(model.clean_bars[numbers[bar - 1] - 1]).has(bar)
+      and (not is_join or bars_in(model.joins).has(bar))
+  })
+}
+
+fn typed(bits: SixBits) -> Text { bars_in(bits).map(bar => "{bar}").join(" ") }
+
+fn verdict_shown(today: Session) -> Verdict {
+  match today.approval() {
+    :not_given => :not_given
+    :given(pieces, _) => :given(take_for_each_bar(pieces))
+    :lapsed(_, _) => :lapsed
+  }
+}
+
+test "the server agrees with a plain model of one cue" (steps: Steps) with scenarios {
+  set_time_limit(5m)
+  play(() => {
+    today = session()
+    today.rescore(6, "")
+    var model = SmallSession { joins: 0, clean_bars: [] }, verdict = Verdict.not_given
+
+    // Random takes seldom cover a cue, so it starts with an approved edit of two.
+    opening: List<Step> = [:rejoin(0b001000), :log(0b001111), :log(0b111100), :approve]
+    for step in opening + steps {
+      match step {
+        :log(clean) => if model.clean_bars.size < 4 {
+          today.record(1, 6, typed(63 - clean))
+          model.clean_bars.push(clean)
+        }
+        :correct(index, clean) => if index < model.clean_bars.size {
+          today.correct(index + 1, 1, 6, typed(63 - clean))
+          model.clean_bars[index] = clean
+        }
+        :rejoin(joins) => {
+          today.rescore(6, typed(joins))
+          model.joins = joins
+        }
+        :approve => if today.shown().choice.proposed is some(pieces) {
+          today.approve()
+          verdict = :given(take_for_each_bar(pieces))
+          expect is_good(model, take_for_each_bar(pieces))
+        }
+        :withdraw => {
+          withdrawing =
+            Server.approvals.withdraw(today.film, today.cue, Seen.of(today.shown().choice))
+          expect (today.ada.post_call(withdrawing).status() == 200) == (verdict is :given(_))
+          if verdict is :given(_) { verdict = :not_given }
+        }
+        :restart => {
+          kill()
+          start([])
+        }
+      }
+
+      if verdict is :given(numbers) and not is_good(model, numbers) { verdict = :lapsed }
+      expect verdict_shown(today) == verdict
+      expect today.shown().choice.proposed.map(pieces => pieces.size - 1) == model.fewest_joins()
+    }
   })
 }

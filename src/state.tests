@@ -211,6 +211,9 @@ test "only the arranger ends an approval whose edit is still good" {
   user_id = each("ada", "eli", "lou")
   expect may_change(user_id, approved_cue(), sample_cue()) == (user_id == "ada")
   expect not may_change(user_id, approved_cue(), lapsed(sample_cue()))
+
+  // Other rules refuse those changes too, so this asks the one rule alone.
+  expect not cue_rules.good_approval_stands(approved_cue(), sample_cue(), Part.engineer)
 }
 
 test "giving or withdrawing an approval changes nothing else about its cue" {

@@ -116,6 +116,23 @@ test "when three engineers log the same take at once, it's saved once" with scen
   })
 }
 
+test "two engineers who correct different takes at once both keep their marks" with scenarios {
+  play(() => {
+    today = session()
+    engineers = [hired(today.ada, today.film, "kim", :engineer), today.eli]
+    today.record(1, 32)
+    today.record(1, 32)
+    simulate(only: [], () => {
+      _ = tasks.map_index(2, i => {
+        change = Edit.of(whole_cue, TakeEntry { ..whole_cue, spoiled: "{i + 5}" })
+        engineers[i].send(Server.takes.correct(today.film, today.cue, i + 1, change))
+      })
+    })
+
+    expect today.shown().takes.map(recording => recording.spoiled.keys()) == [[5], [6]]
+  })
+}
+
 test "a take is saved once, even if the server crashes or its disk fails" with scenarios {
   play(() => {
     today = session()
