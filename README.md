@@ -19,24 +19,42 @@ For any cue and any takes (share/edit_rules.stet defines the terms):
 - The proposed edit has every bar once, from a take that's clean there, and changes takes only at permitted places. No such edit has fewer joins, and one is found whenever one exists.
 - The stretches to record are just the bars that no edit could use yet, and each runs from one permitted place to another. There are none exactly when there's an edit.
 - The check behind Approve accepts just the edits that have the fewest joins.
+- The coverage that's worked out for drawing has every bar once, as covered, clean but not joinable, or missing, whichever it is.
+
+For any list of bars, such as "5, 9-12" (share/bar_list_rules.stet says what one means):
+- It's read as just the bars that it names, and refused if it has anything else. A list that the app writes, as the grid of bars and the forms do, reads back as the same bars.
 
 For every change that the server can make (`State.rules` and `State.invariants`, which are also checked on each save):
-- Only a film's arranger approves an edit, and it has the fewest joins at that moment.
-- An approved edit never has a spoiled bar or a forbidden join. An approval that has lapsed doesn't come back without the arranger, and nobody else can end one while its edit is good.
-- Only an engineer logs or corrects a take, and no take is erased.
-- Only the arranger changes the film or its cues' details, invites people or removes others. A film's arranger is whoever started it, and everyone else on its crew accepted an invitation.
+- Only a film's arranger approves an edit, and it has the fewest joins at that moment. Giving or withdrawing an approval changes nothing else about the cue, and the compiler checks that only Approve and Withdraw can save one.
+- An approved edit never has a spoiled bar or a forbidden join. Nobody but the arranger can end an approval while its edit is good.
+- An edit that stops being good is saved as lapsed, with the time and a true cause: a take and a bar that it used and has lost, or the score if no take is at fault. The lapse stays until she approves again.
+- Only an engineer logs or corrects a take, and a change touches just one of a cue's takes. No take is erased or renumbered. A film that has cues isn't deleted, and keeps its arranger.
+- Only the arranger changes the film or its cues' details, invites people or removes others. A film's arranger is whoever started it, and everyone else joined its crew by using up an invitation to their address.
 
-The proofs take Stet's store and accounts on trust.
+For each request, whatever is saved when it comes:
+- Logging or correcting a take succeeds just when an engineer sends one that fits the cue, from a form that's up to date, and the log has room. The saved take has the bars, marks and note that were sent, and no other take or cue changes. Marking a bar that the approved edit has from that take lapses the approval.
+- Approving succeeds just when the arranger sends an edit with the fewest joins, from a screen that's up to date. The saved edit is the one that she sent. Withdrawing succeeds just when she has an approval to withdraw, and her screen is up to date.
+- A valid cue, or a valid change to one, is accepted from the arranger, and saved with the length and join points that she listed. It's refused if another of the film's cues has its slate.
+- A cue's screen, the film's list of cues and the edit sheet are sent what's saved, and the edit, gaps and coverage above. The list has every cue once. The sheet has just the approvals that stand, with their saved edits, and names the cues that are waiting. Both of its lists leave out cues that are cut. The cue that's up next still needs recording, and there's one whenever any does.
+- Someone who isn't on a film's crew gets one and the same refusal from each export that src/privacy.stet lists, whatever is saved and whether or not the film exists. That's all that take a film's id but the answer to an invitation, which gives one refusal to anyone who wasn't invited. Leaving or being removed takes a person off the crew, and only the arranger is shown who has been invited.
 
-## What's only tested
-- That outsiders see nothing of a film. The compiler checks that only src/access.stet and the store's rules can open a film's rows, and it's proved that the `Viewer` for that goes only to its crew. That no reply leaks anything is tested, though not every route is tried in every way, and `stet test` lists those gaps.
-- That what's saved is what the person typed or was looking at, including how a list such as "5, 9-12" is read.
-- Which cue is up next, the totals, and everything on the page. Tests read back its figures, tables and drawings.
-- Old screens, people acting at once, lost replies, crashes and restarts.
+### Where the proofs stop
+- They start at an export's arguments and end at its result. They take Stet's store, accounts and requests on trust, including that `calls.Edit` gives what was typed.
+- They're about calls that return. Approving and withdrawing are also proved not to panic. So are logging and correcting, except in naming a lapse's cause and in writing a saved take back into its form.
+- That the list of cues, the sheet and a change to a cue aren't refused supposes that the film's rows can be opened. `State.invariants` keeps that so for each change, and checks it when a new release starts.
+- A new export is under the rules about changes at once, but under the proof about outsiders only when it's added to src/privacy.stet.
+
+## What's only tested or checked
+- That nothing about a film leaks some other way, such as through a reply about a film of one's own. The compiler checks that only src/access.stet and the store's rules can open a film's rows. Tests play a scene with and without a secret, for strangers, admins, invitees and people who have left. Not every route is tried in every way, and `stet test` lists those gaps.
+- That spaces and dashes in a list of bars are tidied as a typist would expect, since the claims tidy them in the same steps as the code. Also that the longest list and note fit back in their form.
+- The running order, which of the unfinished cues is up next, the totals, and which of two equally good takes is proposed.
+- The page, including that it sends the edit and the marks that are on the screen. Tests read back its figures, tables and drawings. Two things there are proved: the takes that she's offered for a piece are just the usable ones, and picking one moves no join.
+- Old screens, people acting at once, lost replies, crashes and restarts. One test compares the server with a plain model, over generated sessions.
+- That only staff set someone else's name is checked on each save, and isn't proved.
 
 ## Finding your way
 - share/ has the music, which both sides use. Start with music.stet, edits.stet and coverage.stet.
-- src/ is the server. state.stet has the saved data and its rules, access.stet says who may do what, and cue.stet gives and lapses an approval. Run `stet accept` after changing a saved type.
+- src/ is the server. state.stet has the saved data and its rules, access.stet says who may do what, cue.stet gives and lapses an approval, and privacy.stet has the proof about outsiders. Run `stet accept` after changing a saved type.
 - site/src/ is the page, which starts in app.stet.
 
 The page uses Stet's look, data_table, sortable, dialog, toasts, tooltips, relative_time, avatar and icons. It leaves these parts:
