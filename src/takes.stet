@@ -108,7 +108,10 @@ export mutation correct(
     not is_edit(saved.score, saved.takes, pieces)
   }
 
+  spec new_log = saved.takes
+  prove earlier is some(was) and new_log.size == was.takes.size
   db.save_cue(film_id, cue_id, saved, tx.now)
+  prove db.saved_cue(film_id, cue_id) is some(now) and identical(now.takes, new_log)
   reply
 }
 
