@@ -89,3 +89,19 @@ test "an engineer who is writing up a take is stopped once if another logs it fi
     expect booth.value("Spoiled bars") == "7"
   })
 }
+
+test "bars that the orchestra wasn't asked for aren't logged by one press" with test_tabs {
+  play(() => {
+    today = session()
+    today.record(1, 32, "12")
+    booth = today.eli.open_tab(today.address())
+    expect call(booth) == ["Take 2, bars 9–16"]
+
+    // While those bars are being played, the arranger takes out two join points.
+    today.rescore(32, "25")
+    expect becomes_true(5s, () => call(booth) == ["Take 2, bars 1–24"])
+    wait(1m)
+    booth.click("Log take 2")
+    expect today.shown().takes.size == 1 and booth.has_text(css("body"), "has changed")
+  })
+}
