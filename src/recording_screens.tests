@@ -1,9 +1,10 @@
 // What the engineer does on a cue's screen, and what everyone else sees of it.
 import test_tabs { BrowserTab, css }
 import server/scenarios { becomes_true, wait }
+import ../share/music { Bar, bars }
 import ./crew { hired }
 import ./main { play }
-import ./sessions { session }
+import ./sessions { Session, session }
 
 with scenarios
 
@@ -103,5 +104,48 @@ test "bars that the orchestra wasn't asked for aren't logged by one press" with 
     wait(1m)
     booth.click("Log take 2")
     expect today.shown().takes.size == 1 and booth.has_text(css("body"), "has changed")
+  })
+}
+
+// Each thing that someone else can do to a cue while a take is being played.
+type Interruption =
+  | rescore(bars: Bar, join_points: Text)
+  | mark_take_one(spoiled: Text)
+  | log_take(first: Bar, last: Bar)
+
+fn interrupt(today: Session, interruption: Interruption) {
+  match interruption {
+    :rescore(length, join_points) => today.rescore(length, join_points)
+    :mark_take_one(spoiled) => today.correct(1, 1, 32, spoiled)
+    :log_take(first, last) => today.record(first, last)
+  }
+}
+
+test "one press logs the take that was called, and is stopped just when the call has changed"
+    with test_tabs {
+  set_time_limit(3m)
+  play(() => {
+    today = session()
+    today.record(1, 32, "12")
+    booth = hired(today.ada, today.film, "kim", :engineer).open_tab(today.address())
+    called = booth.texts(css(".call"))
+    if each(false, true) { booth.type("Note", "Steadier") }
+    interruption: Interruption = each(
+      :rescore(40, "9, 17, 33"),
+      :rescore(32, "9, 25"),
+      :rescore(32, "9, 11, 17"),
+      :mark_take_one("12, 30"),
+      :mark_take_one("3, 12"),
+      :mark_take_one(""),
+      :log_take(1, 8),
+    )
+    interrupt(today, interruption)
+    wait(10s)
+
+    before = today.shown().takes
+    is_same_call = booth.texts(css(".call")) == called
+    booth.click(css("aside button.primary"))
+    logged = today.shown().takes[before.size..].map(recording => recording.played)
+    expect logged == if is_same_call { [bars(9, 16)] } else { [] }
   })
 }
