@@ -6,6 +6,9 @@ import ./music { Bar, Score, Stretch, Take }
 
 pub type Note = Text where it.char_count() <= 300, "Keep the note to 300 characters."
 
+// The take that the orchestra is called to play, which the engineer's form starts from.
+pub data NextTake { number: Int, bars: Stretch }
+
 pub data TakeEntry { first: Bar, last: Bar, spoiled: BarList = "", note: Note = "" }
 
 // The take has just the bars, the marks and the note that were written down.

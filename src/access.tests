@@ -10,7 +10,7 @@ import ./crew { address_of, hired, member_id }
 import ./cues { CueEntry, add_cue }
 import ./main { play }
 import ./people { id_of, invited }
-import ./sessions { Session, session }
+import ./sessions { Session, called, session }
 import ./takes
 import ./films
 
@@ -61,7 +61,7 @@ test "nobody outside the crew, not even an admin, can tell how a session is goin
       outsiders = [joined("mal"), invitee, signed_in("admin"), anonymous()]
       _ = worlds.secretly(owner: today.eli, outsiders: outsiders, () => {
         entry = TakeEntry { first: 1, last: 32, spoiled: "7", note: "Horn split" }
-        today.eli.post_call(Server.takes.log(today.film, today.cue, Seen.of(1), entry))
+        today.eli.post_call(Server.takes.log(today.film, today.cue, called(1), entry))
       })
     },
     except: ["POST /_calls/crew/answer"],

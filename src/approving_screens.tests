@@ -7,7 +7,7 @@ import ../share/take_entry { TakeEntry }
 import ./cues { CueEntry }
 import ./main { play }
 import ./progress { turn_to }
-import ./sessions { covered_session, session }
+import ./sessions { called, covered_session, session }
 import ./takes
 import ./takes
 
@@ -146,7 +146,7 @@ test "the edit sheet has each take's own note, and leaves out a cue that's cut" 
       TakeEntry { first: 1, last: 8, note: "Warm" },
       TakeEntry { first: 9, last: 32, note: "Brisk" },
     ] {
-      today.eli.send(Server.takes.log(today.film, today.cue, calls.Seen.of(number + 1), entry))
+      today.eli.send(Server.takes.log(today.film, today.cue, called(number + 1), entry))
     }
 
     today.approve()

@@ -4,7 +4,7 @@ import calls { Edit, Seen }
 import email { Email }
 import server/backend { Tx, User }
 import ../share/music { Piece }
-import ../share/take_entry { TakeEntry }
+import ../share/take_entry { NextTake, TakeEntry }
 import ./approvals
 import ./crew
 import ./cues { Choice, CueEntry }
@@ -30,7 +30,7 @@ pub type Request =
   | add_cue(CueEntry)
   | change_cue(Text, Edit<CueEntry>)
   | delete_cue(Text, Seen<CueEntry>)
-  | log(Text, Seen<Int>, TakeEntry)
+  | log(Text, Seen<NextTake>, TakeEntry)
   | correct(Text, Int, Edit<TakeEntry>)
   | sheet
   | approve(Text, Seen<Choice>, List<Piece>)
@@ -52,7 +52,7 @@ fn send(user: User, edit db: State, edit tx: Tx, film_id: Text, request: Request
     :add_cue(entry) => _ = cues.add(user, edit db, edit tx, film_id, entry)
     :change_cue(id, change) => _ = cues.change(user, edit db, edit tx, film_id, id, change)
     :delete_cue(id, seen) => cues.delete(user, edit db, film_id, id, seen)
-    :log(id, number, entry) => takes.log(user, edit db, edit tx, film_id, id, number, entry)
+    :log(id, called, entry) => takes.log(user, edit db, edit tx, film_id, id, called, entry)
     :correct(id, number, change) =>
       _ = takes.correct(user, edit db, edit tx, film_id, id, number, change)
     :sheet => _ = approvals.sheet(user, db, film_id)

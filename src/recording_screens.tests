@@ -62,6 +62,9 @@ test "the engineer marks a bar as spoiled after a playback" with test_tabs {
     expect log_rows(booth) == ["Take 2", "25–32", "30", "", "Take 1", "1–24", "3", ""]
     expect call(booth) == ["Take 3, bars 1–8", "Then bars 25–32."]
     expect (booth.value("From bar"), booth.value("To bar")) == ("1", "8")
+    wait(1m)
+    booth.click("Log take 3")
+    expect call(booth) == ["Take 4, bars 25–32"]
   })
 }
 
@@ -104,6 +107,11 @@ test "bars that the orchestra wasn't asked for aren't logged by one press" with 
     wait(1m)
     booth.click("Log take 2")
     expect today.shown().takes.size == 1 and booth.has_text(css("body"), "has changed")
+
+    booth.type("From bar", "9")
+    booth.type("To bar", "16")
+    booth.click("Log take 2")
+    expect today.shown().takes[1].played == bars(9, 16)
   })
 }
 

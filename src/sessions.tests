@@ -1,8 +1,8 @@
 // A recording session for scenes to start from, with a method for each thing that people do in it.
 import calls { Edit, ExportCall, Seen }
 import server/scenarios { TestClient }
-import ../share/music { Bar, Piece }
-import ../share/take_entry { TakeEntry }
+import ../share/music { Bar, Piece, bars }
+import ../share/take_entry { NextTake, TakeEntry }
 import ./approvals
 import ./crew { Studio, studio }
 import ./cue { Approval }
@@ -20,9 +20,12 @@ pub fn session() -> Session {
 pub fn Session.shown(self) -> ShownCue { @lou.send(Server.cues.one(@film, @cue)) }
 pub fn Session.address(self) -> Text { "/films/{@film}/cues/{@cue}" }
 
+// What a form for this take was showing. The server only goes by its number.
+pub fn called(number: Int) -> Seen<NextTake> { Seen.of(NextTake { number, bars: bars(1, 32) }) }
+
 pub fn Session.record(self, first: Bar, last: Bar, spoiled: Str = "") {
   number = @shown().takes.size + 1
-  @eli.send(Server.takes.log(@film, @cue, Seen.of(number), TakeEntry { first, last, spoiled }))
+  @eli.send(Server.takes.log(@film, @cue, called(number), TakeEntry { first, last, spoiled }))
 }
 
 pub fn Session.correct(self, number: Int, first: Bar, last: Bar, spoiled: Str = "") {

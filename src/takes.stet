@@ -5,37 +5,39 @@ import ../share/bar_list_rules { lists }
 import ../share/bar_lists
 import ../share/edit_rules { is_edit }
 import ../share/music { Piece }
-import ../share/take_entry { TakeEntry }
+import ../share/take_entry { NextTake, TakeEntry }
 import ./access
 import ./cue
 import ./state { State }
 
 const max_takes = 200
 
-// `number` is the one on the engineer's form, which is also how the recording is labeled. If it's
-// no longer the next, this refuses, so that two engineers don't log one take twice.
+// `called` is the take on the engineer's form, whose number is also how the recording is labeled.
+// If that's no longer the next, this refuses, so that two engineers don't log one take twice. Its
+// bars are there so that the page stops a press if they've changed on the screen. A change that
+// hasn't reached the screen does no harm, since the form still has what was played.
 export mutation log(
   user: User,
   edit db: State,
   edit tx: Tx,
   film_id: Text,
   cue_id: Text,
-  number: Seen<Int>,
+  called: Seen<NextTake>,
   entry: TakeEntry,
 ) {
   spec earlier = (old db).saved_cue(film_id, cue_id)
   claim succeeds
     == ((old db).part_of(film_id, user.id) == :engineer
       and earlier is some(was)
-      and number.value == was.takes.size + 1 <= 200
+      and called.value.number == was.takes.size + 1 <= 200
       and entry.fits(was.score))
 
   claim if succeeds {
     (earlier, db.saved_cue(film_id, cue_id)) is (some(was), some(now))
-      and now.takes.size == number.value
+      and now.takes.size == called.value.number
       and now.takes[..was.takes.size] == was.takes
-      and entry.describes(now.takes[number.value - 1])
-      and now.takes[number.value - 1].logged_at == tx.now
+      and entry.describes(now.takes[called.value.number - 1])
+      and now.takes[called.value.number - 1].logged_at == tx.now
   }
 
   claim db.differs_only_in_cue(old db, film_id, cue_id)
@@ -49,8 +51,8 @@ export mutation log(
   }
 
   next = saved.takes.size + 1
-  number.check_unchanged(
-    next,
+  called.check_unchanged(
+    NextTake { ..called.value, number: next },
     "The log has moved on, and the next take is {next}. Check that yours isn't in it already.",
   )
 

@@ -3,7 +3,7 @@ import server/scenarios { TestClient, kill, start }
 import ../share/music { Take, bars }
 import ./crew { hired }
 import ./main { play }
-import ./sessions { Session, session }
+import ./sessions { Session, called, session }
 import ./cues
 
 const whole_cue = TakeEntry { first: 1, last: 32 }
@@ -40,7 +40,7 @@ test "a take with the most marks and the longest note can still be corrected" wi
     today.rescore(999, "")
     marks = List.filled_by(333, i => "{i * 3 + 1}-{i * 3 + 2}").join(" ")
     entry = TakeEntry { first: 1, last: 999, spoiled: marks, note: "𝄞".repeat(300) }
-    today.eli.send(Server.takes.log(today.film, today.cue, Seen.of(1), entry))
+    today.eli.send(Server.takes.log(today.film, today.cue, called(1), entry))
     expect today.shown().takes[0].spoiled.size == 666
     today.correct(1, 1, 999, "999")
     expect today.shown().takes[0].spoiled.keys() == [999]
@@ -66,7 +66,7 @@ test "only an engineer logs or corrects a take, and only one that exists" with s
     today.record(1, 32)
     change = Edit.of(whole_cue, TakeEntry { ..whole_cue, spoiled: "5" })
     for other in [ada, lou] {
-      expect other.send(Server.takes.log(film, cue, Seen.of(2), whole_cue)) fails e
+      expect other.send(Server.takes.log(film, cue, called(2), whole_cue)) fails e
         and e.message == "Only an engineer can log or correct a take."
       expect other.send(Server.takes.correct(film, cue, 1, change)) fails e and e.kind is :forbidden
     }
@@ -107,7 +107,7 @@ test "when three engineers log the same take at once, it's saved once" with scen
       today = session()
       engineers =
         ["kim", "max"].map(name => hired(today.ada, today.film, name, :engineer)) + [today.eli]
-      logging = Server.takes.log(today.film, today.cue, Seen.of(1), whole_cue)
+      logging = Server.takes.log(today.film, today.cue, called(1), whole_cue)
       replies = tasks.map_index(engineers.size, i => engineers[i].post_call(logging))
       expect replies.count(reply => reply.status() == 200) == 1
       expect replies.count(reply => reply.contains("the next take is 2")) == 2
@@ -137,7 +137,7 @@ test "a take is saved once, even if the server crashes or its disk fails" with s
   play(() => {
     today = session()
     same_call = today.eli.with_header("idempotency-key", "first-take")
-    logging = Server.takes.log(today.film, today.cue, Seen.of(1), whole_cue)
+    logging = Server.takes.log(today.film, today.cue, called(1), whole_cue)
     _ = simulate(() => same_call.post_call(logging))
     same_call.send(logging)
     kill()
@@ -153,7 +153,7 @@ test "the longest cue, with the most takes, is still joined and approved" with s
     today.rescore(999, "2-999")
     for number in 1..=200 {
       entry = TakeEntry { first: number * 5 - 4, last: min(number * 5, 999) }
-      today.eli.send(Server.takes.log(today.film, today.cue, Seen.of(number), entry))
+      today.eli.send(Server.takes.log(today.film, today.cue, called(number), entry))
     }
 
     expect today.record(1, 999) fails e and e.message == "A cue can have up to 200 takes."

@@ -6,17 +6,18 @@ import widgets/toasts
 import ../../share/bar_lists
 import ../../share/edits
 import ../../share/music { Stretch, Take }
-import ../../share/take_entry { TakeEntry }
+import ../../share/take_entry { NextTake, TakeEntry }
 import ../../src/cues { ShownCue }
 import ../../src/takes
 import ./bar_picker { BarPicker }
 import ./layout { Field }
 
-// It starts with the proposed stretch, so a take that went to plan is one press.
+// It starts with the proposed stretch, so a take that went to plan is one press. If someone else
+// changes that stretch, the orchestra may have played either, so the next press is stopped.
 pub view LogTakeForm(film_id: Text, cue: ShownCue) {
   live number = cue.takes.size + 1
-  live decision = calls.deciding_on(@number)
   live planned = cue.to_record.first() else Stretch { first: 1, last: cue.score.bars }
+  live decision = calls.deciding_on(NextTake { number: @number, bars: @planned })
   var draft = Draft<TakeEntry>.blank().preset((edit new) => {
     new.first.set(@planned.first)
     new.last.set(@planned.last)
