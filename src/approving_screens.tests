@@ -78,6 +78,18 @@ test "if the take that she picked is spoiled, she has to pick again" with test_t
   })
 }
 
+test "the take that she picked stays when the engineer logs another" with test_tabs {
+  play(() => {
+    today = session()
+    for _ in 0..2 { today.record(1, 32) }
+    desk = today.ada.open_tab(today.address())
+    desk.type("Take from bar 1", "Take 1")
+    today.record(1, 32)
+    expect becomes_true(5s, () => desk.count(css(".proposed option")) == 3)
+    expect desk.value("Take from bar 1") == "1"
+  })
+}
+
 test "a shorter edit is offered beside the approved one" with test_tabs {
   play(() => {
     today = covered_session()
