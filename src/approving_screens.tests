@@ -90,6 +90,44 @@ test "the take that she picked stays when the engineer logs another" with test_t
   })
 }
 
+// What can happen between picking takes and approving them, without moving the edit's join.
+type Meanwhile = another_take | proposed_take_spoiled | reload | back | other_cue
+
+test "whatever happens meanwhile, she approves the takes that she picked" with test_tabs {
+  set_time_limit(3m)
+  play(() => {
+    today = session()
+    other = turn_to(today, "1M2", "Chase")
+    for cue in [copy today, copy other] {
+      for _ in 0..2 { cue.record(1, 16) }
+      for _ in 0..2 { cue.record(17, 32) }
+    }
+
+    desk = today.ada.open_tab(today.address())
+    desk.type("Take from bar 1", "Take 1")
+    desk.type("Take from bar 17", "Take 3")
+    match each(Meanwhile.all) {
+      :another_take => today.record(17, 32)
+      :proposed_take_spoiled => today.correct(2, 1, 16, "5")
+      :reload => desk.reload()
+      :back => {
+        desk.click("Harbor Lights")
+        desk.back()
+      }
+      :other_cue => {
+        desk.visit(other.address())
+        expect desk.texts(css(".span.piece")) == ["T2", "T4"]
+        desk.visit(today.address())
+      }
+    }
+
+    wait(5s)
+    desk.click("Approve this edit")
+    if desk.has_text(css("body"), "has changed") { desk.click("Approve this edit") }
+    expect today.approval() is :given(pieces, _) and pieces == [piece(1, 1, 16), piece(3, 17, 32)]
+  })
+}
+
 test "a shorter edit is offered beside the approved one" with test_tabs {
   play(() => {
     today = covered_session()
