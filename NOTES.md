@@ -51,6 +51,7 @@ Anyone can create an account. A person has at most one part on each film, and it
 - The next stretch is the cue's first gap. Gaps that touch are asked for as one.
 - The orchestra stays on the cue that it last played until that's covered, or the arranger reorders the cues. It then turns to the first unfinished cue in the running order, where new cues go last.
 - The proposed edit stays in each take for as long as it can, and prefers the latest of equally long ones.
+- A take that the arranger picks stays picked whenever the proposed edit has a piece of just those bars. Until she approves, it's kept only in her browser's tab, and goes when she closes that or signs out.
 - An approval also lapses if a take that it uses turns out shorter, if the cue's length changes, or if a join that it uses is no longer permitted.
 - Takes are numbered from 1 in each cue. An engineer whose form has a number that's just been used is stopped, and asked to check the log. One is also stopped once if someone else has changed the bars that are called for, since the orchestra may have played either. A take that was logged by mistake is marked as wholly spoiled.
 - A cue can be deleted only while it has no takes. Otherwise it's marked as cut, which leaves it out of the totals, the edit sheet and what's up next. A film can be deleted only while it has no cues.

@@ -1,5 +1,6 @@
 // One cue: what to record next, its takes, and its edit.
 import icons { Icon }
+import storage
 import ../../src/cues { ShownCue }
 import ../../src/films
 import ../../src/progress
@@ -61,8 +62,8 @@ view OnwardLink(film_id: Text) {
 
 // The timeline draws the approved edit, or else the one that's on offer.
 view TimelineAndEdits(film_id: Text, cue: ShownCue, may_approve: Bool) {
-  var picks: Swaps = Map()
-  live offered = swaps.applied(@picks, cue.choice.proposed else [])
+  live picks = storage.slot("picks/{cue.id}", Swaps {}, area: :session)
+  live offered = swaps.applied(@picks.value, cue.choice.proposed else [])
   live approved = if cue.choice.approval is :given(pieces, _) { some(pieces) } else { none }
   live is_better = @approved.map(pieces => @offered.size < pieces.size) else true
 
@@ -80,8 +81,8 @@ view TimelineAndEdits(film_id: Text, cue: ShownCue, may_approve: Bool) {
       film_id={film_id}
       cue={cue}
       pieces={@offered}
-      picks={edit @picks}
       may_approve={may_approve}
+      on.pick={@picks.change(it => it.pick(value))}
     />
   }
 }

@@ -5,17 +5,17 @@ import ../../share/edits
 import ../../share/music { Piece }
 import ../../src/approvals
 import ../../src/cues { ShownCue }
-import ./edit_table { EditTable, Pick }
-import ./swaps { Swaps }
+import ./edit_table { EditTable }
+import ./swaps
 import ./wording
 
-// `pieces` is the proposal with her own `picks` in it.
+// `pieces` is the proposal with her own picks in it.
 pub view ProposedEdit(
   film_id: Text,
   cue: ShownCue,
   pieces: List<Piece>,
-  edit picks: Swaps,
   may_approve: Bool,
+  on.pick: Piece,
 ) {
   live is_replacement = cue.choice.approval is :given(_, _)
   live is_good = edits.holds(cue.score, cue.takes, pieces)
@@ -24,11 +24,6 @@ pub view ProposedEdit(
     pieces.map(piece => swaps.candidates(cue.score, cue.takes, piece))
   } else {
     []
-  }
-
-  fn swap(pick: Pick) {
-    proposed = cue.choice.proposed?.get(pick.position) else return
-    @picks[proposed] = pick.take_number
   }
 
   <section class="proposed">
@@ -56,7 +51,7 @@ pub view ProposedEdit(
       pieces={pieces}
       takes={cue.takes}
       candidates={@candidates}
-      on.pick={swap(value)}
+      on.pick={on.pick(value)}
     />
   </section>
 }

@@ -8,15 +8,13 @@ data EditRow { position: Int, bars: Text, source: Text, join: Text, note: Text }
 
 EditRow is fields.Fields
 
-pub data Pick { position: Int, take_number: Int }
-
 // `candidates` has the takes that can be picked for each piece. Without it, the edit is only shown.
 pub view EditTable(
   label: Str,
   pieces: [Piece],
   takes: [Take],
   candidates: [List<Int>] = [],
-  on.pick: Pick,
+  on.pick: Piece,
 ) {
   live table =
     data_table.table(rows_of(pieces, takes), row => "{row.position}", columns(), is_paged: false)
@@ -31,7 +29,7 @@ pub view EditTable(
         <TakeChoice
           piece={piece}
           numbers={numbers}
-          on.pick={on.pick(Pick { position: row.position, take_number: value })}
+          on.pick={on.pick(Piece { ..piece, take_number: value })}
         />
       } else {
         <strong>{row.source}</strong>

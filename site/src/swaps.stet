@@ -1,11 +1,22 @@
 // Where several takes are clean for the same piece, the arranger may prefer another to the proposed
 // one. That never adds a join.
+import json { Json }
 import ../../share/edit_rules { is_usable }
 import ../../share/edits
 import ../../share/music { Piece, Score, Take }
 
-// The take that she has picked in place of each proposed piece's.
-pub type Swaps = Map<Piece, Int>
+// The pieces that she has picked. Each stands in for whichever take is proposed for its bars.
+pub data Swaps { picked: List<Piece> = [] }
+
+pub Swaps is Json
+
+pub fn Swaps.pick(edit self, piece: Piece) {
+  claim @picked.has(piece)
+  claim every other in @picked { other == piece or other.bars != piece.bars }
+  claim every other in old @picked { other.bars == piece.bars or @picked.has(other) }
+
+  @picked = @picked.filter(other => other.bars != piece.bars) + [piece]
+}
 
 pub fn candidates(score: Score, takes: [Take], piece: Piece) -> List<Int> {
   claim every take_number: Int {
@@ -27,6 +38,13 @@ pub fn candidates(score: Score, takes: [Take], piece: Piece) -> List<Int> {
 pub fn applied(picks: Swaps, proposed: [Piece]) -> List<Piece> {
   claim result.size == proposed.size
     and every i in 0..result.size { result[i].bars == proposed[i].bars }
+  claim every i in 0..result.size {
+    if picks.picked.any(pick => pick.bars == proposed[i].bars) {
+      picks.picked.has(result[i])
+    } else {
+      result[i] == proposed[i]
+    }
+  }
 
-  proposed.map(piece => Piece { ..piece, take_number: picks.get(piece) else piece.take_number })
+  proposed.map(piece => picks.picked.first_where(pick => pick.bars == piece.bars) else piece)
 }
