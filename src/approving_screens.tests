@@ -154,6 +154,21 @@ test "an edit that changed as she watched isn't approved by her next press" with
   })
 }
 
+test "nor is one that replaced hers after the cue had been uncovered" with test_tabs {
+  play(() => {
+    today = session()
+    today.record(1, 32)
+    desk = today.ada.open_tab(today.address())
+    today.correct(1, 1, 32, "30")
+    expect becomes_true(5s, () => desk.count(css(".proposed")) == 0)
+    today.record(1, 32)
+    expect becomes_true(5s, () => desk.texts(css(".span.piece")) == ["T2"])
+    wait(1m)
+    desk.click("Approve this edit")
+    expect today.approval() is :not_given and desk.has_text(css("body"), "has changed")
+  })
+}
+
 test "an approval that's overtaken by a spoiled bar is refused in words" with test_tabs {
   play(() => {
     today = covered_session()
