@@ -2,7 +2,7 @@
 import calls
 import test_tabs { BrowserTab, css }
 import server/scenarios { becomes_true, wait }
-import ../share/music { piece }
+import ../share/music { Piece, piece }
 import ../share/take_entry { TakeEntry }
 import ./cues { CueEntry }
 import ./main { play }
@@ -166,6 +166,31 @@ test "nor is one that replaced hers after the cue had been uncovered" with test_
     wait(1m)
     desk.click("Approve this edit")
     expect today.approval() is :not_given and desk.has_text(css("body"), "has changed")
+  })
+}
+
+// She sees each correction as it's made. Take 2 can't be used until its marks are taken off.
+test "her press is stopped just when the proposal has changed since she was first offered one"
+    with test_tabs {
+  set_time_limit(3m)
+  play(() => {
+    today = session()
+    today.record(1, 32, each("", "30"))
+    today.record(1, 32, "1-32")
+    desk = today.ada.open_tab(today.address())
+    var proposals: List<List<Piece>?> = [today.shown().choice.proposed]
+    for (number, spoiled) in [each((1, "30"), (1, "")), each((2, ""), (1, ""))] {
+      today.correct(number, 1, 32, spoiled)
+      wait(10s)
+      proposals.push(today.shown().choice.proposed)
+    }
+
+    first_offer = proposals.find_where(proposed => proposed is not none) else panic("it's covered")
+    is_unchanged = proposals[first_offer..].all(proposed => proposed == proposals[first_offer])
+    desk.click("Approve this edit")
+    expect (today.approval() is :given(_, _)) == is_unchanged
+    if not is_unchanged { desk.click("Approve this edit") }
+    expect today.approval() is :given(pieces, _) and proposals.last() == some(some(pieces))
   })
 }
 
