@@ -1,6 +1,8 @@
 // One cue: what to record next, its takes, and its edit.
+import calls
 import icons { Icon }
 import storage
+import ../../src/approvals
 import ../../src/cues { ShownCue }
 import ../../src/films
 import ../../src/progress
@@ -67,6 +69,9 @@ view TimelineAndEdits(film_id: Text, cue: ShownCue, may_approve: Bool) {
   live approved = if cue.choice.approval is :given(pieces, _) { some(pieces) } else { none }
   live is_better = @approved.map(pieces => @offered.size < pieces.size) else true
 
+  // This is here, and not beside the buttons, so that it remembers an edit that has gone.
+  live decision = calls.deciding_on(cue.choice)
+
   <Timeline
     score={cue.score}
     takes={cue.takes}
@@ -74,15 +79,15 @@ view TimelineAndEdits(film_id: Text, cue: ShownCue, may_approve: Bool) {
     next={cue.to_record.first()}
   />
   if @approved is some(pieces) {
-    <ApprovedEdit film_id={film_id} cue={cue} pieces={pieces} may_approve={may_approve}/>
+    <ApprovedEdit cue={cue} pieces={pieces} may_approve={may_approve} on.withdraw={await Server.approvals.withdraw(film_id, cue.id, @decision.seen)}/>
   }
   if not @offered.is_empty() and @is_better {
     <ProposedEdit
-      film_id={film_id}
       cue={cue}
       pieces={@offered}
       may_approve={may_approve}
       on.pick={@picks.change(it => it.pick(value))}
+      on.approve={await Server.approvals.approve(film_id, cue.id, @decision.seen, @offered)}
     />
   }
 }

@@ -1,9 +1,7 @@
 // A cue's proposed edit and its approved one, with the arranger's buttons.
-import calls
 import widgets/dialog
 import ../../share/edits
 import ../../share/music { Piece }
-import ../../src/approvals
 import ../../src/cues { ShownCue }
 import ./edit_table { EditTable }
 import ./swaps
@@ -11,15 +9,14 @@ import ./wording
 
 // `pieces` is the proposal with her own picks in it.
 pub view ProposedEdit(
-  film_id: Text,
   cue: ShownCue,
   pieces: List<Piece>,
   may_approve: Bool,
   on.pick: Piece,
+  on.approve,
 ) {
   live is_replacement = cue.choice.approval is :given(_, _)
   live is_good = edits.holds(cue.score, cue.takes, pieces)
-  live decision = calls.deciding_on(cue.choice)
   live candidates: List<List<Int>> = if may_approve {
     pieces.map(piece => swaps.candidates(cue.score, cue.takes, piece))
   } else {
@@ -35,7 +32,7 @@ pub view ProposedEdit(
         <button
           class="primary end"
           disabled={not @is_good}
-          on.click={await Server.approvals.approve(film_id, cue.id, @decision.seen, pieces)}
+          on.click={await on.approve()}
         >
           if @is_replacement { "Approve this instead" } else { "Approve this edit" }
         </button>
@@ -56,13 +53,11 @@ pub view ProposedEdit(
   </section>
 }
 
-pub view ApprovedEdit(film_id: Text, cue: ShownCue, pieces: [Piece], may_approve: Bool) {
-  live decision = calls.deciding_on(cue.choice)
-
+pub view ApprovedEdit(cue: ShownCue, pieces: [Piece], may_approve: Bool, on.withdraw) {
   fn withdraw() {
     detail = "The edit will wait for you to approve it again."
     if await dialog.confirm("Withdraw your approval?", detail, "Withdraw") {
-      await Server.approvals.withdraw(film_id, cue.id, @decision.seen)
+      await on.withdraw()
     }
   }
 
