@@ -3,6 +3,8 @@
 import ../share/music { Piece, Take, piece, played, score_of }
 import ./cue { Cause }
 
+pub fn empty_state() -> State { State {} }
+
 // Ada arranges one film. Eli is its engineer, and Lou listens.
 fn sample_state() -> State {
   var sample = State {}
