@@ -1,10 +1,14 @@
 // Films that are too large to log by requests in a test, so the exports are called directly.
+import calls { Edit }
 import tasks
 import server/backend { fake_user }
 import server/private_rows { Private }
+import server/saved_state
 import ../share/music { piece, played, score_of }
 import ./cue { Cue }
+import ./cues { CueEntry }
 import ./films
+import ./privacy { Request }
 import ./state { Film, State, empty_state }
 
 // Ada's film "f". Each cue is approved from its first take, and all its others are wholly spoiled.
@@ -34,4 +38,33 @@ test "a film with very many spoiled takes doesn't lock its crew out of their fil
   as_for_a_request = tasks.Limits { memory: 256 << 20 }
   listed = tasks.isolated(limits: as_for_a_request, () => films.mine(fake_user("ada"), db))
   expect listed.map(film => film.approved_count) == [45]
+}
+
+// The film's takes fill about 40 MB, and one cue's fill about 1 MB.
+test "no request holds the takes of more than a few cues at once" {
+  set_time_limit(2m)
+  db = film_of(40, 30)
+  entry = cues.one(fake_user("ada"), db, "f", "c1").entry
+  request: Request? = each(
+    none,
+    some(:heading),
+    some(:rename(Edit.of("Harbor Lights", "Fog"))),
+    some(:move_cue("c2", "c1")),
+    some(:crew_list),
+    some(:progress),
+    some(:cue("c1")),
+    some(:add_cue(CueEntry { ..entry, slate: "New" })),
+    some(:change_cue("c1", Edit.of(entry, CueEntry { ..entry, slate: "New" }))),
+    some(:sheet),
+  )
+
+  expect tasks.isolated(limits: tasks.Limits { memory: 8 << 20 }, () => {
+    some(about_film) = request else {
+      _ = films.mine(fake_user("ada"), db)
+      return
+    }
+
+    var changed = copy db, tx = saved_state.fake_tx("ada", Moment.epoch())
+    privacy.send(fake_user("ada"), edit changed, edit tx, "f", about_film)
+  }) succeeds
 }

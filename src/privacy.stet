@@ -1,4 +1,4 @@
-// Proves that someone who isn't on a film's crew learns nothing by asking about it. Nothing calls
+// Proves that someone who isn't on a film's crew learns nothing by asking about it. Only tests call
 // this code, but main.stet imports it so that it's proved.
 import calls { Edit, Seen }
 import email { Email }
@@ -36,7 +36,7 @@ pub type Request =
   | approve(Text, Seen<Choice>, List<Piece>)
   | withdraw(Text, Seen<Choice>)
 
-fn send(user: User, edit db: State, edit tx: Tx, film_id: Text, request: Request) {
+pub fn send(user: User, edit db: State, edit tx: Tx, film_id: Text, request: Request) {
   match request {
     :heading => _ = films.heading(user, db, film_id)
     :rename(title) => _ = films.rename(user, edit db, film_id, title)
