@@ -70,24 +70,15 @@ pub fn cue(db: State, viewer: Viewer, id: Str) -> Cue {
 
 fn no_such_cue() -> calls.CallError { calls.not_found("That cue isn't in this film any more.") }
 
-// Gives each of the film's cues with its id, in running order.
-pub fn cues(db: State, viewer: Viewer) -> List<(Text, Cue)> {
-  claim succeeds == db.can_open(viewer.film_id())
+// Gives the ids of the film's cues, in running order. Open them one at a time, and keep none of
+// their takes, since a large film's don't all fit in a request's memory.
+pub fn cue_ids(db: State, viewer: Viewer) -> List<Text> {
+  claim succeeds == (db.films.row(viewer.film_id())?.owner == viewer.film_id())
   claim if succeeds {
-    every item in result {
-      db.saved_cue(viewer.film_id(), item.0) is some(saved) and identical(item.1, saved)
-    }
+    every id: Text { result.has(id) == (db.cues.row((viewer.film_id(), id)) is not none) }
   }
 
-  claim if succeeds {
-    every id: Text {
-      if db.saved_cue(viewer.film_id(), id) is not none {
-        any item in result { item.0 == id }
-      }
-    }
-  }
-
-  claim if succeeds { result.all_distinct(item => item.0) }
+  claim if succeeds { result.all_distinct(id => id) }
 
   keys = db.cues.all().under(viewer.film_id()).keys()
   var ids = keys.map(key => key.1)
@@ -98,8 +89,7 @@ pub fn cues(db: State, viewer: Viewer) -> List<(Text, Cue)> {
 
   prove ids.all_distinct(id => id)
   running_order.sort(edit ids, film(db, viewer).running_order, id => id)
-  prove ids.all_distinct(id => id)
-  ids.map(id => (id, cue(db, viewer, id)))
+  ids
 }
 
 // ## Crews

@@ -3,7 +3,7 @@ import calls { Seen }
 import server/backend { Tx, User }
 import ../share/edit_rules { has_fewest_joins, is_edit }
 import ../share/edits
-import ../share/music { Piece, Take }
+import ../share/music { Piece }
 import ./access
 import ./cue { Cue }
 import ./cues { Choice }
@@ -14,7 +14,7 @@ pub data ApprovedCue {
   slate: Text,
   title: Text,
   pieces: List<Piece>,
-  takes: List<Take>,
+  notes: List<Text>,  // The engineer's, for each take of the cue.
   approved_at: Moment,
 }
 
@@ -45,7 +45,21 @@ export query sheet(user: User, db: State, film_id: Text) -> Sheet {
     }
   }
 
-  sheet_of(access.cues(db, access.viewer(db, user, film_id)))
+  viewer = access.viewer(db, user, film_id)
+  var found = Sheet {}
+  for id in access.cue_ids(db, viewer) {
+    saved = access.cue(db, viewer, id)
+    if saved.is_cut { continue }
+    if saved.approval is :given(pieces, approved_at) {
+      Cue { slate, title, takes, .. } = saved
+      notes = takes.map(recording => recording.note)
+      found.approved.push(ApprovedCue { id, slate, title, pieces, notes, approved_at })
+    } else {
+      found.waiting.push(saved.slate)
+    }
+  }
+
+  found
 }
 
 spec fn ApprovedCue.shows(self, saved: Cue) -> Bool {
@@ -53,7 +67,7 @@ spec fn ApprovedCue.shows(self, saved: Cue) -> Bool {
     and saved.approval == :given(@pieces, @approved_at)
     and @slate == saved.slate
     and @title == saved.title
-    and @takes == saved.takes
+    and @notes == saved.takes.map(recording => recording.note)
 }
 
 spec fn is_waiting(saved: Cue) -> Bool { not saved.is_cut and saved.approval is not :given(_, _) }
@@ -61,31 +75,6 @@ spec fn is_waiting(saved: Cue) -> Bool { not saved.is_cut and saved.approval is 
 spec fn Sheet.accounts_for(self, id: Str, saved: Cue) -> Bool {
   if is_waiting(saved) { return @waiting.has(saved.slate) }
   saved.is_cut or any entry in @approved { entry.id == id }
-}
-
-fn sheet_of(listed: [(Text, Cue)]) -> Sheet {
-  claim every entry in result.approved {
-    any item in listed { item.0 == entry.id and entry.shows(item.1) }
-  }
-
-  claim every slate in result.waiting {
-    any item in listed { is_waiting(item.1) and item.1.slate == slate }
-  }
-
-  claim every item in listed { result.accounts_for(item.0, item.1) }
-
-  var found = Sheet {}
-  for (id, saved) in listed {
-    if saved.is_cut { continue }
-    if saved.approval is :given(pieces, approved_at) {
-      Cue { slate, title, takes, .. } = saved
-      found.approved.push(ApprovedCue { id, slate, title, pieces, takes, approved_at })
-    } else {
-      found.waiting.push(saved.slate)
-    }
-  }
-
-  found
 }
 
 // She may have swapped in other takes than the proposed ones, so the page sends the pieces that are

@@ -229,7 +229,8 @@ fn check_slate_is_free(db: State, viewer: Viewer, own_id: Str, slate: Str) {
   claim succeeds
     == (db.can_open(viewer.film_id()) and is_slate_free(db, viewer.film_id(), own_id, slate))
 
-  for (id, other) in access.cues(db, viewer) {
+  for id in access.cue_ids(db, viewer) {
+    other = access.cue(db, viewer, id)
     if id != own_id and unicode.name_key(other.slate) == unicode.name_key(slate) {
       fail calls.invalid("That's already the slate of {other.title}.", field: "slate")
     }

@@ -47,13 +47,17 @@ export query mine(user: User, db: State) -> List<ListedFilm> {
 
   access.film_ids(db, user).reversed().map(id => {
     viewer = access.viewer(db, user, id)
-    cues = access.cues(db, viewer).map(((_, saved)) => saved).filter(saved => not saved.is_cut)
+    approvals = access.cue_ids(db, viewer).filter_map(cue_id => {
+      saved = access.cue(db, viewer, cue_id)
+      if saved.is_cut { none } else { some(saved.approval is :given(_, _)) }
+    })
+
     ListedFilm {
       id,
       title: access.film(db, viewer).title,
       my_part: viewer.part,
-      cue_count: cues.size,
-      approved_count: cues.count(saved => saved.approval is :given(_, _)),
+      cue_count: approvals.size,
+      approved_count: approvals.count(is_approved => is_approved),
     }
   })
 }
@@ -82,7 +86,7 @@ export mutation move_cue(
   before: Text?,
 ) {
   viewer = access.permit(db, user, film_id, :arrange)
-  var ids = access.cues(db, viewer).map(((id, _)) => id)
+  var ids = access.cue_ids(db, viewer)
   running_order.move(edit ids, cue_id, before)
   film = Film { ..access.film(db, viewer), running_order: ids, reordered_at: tx.now }
   db.films.put(film_id, Private(film_id, film))

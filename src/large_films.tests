@@ -40,11 +40,11 @@ test "a film with very many spoiled takes doesn't lock its crew out of their fil
   expect listed.map(film => film.approved_count) == [45]
 }
 
-// The film's takes fill about 40 MB, and one cue's fill about 1 MB.
+// A change needs a film of its own, which counts toward the limit. Its takes fill about 46 MB, and
+// one cue's about 1 MB, so there's room for copies of ten cues.
 test "no request holds the takes of more than a few cues at once" {
   set_time_limit(2m)
-  db = film_of(40, 30)
-  entry = cues.one(fake_user("ada"), db, "f", "c1").entry
+  entry = CueEntry { slate: "M1", title: "Chase", bars: 999 }
   request: Request? = each(
     none,
     some(:heading),
@@ -58,13 +58,12 @@ test "no request holds the takes of more than a few cues at once" {
     some(:sheet),
   )
 
-  expect tasks.isolated(limits: tasks.Limits { memory: 8 << 20 }, () => {
-    some(about_film) = request else {
+  expect tasks.isolated(limits: tasks.Limits { memory: 56 << 20 }, () => {
+    var db = film_of(40, 30), tx = saved_state.fake_tx("ada", Moment.epoch())
+    if request is some(about_film) {
+      privacy.send(fake_user("ada"), edit db, edit tx, "f", about_film)
+    } else {
       _ = films.mine(fake_user("ada"), db)
-      return
     }
-
-    var changed = copy db, tx = saved_state.fake_tx("ada", Moment.epoch())
-    privacy.send(fake_user("ada"), edit changed, edit tx, "f", about_film)
   }) succeeds
 }

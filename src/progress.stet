@@ -50,7 +50,7 @@ export query of_film(user: User, db: State, film_id: Text) -> Progress {
   }
 
   viewer = access.viewer(db, user, film_id)
-  cues = access.cues(db, viewer).map(((id, saved)) => listed(id, saved))
+  cues = access.cue_ids(db, viewer).map(id => listed(id, access.cue(db, viewer, id)))
   Progress { up_next: up_next(cues, access.film(db, viewer).reordered_at), cues }
 }
 

@@ -46,7 +46,7 @@ pub view ProposedEdit(
     <EditTable
       label="Proposed edit"
       pieces={pieces}
-      takes={cue.takes}
+      notes={notes_of(cue)}
       candidates={@candidates}
       on.pick={on.pick(value)}
     />
@@ -68,6 +68,8 @@ pub view ApprovedEdit(cue: ShownCue, pieces: [Piece], may_approve: Bool, on.with
         <button class="end" on.click={await withdraw()}>"Withdraw approval"</button>
       }
     </header>
-    <EditTable label="Approved edit" pieces={pieces} takes={cue.takes}/>
+    <EditTable label="Approved edit" pieces={pieces} notes={notes_of(cue)}/>
   </section>
 }
+
+fn notes_of(cue: ShownCue) -> List<Text> { cue.takes.map(recording => recording.note) }

@@ -41,6 +41,6 @@ view SheetEntry(cue: ApprovedCue) {
         "Approved {locale.date_time(cue.approved_at)}, with {wording.joins(cue.pieces)}"
       </p>
     </header>
-    <EditTable label="Edit of {cue.slate}" pieces={cue.pieces} takes={cue.takes}/>
+    <EditTable label="Edit of {cue.slate}" pieces={cue.pieces} notes={cue.notes}/>
   </article>
 }

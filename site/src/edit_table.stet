@@ -2,22 +2,23 @@
 import fields
 import extra/data_table
 import ../../share/bar_lists
-import ../../share/music { Piece, Take }
+import ../../share/music { Piece }
 
 data EditRow { position: Int, bars: Text, source: Text, join: Text, note: Text }
 
 EditRow is fields.Fields
 
-// `candidates` has the takes that can be picked for each piece. Without it, the edit is only shown.
+// `notes` has one for each of the cue's takes. `candidates` has the takes that can be picked for
+// each piece. Without it, the edit is only shown.
 pub view EditTable(
   label: Str,
   pieces: [Piece],
-  takes: [Take],
+  notes: [Text],
   candidates: [List<Int>] = [],
   on.pick: Piece,
 ) {
   live table =
-    data_table.table(rows_of(pieces, takes), row => "{row.position}", columns(), is_paged: false)
+    data_table.table(rows_of(pieces, notes), row => "{row.position}", columns(), is_paged: false)
 
   <data_table.Table table={@table} label={label}>
     view cell(row, field) {
@@ -60,7 +61,7 @@ fn columns() -> List<data_table.Column> {
   ]
 }
 
-fn rows_of(pieces: [Piece], takes: [Take]) -> List<EditRow> {
+fn rows_of(pieces: [Piece], notes: [Text]) -> List<EditRow> {
   var rows = List<EditRow>()
   for position, piece in pieces {
     is_last = position == pieces.size - 1
@@ -69,7 +70,7 @@ fn rows_of(pieces: [Piece], takes: [Take]) -> List<EditRow> {
       bars: bar_lists.numbers(piece.bars),
       source: "Take {piece.take_number}",
       join: if is_last { "End" } else { "Join before bar {piece.bars.last + 1}" },
-      note: takes.get(piece.take_number - 1)?.note else "",
+      note: notes.get(piece.take_number - 1) else "",
     })
   }
 
