@@ -85,6 +85,21 @@ test "only the arranger manages the crew, and she stays on it" with scenarios {
   })
 }
 
+// Starts a film, and invites someone to it. Returns the film's id if the invitation was made.
+fn invite_to_new_film(arranger: TestClient, name: Str) -> Text? {
+  film = arranger.send(Server.films.start("Episode"))
+  reply = arranger.post_call(Server.crew.invite(film, address_of(name), :engineer))
+  if reply.status() == 200 { film } else { none }
+}
+
+test "a stranger can't bury someone's films under invitations" with scenarios {
+  play(() => {
+    (mal, kim) = (joined("mal"), joined("kim"))
+    for _ in 0..40 { _ = invite_to_new_film(mal, "kim") }
+    expect kim.send(Server.crew.my_invitations()).size == 30
+  })
+}
+
 // ## Through the page
 
 test "someone is invited, accepts, and loses the film when they're removed"
