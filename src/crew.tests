@@ -100,6 +100,22 @@ test "a stranger can't bury someone's films under invitations" with scenarios {
   })
 }
 
+test "the limit on invitations only holds back that arranger, until one is answered"
+    with scenarios {
+  play(() => {
+    (ada, bea, kim) = (joined("ada"), joined("bea"), joined("kim"))
+    season = List.filled_by(30, _ => invite_to_new_film(ada, "kim") else panic("there's room"))
+    sequel = ada.send(Server.films.start("Sequel"))
+    inviting = Server.crew.invite(sequel, address_of("kim"), :engineer)
+    expect ada.send(inviting) fails e and e.kind is :invalid and e.field == "email"
+
+    ada.send(Server.crew.invite(season[0], address_of("kim"), :listener))
+    expect invite_to_new_film(ada, "max") is not none and invite_to_new_film(bea, "kim") is not none
+    kim.send(Server.crew.answer(season[0], each(true, false)))
+    ada.send(inviting)
+  })
+}
+
 // ## Through the page
 
 test "someone is invited, accepts, and loses the film when they're removed"

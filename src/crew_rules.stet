@@ -45,6 +45,12 @@ pub fn only_arranger_invites(before: State, after: State, user_id: Str) -> Bool 
   })
 }
 
+pub fn invitations_are_few(before: State, after: State, user_id: Str) -> Bool {
+  after.invitations.all_changes(before.invitations, ((_, address), was, _) => {
+    was is not none or after.count_invitations(user_id, address) <= state.max_open_invitations
+  })
+}
+
 // A take would be as good as erased if its film were deleted, or its cue had another owner.
 pub fn cues_stay_in_reach(before: State, after: State) -> Bool {
   cues_have_films = after.cues.all_changes(before.cues, ((film_id, _), was, now) => {

@@ -54,6 +54,17 @@ pub fn State.part_of(self, film_id: Str, user_id: Str) -> Part? {
   @crew.get((film_id, user_id))
 }
 
+// How many unanswered invitations one arranger may have to one address. That's enough for a season
+// of episodes.
+pub const max_open_invitations = 30
+
+pub fn State.count_invitations(self, arranger_id: Str, address: Str) -> Int {
+  @invitations
+    .all_with_key(it => it.person, address)
+    .keys()
+    .count(key => @part_of(key.0, arranger_id) == :arranger)
+}
+
 // The cue that's saved under these ids, for claims about what a route saves or sends.
 pub spec fn State.saved_cue(self, film_id: Str, id: Str) -> Cue? {
   (try @cues.row((film_id, id))).read(private_rows.read_as(film_id))
@@ -159,6 +170,11 @@ pub State is saved_state.Stored {
       crew_rules.only_arranger_invites(before, after, tx.user_id),
     )
     proved require kept_invitations
+
+    tx.guard_rule(
+      "nobody floods an address with invitations",
+      crew_rules.invitations_are_few(before, after, tx.user_id),
+    )
 
     kept_scores = tx.keeps_rule(
       "only the arranger adds, changes or deletes a cue",

@@ -103,6 +103,21 @@ test "only the arranger invites" {
   expect not is_allowed(each("eli", "mal"), db => db.invitations.put(key, :engineer))
 }
 
+test "nobody floods an address with invitations" {
+  (arranger, count) = (each("ada", "mal"), each(29, 30))
+  var before = sample_state()
+  for number in 1..=count {
+    before.crew.insert(("g{number}", arranger), :arranger)
+    before.invitations.insert(("g{number}", "kim@example.com"), :listener)
+  }
+
+  inviting = is_allowed_from(before, "ada", 0, db => {
+    db.invitations.put(("f", "kim@example.com"), :listener)
+  })
+
+  expect inviting == (arranger == "mal" or count == 29)
+}
+
 test "only the arranger adds, changes or deletes a cue" {
   user_id = each("ada", "eli", "lou", "mal")
   is_arranger = user_id == "ada"
