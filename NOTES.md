@@ -56,5 +56,5 @@ Anyone can create an account. A person has at most one part on each film, and it
 - Takes are numbered from 1 in each cue. An engineer whose form has a number that's just been used is stopped, and asked to check the log. One is also stopped once if someone else has changed the bars that are called for, since the orchestra may have played either. A take that was logged by mistake is marked as wholly spoiled.
 - A cue can be deleted only while it has no takes. Otherwise it's marked as cut, which leaves it out of the totals, the edit sheet and what's up next. A film can be deleted only while it has no cues.
 - No two cues of a film have the same slate, whatever their capitals.
-- An invitation to a crew isn't mailed and doesn't expire. To change someone's part, the arranger removes them and invites them again.
+- An invitation to a crew isn't mailed and doesn't expire. One arranger can have up to 30 unanswered invitations to one address. To change someone's part, the arranger removes them and invites them again.
 - A cue has up to 999 bars and 200 takes, and a film up to 300 cues.

@@ -4,7 +4,7 @@ import email { Email }
 import server/backend { Tx, User }
 import ./access { Invitation }
 import ./account
-import ./state { database, Part, State }
+import ./state { database, max_open_invitations, Part, State }
 
 pub data Member { key id: Text, name: Text, part: Part }
 pub data Invitee { key address: Text, part: Part }
@@ -45,7 +45,14 @@ export mutation invite(
     fail calls.invalid("They're already on the crew.", field: "email")
   }
 
+  is_new = not db.invitations.has((film_id, address))
   db.invitations.put((film_id, address), part)
+  if is_new and db.count_invitations(user.id, address) > max_open_invitations {
+    fail calls.invalid(
+      "They haven't answered {max_open_invitations} of your invitations. Cancel one, or wait.",
+      field: "email",
+    )
+  }
 }
 
 export mutation cancel_invitation(user: User, edit db: State, film_id: Text, address: Text) {

@@ -171,10 +171,11 @@ pub State is saved_state.Stored {
     )
     proved require kept_invitations
 
-    tx.guard_rule(
+    kept_few = tx.keeps_rule(
       "nobody floods an address with invitations",
       crew_rules.invitations_are_few(before, after, tx.user_id),
     )
+    proved require kept_few
 
     kept_scores = tx.keeps_rule(
       "only the arranger adds, changes or deletes a cue",
