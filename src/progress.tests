@@ -1,3 +1,4 @@
+import calls
 import test_tabs { BrowserTab, css }
 import server/scenarios { becomes_true, wait }
 import ./cues { CueEntry, add_cue }
@@ -95,6 +96,17 @@ test "the arranger reorders the cues, which moves the orchestra on" with test_ta
       == ["1M3", "1M1", "1M2", "1M4"]
     first.record(9, 16)
     expect slate_up_next(first) == "1M1"
+  })
+}
+
+test "dragging a cue that has just been deleted leaves the orchestra where it is" {
+  play(() => {
+    first = session()
+    (second, third) = (turn_to(first, "1M2", "Chase"), turn_to(first, "1M3", "Dawn"))
+    third.record(1, 8)
+    first.ada.send(Server.cues.delete(first.film, second.cue, calls.Seen.of(second.shown().entry)))
+    first.ada.send(Server.films.move_cue(first.film, second.cue, first.cue))
+    expect slate_up_next(first) == "1M3"
   })
 }
 
