@@ -110,6 +110,29 @@ test "dragging a cue that has just been deleted leaves the orchestra where it is
   })
 }
 
+test "each move puts its cue in place, and moves the orchestra on just if the order changed" {
+  play(() => {
+    first = session()
+    (second, third) = (turn_to(first, "1M2", "Chase"), turn_to(first, "1M3", "Dawn"))
+    third.record(1, 8)
+    ids: List<Text> = [first.cue, second.cue, third.cue]
+    moved = each(ids + ["deleted"])
+    before: Text? = each(ids.map(id => some(id)) + [none])
+    first.ada.send(Server.films.move_cue(first.film, moved, before))
+
+    so_far = first.lou.send(Server.progress.of_film(first.film))
+    order = so_far.cues.map(cue => cue.id)
+    expect order.filter(id => id != moved) == ids.filter(id => id != moved)
+    if before == moved {
+      expect order == ids
+    } else if order.find(moved) is some(at) {
+      expect order.get(at + 1) == before
+    }
+
+    expect so_far.up_next?.id == if order == ids { third.cue } else { order[0] }
+  })
+}
+
 test "the studio display follows the session from cue to cue" with test_tabs {
   play(() => {
     first = session()
