@@ -4,6 +4,7 @@
 pub fn move(edit ids: List<Text>, id: Str, before: Text?) {
   claim is_permutation(ids, old ids)
 
+  if before == id { return }
   from = ids.find_where(other => other == id) else return
   moved = ids.remove(from)
   ids.insert(ids.find_where(other => before == other) else ids.size, moved)

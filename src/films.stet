@@ -86,8 +86,11 @@ export mutation move_cue(
   before: Text?,
 ) {
   viewer = access.permit(db, user, film_id, :arrange)
-  var ids = access.cue_ids(db, viewer)
+  earlier = access.cue_ids(db, viewer)
+  var ids = copy earlier
   running_order.move(edit ids, cue_id, before)
+  if ids == earlier { return }  // Only a new order takes the orchestra off its cue.
+
   film = Film { ..access.film(db, viewer), running_order: ids, reordered_at: tx.now }
   db.films.put(film_id, Private(film_id, film))
 }
