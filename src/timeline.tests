@@ -60,3 +60,19 @@ test "an edit is drawn in its own lane, and over the takes that it uses" with te
     expect lane(tab, "Take 2") == ["Played: bars 9–32 at 9-32", "In the edit: bars 17–32 at 17-32"]
   })
 }
+
+fn open_coverage_list(tab: BrowserTab) -> List<Text> {
+  tab.press_in(css(".timeline summary"), "enter")
+  tab.texts(css(".timeline details li"))
+}
+
+test "the exact bars of every gap can be read without a pointer" with test_tabs {
+  play(() => {
+    today = session()
+    today.rescore(32, "2-32")
+    today.record(1, 32, "3, 5-6, 9, 11, 13, 30")
+    tab = today.lou.open_tab(today.address())
+    expect tab.is_visible("Then bars 5–6, bar 9, bar 11, and 2 more.")
+    expect open_coverage_list(tab).has("No clean take: 3, 5–6, 9, 11, 13, 30")
+  })
+}
