@@ -76,3 +76,20 @@ test "the exact bars of every gap can be read without a pointer" with test_tabs 
     expect open_coverage_list(tab).has("No clean take: 3, 5–6, 9, 11, 13, 30")
   })
 }
+
+test "the keyboard is told just what the coverage's tooltips say" with test_tabs {
+  set_time_limit(2m)
+  play(() => {
+    today = session()
+    today.record(each(1, 12), 32, each("", "12, 20-21", "12-32"))
+    tab = today.lou.open_tab(today.address())
+    var in_tooltips = Map<Text, List<Text>>()
+    for index in 0..tab.count(css(".coverage .span")) {
+      tip = tab.attribute(css(".coverage .span:nth-child({index + 1})"), "data-tip") else ""
+      in_tooltips.get_or_insert(tip.cut(':').0, []).push(tip.cut_last(' ').1 else "")
+    }
+
+    expected = in_tooltips.map((meaning, bars) => "{meaning}: {bars.join(", ")}")
+    expect open_coverage_list(tab).sorted() == expected.sorted()
+  })
+}
