@@ -41,6 +41,16 @@ pub view CoverageTrack(runs: [Run], length: Bar) {
   </div>
 }
 
+// Says what a CoverageTrack's tooltips do, for someone who has no pointer.
+pub view CoverageList(runs: [Run]) {
+  <ul>
+    for cover in Cover.all {
+      listed = runs.filter(run => run.cover == cover).map(run => bar_lists.numbers(run.bars))
+      if not listed.is_empty() { <li>"{meaning_of(cover)}: {listed.join(", ")}"</li> }
+    }
+  </ul>
+}
+
 table paint_of(cover: Cover) -> Paint {
   :covered  => :covered
   :stranded => :stranded

@@ -25,6 +25,7 @@
 }
 
 .join-key { padding-left: 0.45rem; border-left: 1px dashed }
+details { font-size: 0.85rem }
 
 /* The whole cue always fits, so a narrow ruler has room for only half of its numbers. */
 @container (width < 36rem) {

@@ -2,7 +2,7 @@
 import ../../share/bar_lists
 import ../../share/coverage
 import ../../share/music { Bar, Piece, Score, Stretch, Take }
-import ./spans { CoverageSwatches, CoverageTrack, NamedSpan, Span, Swatch, percent }
+import ./spans { CoverageList, CoverageSwatches, CoverageTrack, NamedSpan, Span, Swatch, percent }
 
 // `pieces` is empty while there's no edit.
 pub view Timeline(score: Score, takes: [Take], pieces: [Piece], next: Stretch?) {
@@ -24,6 +24,7 @@ pub view Timeline(score: Score, takes: [Take], pieces: [Piece], next: Stretch?) 
       }
     </div>
     <Legend has_edit={not pieces.is_empty()}/>
+    <details><summary>"Coverage, bar by bar"</summary><CoverageList runs={@runs}/></details>
   </section>
 }
 
