@@ -265,3 +265,16 @@ test "the screen says why an approval lapsed, if it wasn't for a spoiled bar" wi
     expect becomes_true(5s, () => desk.has_text(css(".lapse"), reason))
   })
 }
+
+test "a note with no spaces in it stays on the printed edit sheet" with test_tabs {
+  play(() => {
+    today = session()
+    entry = TakeEntry { first: 1, last: 32, note: "Sessions/Monday/Room_mics/".repeat(5) }
+    today.eli.send(Server.takes.log(today.film, today.cue, called(1), entry))
+    today.approve()
+    tab = today.lou.open_tab("/films/{today.film}/edits")
+    tab.resize(720, 1000)
+    tab.set_printing(true)
+    expect tab.bounding_box(css(".entry table")).width <= 720.0
+  })
+}
