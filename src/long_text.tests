@@ -1,0 +1,35 @@
+import calls { Edit }
+import test_tabs { css }
+import server/scenarios
+import ../share/take_entry { TakeEntry }
+import ./main { play }
+import ./progress { turn_to }
+import ./sessions { called, session }
+import ./films
+import ./takes
+
+test "the longest titles and notes fit each screen, on a phone and on paper"
+    with scenarios, test_tabs {
+  set_time_limit(3m)
+  play(() => {
+    (title, note) = ("W".repeat(100), "W".repeat(300))
+    today = turn_to(session(), "W".repeat(12), title)
+    _ = today.ada.send(Server.films.rename(today.film, Edit.of("Harbor Lights", title)))
+    entry = TakeEntry { first: 1, last: 32, note }
+    today.eli.send(Server.takes.log(today.film, today.cue, called(1), entry))
+    today.approve()
+
+    tab = today.ada.open_tab("/")
+    (width, is_printing) = each((390, false), (720, true))
+    tab.resize(width, 900)
+    tab.set_printing(is_printing)
+    film: Text = "/films/{today.film}"
+    screens: List<Text> = ["/", film, "{film}/edits", "{film}/crew", today.address()]
+    too_wide = screens.filter(address => {
+      tab.visit(address)
+      tab.overflows_horizontally(css("html"))
+    })
+
+    expect too_wide.is_empty()
+  })
+}
