@@ -12,7 +12,7 @@
   --on-state: light-dark(#fff, #15130f);
 }
 
-h1 { overflow-wrap: anywhere }
+h1, hgroup > p, td.wrap { overflow-wrap: anywhere }
 hgroup > h1:has(.slate) { margin-block: 0.5rem 0.4rem }
 form { container-type: inline-size }
 
