@@ -114,7 +114,9 @@ pub fn invitations_to(db: State, own_address: Str) -> List<Invitation> {
 }
 
 pub fn invitation(db: State, own_address: Str, film_id: Str) -> Invitation? {
-  claim if result is not none { db.invitations.row((film_id, own_address)) is not none }
+  claim (result is not none)
+    == (db.invitations.row((film_id, own_address)) is not none
+      and db.films.row(film_id)?.owner == film_id)
 
   part = try db.invitations.get((film_id, own_address))
   stored = try db.films.get(film_id)

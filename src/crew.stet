@@ -35,6 +35,11 @@ export mutation invite(
   email: Email,
   part: Part,
 ) {
+  claim if succeeds {
+    db.invitations.row((film_id, "{email}")) == part
+      and db.invitations.differs_only_at((old db).invitations, (film_id, "{email}"))
+  }
+
   _ = access.permit(db, user, film_id, :manage)
   if part is :arranger {
     fail calls.invalid("A film has only one arranger.", field: "part")
@@ -76,6 +81,7 @@ export mutation answer(user: User, edit db: State, edit tx: Tx, film_id: Text, a
       and identical(told, calls.not_found("That invitation is no longer open."))
   }
 
+  claim if offer is not none and (old db).can_open(film_id) { succeeds }
   claim if not accepts { identical(db.crew, (old db).crew) }
   claim if succeeds
       and accepts
@@ -99,6 +105,7 @@ export mutation remove(user: User, edit db: State, film_id: Text, member_id: Tex
     == ((old db).part_of(film_id, user.id) == :arranger
       and (old db).part_of(film_id, member_id) != :arranger)
   claim if succeeds { db.part_of(film_id, member_id) is none }
+  claim db.crew.differs_only_at((old db).crew, (film_id, member_id))
 
   _ = access.permit(db, user, film_id, :manage)
   take_off_crew(edit db, film_id, member_id)

@@ -45,6 +45,14 @@ pub fn only_arranger_invites(before: State, after: State, user_id: Str) -> Bool 
   })
 }
 
+pub fn invitations_stay_open(before: State, after: State, tx: Tx) -> Bool {
+  after.invitations.all_changes(before.invitations, ((film_id, address), _, now) => {
+    now is not none
+      or before.part_of(film_id, tx.user_id) == :arranger
+      or address == state.address_of(tx.members, tx.user_id)
+  })
+}
+
 pub fn invitations_are_few(before: State, after: State, user_id: Str) -> Bool {
   after.invitations.all_changes(before.invitations, ((_, address), was, _) => {
     was is not none or after.count_invitations(user_id, address) <= state.max_open_invitations

@@ -206,6 +206,9 @@ export mutation change(
 }
 
 export mutation delete(user: User, edit db: State, film_id: Text, id: Text, seen: Seen<CueEntry>) {
+  claim if succeeds { db.saved_cue(film_id, id) is none }
+  claim db.differs_only_in_cue(old db, film_id, id)
+
   saved = access.cue(db, access.permit(db, user, film_id, :arrange), id)
   seen.check_unchanged(entry_of(saved))
   if not saved.takes.is_empty() {

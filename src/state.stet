@@ -171,6 +171,12 @@ pub State is saved_state.Stored {
     )
     proved require kept_invitations
 
+    kept_open = tx.keeps_rule(
+      "only the arranger or the invitee ends an invitation",
+      crew_rules.invitations_stay_open(before, after, tx),
+    )
+    proved require kept_open
+
     kept_few = tx.keeps_rule(
       "nobody floods an address with invitations",
       crew_rules.invitations_are_few(before, after, tx.user_id),

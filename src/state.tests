@@ -103,6 +103,15 @@ test "only the arranger invites" {
   expect not is_allowed(each("eli", "mal"), db => db.invitations.put(key, :engineer))
 }
 
+test "only the arranger or the invitee ends an invitation" {
+  // The fake transaction has no accounts, so everyone's address is blank.
+  (user_id, address) = (each("ada", "eli", "mal"), each("", "kim@example.com"))
+  var invited = sample_state()
+  invited.invitations.put(("f", address), :listener)
+  may_end = is_allowed_from(invited, user_id, 0, db => db.invitations.remove(("f", address)))
+  expect may_end == (user_id == "ada" or address == "")
+}
+
 test "nobody floods an address with invitations" {
   (arranger, count) = (each("ada", "mal"), each(29, 30))
   var before = sample_state()
