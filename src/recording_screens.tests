@@ -94,6 +94,18 @@ test "an engineer who is writing up a take is stopped once if another logs it fi
   })
 }
 
+test "marks for a take that another has logged don't come back on the next one's form"
+    with test_tabs {
+  play(() => {
+    today = session()
+    booth = hired(today.ada, today.film, "kim", :engineer).open_tab(today.address())
+    booth.type("Spoiled bars", "7")
+    today.record(1, 32, "7")
+    booth.reload()
+    expect booth.is_visible("Log take 2") and booth.value("Spoiled bars") == ""
+  })
+}
+
 test "bars that the orchestra wasn't asked for aren't logged by one press" with test_tabs {
   play(() => {
     today = session()
