@@ -169,3 +169,27 @@ test "one press logs the take that was called, and is stopped just when the call
     expect logged == if is_same_call { [bars(9, 16)] } else { [] }
   })
 }
+
+test "after leaving, typing goes back in the form just if the call is the same, or else is quoted"
+    with test_tabs {
+  set_time_limit(3m)
+  play(() => {
+    today = session()
+    today.record(1, 32, "12")
+    booth = hired(today.ada, today.film, "kim", :engineer).open_tab(today.address())
+    called = booth.texts(css(".call"))
+    booth.type("Note", "Steadier")
+    is_reload = each(true, false)
+    if not is_reload { booth.click("Harbor Lights") }
+    interrupt(today, each(:mark_take_one("12, 30"), :rescore(32, "9, 25"), :log_take(1, 8)))
+    wait(10s)
+    if is_reload { booth.reload() } else { booth.back() }
+    wait(10s)
+
+    if booth.texts(css(".call")) == called {
+      expect booth.value("Note") == "Steadier"
+    } else {
+      expect booth.value("Note") == "" and booth.has_text(css("#notices"), "Steadier")
+    }
+  })
+}
