@@ -38,7 +38,7 @@ view CueScreen(film_id: Text, id: Text) at "/films/{film_id}/cues/{id}" in Shell
     <div class="desk">
       <CueStatus cue={@cue} may_approve={@may_approve}/>
       if @may_record {
-        <aside><LogTakeForm film_id={film_id} cue={@cue}/></aside>
+        <aside><LogTakeForm key={@cue.id} film_id={film_id} cue={@cue}/></aside>
       }
       <div class="records">
         <TimelineAndEdits film_id={film_id} cue={@cue} may_approve={@may_approve}/>

@@ -23,11 +23,15 @@ pub view LogTakeForm(film_id: Text, cue: ShownCue) {
     new.last.set(@planned.last)
   })
 
+  // After a reload or Back, typing only returns to a form with the same key, and is otherwise
+  // quoted. This doesn't follow the call, since a new key would clear the form as they type.
+  var first_call: Text = "{cue.id}, take {@number}, {bar_lists.named(@planned)}"
+
   <form
     class="card"
     aria-label="Log a take"
     edits={edit @draft}
-    key={cue.id}
+    key={@first_call}
     on.submit={
       logged = copy @number
       await Server.takes.log(film_id, cue.id, @decision.seen, form)
