@@ -79,7 +79,12 @@ view TimelineAndEdits(film_id: Text, cue: ShownCue, may_approve: Bool) {
     next={cue.to_record.first()}
   />
   if @approved is some(pieces) {
-    <ApprovedEdit cue={cue} pieces={pieces} may_approve={may_approve} on.withdraw={await Server.approvals.withdraw(film_id, cue.id, @decision.seen)}/>
+    <ApprovedEdit
+      cue={cue}
+      pieces={pieces}
+      may_approve={may_approve}
+      on.withdraw={await Server.approvals.withdraw(film_id, cue.id, @decision.seen)}
+    />
   }
   if not @offered.is_empty() and @is_better {
     <ProposedEdit

@@ -29,11 +29,7 @@ pub view ProposedEdit(
         "{if @is_replacement { "Shorter edit" } else { "Proposed edit" }}, with {wording.joins(pieces)}"
       </h2>
       if may_approve {
-        <button
-          class="primary end"
-          disabled={not @is_good}
-          on.click={await on.approve()}
-        >
+        <button class="primary end" disabled={not @is_good} on.click={await on.approve()}>
           if @is_replacement { "Approve this instead" } else { "Approve this edit" }
         </button>
       }
@@ -56,9 +52,7 @@ pub view ProposedEdit(
 pub view ApprovedEdit(cue: ShownCue, pieces: [Piece], may_approve: Bool, on.withdraw) {
   fn withdraw() {
     detail = "The edit will wait for you to approve it again."
-    if await dialog.confirm("Withdraw your approval?", detail, "Withdraw") {
-      await on.withdraw()
-    }
+    if await dialog.confirm("Withdraw your approval?", detail, "Withdraw") { await on.withdraw() }
   }
 
   <section class="approved">
