@@ -10,6 +10,7 @@ It's written in Stet. Its tests and `stet run --watch` need Node 22.15 or later,
     stet run --watch               # serves it at http://127.0.0.1:8081
     stet prove                     # proves the claims
     stet test --scripts            # runs the tests
+    slow/largest_film.py           # after stet build, tries the largest film, in ten minutes
     stet build && SMTP=log tmp/main    # the built server, at http://127.0.0.1:8080
 
 Create an account with the code that the server prints in place of mailing it, and start a film. The arranger can't log takes, so invite a second address as its engineer, and sign in with that in another browser.
@@ -29,27 +30,29 @@ For every change that the server can make (`State.rules` and `State.invariants`,
 - An approved edit never has a spoiled bar or a forbidden join. Nobody but the arranger can end an approval while its edit is good.
 - An edit that stops being good is saved as lapsed, with the time and a true cause: a take and a bar that it used and has lost, or the score if no take is at fault. The lapse stays until she approves again.
 - Only an engineer logs or corrects a take, and a change touches just one of a cue's takes. No take is erased or renumbered. A film that has cues isn't deleted, and keeps its arranger.
-- Only the arranger changes the film or its cues' details, invites people or removes others. A film's arranger is whoever started it, and everyone else joined its crew by using up an invitation to their address.
+- Only the arranger changes the film or its cues' details, invites people or removes others. A film's arranger is whoever started it, and everyone else joined its crew by using up an invitation to their address. Only she or the invitee ends an invitation, and she can't make a new one to an address that already has 30 of hers.
 
 For each request, whatever is saved when it comes:
 - Logging or correcting a take succeeds just when an engineer sends one that fits the cue, from a form that's up to date, and the log has room. The saved take has the bars, marks and note that were sent, and no other take or cue changes. Marking a bar that the approved edit has from that take lapses the approval.
 - Approving succeeds just when the arranger sends an edit with the fewest joins, from a screen that's up to date. The saved edit is the one that she sent. Withdrawing succeeds just when she has an approval to withdraw, and her screen is up to date.
-- A valid cue, or a valid change to one, is accepted from the arranger, and saved with the length and join points that she listed. It's refused if another of the film's cues has its slate.
+- A valid cue, or a valid change to one, is accepted from the arranger, and saved with the length and join points that she listed. A new one needs room in the film, and either is refused if another of the film's cues has its slate. Deleting a cue touches no other.
+- An invitation is saved with the address and the part that she sent. The invitee can answer it, and accepting gives them that part unless they're already on the crew.
 - A cue's screen, the film's list of cues and the edit sheet are sent what's saved, and the edit, gaps and coverage above. The list has every cue once. The sheet has just the approvals that stand, with their saved edits, and names the cues that are waiting. Both of its lists leave out cues that are cut. The cue that's up next still needs recording, and there's one whenever any does.
-- Someone who isn't on a film's crew gets one and the same refusal from each export that src/privacy.stet lists, whatever is saved and whether or not the film exists. That's all that take a film's id but the answer to an invitation, which gives one refusal to anyone who wasn't invited. Leaving or being removed takes a person off the crew, and only the arranger is shown who has been invited.
+- Someone who isn't on a film's crew gets one and the same refusal from each export that src/privacy.stet lists, whatever is saved and whether or not the film exists. That's all that take a film's id but the answer to an invitation, which gives one refusal to anyone who wasn't invited. Leaving or being removed takes a person off the crew, a removal takes nobody else, and only the arranger is shown who has been invited.
 
 ### Where the proofs stop
 - They start at an export's arguments and end at its result. They take Stet's store, accounts and requests on trust, including that `calls.Edit` gives what was typed.
 - They're about calls that return. Approving and withdrawing are also proved not to panic. So are logging and correcting, except in naming a lapse's cause and in writing a saved take back into its form.
-- That the list of cues, the sheet and a change to a cue aren't refused supposes that the film's rows can be opened. `State.invariants` keeps that so for each change, and checks it when a new release starts.
+- That the list of cues, the sheet, a change to a cue and an answer to an invitation aren't refused supposes that the film's rows can be opened. `State.invariants` keeps that so for each change, and checks it when a new release starts.
 - A new export is under the rules about changes at once, but under the proof about outsiders only when it's added to src/privacy.stet.
 
 ## What's only tested or checked
-- That nothing about a film leaks some other way, such as through a reply about a film of one's own. The compiler checks that only src/access.stet and the store's rules can open a film's rows. Tests play a scene with and without a secret, for strangers, admins, invitees and people who have left. Not every route is tried in every way, and `stet test` lists those gaps.
+- That nothing about a film leaks some other way, such as through a reply about a film of one's own. The compiler checks that only src/access.stet and the store's rules can open a film's title, cues and takes. Any code can read who is on a crew or invited to it. Tests play a scene with and without a secret, for strangers, admins, invitees and people who have left. Not every route is tried in every way, and `stet test` lists those gaps.
 - That spaces and dashes in a list of bars are tidied as a typist would expect, since the claims tidy them in the same steps as the code. Also that the longest list and note fit back in their form.
-- The running order, which of the unfinished cues is up next, the totals, and which of two equally good takes is proposed.
-- The page, including that it sends the edit and the marks that are on the screen. Tests read back its figures, tables and drawings. Two things there are proved: the takes that she's offered for a piece are just the usable ones, and picking one moves no join.
+- The running order, which of the unfinished cues is up next, the totals, that each of one's films and invitations is listed, and which of two equally good takes is proposed.
+- The page, including that it sends the edit and the marks that are on the screen. Tests read back its figures, tables and drawings. Three things there are proved: the takes that she's offered for a piece are just the usable ones, picking one moves no join, and the edit on offer has each pick whose bars are still one of its pieces. Keeping her picks in the tab is only tested.
 - Old screens, people acting at once, lost replies, crashes and restarts. One test compares the server with a plain model, over generated sessions.
+- That a request stays within its memory, however large the film is.
 - That only staff set someone else's name is checked on each save, and isn't proved.
 
 ## Finding your way
@@ -60,7 +63,7 @@ For each request, whatever is saved when it comes:
 The page uses Stet's look, data_table, sortable, dialog, toasts, tooltips, relative_time, avatar and icons. It leaves these parts:
 - tabs, since a film's sections are links with their own addresses.
 - range_slider and combobox's MultiSelect, since an engineer needs an exact bar out of hundreds. Bars are typed, or pressed in a grid.
-- zoomable, since it would enlarge the lanes' names and heights too. The timeline fits the whole cue, and gives exact bars in tooltips.
+- zoomable, since it would enlarge the lanes' names and heights too. The timeline fits the whole cue, and gives exact bars in tooltips and in a list below it.
 - data_table for the list of cues, since its rows can't be dragged.
 
 ## Accounts

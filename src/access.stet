@@ -75,7 +75,9 @@ fn no_such_cue() -> calls.CallError { calls.not_found("That cue isn't in this fi
 pub fn cue_ids(db: State, viewer: Viewer) -> List<Text> {
   claim succeeds == (db.films.row(viewer.film_id())?.owner == viewer.film_id())
   claim if succeeds {
-    every id: Text { result.has(id) == (db.cues.row((viewer.film_id(), id)) is not none) }
+    every id: Text {
+      result.has(id) == (db.cues.row((viewer.film_id(), id)) is not none)
+    }
   }
 
   claim if succeeds { result.all_distinct(id => id) }
