@@ -1,22 +1,12 @@
 # Notes
 
 ## Open questions
-The brief leaves these open. Each says what the app does until the owner decides otherwise.
-
-- **A later take allows fewer joins than the approved edit has. Does the approval lapse?** No. The arranger has heard and accepted that edit, so it stands, and she is offered the shorter one beside it. The edit sheet then prints an edit that no longer has the fewest joins, and only the cue's own screen says so. The alternative is to lapse it, or to flag it on the film's screen.
-- **Which bars are an edit's own?** Those of the takes that it uses, where it uses them. Spoiling bar 12 of take 3 leaves the approval alone if the edit has bar 12 from take 5.
-- **Do two takes have to overlap at a join?** No. A join falls on a barline: one take has to be clean up to it, and the next from it.
-- **Can a cue be shortened after it's been played?** Not to before the last bar of any take, since the log would no longer match the score. The arranger cuts the old cue and lists a new one.
-- **What if a film's arranger leaves?** Nobody takes over. The crew can still read the log and add takes, but nothing more can be approved. Nor can anyone be removed from it.
-- **How much may one account store?** There's no quota, and anyone can join. One account can add 2 GB in ten minutes, and a full server refuses everyone's takes. Many accounts can also send one person 30 invitations each. Before the app goes on the open internet, either close joining in share/joining.stet, or choose a limit for each account.
-- **Does reordering any two cues take the orchestra off the one that it's on?** Yes, even if both are far down the list. The alternative is a button that says which cue is next.
-- **After a lapse, are the takes that she had picked for the other pieces remembered?** Only in the tab where she picked them. Anywhere else, she's offered the latest takes again.
-- **Can someone whose address has an accent, or any other letter outside ASCII, be on a crew?** They can join and start a film, but their address can't be invited.
+There are none.
 
 ## Rules that always hold
 
 ### Who may see and do what
-Anyone can create an account. A person has at most one part on each film, and it can differ from film to film.
+A person has at most one part on each film, and it can differ from film to film.
 
 | On a film | May |
 |-|-|
@@ -26,6 +16,7 @@ Anyone can create an account. A person has at most one part on each film, and it
 | Someone who is invited | See its title and its arranger's name, and accept or decline |
 | Anyone else, even the site's staff and admins | Nothing. They aren't shown that it exists |
 
+- Nobody gets an account unless staff invited them, or the server's settings name them as its admin.
 - Nobody is put on a crew unless the arranger invited their address and they accepted.
 - Someone who leaves a crew, or is removed, sees no more of the film.
 
@@ -48,18 +39,24 @@ Anyone can create an account. A person has at most one part on each film, and it
 - An approval that has lapsed never comes back by itself, even if the mark is taken off.
 - A lapse says when it happened, and names a take and a bar that the edit lost, or else the changed score. It stays until she approves again, and can't be withdrawn.
 - Nothing that an engineer does ends an approval while its edit is still good.
+- An approved cue that isn't cut says that fewer joins are possible exactly when they are, and that never changes its approval.
 
 ## Other rules that a user would notice
 - A join point is named by the bar that follows it. Listing bar 1 is ignored.
+- Two takes needn't overlap at a join. It falls on a barline: one take has to be clean up to it, and the next from it.
 - A bar counts as covered only if one take is clean from the join point before it to the one after it. Other clean bars are drawn as "Clean, but can't be joined", and are asked for again.
 - The next stretch is the cue's first gap. Gaps that touch are asked for as one.
 - The orchestra stays on the cue that it last played until that's covered, or the arranger reorders the cues. It then turns to the first unfinished cue in the running order, where new cues go last.
 - The proposed edit stays in each take for as long as it can, and prefers the latest of equally long ones.
 - If the proposed edit changes or goes while the arranger has its screen open, her next press of Approve is stopped once.
-- A take that the arranger picks stays picked whenever the proposed edit has a piece of just those bars. A pick is kept only in her browser's tab, and goes when she closes that or signs out.
+- A take that the arranger picks stays picked whenever the proposed edit has a piece of just those bars. A pick is kept only in her browser's tab, and goes when she closes that or signs out. Anywhere else, even after a lapse, she's offered the latest takes again.
+- An edit's own bars are those of the takes that it uses, where it uses them. Spoiling bar 12 of take 3 leaves the approval alone if the edit has bar 12 from take 5.
 - An approval also lapses if a take that it uses turns out shorter, if the cue's length changes, or if a join that it uses is no longer permitted.
+- An approval stands when an edit with fewer joins becomes possible, since she has heard the one that she approved. The cue's screen offers her the shorter one, its row on the film's screen says "Fewer joins possible", and its entry on the edit sheet says how many joins the shortest has. The sheet still lists the approved edit, and the cue still counts as approved. A cut cue has neither notice.
 - Takes are numbered from 1 in each cue. An engineer whose form has a number that's just been used is stopped, and asked to check the log. One is also stopped once if someone else has changed the bars that are called for, since the orchestra may have played either. After a reload or Back, what they had typed is only quoted in a notice if the take or its bars have changed since the form appeared. A take that was logged by mistake is marked as wholly spoiled.
 - A cue can be deleted only while it has no takes. Otherwise it's marked as cut, which leaves it out of the totals, the edit sheet and what's up next. A film can be deleted only while it has no cues.
+- A cue can't be shortened to before the last bar of any take, since the log would no longer match the score. The arranger cuts the old cue and lists a new one.
 - No two cues of a film have the same slate, whatever their capitals.
-- An invitation to a crew isn't mailed and doesn't expire. One arranger can have up to 30 unanswered invitations to one address. To change someone's part, the arranger removes them and invites them again.
-- A cue has up to 999 bars and 200 takes, and a film up to 300 cues.
+- An invitation to a crew isn't mailed and doesn't expire. It makes no account, waits until staff have made one, and doesn't show the arranger whether the address has one. One arranger can have up to 30 unanswered invitations to one address. To change someone's part, the arranger removes them and invites them again.
+- If a film's arranger leaves the studio, nobody takes over. The crew can still read the log and add takes, but nothing more can be approved, and nobody can be removed from it.
+- A cue has up to 999 bars and 200 takes, and a film up to 300 cues. There's no quota on what an account stores.
