@@ -40,6 +40,11 @@ pub fn Session.rescore(self, length: Bar, join_points: Str) {
   _ = @ada.send(Server.cues.change(@film, @cue, change))
 }
 
+pub fn Session.set_cut(self, is_cut: Bool) {
+  was = @shown().entry
+  _ = @ada.send(Server.cues.change(@film, @cue, Edit.of(was, CueEntry { ..was, is_cut })))
+}
+
 pub fn Session.approving(self, pieces: List<Piece>) -> ExportCall<()> {
   Server.approvals.approve(@film, @cue, Seen.of(@shown().choice), pieces)
 }
