@@ -26,6 +26,11 @@ A person has at most one part on each film, and it can differ from film to film.
 - A take is saved with just the bars, marks and note that the engineer sent. Logging or correcting one changes no other.
 - A logged take is never erased, and never changes its number. Its film and that film's arranger stay too.
 
+### The running order
+A cue is unfinished if it has bars to record and isn't cut. The orchestra stays on the cue that it last played, while that's unfinished, through every move but these two:
+- The arranger moves that cue itself to a later place.
+- She moves another unfinished cue, which wasn't the first unfinished one, so that it is.
+
 ### Edits
 - An edit covers every bar of the cue once, with a take that is clean there.
 - An edit changes takes only where the arranger permits a join.
@@ -46,7 +51,8 @@ A person has at most one part on each film, and it can differ from film to film.
 - Two takes needn't overlap at a join. It falls on a barline: one take has to be clean up to it, and the next from it.
 - A bar counts as covered only if one take is clean from the join point before it to the one after it. Other clean bars are drawn as "Clean, but can't be joined", and are asked for again.
 - The next stretch is the cue's first gap. Gaps that touch are asked for as one.
-- The orchestra stays on the cue that it last played until that's covered, or the arranger reorders the cues. It then turns to the first unfinished cue in the running order, where new cues go last.
+- Whenever the orchestra isn't staying on the cue that it last played, it's called to the first unfinished cue in the running order, where new cues go last. The next take that's logged puts it on that take's cue.
+- The two moves that take it off the cue that it last played count even while that cue is covered or cut. So if it needs recording again later, it waits its turn in the running order.
 - The proposed edit stays in each take for as long as it can, and prefers the latest of equally long ones.
 - If the proposed edit changes or goes while the arranger has its screen open, her next press of Approve is stopped once.
 - A take that the arranger picks stays picked whenever the proposed edit has a piece of just those bars. A pick is kept only in her browser's tab, and goes when she closes that or signs out. Anywhere else, even after a lapse, she's offered the latest takes again.

@@ -3,7 +3,8 @@ import calls { Edit }
 import server/backend { Tx, User }
 import server/private_rows { Private }
 import ../share/running_order
-import ./access { Action }
+import ./access { Action, Viewer }
+import ./progress
 import ./state { Film, Part, State, Title }
 
 // The counts leave out cues that have been cut.
@@ -77,22 +78,31 @@ export mutation rename(user: User, edit db: State, film_id: Text, title: Edit<Ti
   film.title
 }
 
-export mutation move_cue(
-  user: User,
-  edit db: State,
-  edit tx: Tx,
-  film_id: Text,
-  cue_id: Text,
-  before: Text?,
-) {
+export mutation move_cue(user: User, edit db: State, film_id: Text, cue_id: Text, before: Text?) {
   viewer = access.permit(db, user, film_id, :arrange)
   earlier = access.cue_ids(db, viewer)
-  var ids = copy earlier
-  running_order.move(edit ids, cue_id, before)
-  if ids == earlier { return }  // Only a new order takes the orchestra off its cue.
+  var film = Film { ..access.film(db, viewer), running_order: earlier }
+  running_order.move(edit film.running_order, cue_id, before)
+  (some(from), some(to)) = (earlier.find(cue_id), film.running_order.find(cue_id)) else return
 
-  film = Film { ..access.film(db, viewer), running_order: ids, reordered_at: tx.now }
+  if progress.last_take(db, viewer, earlier) is some(latest) {
+    // Any other move is just tidying, and leaves the orchestra on the cue that it last played.
+    moves_on =
+      if cue_id == latest.cue_id { to > from } else { puts_first(db, viewer, earlier, from, to) }
+
+    // The time of the move wouldn't do, since the next take may be logged in the same millisecond.
+    if moves_on { film.moved_on_after = latest.at }
+  }
+
   db.films.put(film_id, Private(film_id, film))
+}
+
+// Whether the cue at `from` is unfinished, and passes the first unfinished one on its way to `to`.
+fn puts_first(db: State, viewer: Viewer, ids: [Text], from: Int, to: Int) -> Bool {
+  to < from
+    and progress.is_unfinished(access.cue(db, viewer, ids[from]))
+    and ids.find_where(id => progress.is_unfinished(access.cue(db, viewer, id))) is some(first)
+    and to <= first < from
 }
 
 // This is for a film that was started by mistake, so it can't take any work with it.

@@ -137,7 +137,7 @@ fn send(edit db: State, step: Step, now: Moment) {
       return takes.log(user, edit db, edit tx, "f", shown.id, called(shown.takes.size + 1), played)
     }
     :move(_, above) =>
-      return films.move_cue(user, edit db, edit tx, "f", shown.id, above.map(it => Text(it.name)))
+      return films.move_cue(user, edit db, "f", shown.id, above.map(it => Text(it.name)))
     :cut_or_restore(_) => entry.is_cut = not entry.is_cut
     :lengthen(_) => entry.bars += 1
   }

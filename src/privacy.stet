@@ -40,7 +40,7 @@ pub fn send(user: User, edit db: State, edit tx: Tx, film_id: Text, request: Req
   match request {
     :heading => _ = films.heading(user, db, film_id)
     :rename(title) => _ = films.rename(user, edit db, film_id, title)
-    :move_cue(id, before) => films.move_cue(user, edit db, edit tx, film_id, id, before)
+    :move_cue(id, before) => films.move_cue(user, edit db, film_id, id, before)
     :delete_film => films.delete(user, edit db, film_id)
     :crew_list => _ = crew.list(user, db, film_id)
     :invite(address, part) => crew.invite(user, edit db, edit tx, film_id, address, part)

@@ -3,7 +3,7 @@ import server/backend { User }
 import ../share/coverage { Run }
 import ../share/edits
 import ../share/music { Bar, Stretch }
-import ./access
+import ./access { Viewer }
 import ./cue { Cue }
 import ./state { State }
 
@@ -51,7 +51,7 @@ export query of_film(user: User, db: State, film_id: Text) -> Progress {
 
   viewer = access.viewer(db, user, film_id)
   cues = access.cue_ids(db, viewer).map(id => listed(id, access.cue(db, viewer, id)))
-  Progress { up_next: up_next(cues, access.film(db, viewer).reordered_at), cues }
+  Progress { up_next: up_next(cues, access.film(db, viewer).moved_on_after), cues }
 }
 
 spec fn ListedCue.shows(self, saved: Cue) -> Bool {
@@ -97,17 +97,39 @@ table status_of(is_cut: Bool, is_approved: Bool, is_covered: Bool) -> Status {
 }
 
 // The orchestra finishes the cue that's on its stands before it turns to the first unfinished one.
-// Reordering the cues is how the arranger moves it on sooner.
-fn up_next(cues: [ListedCue], reordered_at: Moment?) -> ListedCue? {
+fn up_next(cues: [ListedCue], moved_on_after: Moment?) -> ListedCue? {
   claim (result is none) == (every cue in cues { cue.status != :to_record })
   claim if result is some(cue) { cues.has(cue) and cue.status == :to_record }
 
-  played =
-    cues.filter(cue => cue.last_played_at is some(at) and at > (reordered_at else Moment.epoch()))
-  if played.max_by(cue => cue.last_played_at else never) is some(latest)
-      and latest.status is :to_record {
-    return latest
+  last_takes = cues.filter_map(cue => cue.last_played_at.map(at => LastTake { at, cue_id: cue.id }))
+  if last_takes.max() is some(latest)
+      and latest.at > (moved_on_after else Moment.epoch())
+      and cues.first_where(cue => cue.id == latest.cue_id) is some(played)
+      and played.status is :to_record {
+    return played
   }
 
   cues.first_where(cue => cue.status is :to_record)
+}
+
+// The greatest of these is for the cue that was played last. A tie goes by the cues' ids, so that
+// the running order has no say in it.
+pub data LastTake { at: Moment, cue_id: Text }
+pub LastTake is Ordered
+
+pub fn last_take(db: State, viewer: Viewer, cue_ids: [Text]) -> LastTake? {
+  last_takes = cue_ids.filter_map(cue_id => {
+    access.cue(db, viewer, cue_id).takes.last().map(last => LastTake { at: last.logged_at, cue_id })
+  })
+
+  last_takes.max()
+}
+
+// Whether `listed` would give it the status `:to_record`, with as little work as possible.
+pub fn is_unfinished(saved: Cue) -> Bool {
+  claim result == (listed("", saved).status == :to_record)
+
+  not saved.is_cut
+    and saved.approval is not :given(_, _)
+    and not coverage.gaps(saved.score, saved.takes).is_empty()
 }

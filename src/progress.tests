@@ -76,7 +76,7 @@ test "the film's screen adds up its cues, and leaves out one that's cut" with te
   })
 }
 
-test "the arranger reorders the cues, which moves the orchestra on" with test_tabs {
+test "the arranger drags a cue to the top, which moves the orchestra on" with test_tabs {
   play(() => {
     first = session()
     (_, third) = (turn_to(first, "1M2", "Chase"), turn_to(first, "1M3", "Dawn"))
@@ -110,7 +110,7 @@ test "dragging a cue that has just been deleted leaves the orchestra where it is
   })
 }
 
-test "each move puts its cue in place, and moves the orchestra on just if the order changed" {
+test "each move puts its cue in place, and moves the orchestra on just if it puts another cue first" {
   play(() => {
     first = session()
     (second, third) = (turn_to(first, "1M2", "Chase"), turn_to(first, "1M3", "Dawn"))
@@ -129,7 +129,8 @@ test "each move puts its cue in place, and moves the orchestra on just if the or
       expect order.get(at + 1) == before
     }
 
-    expect so_far.up_next?.id == if order == ids { third.cue } else { order[0] }
+    is_put_first = moved == second.cue and order[0] == second.cue
+    expect so_far.up_next?.id == if is_put_first { second.cue } else { third.cue }
   })
 }
 

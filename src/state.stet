@@ -20,7 +20,10 @@ pub type Title = Text
 pub type Part = arranger | engineer | listener
 
 // `running_order` has the cues' ids as the arranger last ordered them. Newer cues come after those.
-pub data Film { title: Title, running_order: List<Text> = [], reordered_at: Moment? = none }
+// Takes that were logged up to `moved_on_after` no longer keep the orchestra on their cue.
+pub data Film { title: Title, running_order: List<Text> = [], moved_on_after: Moment? = none }
+
+pub Film is store.Row { moved_on_after as "reordered_at" }
 
 // An unreleased film is confidential, so its rows are private. Their owner is the film's id.
 pub type State {
