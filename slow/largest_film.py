@@ -5,6 +5,7 @@ import http.client, json, os, re, subprocess, tempfile, time, uuid
 
 PROGRAM, PORT = os.environ.get("PROGRAM", "tmp/main"), int(os.environ.get("PORT", 18080))
 CUES, TAKES = 300, 200
+PASSWORD = "a-long-password"
 
 
 def wait_for(log, pattern):
@@ -16,8 +17,8 @@ def wait_for(log, pattern):
     raise TimeoutError(pattern)
 
 
-def joined(log, name):
-    """Returns a function that calls an export as this new user."""
+def signed_in(name):
+    """Returns a function that calls an export as this user, or as a visitor if there's no name."""
     connection = http.client.HTTPConnection("127.0.0.1", PORT, timeout=60)
     headers = {"content-type": "application/json", "origin": f"http://127.0.0.1:{PORT}"}
 
@@ -31,15 +32,20 @@ def joined(log, name):
             headers["cookie"] = "; ".join(cookie.split(";")[0] for cookie in cookies)
         return json.loads(body)
 
-    account = dict(name=name, email=f"{name}@example.com", password="a-long-password")
-    call("account/join", **account, code=None)
-    mail = wait_for(log, rf'to "{name}@example.com".*\n.*mail: +(\S+)\n')
-    call("account/join", **account, code=mail[1])
+    if name:
+        call("account/sign_in", email=f"{name}@example.com", password=PASSWORD)
     return call
 
 
+def invited(log, name):
+    signed_in("admin")("people/invite", name=name, email=f"{name}@example.com", role="member")
+    mail = wait_for(log, rf'to "{name}@example.com".*\n.*/reset#(\w+)')
+    signed_in(None)("reset/set_password", code=mail[1], password=PASSWORD)
+    return signed_in(name)
+
+
 def check_largest_film(log):
-    ada, eli = joined(log, "ada"), joined(log, "eli")
+    ada, eli = invited(log, "ada"), invited(log, "eli")
     film = ada("films/start", title="Harbor Lights")
     ada("crew/invite", film_id=film, email="eli@example.com", part="engineer")
     eli("crew/answer", film_id=film, accepts=True)
@@ -62,6 +68,7 @@ def check_largest_film(log):
 
 with tempfile.TemporaryDirectory() as folder, open(f"{folder}/log", "w") as output:
     settings = dict(os.environ, PORT=str(PORT), DATA=f"{folder}/data", SMTP="log")
+    settings.update(ADMIN_EMAIL="admin@example.com", ADMIN_PASSWORD=PASSWORD)
     server = subprocess.Popen([PROGRAM], env=settings, stdout=output, stderr=output)
     try:
         wait_for(output.name, f"ready {PORT}")

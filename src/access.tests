@@ -32,6 +32,8 @@ test "someone who is removed from a crew keeps no way into the film" with scenar
     :shared("/_calls/account/join"),
     :shared("/_calls/reset/*"),
     :untested("/_calls/people/*"),
+    // The test invites the leaver to another film, whose title they're then meant to see.
+    :outlives_removal("/_calls/crew/my_invitations"),
   ])
 }
 

@@ -59,6 +59,7 @@ test "an invitation can't be used once it's canceled, declined or spent" with sc
     expect kim.send(Server.crew.answer(film, true)) fails e
       and e.message == "That invitation is no longer open."
     expect kim.send(Server.films.mine()).is_empty()
+    expect kim.send(Server.crew.my_invitations()).is_empty()
   })
 }
 

@@ -87,8 +87,11 @@ export mutation move_cue(user: User, edit db: State, film_id: Text, cue_id: Text
 
   if progress.last_take(db, viewer, earlier) is some(latest) {
     // Any other move is just tidying, and leaves the orchestra on the cue that it last played.
-    moves_on =
-      if cue_id == latest.cue_id { to > from } else { puts_first(db, viewer, earlier, from, to) }
+    moves_on = if cue_id == latest.cue_id {
+      to > from
+    } else {
+      puts_first(db, viewer, earlier, from, to)
+    }
 
     // The time of the move wouldn't do, since the next take may be logged in the same millisecond.
     if moves_on { film.moved_on_after = latest.at }

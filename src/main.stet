@@ -10,6 +10,8 @@ import server/compression
 import server/config
 import server/earlier_pages
 import server/http
+import server/members
+import server/password_reset
 import server/private_rows
 import server/saved_state
 import ./access
@@ -30,6 +32,13 @@ claim never uses private_rows.read_as except [
 
 // An approval is only given or withdrawn by the two requests that ask for that.
 claim never uses state.State.save_decision except [approvals.approve, approvals.withdraw]
+
+// Nobody gets an account unless staff invite them, or the settings name them as an admin.
+claim never uses password_reset.invite except [people.Invitation.save]
+claim never uses members.add_admin_from_env_with except [people.add_first_admin]
+claim before backend.sign_up_with_code(_, _, _, _, _, _) { false }
+claim never uses backend.sign_up
+claim never uses members.add_account
 
 fn main() {
   system.private_file_modes()  // so that this machine's other users can't read what it saves

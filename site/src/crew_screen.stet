@@ -77,6 +77,7 @@ view InviteForm(film_id: Text) {
     <hgroup>
       <h2>"Invite someone"</h2>
       <p>"No mail is sent. They'll find the invitation when they sign in with this address."</p>
+      <p>"Someone new also needs an account from the studio's staff."</p>
     </hgroup>
     <form
       class="inline-form"

@@ -34,6 +34,8 @@ pub view SignInForm() {
       <button on.click={@is_joining = not @is_joining}>
         if @is_joining { "Back" } else { "Create an account" }
       </button>
+    } else {
+      <p class="muted">"If you need an account, ask the studio for one."</p>
     }
   </div>
 }
