@@ -7,13 +7,27 @@ An **arranger** starts a film, invites its crew, and lists its cues with the pla
 ## Starting it
 It's written in Stet. Its tests and `stet run --watch` need Node 22.15 or later, and the page's tests need Chromium.
 
-    stet run --watch               # serves it at http://127.0.0.1:8081
+    stet run --watch               # serves it at http://127.0.0.1:8081, with the admin's settings below
     stet prove                     # proves the claims
     stet test --scripts            # runs the tests
     slow/largest_film.py           # after stet build, tries the largest film, in ten minutes
-    stet build && SMTP=log tmp/main    # the built server, at http://127.0.0.1:8080
 
-Create an account with the code that the server prints in place of mailing it, and start a film. The arranger can't log takes, so invite a second address as its engineer, and sign in with that in another browser.
+### From an empty server to a session
+Staff invite each person, so the server needs an admin first. These steps need one machine and no mail, since SMTP=log prints each mail in the terminal.
+
+1. Build the server and start it. On any but a trial server, use an address and a password of your own.
+
+       stet build
+       ADMIN_EMAIL=admin@example.com ADMIN_PASSWORD=a-long-password SMTP=log tmp/main
+
+2. Open http://127.0.0.1:8080, and sign in with that address and password.
+3. Open http://127.0.0.1:8080/people. Invite Ada at ada@example.com, and then Eli at eli@example.com, both as members. For each, the terminal prints a link that begins http://127.0.0.1:8080/reset#. Copy it without its quotes.
+4. Open Ada's link, set a password of 8 characters or more, and press "Sign in with it", which signs the admin out. Sign in as ada@example.com.
+5. Start a film, which makes Ada its arranger. Under Crew, invite eli@example.com as its engineer.
+6. In a private window or another browser, open Eli's link, set his password and sign in as eli@example.com. Accept Ada's invitation. Once she has added a cue, he can log its takes.
+
+### A server that has no admin yet
+Stop it, and start it again on the same data with ADMIN_EMAIL and ADMIN_PASSWORD, as in step 1. **Use an address that has no account there,** since these settings never promote one that exists. Everyone keeps their account and their films. The new admin can then make any of them staff, or an admin, at /people.
 
 ## What's proved
 For any cue and any takes (share/edit_rules.stet defines the terms):
@@ -53,6 +67,7 @@ For each request, whatever is saved when it comes:
 - The page, including that it sends the edit and the marks that are on the screen. Tests read back its figures, tables and drawings. Three things there are proved: the takes that she's offered for a piece are just the usable ones, picking one moves no join, and the edit on offer has each pick whose bars are still one of its pieces. Keeping her picks in the tab is only tested.
 - Old screens, people acting at once, lost replies, crashes and restarts. One test compares the server with a plain model, over generated sessions.
 - That a request stays within its memory, however large the film is.
+- That nobody gets an account but by staff's invitation or the admin's settings. It's proved that asking to join never gets as far as signing up, and the compiler checks that only those two places invite someone or add an admin. The rest is tested, including that a refusal mails nothing.
 - That only staff set someone else's name is checked on each save, and isn't proved.
 
 ## Finding your way
@@ -67,7 +82,7 @@ The page uses Stet's look, data_table, sortable, dialog, toasts, tooltips, relat
 - data_table for the list of cues, since its rows can't be dragged.
 
 ## Accounts
-Anyone can join, with a code that's mailed to their address, unless share/joining.stet says otherwise. Forgotten passwords go by mail too. The app needs no admin. If there are any, they give site roles and disable accounts at /people, and can demote or disable each other. Staff can invite members and disable them. Neither role shows anyone a film.
+Nobody can create their own account. Staff invite each person at /people, who then chooses a password by a mailed link. Forgotten passwords go by mail too. Staff can also disable members. Admins can do the same, give site roles, and demote or disable each other. Neither role shows anyone a film, and an invitation to a crew makes no account.
 
 ## Putting it online
 Stet's pages are experimental, and `stet doc KNOWN.pages` lists their known bugs.
