@@ -1,10 +1,12 @@
-import test_tabs { open_tab }
-import server/scenarios { TestClient, anonymous, checkpoint }
-import ./account { mailed_code, signed_in }
+import test_tabs { css, open_tab }
+import server/scenarios { TestClient, anonymous, checkpoint, wait }
+import ./account { joined, mailed_code, signed_in }
+import ./crew { address_of }
 import ./main { play }
 import ./people
 import ./reset
 import ./roles { Role }
+import ./films
 
 // Returns someone whom the admin has invited, and their account's id.
 pub fn invited(name: Str, role: Role = :member) -> (TestClient, Text) {
@@ -56,5 +58,27 @@ test "an admin can disable another, even the first, but not themselves" with sce
     ann.send(Server.people.set_disabled(id_of(ann, "admin"), true))
     expect first.send(Server.people.list()) fails e and e.kind is :signed_out
     expect ann.send(Server.people.set_disabled(ann_id, true)) fails e and e.kind is :forbidden
+  })
+}
+
+test "staff can't invite an address that an arranger couldn't" with scenarios, test_tabs {
+  play(() => {
+    ((clerk, _), ada) = (invited("clerk", :staff), joined("ada"))
+    (office, since) = (clerk.open_tab("/people"), checkpoint())
+    everyone = clerk.send(Server.people.list())
+    office.type("Their name", "Zoé")
+    office.type("Their email", "zoé@example.com")
+    office.click("Invite")
+    _ = clerk.post_call(Server.people.invite("Zoé", "zoé@example.com", :member))
+    wait(30s)
+    expect clerk.send(Server.people.list()) == everyone and since.outgoing_calls("MAIL").is_empty()
+    expect office.attribute("Their email", "aria-invalid") == "true"
+    expect office.has_text(css("div:has(> label > [name=email])"), "can't be invited to a crew")
+
+    office.type("Their email", "zoe@example.com")
+    office.click("Invite")
+    anonymous().send(Server.reset.set_password(mailed_code("zoe", since), "a-password"))
+    ada.send(Server.crew.invite(ada.send(Server.films.start("Fog")), address_of("zoe"), :listener))
+    expect signed_in("zoe").send(Server.crew.my_invitations()).map(it => it.title) == ["Fog"]
   })
 }
