@@ -1,5 +1,6 @@
+import email { Email }
 import test_tabs { css, open_tab }
-import server/scenarios { TestClient, anonymous, checkpoint, wait }
+import server/scenarios { TestClient, anonymous, checkpoint, start, wait }
 import ./account { joined, mailed_code, signed_in }
 import ./crew { address_of }
 import ./main { play }
@@ -80,5 +81,42 @@ test "staff can't invite an address that an arranger couldn't" with scenarios, t
     anonymous().send(Server.reset.set_password(mailed_code("zoe", since), "a-password"))
     ada.send(Server.crew.invite(ada.send(Server.films.start("Fog")), address_of("zoe"), :listener))
     expect signed_in("zoe").send(Server.crew.my_invitations()).map(it => it.title) == ["Fog"]
+  })
+}
+
+// Has each printable ASCII character, and some others, on either side of the @.
+fn odd_addresses() -> List<Text> {
+  symbols = List.filled_by(95, i => "{Char(u8(32 + i))}") + ["é", "ß", "İ", "\u{212A}", "音", ".."]
+  symbols.flat_map(symbol => ["a{symbol}z@example.com", "a@x{symbol}y.com", "{symbol}@1.2.3.4"])
+}
+
+// Whether an arranger's invitation to the address would be filed under this account's.
+fn can_be_on_a_crew(person: Person) -> Bool {
+  Email.read(person.email) is some(address) and "{address}" == person.email.lower_ascii()
+}
+
+test "whatever address staff type, an account is made just if it could be on a crew"
+    with scenarios {
+  play(() => {
+    admin = signed_in("admin")
+    for address in odd_addresses() {
+      reply = admin.post_call(Server.people.invite("Zoé", address, :member))
+      expect (reply.status() == 200) == (Email.read(address) is not none)
+      if reply.status() != 200 { expect reply.text_at("field") == "email" }
+      for person in admin.send(Server.people.list()).filter(it => it.is_invited) {
+        expect reply.status() == 200 and can_be_on_a_crew(person)
+        admin.send(Server.people.withdraw(person.id))
+      }
+    }
+  })
+}
+
+test "the settings add an admin just if the address could be on a crew" with scenarios {
+  play(() => {
+    address = each("Zoe+m@example.com", "zoé@example.com", "zoe@müller.de", "z/e@example.com")
+    start(["ADMIN_EMAIL={address}"])
+    everyone = signed_in("admin").send(Server.people.list())
+    expect everyone.all(can_be_on_a_crew)
+    expect everyone.any(person => person.email == address) == (Email.read(address) is not none)
   })
 }
