@@ -17,6 +17,7 @@ A person has at most one part on each film, and it can differ from film to film.
 | Anyone else, even the site's staff and admins | Nothing. They aren't shown that it exists |
 
 - Nobody gets an account unless staff invited them, or the server's settings name them as its admin.
+- No new account is made for an address that couldn't be invited to a crew, not even an admin's. Such an account that already exists works as before, and can be sent its link again.
 - Nobody is put on a crew unless the arranger invited their address and they accepted.
 - Someone who leaves a crew, or is removed, sees no more of the film.
 

@@ -68,6 +68,7 @@ For each request, whatever is saved when it comes:
 - Old screens, people acting at once, lost replies, crashes and restarts. One test compares the server with a plain model, over generated sessions.
 - That a request stays within its memory, however large the film is.
 - That nobody gets an account but by staff's invitation or the admin's settings. It's proved that asking to join never gets as far as signing up, and the compiler checks that only those two places invite someone or add an admin. The rest is tested, including that a refusal mails nothing.
+- That a new account's address could be invited to a crew. It's checked on each of staff's invitations, and as an admin is added.
 - That only staff set someone else's name is checked on each save, and isn't proved.
 
 ## Finding your way
@@ -83,6 +84,8 @@ The page uses Stet's look, data_table, sortable, dialog, toasts, tooltips, relat
 
 ## Accounts
 Nobody can create their own account. Staff invite each person at /people, who then chooses a password by a mailed link. Forgotten passwords go by mail too. Staff can also disable members. Admins can do the same, give site roles, and demote or disable each other. Neither role shows anyone a film, and an invitation to a crew makes no account.
+
+A new account's address has to be one that an arranger could invite to a crew. That rules out accents and any other character outside ASCII, as in zoé@example.com, and a few symbols such as % and /. Staff are told so at the address's field. An ADMIN_EMAIL like that adds nobody: an empty server won't start, and any other logs a warning. An older account with such an address works as before, and still can't be invited to a crew.
 
 ## Putting it online
 Stet's pages are experimental, and `stet doc KNOWN.pages` lists their known bugs.

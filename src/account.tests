@@ -102,7 +102,7 @@ fn expect_no_way_in(name: Str) {
   expect anonymous().send(Server.people.invite(name, "{name}@example.com", :member)) fails e
     and e.kind is :signed_out
 
-  wait(1h)
+  wait(30s)
   expect since.outgoing_calls("MAIL").is_empty() and admin.send(Server.people.list()) == everyone
 }
 

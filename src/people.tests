@@ -1,9 +1,12 @@
 import email { Email }
 import test_tabs { css, open_tab }
+import server/members
+import server/rules
+import server/saved_state
 import server/scenarios { TestClient, anonymous, checkpoint, start, wait }
 import ./account { joined, mailed_code, signed_in }
 import ./crew { address_of }
-import ./main { play }
+import ./main { play, play_on }
 import ./people
 import ./reset
 import ./roles { Role }
@@ -118,5 +121,26 @@ test "the settings add an admin just if the address could be on a crew" with sce
     everyone = signed_in("admin").send(Server.people.list())
     expect everyone.all(can_be_on_a_crew)
     expect everyone.any(person => person.email == address) == (Email.read(address) is not none)
+  })
+}
+
+// Starts the server on a store where an earlier release has invited Zoé.
+fn main_with_zoe() -> u8 {
+  with saved_state.Store = (database.open(state.store_options) catch _ { return 1 }) {
+    database.change(rules.no_caller(), (_, tx) => {
+      _ = members.add_account(edit tx, "zoé@example.com", members.no_password(), database)
+    }) catch _ {
+      return 1
+    }
+  }
+
+  main.main()
+}
+
+test "an account that already has such an address can be invited again, and used" with scenarios {
+  play_on(main_with_zoe, () => {
+    (zoe, _) = invited("zoé")
+    _ = zoe.send(Server.films.start("Fog"))
+    expect zoe.send(Server.films.mine()).size == 1
   })
 }
