@@ -2,7 +2,7 @@
 
 A studio log that tells a film orchestra which bars to record next, and works out how to join the clean takes.
 
-An **arranger** starts a film, invites its crew, and lists its cues with the places where a join can't be heard. After each take, an **engineer** logs which bars were played and which were spoiled. Every screen follows along, including a large display for the studio floor. Once a cue is covered, the app proposes the edit with the fewest joins. The arranger can swap in other clean takes, and approves it, and it goes on the film's printable edit sheet. NOTES.md has the rules.
+An **arranger** starts a film, invites its crew, and lists its cues with the places where a join can't be heard. After each take, an **engineer** logs which bars were played and which were spoiled. Every screen follows along, including a large display for the studio floor. Once a cue is covered, the app proposes the edit with the fewest joins. The arranger can swap in other clean takes, and approves it, and it goes on the film's printable edit sheet. If an edit with fewer joins turns up later, the sheet and the film's screen say so. NOTES.md has the rules.
 
 ## Starting it
 It's written in Stet. Its tests and `stet run --watch` need Node 22.15 or later, and the page's tests need Chromium.
@@ -52,6 +52,7 @@ For each request, whatever is saved when it comes:
 - A valid cue, or a valid change to one, is accepted from the arranger, and saved with the length and join points that she listed. A new one needs room in the film, and either is refused if another of the film's cues has its slate. Deleting a cue touches no other.
 - An invitation is saved with the address and the part that she sent. The invitee can answer it, and accepting gives them that part unless they're already on the crew.
 - A cue's screen, the film's list of cues and the edit sheet are sent what's saved, and the edit, gaps and coverage above. The list has every cue once. The sheet has just the approvals that stand, with their saved edits, and names the cues that are waiting. Both of its lists leave out cues that are cut. The cue that's up next still needs recording, and there's one whenever any does.
+- The list of cues and the sheet are told that fewer joins are possible exactly when a cue is approved, isn't cut, and has an edit with fewer joins than the approved one. The number that the sheet is sent is the fewest that any edit has. The cue is still listed as approved, with its approved edit.
 - Someone who isn't on a film's crew gets one and the same refusal from each export that src/privacy.stet lists, whatever is saved and whether or not the film exists. That's all that take a film's id but the answer to an invitation, which gives one refusal to anyone who wasn't invited. Leaving or being removed takes a person off the crew, a removal takes nobody else, and only the arranger is shown who has been invited.
 
 ### Where the proofs stop
@@ -63,7 +64,8 @@ For each request, whatever is saved when it comes:
 ## What's only tested or checked
 - That nothing about a film leaks some other way, such as through a reply about a film of one's own. The compiler checks that only src/access.stet and the store's rules can open a film's title, cues and takes. Any code can read who is on a crew or invited to it. Tests play a scene with and without a secret, for strangers, admins, invitees and people who have left. Not every route is tried in every way, and `stet test` lists those gaps.
 - That spaces and dashes in a list of bars are tidied as a typist would expect, since the claims tidy them in the same steps as the code. Also that the longest list and note fit back in their form.
-- The running order, which of the unfinished cues is up next, the totals, that each of one's films and invitations is listed, and which of two equally good takes is proposed.
+- The running order, and which of the unfinished cues is up next. That only two kinds of move take the orchestra off its cue is tested against a plain model, on generated sessions and on every move of four cues. Which cue was played last goes by the server's clock.
+- The totals, that each of one's films and invitations is listed, and which of two equally good takes is proposed.
 - The page, including that it sends the edit and the marks that are on the screen. Tests read back its figures, tables and drawings. Three things there are proved: the takes that she's offered for a piece are just the usable ones, picking one moves no join, and the edit on offer has each pick whose bars are still one of its pieces. Keeping her picks in the tab is only tested.
 - Old screens, people acting at once, lost replies, crashes and restarts. One test compares the server with a plain model, over generated sessions.
 - That a request stays within its memory, however large the film is.

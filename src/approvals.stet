@@ -16,6 +16,7 @@ pub data ApprovedCue {
   pieces: List<Piece>,
   notes: List<Text>,  // The engineer's, for each take of the cue.
   approved_at: Moment,
+  fewer_joins: Int?,  // How many the shortest edit has, if this isn't one.
 }
 
 // `waiting` has the slates of the other cues. Those that have been cut are in neither list.
@@ -53,7 +54,8 @@ export query sheet(user: User, db: State, film_id: Text) -> Sheet {
     if saved.approval is :given(pieces, approved_at) {
       Cue { slate, title, takes, .. } = saved
       notes = takes.map(recording => recording.note)
-      found.approved.push(ApprovedCue { id, slate, title, pieces, notes, approved_at })
+      fewer_joins = saved.fewer_joins()
+      found.approved.push(ApprovedCue { id, slate, title, pieces, notes, approved_at, fewer_joins })
     } else {
       found.waiting.push(saved.slate)
     }
@@ -68,6 +70,8 @@ spec fn ApprovedCue.shows(self, saved: Cue) -> Bool {
     and @slate == saved.slate
     and @title == saved.title
     and @notes == saved.takes.map(recording => recording.note)
+    and (@fewer_joins is not none) == saved.has_edit_with_fewer_joins()
+    and if @fewer_joins is some(joins) { saved.is_fewest_joins(joins) }
 }
 
 spec fn is_waiting(saved: Cue) -> Bool { not saved.is_cut and saved.approval is not :given(_, _) }

@@ -5,6 +5,7 @@ import ../share/take_entry { TakeEntry }
 import ./main { play }
 import ./sessions { Session, covered_session, session }
 import ./takes
+import ./progress
 
 fn two_pieces() -> List<Piece> { [piece(1, 1, 16), piece(2, 17, 32)] }
 
@@ -221,6 +222,13 @@ test "the server agrees with a plain model of one cue" (steps: Steps) with scena
       if verdict is :given(numbers) and not is_good(model, numbers) { verdict = :lapsed }
       expect verdict_shown(today) == verdict
       expect today.shown().choice.proposed.map(pieces => pieces.size - 1) == model.fewest_joins()
+
+      is_roundabout = verdict is :given(numbers)
+        and [1, 2, 3, 4, 5].count(i => numbers[i] != numbers[i - 1]) != model.fewest_joins()
+      row = today.lou.send(Server.progress.of_film(today.film)).cues[0]
+      on_sheet = today.lou.send(Server.approvals.sheet(today.film)).approved.first()?.fewer_joins
+      expect row.could_have_fewer_joins == is_roundabout
+      expect on_sheet == if is_roundabout { model.fewest_joins() } else { none }
     }
   })
 }

@@ -45,6 +45,36 @@ pub fn Cue.approve(edit self, pieces: List<Piece>, now: Moment) {
   @approval = :given(pieces, now)
 }
 
+// Returns how many joins the shortest edit has, if that's fewer than the approved one. A cue that's
+// cut won't be assembled, so it gives none.
+pub fn Cue.fewer_joins(self) -> Int? {
+  claim (result is not none) == @has_edit_with_fewer_joins()
+  claim if result is some(joins) { @is_fewest_joins(joins) }
+
+  if @is_cut { return none }
+  :given(pieces, _) = @approval else return none
+  prove every other: List<Piece> {
+    if is_edit(@score, @takes, other) { edits.best_edit(@score, @takes) is not none }
+  } by {
+    if is_edit(@score, @takes, other) { edits.no_edit_is_missed(@score, @takes, other) }
+  }
+
+  shortest = try edits.best_edit(@score, @takes)
+  if shortest.size < pieces.size { shortest.size - 1 } else { none }
+}
+
+pub spec fn Cue.has_edit_with_fewer_joins(self) -> Bool {
+  not @is_cut and @approval is :given(pieces, _) and not has_fewest_joins(@score, @takes, pieces)
+}
+
+pub spec fn Cue.is_fewest_joins(self, joins: Int) -> Bool {
+  any pieces: List<Piece> {
+    is_edit(@score, @takes, pieces)
+      and has_fewest_joins(@score, @takes, pieces)
+      and pieces.size == joins + 1
+  }
+}
+
 // Ends the approval if its edit is no longer good. The lapse is saved, and not worked out when the
 // cue is read, so that taking a mark off again doesn't bring the approval back.
 pub fn Cue.review_approval(edit self, now: Moment) {

@@ -16,6 +16,7 @@ pub data ListedCue {
   bars: Bar,
   status: Status,
   has_lapsed: Bool,
+  could_have_fewer_joins: Bool,
   take_count: Int,
   last_played_at: Moment?,
   runs: List<Run>,
@@ -65,6 +66,7 @@ spec fn ListedCue.shows(self, saved: Cue) -> Bool {
     and @runs == coverage.runs(saved.score, saved.takes)
     and @to_record == coverage.gaps(saved.score, saved.takes)
     and @has_lapsed == (saved.approval is :lapsed(_, _))
+    and @could_have_fewer_joins == saved.has_edit_with_fewer_joins()
     and (@status == :cut) == saved.is_cut
     and (@status == :approved) == (not saved.is_cut and is_approved)
     and (@status == :to_approve) == (not saved.is_cut and not is_approved and has_edit)
@@ -82,6 +84,7 @@ fn listed(id: Str, saved: Cue) -> ListedCue {
     bars: saved.score.bars,
     status: status_of(saved.is_cut, saved.approval is :given(_, _), to_record.is_empty()),
     has_lapsed: saved.approval is :lapsed(_, _),
+    could_have_fewer_joins: saved.fewer_joins() is not none,
     take_count: saved.takes.size,
     last_played_at: saved.takes.last()?.logged_at,
     runs: coverage.runs(saved.score, saved.takes),

@@ -47,7 +47,10 @@ view CueRow(film_id: Text, cue: ListedCue) {
       </small>
     </div>
     <CoverageTrack runs={cue.runs} length={cue.bars}/>
-    <StatusBadge cue={cue}/>
+    <div class="badges">
+      <StatusBadge cue={cue}/>
+      if cue.could_have_fewer_joins { <span class="badge warning">"Fewer joins possible"</span> }
+    </div>
   </div>
 }
 

@@ -41,6 +41,14 @@ view SheetEntry(cue: ApprovedCue) {
         "Approved {locale.date_time(cue.approved_at)}, with {wording.joins(cue.pieces)}"
       </p>
     </header>
+    if cue.fewer_joins is some(count) {
+      <p class="alert warning shorter">
+        <span>
+          <strong>"Fewer joins possible."</strong>
+          " The approved edit is below, but an edit with {wording.join_count(count)} is possible."
+        </span>
+      </p>
+    }
     <EditTable label="Edit of {cue.slate}" pieces={cue.pieces} notes={cue.notes}/>
   </article>
 }

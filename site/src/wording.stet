@@ -8,6 +8,8 @@ pub table part_name(part: Part) -> Str {
   :listener => "Listener"
 }
 
-pub fn joins(pieces: [Piece]) -> Text {
-  if pieces.size <= 1 { "no joins" } else { (pieces.size - 1).with_noun("join", "joins") }
+pub fn joins(pieces: [Piece]) -> Text { join_count(pieces.size - 1) }
+
+pub fn join_count(count: Int) -> Text {
+  if count <= 0 { "no joins" } else { count.with_noun("join", "joins") }
 }
