@@ -36,7 +36,7 @@ pub fn add_first_admin() {
 fn can_be_invited_to_crew(address: Str) -> Bool { Email.read(address) is not none }
 
 const unusable_address =
-  "That address can't be invited to a crew. Use one with no accents or unusual symbols."
+  "Enter a whole address with no accents or odd symbols. Any other can't be invited to a crew."
 
 pub data Person {
   key id: Text,

@@ -15,6 +15,7 @@ view PeopleScreen() at "/people" in Settings {
     for person in @everyone { <PersonRow person={person} is_admin={@is_admin}/> }
   </ul>
   <h2>"Invite someone"</h2>
+
   // The server explains a bad address, which some browsers would refuse in their own jargon.
   <form
     class="card"
