@@ -1,6 +1,6 @@
 #!/usr/bin/env python3
 # Logs the largest film that's allowed on the built server, and checks that its screens still load.
-# It takes about ten minutes and 2 GB. Run `stet build && slow/largest_film.py`.
+# It takes 10 to 20 minutes and 2 GB. Run `stet build && slow/largest_film.py`.
 import http.client, json, os, re, subprocess, tempfile, time, uuid
 
 PROGRAM, PORT = os.environ.get("PROGRAM", "tmp/main"), int(os.environ.get("PORT", 18080))
@@ -61,8 +61,10 @@ def check_largest_film(log):
         choice = ada("cues/one", film_id=film, id=cue)["choice"]
         ada("approvals/approve", film_id=film, cue_id=cue, seen=choice, pieces=choice["proposed"])
 
+    cues = ada("progress/of_film", film_id=film)["cues"]
+    ada("films/move_cue", film_id=film, cue_id=cues[-2]["id"], before=cues[0]["id"])
     assert ada("films/mine")[0]["approved_count"] == CUES
-    assert len(ada("progress/of_film", film_id=film)["cues"]) == CUES
+    assert len(cues) == CUES
     assert len(ada("approvals/sheet", film_id=film)["approved"]) == CUES
 
 
