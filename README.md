@@ -10,7 +10,7 @@ It's written in Stet. Its tests and `stet run --watch` need Node 22.15 or later,
     stet run --watch               # serves it at http://127.0.0.1:8081, with the admin's settings below
     stet prove                     # proves the claims
     stet test --scripts            # runs the tests
-    slow/largest_film.py           # after stet build, tries the largest film, in ten minutes
+    slow/largest_film.py           # after stet build, tries the largest film, in 10 to 20 minutes
 
 ### From an empty server to a session
 Staff invite each person, so the server needs an admin first. These steps need one machine and no mail, since SMTP=log prints each mail in the terminal.
@@ -22,7 +22,7 @@ Staff invite each person, so the server needs an admin first. These steps need o
 
 2. Open http://127.0.0.1:8080, and sign in with that address and password.
 3. Open http://127.0.0.1:8080/people. Invite Ada at ada@example.com, and then Eli at eli@example.com, both as members. For each, the terminal prints a link that begins http://127.0.0.1:8080/reset#. Copy it without its quotes.
-4. Open Ada's link, set a password of 8 characters or more, and press "Sign in with it", which signs the admin out. Sign in as ada@example.com.
+4. Open Ada's link, set a password that has 8 characters or more and is hard to guess, and press "Sign in with it", which signs the admin out. Sign in as ada@example.com.
 5. Start a film, which makes Ada its arranger. Under Crew, invite eli@example.com as its engineer.
 6. In a private window or another browser, open Eli's link, set his password and sign in as eli@example.com. Accept Ada's invitation. Once she has added a cue, he can log its takes.
 
