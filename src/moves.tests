@@ -79,6 +79,9 @@ type Step =
   | cut_or_restore(Name)
   | lengthen(Name)
 
+// A cue has room for 200 takes, and the server refuses more.
+type Steps = List<Step> where it.size <= 200
+
 data Model {
   order: List<Name> = Name.all,
   covered: Set<Name> = Set(),
@@ -160,7 +163,7 @@ fn expect_calls_as_in_model(steps: [Step], moves_are_late: Bool) {
 }
 
 test "the call agrees with a plain model, whatever is played, cut or moved" (
-  steps: List<Step>,
+  steps: Steps,
   moves_are_late: Bool,
 ) {
   expect_calls_as_in_model(steps, moves_are_late)
