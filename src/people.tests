@@ -56,6 +56,16 @@ test "staff can't give a role, or change their equals or an admin" with scenario
   })
 }
 
+test "a member can't withdraw someone's invitation to the site" with scenarios {
+  play(() => {
+    (admin, ann) = (signed_in("admin"), joined("ann"))
+    admin.send(Server.people.invite("bo", "bo@example.com", :member))
+    withdrawing = Server.people.withdraw(id_of(admin, "bo"))
+    expect ann.send(withdrawing) fails e and e.kind is :forbidden
+    admin.send(withdrawing)
+  })
+}
+
 test "an admin can disable another, even the first, but not themselves" with scenarios {
   play(() => {
     ((ann, ann_id), first) = (invited("ann", :admin), signed_in("admin"))
