@@ -10,7 +10,7 @@ A person has at most one part on each film, and it can differ from film to film.
 
 | On a film | May |
 |-|-|
-| The arranger, who started it | Rename it, invite and remove its crew, list its cues with their lengths and join points, put them in order, and approve an edit or withdraw her approval |
+| The arranger, who started it | Rename it, invite and remove its crew, list its cues with their lengths, join points, run-ups, ring-outs and silences, put them in order, and approve an edit or withdraw her approval |
 | An engineer | Log takes, and correct them later |
 | A listener, such as the conductor | Only look |
 | Someone who is invited | See its title and its arranger's name, and accept or decline |
@@ -32,35 +32,50 @@ A cue is unfinished if it has bars to record and isn't cut. The orchestra stays 
 - The arranger moves that cue itself to a later place.
 - She moves another unfinished cue, which wasn't the first unfinished one, so that it is.
 
+Those two count even while the cue that it last played is covered or cut. So if that needs recording again later, it waits its turn in the running order.
+
+### Run-up and ring-out
+- A cue's run-up and ring-out are each from 0 to 8 bars, and each of its silences is one of its join points.
+- A stretch's run-up is that many bars just before it, and its ring-out that many just after. Neither reaches past the cue's ends or across a silence.
+
 ### Edits
 - An edit covers every bar of the cue once, with a take that is clean there.
 - An edit changes takes only where the arranger permits a join.
+- Each piece's take played its whole run-up and ring-out, and is clean in the last bar of that run-up, which rings over the join. The rest of them may be spoiled.
 - No edit has fewer joins than the one that is proposed, or than one that is being approved.
-- The orchestra is never asked for bars that an edit could already use, and is never told that a cue is covered while no edit can be made.
+- A cue is covered exactly when it has an edit.
+
+### The call
+- The orchestra is called for the first gap with its run-up and ring-out. Where those bars overlap or touch the next gap's, they're one call, and so on.
+- It's asked for bars that an edit could already use only as run-up or ring-out.
+- A clean take of just the bars that are called covers every gap that the call was for.
 
 ### Approval
 - Only the film's arranger approves an edit, and it's exactly the edit that she was looking at.
-- An approved edit never has a spoiled bar. Her approval lapses as soon as the engineer marks one.
+- An approved edit always keeps the rules for edits, apart from having the fewest joins. Her approval lapses as soon as a correction, or her own change to the cue, breaks one.
 - An approval is given or withdrawn only when she asks for that, and never along with another change.
 - An approval that has lapsed never comes back by itself, even if the mark is taken off.
-- A lapse says when it happened, and names a take and a bar that the edit lost, or else the changed score. It stays until she approves again, and can't be withdrawn.
-- Nothing that an engineer does ends an approval while its edit is still good.
+- A lapse says when it happened, and names a take and a bar that a correction cost the edit. If her own change ended it, it says that the cue was changed, and blames no take. It stays until she approves again, and can't be withdrawn.
+- Nothing that an engineer does, and no change to the cue, ends an approval while its edit is still good.
 - An approved cue that isn't cut says that fewer joins are possible exactly when they are, and that never changes its approval.
 
 ## Other rules that a user would notice
 - A join point is named by the bar that follows it. Listing bar 1 is ignored.
-- Two takes needn't overlap at a join. It falls on a barline: one take has to be clean up to it, and the next from it.
-- A bar counts as covered only if one take is clean from the join point before it to the one after it. Other clean bars are drawn as "Clean, but can't be joined", and are asked for again.
-- The next stretch is the cue's first gap. Gaps that touch are asked for as one.
+- A silence is named in the same way. One that isn't a join point is refused at the field for silences, even if it's bar 1, or if it's the join point that she has just removed.
+- The form for a new cue starts with a run-up of 2 and a ring-out of 1. A cue that was saved before there were any has 0, 0 and no silences.
+- A join falls on a barline. Two takes needn't overlap at a silence, or in a cue with no run-up or ring-out.
+- A bar counts as covered only if one take could supply a piece from the join point before it to the one after it. Other clean bars are drawn as "Clean, but can't be joined", and are asked for again.
+- A gap is a run of bars that aren't covered, and "Bars to record" counts only those. Two gaps' bars are one call even if they only touch across a silence.
+- The screens give the bars to play, and beneath them, if different, every gap that they're for. Later calls are named by their bars to play. The engineer's form starts with the bars to play.
 - Whenever the orchestra isn't staying on the cue that it last played, it's called to the first unfinished cue in the running order, where new cues go last. The next take that's logged puts it on that take's cue.
-- The two moves that take it off the cue that it last played count even while that cue is covered or cut. So if it needs recording again later, it waits its turn in the running order.
 - The proposed edit stays in each take for as long as it can, and prefers the latest of equally long ones.
 - If the proposed edit changes or goes while the arranger has its screen open, her next press of Approve is stopped once.
 - A take that the arranger picks stays picked whenever the proposed edit has a piece of just those bars. A pick is kept only in her browser's tab, and goes when she closes that or signs out. Anywhere else, even after a lapse, she's offered the latest takes again.
-- An edit's own bars are those of the takes that it uses, where it uses them. Spoiling bar 12 of take 3 leaves the approval alone if the edit has bar 12 from take 5.
-- An approval also lapses if a take that it uses turns out shorter, if the cue's length changes, or if a join that it uses is no longer permitted.
+- An edit's own bars are those of the takes that it uses, where it uses them. Spoiling bar 12 of take 3 leaves the approval alone if the edit has bar 12 from take 5, unless it joins to take 3 at bar 13 with a run-up.
+- If a correction costs the edit several bars, the lapse names the earliest of the first piece that has lost any. The engineer is warned before he saves such a correction. While a cue is approved, her form says which changes would end that.
+- An approval also lapses if the cue's length changes, or if a join that it uses is no longer permitted.
 - An approval stands when an edit with fewer joins becomes possible, since she has heard the one that she approved. The cue's screen offers her the shorter one, its row on the film's screen says "Fewer joins possible", and its entry on the edit sheet says how many joins the shortest has. The sheet still lists the approved edit, and the cue still counts as approved. A cut cue has neither notice.
-- Takes are numbered from 1 in each cue. An engineer whose form has a number that's just been used is stopped, and asked to check the log. One is also stopped once if someone else has changed the bars that are called for, since the orchestra may have played either. After a reload or Back, what they had typed is only quoted in a notice if the take or its bars have changed since the form appeared. A take that was logged by mistake is marked as wholly spoiled.
+- Takes are numbered from 1 in each cue. An engineer whose form has a number that's just been used is stopped, and asked to check the log. One is also stopped once if someone else has changed the bars to play, since the orchestra may have played either. After a reload or Back, what they had typed is only quoted in a notice if the take or its bars have changed since the form appeared. A take that was logged by mistake is marked as wholly spoiled.
 - A cue can be deleted only while it has no takes. Otherwise it's marked as cut, which leaves it out of the totals, the edit sheet and what's up next. A film can be deleted only while it has no cues.
 - A cue can't be shortened to before the last bar of any take, since the log would no longer match the score. The arranger cuts the old cue and lists a new one.
 - No two cues of a film have the same slate, whatever their capitals.
