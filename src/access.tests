@@ -28,12 +28,16 @@ test "each route keeps users apart" with scenarios {
 // signs her out before she can remove anyone.
 test "someone who is removed from a crew keeps no way into the film" with scenarios {
   set_time_limit(5m)
+
+  // If the test may invite people, it invites the leaver to another film, whose title they're then
+  // meant to see. So one run tries inviting, and the other tries the leaver's list of invitations.
+  left_out: access_test.Exception =
+    each(:outlives_removal("/_calls/crew/my_invitations"), :untested("/_calls/crew/invite"))
   access_test.run(play, set_up_removal, [
     :shared("/_calls/account/join"),
     :shared("/_calls/reset/*"),
     :untested("/_calls/people/*"),
-    // The test invites the leaver to another film, whose title they're then meant to see.
-    :outlives_removal("/_calls/crew/my_invitations"),
+    left_out,
   ])
 }
 

@@ -63,6 +63,24 @@ test "an invitation can't be used once it's canceled, declined or spent" with sc
   })
 }
 
+test "a leaver's list of invitations has another film's, and nothing of the one that they left"
+    with scenarios {
+  play(() => {
+    Studio { film, ada, eli, .. } = studio()
+    sequel = ada.send(Server.films.start("Fog"))
+    ada.send(Server.crew.invite(sequel, address_of("eli"), :listener))
+    ada.send(Server.crew.invite(film, address_of("kim"), :engineer))
+    if each(true, false) {
+      eli.send(Server.crew.leave(film))
+    } else {
+      ada.send(Server.crew.remove(film, member_id(ada, film, "eli")))
+    }
+
+    expect eli.send(Server.crew.my_invitations())
+      == [Invitation { film_id: sequel, title: "Fog", arranger: "ada", part: :listener }]
+  })
+}
+
 test "only the arranger manages the crew, and she stays on it" with scenarios {
   play(() => {
     Studio { film, ada, eli, lou } = studio()
