@@ -4,7 +4,7 @@ import ./edits
 import ./music { Bar, Piece, Score, Stretch, Take }
 
 // Returns what's left to record, in order. Each stretch runs from one permitted join to another, so
-// a clean take of it is sure to be usable.
+// a clean take of it with its run-up and ring-out is sure to be usable.
 pub fn gaps(score: Score, takes: [Take]) -> List<Stretch> {
   claim lists_the_gaps(score, takes, result, score.bars + 1)
 
@@ -68,7 +68,7 @@ pub proof fn done_means_there_is_an_edit(score: Score, takes: [Take]) {
   }
 }
 
-// `stranded` bars are clean in some take, but no take is clean all the way between the join points
+// `stranded` bars are clean in some take, but no take could supply a piece between the join points
 // on either side of them. So they have to be played again too.
 pub type Cover = covered | stranded | missing
 

@@ -1,4 +1,5 @@
 import ./music { SmallSession, bars, played, score_of }
+import ./pickups
 
 test "at first the whole cue is to be recorded" {
   expect gaps(score_of(32, [9, 17, 25]), []) == [bars(1, 32)]
@@ -29,9 +30,11 @@ test "playing each proposal cleanly finishes the cue, and no sooner" (session: S
   var takes = session.takes()
   to_record = gaps(session.score(), takes)
   expect to_record.is_empty() == (session.fewest_joins() is not none)
-  for done, gap in to_record {
-    expect gaps(session.score(), takes) == to_record[done..]
-    takes.push(played(gap.first, gap.last))
+  called = pickups.to_play(session.score(), to_record)
+  for done, call in called {
+    expect gaps(session.score(), takes)
+      == called[done..].flat_map(later => pickups.gaps_in(later, to_record))
+    takes.push(played(call.first, call.last))
   }
 
   expect edits.best_edit(session.score(), takes) is not none

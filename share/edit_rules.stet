@@ -1,12 +1,50 @@
 // What the brief means by an edit. These definitions are only for claims, and call none of the code
 // that they judge.
-import ./music { Piece, Score, Take }
+import ./music { Piece, Score, Stretch, Take }
 
-// The take exists, played this bar, and didn't spoil it.
-pub spec fn is_clean_in(takes: [Take], number: Int, bar: Int) -> Bool {
+// The take exists, and played this bar.
+pub spec fn is_played_in(takes: [Take], number: Int, bar: Int) -> Bool {
   1 <= number <= takes.size
     and takes[number - 1].played.first <= bar <= takes[number - 1].played.last
-    and not takes[number - 1].spoiled.has(bar)
+}
+
+pub spec fn is_clean_in(takes: [Take], number: Int, bar: Int) -> Bool {
+  is_played_in(takes, number, bar) and not takes[number - 1].spoiled.has(bar)
+}
+
+// A run-up is so many bars just before `first`, within the cue and not across a silence.
+pub spec fn is_in_run_up(score: Score, first: Int, bar: Int) -> Bool {
+  1 <= bar
+    and first - score.run_up <= bar < first
+    and every later in bar + 1..=first { not score.silences.has(later) }
+}
+
+// A ring-out is so many bars just after `last`, within the cue and not across a silence.
+pub spec fn is_in_ring_out(score: Score, last: Int, bar: Int) -> Bool {
+  bar <= score.bars
+    and last < bar <= last + score.ring_out
+    and every earlier in last + 1..=bar { not score.silences.has(earlier) }
+}
+
+// A take can only supply this stretch if it played this bar.
+pub spec fn must_be_played(score: Score, stretch: Stretch, bar: Int) -> Bool {
+  stretch.first <= bar <= stretch.last
+    or is_in_run_up(score, stretch.first, bar)
+    or is_in_ring_out(score, stretch.last, bar)
+}
+
+// Or if it's clean in this one. The last bar of a run-up rings over the join.
+pub spec fn must_be_clean(score: Score, stretch: Stretch, bar: Int) -> Bool {
+  stretch.first <= bar <= stretch.last
+    or (bar == stretch.first - 1 and is_in_run_up(score, stretch.first, bar))
+}
+
+// The piece's take has all that's needed of it.
+pub spec fn is_supplied(score: Score, takes: [Take], piece: Piece) -> Bool {
+  every bar: Int {
+    (if must_be_played(score, piece.bars, bar) { is_played_in(takes, piece.take_number, bar) })
+      and if must_be_clean(score, piece.bars, bar) { is_clean_in(takes, piece.take_number, bar) }
+  }
 }
 
 // The bars are in the cue, and each end is either the cue's own or a permitted join.
@@ -17,10 +55,7 @@ pub spec fn is_between_joins(score: Score, first: Int, last: Int) -> Bool {
 }
 
 pub spec fn is_usable(score: Score, takes: [Take], piece: Piece) -> Bool {
-  is_between_joins(score, piece.bars.first, piece.bars.last)
-    and every bar in piece.bars.first..=piece.bars.last {
-      is_clean_in(takes, piece.take_number, bar)
-    }
+  is_between_joins(score, piece.bars.first, piece.bars.last) and is_supplied(score, takes, piece)
 }
 
 // The pieces are usable, and follow one another from bar 1 until just before `next`.
@@ -46,7 +81,7 @@ pub spec fn has_fewest_joins(score: Score, takes: [Take], pieces: [Piece]) -> Bo
 }
 
 // Some usable piece has this bar. A bar can be clean and still not be covered, if its take goes
-// wrong before the next place to join.
+// wrong before the next place to join, or lacks a run-up or a ring-out.
 pub spec fn is_covered(score: Score, takes: [Take], bar: Int) -> Bool {
   any piece: Piece {
     is_usable(score, takes, piece) and piece.bars.first <= bar <= piece.bars.last

@@ -1,5 +1,7 @@
 // Works out how to join the clean takes.
-import ./edit_rules { has_fewest_joins, is_clean_in, is_covered, is_edit, is_usable, leads_up_to }
+import ./edit_rules {
+  has_fewest_joins, is_clean_in, is_covered, is_edit, is_supplied, is_usable, leads_up_to,
+}
 import ./music { Bar, Piece, Score, Stretch, Take }
 
 // Returns an edit with the fewest joins, or none if there's no edit at all. Staying in each take
@@ -74,19 +76,36 @@ fn last_exit(score: Score, recording: Take, first: Bar) -> Bar? {
     if can_run(score, recording, first, other) { result is some(last) and other <= last }
   }
 
+  if not recording.is_clean(first) or not has_run_up(score, recording, first) { return none }
   var exit: Bar? = none
   for bar in first..=score.bars {
     if not recording.is_clean(bar) { break }
-    if score.may_leave(bar) { exit = bar }
+    if score.may_leave(bar) and has_ring_out(score, recording, bar) { exit = bar }
   }
 
   exit
 }
 
-spec fn can_run(score: Score, recording: Take, first: Int, last: Bar) -> Bool {
+spec fn can_run(score: Score, recording: Take, first: Bar, last: Bar) -> Bool {
   first <= last <= score.bars
     and score.may_leave(last)
+    and has_run_up(score, recording, first)
+    and has_ring_out(score, recording, last)
     and every bar in first..=last { recording.is_clean(bar) }
+}
+
+// The take began in time, and is clean in the bar that would ring over a join at `first`.
+fn has_run_up(score: Score, recording: Take, first: Bar) -> Bool {
+  start = score.run_up_start(first)
+  recording.played.first <= start and (start == first or recording.is_clean(first - 1))
+}
+
+// The take went on for long enough after `last`. Only near its end do the silences matter.
+fn has_ring_out(score: Score, recording: Take, last: Bar) -> Bool {
+  claim result == (score.ring_out_end(last) <= recording.played.last)
+
+  last + score.ring_out <= recording.played.last
+    or score.ring_out_end(last) <= recording.played.last
 }
 
 // Whether these pieces are an edit of the cue, with however many joins.
@@ -118,13 +137,22 @@ pub fn can_use(score: Score, takes: [Take], piece: Piece) -> Bool {
   claim result == is_usable(score, takes, piece)
 
   Stretch { first, last } = piece.bars
-  if not (1 <= piece.take_number <= takes.size) { return false }
   if last > score.bars or not score.may_enter(first) or not score.may_leave(last) { return false }
+  can_supply(score, takes, piece)
+}
+
+// Whether the piece's take has every bar that it needs, wherever joins are permitted.
+pub fn can_supply(score: Score, takes: [Take], piece: Piece) -> Bool {
+  claim result == is_supplied(score, takes, piece)
+
+  Stretch { first, last } = piece.bars
+  if not (1 <= piece.take_number <= takes.size) { return false }
+  recording = takes[piece.take_number - 1]
   for bar in first..=last {
-    if not takes[piece.take_number - 1].is_clean(bar) { return false }
+    if not recording.is_clean(bar) { return false }
   }
 
-  true
+  has_run_up(score, recording, first) and has_ring_out(score, recording, last)
 }
 
 // The harm that the rules are there to prevent: the audience never hears a hole or a spoiled bar.
@@ -141,6 +169,19 @@ pub proof fn no_bar_is_repeated(score: Score, takes: [Take], pieces: [Piece], i:
   claim pieces[i].bars.last < pieces[j].bars.first
 
   if j > i + 1 { no_bar_is_repeated(score, takes, pieces, i, j - 1) }
+}
+
+// Nor a join where the orchestra starts cold or stops dead, or a wrong note ringing over one.
+pub proof fn no_join_is_bare(score: Score, takes: [Take], pieces: [Piece], i: Int) {
+  require is_edit(score, takes, pieces) and 1 <= i < pieces.size
+
+  spec join = pieces[i].bars.first
+  claim score.silences.has(join)
+    or score.run_up == 0
+    or is_clean_in(takes, pieces[i].take_number, join - 1)
+  claim score.silences.has(join)
+    or score.ring_out == 0
+    or takes[pieces[i - 1].take_number - 1].played.last >= join
 }
 
 // If there's any edit at all, one is found.

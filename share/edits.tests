@@ -1,4 +1,4 @@
-import ./music { SmallSession, piece, played, score_of }
+import ./music { SmallSession, piece, played, score_of, with_margins }
 
 test "a cue with no takes has no edit" { expect best_edit(score_of(8, [5]), []) is none }
 
@@ -32,6 +32,21 @@ test "pieces with a hole, an overlap, a forbidden join or a bad take aren't an e
   expect not holds(score, takes, [piece(1, 1, 8), piece(2, 5, 16)])
   expect not holds(score, takes, [piece(1, 1, 6), piece(2, 7, 16)])
   expect not holds(score, takes, [piece(1, 1, 8), piece(each(-1, 0, 1, 3), 9, 16)])
+}
+
+test "a patch needs its run-up, clean in the last bar, and its ring-out, unless there's silence" {
+  (sounding, first) = (with_margins(score_of(32, [9, 17, 25]), 2, 1), played(1, 32, [12]))
+  patched = [piece(1, 1, 8), piece(2, 9, 16), piece(1, 17, 32)]
+  expect best_edit(sounding, [first, played(7, 17, [7, 17])]) == some(patched)
+
+  bare = each(played(9, 16), played(8, 17), played(7, 16), played(7, 17, [8]))
+  expect best_edit(sounding, [first, bare]) is none and not holds(sounding, [first, bare], patched)
+  expect best_edit(with_margins(sounding, 2, 1, [9, 17]), [first, bare]) == some(patched)
+}
+
+test "a take is left early if it stops before the ring-out of a later join" {
+  (score, takes) = (with_margins(score_of(16, [5, 9]), 0, 1), [played(1, 8), played(5, 16)])
+  expect best_edit(score, takes) == some([piece(1, 1, 4), piece(2, 5, 16)])
 }
 
 test "the edit has as few joins as trying everything finds" (session: SmallSession) {

@@ -1,4 +1,5 @@
 // Bars, scores and takes, which the server and the page both work with. Bars count from 1.
+import ./edit_rules { is_in_ring_out, is_in_run_up }
 
 pub const max_bars = 999
 
@@ -10,15 +11,49 @@ pub data Stretch { first: Bar, last: Bar } where first <= last
 pub fn Stretch.has(self, bar: Int) -> Bool { @first <= bar <= @last }
 pub fn Stretch.bar_count(self) -> Int { @last - @first + 1 }
 
+// How many bars long a run-up or a ring-out is.
+pub type Margin = Int where 0 <= it <= 8, "Enter a number from 0 to 8."
+
 // A cue's length, and where a join would be inaudible. `join_points` has each bar that may be the
-// first one after a join.
-pub data Score { bars: Bar, join_points: Set<Int> } where join_points.all(bar => 2 <= bar <= bars)
+// first one after a join. At those that are `silences`, nothing sounds across the barline.
+pub data Score {
+  bars: Bar,
+  join_points: Set<Int>,
+  run_up: Margin = 0,
+  ring_out: Margin = 0,
+  silences: Set<Int> = Set(),
+} where join_points.all(bar => 2 <= bar <= bars) and silences.all(bar => join_points.has(bar))
 
 // Whether an edit may begin to use a take at this bar.
 pub fn Score.may_enter(self, bar: Int) -> Bool { bar == 1 or @join_points.has(bar) }
 
 // Whether an edit may stop using a take after this bar.
 pub fn Score.may_leave(self, bar: Bar) -> Bool { bar == @bars or @join_points.has(bar + 1) }
+
+// Returns the bar where the run-up to `first` begins, or `first` itself if there's no run-up.
+pub fn Score.run_up_start(self, first: Bar) -> Bar {
+  claim result <= first
+  claim every bar: Int { is_in_run_up(self, first, bar) == (result <= bar < first) }
+
+  var start = first
+  while start > max(1, first - @run_up) and not @silences.has(start) { start -= 1 }
+  start
+}
+
+// Returns the bar where the ring-out after `last` ends, or `last` itself if there's no ring-out.
+pub fn Score.ring_out_end(self, last: Bar) -> Bar {
+  claim last <= result
+  claim every bar: Int { is_in_ring_out(self, last, bar) == (last < bar <= result) }
+
+  var end = last
+  while end < min(@bars, last + @ring_out) and not @silences.has(end + 1) { end += 1 }
+  end
+}
+
+// The stretch with its run-up and its ring-out.
+pub fn Score.with_margins(self, stretch: Stretch) -> Stretch {
+  Stretch { first: @run_up_start(stretch.first), last: @ring_out_end(stretch.last) }
+}
 
 // `take` is a reserved word, so the code calls one of these a recording.
 pub data Take { played: Stretch, spoiled: Set<Int>, note: Text, logged_at: Moment }

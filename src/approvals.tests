@@ -1,6 +1,6 @@
 import tasks
 import server/scenarios { TestClient, kill, start }
-import ../share/music { SixBits, SmallSession, bars_in, piece }
+import ../share/music { SixBits, SmallSession, SmallTake, bars_in, piece }
 import ../share/take_entry { TakeEntry }
 import ./main { play }
 import ./sessions { Session, covered_session, session }
@@ -162,11 +162,7 @@ fn take_for_each_bar(pieces: [Piece]) -> List<Int> {
 }
 
 fn is_good(model: SmallSession, numbers: [Int]) -> Bool {
-  [1, 2, 3, 4, 5, 6].all(bar => {
-    is_join = bar > 1 and numbers[bar - 1] != numbers[bar - 2]
-    bars_in(model.clean_bars[numbers[bar - 1] - 1]).has(bar)
-      and (not is_join or bars_in(model.joins).has(bar))
-  })
+  [1, 2, 3, 4, 5, 6].all(bar => model.may_follow(numbers.get(bar - 2), numbers[bar - 1], bar))
 }
 
 fn typed(bits: SixBits) -> Text { bars_in(bits).map(bar => "{bar}").join(" ") }
@@ -184,19 +180,19 @@ test "the server agrees with a plain model of one cue" (steps: Steps) with scena
   play(() => {
     today = session()
     today.rescore(6, "")
-    var model = SmallSession { joins: 0, clean_bars: [] }, verdict = Verdict.not_given
+    var model = SmallSession { joins: 0 }, verdict = Verdict.not_given
 
     // Random takes seldom cover a cue, so it starts with an approved edit of two.
     opening: List<Step> = [:rejoin(0b001000), :log(0b001111), :log(0b111100), :approve]
     for step in opening + steps {
       match step {
-        :log(clean) => if model.clean_bars.size < 4 {
+        :log(clean) => if model.log.size < 4 {
           today.record(1, 6, typed(63 - clean))
-          model.clean_bars.push(clean)
+          model.log.push(SmallTake { clean, also_played: 63 })
         }
-        :correct(index, clean) => if index < model.clean_bars.size {
+        :correct(index, clean) => if index < model.log.size {
           today.correct(index + 1, 1, 6, typed(63 - clean))
-          model.clean_bars[index] = clean
+          model.log[index].clean = clean
         }
         :rejoin(joins) => {
           today.rescore(6, typed(joins))

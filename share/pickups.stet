@@ -1,0 +1,55 @@
+// Works out what the orchestra is called to play, which is each gap with its run-up and ring-out.
+import ./coverage
+import ./edit_rules { is_covered, must_be_played }
+import ./music { Score, Stretch, Take }
+
+// Returns the bars of each call, in order. Those that would overlap or touch are one call.
+pub fn to_play(score: Score, gaps: [Stretch]) -> List<Stretch> {
+  proved require are_apart(gaps)
+  claim are_apart(result)
+  claim every bar: Int {
+    (any call in result { call.has(bar) }) == any gap in gaps { must_be_played(score, gap, bar) }
+  }
+
+  var found = List<Stretch>()
+  for gap in gaps {
+    bars = score.with_margins(gap)
+    if found.last() is some(previous) and bars.first <= previous.last + 1 {
+      found[found.size - 1] = Stretch { first: previous.first, last: bars.last }
+    } else {
+      found.push(bars)
+    }
+  }
+
+  found
+}
+
+// The stretches are in order, and don't touch.
+spec fn are_apart(stretches: [Stretch]) -> Bool {
+  every i in 1..stretches.size { stretches[i - 1].last + 1 < stretches[i].first }
+}
+
+// Returns the gaps that a call is for.
+pub fn gaps_in(call: Stretch, gaps: [Stretch]) -> List<Stretch> {
+  gaps.filter(gap => call.has(gap.first))
+}
+
+// The harm that a call is there to prevent: the orchestra plays just what it was asked to, cleanly,
+// and has to play it again.
+pub proof fn a_clean_call_covers_its_gaps(
+  score: Score,
+  before: [Take],
+  after: [Take],
+  call: Stretch,
+  gap: Stretch,
+  bar: Int,
+) {
+  spec gaps = coverage.gaps(score, before)
+
+  require to_play(score, gaps).has(call) and gaps_in(call, gaps).has(gap) and gap.has(bar)
+  require after.last() is some(recording)
+    and recording.played == call
+    and recording.spoiled.size == 0
+
+  claim is_covered(score, after, bar)
+}
