@@ -168,6 +168,7 @@ fn use_the_film(today: Session, name: Str) {
   today.approve()
   ada.send(Server.approvals.withdraw(film, today.cue, Seen.of(today.shown().choice)))
   today.rescore(32, "9, 17")
+  today.set_margins(2, 1, "9")
   today.approve()
 
   spare = add_cue(ada, film, "1M2", "Spare cue of {name}")

@@ -1,9 +1,9 @@
 import tasks
 import server/scenarios { TestClient, kill, start }
-import ../share/music { SixBits, SmallSession, SmallTake, bars_in, piece }
+import ../share/music { Margin, SixBits, SmallSession, SmallTake, bars_in, piece }
 import ../share/take_entry { TakeEntry }
 import ./main { play }
-import ./sessions { Session, covered_session, session }
+import ./sessions { Session, covered_session, patched, patched_session, session }
 import ./takes
 import ./progress
 
@@ -116,6 +116,40 @@ test "an approval lapses if the cue grows, or loses the join that it uses" with 
   })
 }
 
+test "an approval lapses just when a correction costs it a bar of a run-up or ring-out that it needs"
+    with scenarios {
+  play(() => {
+    today = patched_session()
+    approval = today.approval()
+    today.correct(2, 7, 17, "7, 17")
+    today.correct(1, 1, 32, "9-15")
+    expect today.approval() == approval
+
+    correction: (Int, music.Bar, music.Bar, Text, cue.Cause) = each(
+      (1, 1, 32, "12, 16", :spoiled(1, 16)),
+      (2, 7, 17, "7-8", :spoiled(2, 8)),
+      (2, 8, 17, "", :not_played(2, 7)),
+      (2, 7, 16, "7", :not_played(2, 17)),
+    )
+    (number, first, last, spoiled, expected) = correction
+    today.correct(number, first, last, spoiled)
+    expect today.approval() is :lapsed(cause, _) and cause == expected
+  })
+}
+
+test "if she asks more of a take than it has, the lapse blames no take" with scenarios {
+  play(() => {
+    today = patched_session()
+    today.set_margins(2, 1, "9")
+    today.correct(2, 7, 17, "8")
+    expect today.approval() is :given(pieces, _) and pieces == patched()
+
+    (run_up, ring_out, silences) = each((2, 1, ""), (2, 2, "9"), (3, 1, "17"))
+    today.set_margins(run_up, ring_out, silences)
+    expect today.approval() is :lapsed(:new_score, _)
+  })
+}
+
 test "whichever of an approval and a spoiled bar comes first, the approval doesn't stand"
     with scenarios {
   play(() => {
@@ -145,9 +179,10 @@ test "whichever of an approval and a spoiled bar comes first, the approval doesn
 type TakeIndex = Int where 0 <= it < 4
 
 type Step =
-  | log(clean: SixBits)
-  | correct(TakeIndex, clean: SixBits)
+  | log(SmallTake)
+  | correct(TakeIndex, SmallTake)
   | rejoin(SixBits)
+  | set_margins(run_up: Margin, ring_out: Margin, silences: SixBits)
   | approve
   | withdraw
   | restart
@@ -155,7 +190,7 @@ type Step =
 type Steps = List<Step> where it.size <= 12
 
 // An approved edit is the number of the take that each bar comes from.
-type Verdict = not_given | given(List<Int>) | lapsed
+type Verdict = not_given | given(List<Int>) | lapsed(blamed_take: Int?)
 
 fn take_for_each_bar(pieces: [Piece]) -> List<Int> {
   pieces.flat_map(piece => List.filled(piece.bars.bar_count(), piece.take_number))
@@ -171,7 +206,8 @@ fn verdict_shown(today: Session) -> Verdict {
   match today.approval() {
     :not_given => :not_given
     :given(pieces, _) => :given(take_for_each_bar(pieces))
-    :lapsed(_, _) => :lapsed
+    :lapsed(:spoiled(number, _) | :not_played(number, _), _) => :lapsed(number)
+    :lapsed(:new_score, _) => :lapsed(none)
   }
 }
 
@@ -183,20 +219,34 @@ test "the server agrees with a plain model of one cue" (steps: Steps) with scena
     var model = SmallSession { joins: 0 }, verdict = Verdict.not_given
 
     // Random takes seldom cover a cue, so it starts with an approved edit of two.
-    opening: List<Step> = [:rejoin(0b001000), :log(0b001111), :log(0b111100), :approve]
+    opening: List<Step> = [
+      :rejoin(0b001000),
+      :log(SmallTake { clean: 0b001111, also_played: 0b010000 }),
+      :log(SmallTake { clean: 0b111100, also_played: 0b000010 }),
+      :approve,
+    ]
     for step in opening + steps {
       match step {
-        :log(clean) => if model.log.size < 4 {
-          today.record(1, 6, typed(63 - clean))
-          model.log.push(SmallTake { clean, also_played: 63 })
+        :log(small) => if model.log.size < 4 {
+          entry = take_entry.entry_of(small.recording())
+          today.record(entry.first, entry.last, entry.spoiled)
+          model.log.push(small)
         }
-        :correct(index, clean) => if index < model.log.size {
-          today.correct(index + 1, 1, 6, typed(63 - clean))
-          model.log[index].clean = clean
+        :correct(index, small) => if index < model.log.size {
+          entry = take_entry.entry_of(small.recording())
+          today.correct(index + 1, entry.first, entry.last, entry.spoiled)
+          model.log[index] = small
         }
-        :rejoin(joins) => {
+        :rejoin(joins) => if model.silences & joins == model.silences {
           today.rescore(6, typed(joins))
           model.joins = joins
+        } else {
+          expect today.rescore(6, typed(joins)) fails e and e.field == "silences"
+        }
+        :set_margins(run_up, ring_out, wanted) => {
+          silences = wanted & model.joins & 0b111110
+          today.set_margins(run_up, ring_out, typed(silences))
+          model = SmallSession { ..model, run_up, ring_out, silences }
         }
         :approve => if today.shown().choice.proposed is some(pieces) {
           today.approve()
@@ -215,7 +265,10 @@ test "the server agrees with a plain model of one cue" (steps: Steps) with scena
         }
       }
 
-      if verdict is :given(numbers) and not is_good(model, numbers) { verdict = :lapsed }
+      if verdict is :given(numbers) and not is_good(model, numbers) {
+        verdict = :lapsed(if step is :correct(index, _) { some(index + 1) } else { none })
+      }
+
       expect verdict_shown(today) == verdict
       expect today.shown().choice.proposed.map(pieces => pieces.size - 1) == model.fewest_joins()
 

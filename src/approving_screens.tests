@@ -257,7 +257,7 @@ test "the screen says why an approval lapsed, if it wasn't for a spoiled bar" wi
     today.approve()
     today.rescore(32, "9")
     desk = today.ada.open_tab(today.address())
-    expect desk.has_text(css(".lapse"), "when the cue's length or join points were changed.")
+    expect desk.has_text(css(".lapse"), "when the cue was changed.")
 
     today.approve()
     today.correct(2, 9, 30)

@@ -1,6 +1,6 @@
 // A cue as it's saved, and how its approval is given and lost.
 import calls
-import ../share/edit_rules { has_fewest_joins, is_clean_in, is_edit }
+import ../share/edit_rules { has_fewest_joins, is_edit, is_supplied }
 import ../share/edits
 import ../share/music { Piece, Score, Take }
 import ./cue_rules { is_true_cause }
@@ -35,7 +35,9 @@ pub fn Cue.approve(edit self, pieces: List<Piece>, now: Moment) {
   claim if succeeds { @approval == :given(pieces, now) }
 
   if not edits.holds(@score, @takes, pieces) {
-    fail calls.invalid("That isn't an edit of the clean takes. A bar may have just been spoiled.")
+    fail calls.invalid(
+      "That isn't an edit of the clean takes. A bar may be spoiled, or a run-up or ring-out missing."
+    )
   }
 
   if not edits.is_shortest(@score, @takes, pieces) {
@@ -77,31 +79,33 @@ pub spec fn Cue.is_fewest_joins(self, joins: Int) -> Bool {
 
 // Ends the approval if its edit is no longer good. The lapse is saved, and not worked out when the
 // cue is read, so that taking a mark off again doesn't bring the approval back.
-pub fn Cue.review_approval(edit self, now: Moment) {
+pub fn Cue.review_approval(edit self, earlier_score: Score, now: Moment) {
   claim if old @approval is :given(pieces, _) and not is_edit(@score, @takes, pieces) {
-    @approval is :lapsed(cause, at) and at == now and is_true_cause(cause, @takes, pieces)
+    @approval is :lapsed(cause, at)
+      and at == now
+      and is_true_cause(cause, earlier_score, @takes, pieces)
   } else {
     @approval == old @approval
   }
 
   if @approval is :given(pieces, _) and not edits.holds(@score, @takes, pieces) {
-    @approval = :lapsed(cause_of_lapse(@takes, pieces), now)
+    @approval = :lapsed(cause_of_lapse(earlier_score, @takes, pieces), now)
   }
 }
 
-fn cause_of_lapse(takes: [Take], pieces: [Piece]) -> Cause {
-  claim is_true_cause(result, takes, pieces)
+// A take is judged by the score from before the change, so that it isn't blamed for a bar that the
+// arranger has only just asked for.
+fn cause_of_lapse(earlier_score: Score, takes: [Take], pieces: [Piece]) -> Cause {
+  claim is_true_cause(result, earlier_score, takes, pieces)
 
   for done, piece in pieces {
-    invariant every i in 0..done {
-      every bar in pieces[i].bars.first..=pieces[i].bars.last {
-        is_clean_in(takes, pieces[i].take_number, bar)
-      }
-    }
+    invariant every i in 0..done { is_supplied(earlier_score, takes, pieces[i]) }
 
     recording = takes[piece.take_number - 1]
-    for bar in piece.bars.first..=piece.bars.last {
-      if recording.spoiled.has(bar) { return :spoiled(piece.take_number, bar) }
+    needed = earlier_score.with_margins(piece.bars)
+    for bar in needed.first..=needed.last {
+      is_heard = piece.bars.first - 1 <= bar <= piece.bars.last
+      if is_heard and recording.spoiled.has(bar) { return :spoiled(piece.take_number, bar) }
       if not recording.played.has(bar) { return :not_played(piece.take_number, bar) }
     }
   }

@@ -1,8 +1,8 @@
 // The tests behind the rules in `State.rules` about cues. Each is given one cue as it was and as it
 // is now, and the part that the person who changed it has on its film.
-import ../share/edit_rules { is_clean_in }
+import ../share/edit_rules { must_be_clean, must_be_played }
 import ../share/edits
-import ../share/music { Piece, Take }
+import ../share/music { Piece, Score, Stretch, Take }
 import ./cue { Cause, Cue }
 import ./state { Part }
 
@@ -95,36 +95,33 @@ pub fn lapse_is_true(was: Cue?, now: Cue?, time: Moment) -> Bool {
   :given(pieces, _) = earlier.approval else return false
   at == time
     and not edits.holds(later.score, later.takes, pieces)
-    and is_true_cause(cause, later.takes, pieces)
+    and is_true_cause(cause, earlier.score, later.takes, pieces)
 }
 
-// The score is to blame only if none of the takes is.
-pub fn is_true_cause(cause: Cause, takes: [Take], pieces: [Piece]) -> Bool {
+// A take is to blame only for a bar that the score already needed of it before the change. The new
+// score is to blame only if none of the takes is.
+pub fn is_true_cause(cause: Cause, earlier_score: Score, takes: [Take], pieces: [Piece]) -> Bool {
   match cause {
-    :spoiled(number, bar) =>
-      uses(pieces, number, bar) and 1 <= number <= takes.size and takes[number - 1].spoiled.has(bar)
-    :not_played(number, bar) => uses(pieces, number, bar)
-      and 1 <= number <= takes.size
+    :spoiled(number, bar) => 1 <= number <= takes.size
+      and takes[number - 1].spoiled.has(bar)
+      and pieces.any(it => it.take_number == number and needs_clean(earlier_score, it.bars, bar))
+    :not_played(number, bar) => 1 <= number <= takes.size
       and not takes[number - 1].played.has(bar)
-    :new_score => pieces.all(piece => is_clean_throughout(takes, piece))
+      and pieces.any(it => it.take_number == number and needs_played(earlier_score, it.bars, bar))
+    :new_score => pieces.all(piece => edits.can_supply(earlier_score, takes, piece))
   }
 }
 
-fn uses(pieces: [Piece], take_number: Int, bar: Int) -> Bool {
-  pieces.any(piece => piece.take_number == take_number and piece.bars.has(bar))
+fn needs_played(score: Score, stretch: Stretch, bar: Int) -> Bool {
+  claim result == must_be_played(score, stretch, bar)
+
+  score.with_margins(stretch).has(bar)
 }
 
-fn is_clean_throughout(takes: [Take], piece: Piece) -> Bool {
-  claim result == every bar in piece.bars.first..=piece.bars.last {
-    is_clean_in(takes, piece.take_number, bar)
-  }
+fn needs_clean(score: Score, stretch: Stretch, bar: Int) -> Bool {
+  claim result == must_be_clean(score, stretch, bar)
 
-  if not (1 <= piece.take_number <= takes.size) { return false }
-  for bar in piece.bars.first..=piece.bars.last {
-    if not takes[piece.take_number - 1].is_clean(bar) { return false }
-  }
-
-  true
+  needs_played(score, stretch, bar) and stretch.first - 1 <= bar <= stretch.last
 }
 
 pub fn lapse_is_kept(was: Cue?, now: Cue?) -> Bool {

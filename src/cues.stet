@@ -5,28 +5,37 @@ import server/backend { Tx, User }
 import ../share/bar_list_rules { is_list, lists }
 import ../share/bar_lists { BarList }
 import ../share/coverage
+import ../share/edit_rules { is_edit }
 import ../share/edits
-import ../share/music { Bar, Piece, Score, Stretch, Take }
+import ../share/music { Bar, Margin, Piece, Score, Stretch, Take }
 import ./access { Viewer }
 import ./cue { Approval, Cue, Slate }
 import ./state { State, Title }
 
 const max_cues = 300
 
-// What the arranger fills in. `join_points` is a list such as "9, 17, 25".
+// What the arranger fills in. `join_points` and `silences` are lists such as "9, 17, 25".
 pub data CueEntry {
   slate: Slate,
   title: Title,
   bars: Bar,
   join_points: BarList = "",
+  run_up: Margin = 0,
+  ring_out: Margin = 0,
+  silences: BarList = "",
   is_cut: Bool = false,
 }
 
-// The score has the length and just the join points that she listed. Bar 1 follows no join.
+// The score has her numbers, and just the join points and silences that she listed. Bar 1 follows
+// no join.
 spec fn CueEntry.describes_score(self, score: Score) -> Bool {
-  score.bars == @bars and every bar: Int {
-    score.join_points.has(bar) == (bar != 1 and lists(@join_points, bar))
-  }
+  score.bars == @bars
+    and score.run_up == @run_up
+    and score.ring_out == @ring_out
+    and (every bar: Int {
+      score.join_points.has(bar) == (bar != 1 and lists(@join_points, bar))
+    })
+    and every bar: Int { score.silences.has(bar) == lists(@silences, bar) }
 }
 
 spec fn CueEntry.describes(self, saved: Cue) -> Bool {
@@ -36,10 +45,15 @@ spec fn CueEntry.describes(self, saved: Cue) -> Bool {
     and @describes_score(saved.score)
 }
 
-spec fn CueEntry.has_valid_join_points(self) -> Bool {
-  is_list(@join_points) and every bar: Int {
-    if lists(@join_points, bar) { bar <= @bars }
-  }
+spec fn CueEntry.has_valid_lists(self) -> Bool {
+  is_list(@join_points)
+    and is_list(@silences)
+    and (every bar: Int {
+      if lists(@join_points, bar) { bar <= @bars }
+    })
+    and every bar: Int {
+      if lists(@silences, bar) { bar != 1 and lists(@join_points, bar) }
+    }
 }
 
 // What the arranger decides on. `proposed` is none until the cue is covered.
@@ -54,9 +68,9 @@ pub data ShownCue {
   choice: Choice,
 }
 
-// A change starts from this, so changing only the title keeps every join point.
+// A change starts from this, so changing only the title keeps the whole score.
 fn entry_of(saved: Cue) -> CueEntry {
-  claim result.describes(saved) and result.has_valid_join_points()
+  claim result.describes(saved) and result.has_valid_lists()
 
   join_points = bar_lists.write(saved.score.join_points)
   CueEntry {
@@ -64,6 +78,9 @@ fn entry_of(saved: Cue) -> CueEntry {
     title: saved.title,
     bars: saved.score.bars,
     join_points,
+    run_up: saved.score.run_up,
+    ring_out: saved.score.ring_out,
+    silences: bar_lists.write(saved.score.silences),
     is_cut: saved.is_cut,
   }
 }
@@ -131,7 +148,7 @@ export mutation add(
       and (old db).can_open(film_id)
       and (old db).cues.count_under(film_id) < 300
       and is_slate_free(old db, film_id, none, entry.slate)
-      and entry.has_valid_join_points() {
+      and entry.has_valid_lists() {
     succeeds
   }
 
@@ -168,7 +185,7 @@ export mutation change(
       and earlier is some(was)
       and change.over(entry_of(was)) returns typed
       and is_slate_free(old db, film_id, id, typed.slate)
-      and typed.has_valid_join_points()
+      and typed.has_valid_lists()
       and every recording in was.takes { recording.played.last <= typed.bars })
 
   claim if succeeds {
@@ -176,6 +193,18 @@ export mutation change(
       and change.over(entry_of(was)).describes(now)
       and result.describes(now)
       and identical(now.takes, was.takes)
+  }
+
+  // Her approval stands while its edit is good. If she ends that, no take is blamed.
+  claim if succeeds
+      and (earlier, db.saved_cue(film_id, id)) is (some(was), some(now))
+      and was.approval is :given(pieces, _)
+      and is_edit(was.score, was.takes, pieces) {
+    if is_edit(now.score, now.takes, pieces) {
+      now.approval == was.approval
+    } else {
+      now.approval == :lapsed(:new_score, tx.now)
+    }
   }
 
   claim db.differs_only_in_cue(old db, film_id, id)
@@ -199,7 +228,7 @@ export mutation change(
   }
 
   prove sent.describes(changed)
-  db.save_cue(film_id, id, changed, tx.now)
+  db.save_cue(film_id, id, changed, saved.score, tx.now)
   prove db.saved_cue(film_id, id) is some(now)
     and identical(now, Cue { ..changed, approval: now.approval })
   entry_of(changed)
@@ -241,7 +270,7 @@ fn check_slate_is_free(db: State, viewer: Viewer, own_id: Str, slate: Str) {
 }
 
 fn read_score(entry: CueEntry) -> Score {
-  claim succeeds == entry.has_valid_join_points()
+  claim succeeds == entry.has_valid_lists()
   claim if succeeds { entry.describes_score(result) }
 
   var join_points = bar_lists.read(entry.join_points)
@@ -253,5 +282,14 @@ fn read_score(entry: CueEntry) -> Score {
     fail calls.invalid("The cue ends at bar {entry.bars}.", field: "join_points")
   }
 
-  Score { bars: entry.bars, join_points }
+  silences = bar_lists.read(entry.silences)
+    else fail calls.invalid("List bar numbers, as in 9, 17.", field: "silences")
+  if silences.keys().filter(bar => not join_points.has(bar)).min() is some(bar) {
+    fail calls.invalid(
+      "A silence has to be at a join point, and bar {bar} isn't one.",
+      field: "silences",
+    )
+  }
+
+  Score { bars: entry.bars, join_points, run_up: entry.run_up, ring_out: entry.ring_out, silences }
 }

@@ -2,6 +2,7 @@ import test_tabs { css }
 import server/scenarios { TestClient }
 import ./crew { Studio, studio }
 import ./main { play }
+import ./sessions { session }
 import ./films
 
 // Lists a cue of 32 bars that can be joined at every eighth, and returns its id.
@@ -27,6 +28,40 @@ test "a cue's join points are tidied, and bad ones are explained" with scenarios
       and e.message == "The cue ends at bar 16."
     in_words = CueEntry { ..too_late, join_points: "letter B" }
     expect ada.send(Server.cues.add(film, in_words)) fails e and e.field == "join_points"
+  })
+}
+
+test "a silence has to be a join point, and stay one" with scenarios {
+  play(() => {
+    today = session()
+    today.set_margins(8, 0, "17 9")
+    saved = today.shown().entry
+    expect (saved.run_up, saved.ring_out, saved.silences) == (8, 0, "9, 17")
+
+    expect today.set_margins(2, 1, each("12", "1", "9-10", "33", "letter B")) fails e
+      and e.field == "silences"
+    expect today.rescore(32, "9, 25") fails e
+      and e.field == "silences"
+      and e.message == "A silence has to be at a join point, and bar 17 isn't one."
+    expect today.shown().entry == saved
+  })
+}
+
+test "only the arranger sets a run-up, a ring-out or silences" with scenarios {
+  play(() => {
+    today = session()
+    was = today.shown().entry
+    wanted = each(
+      CueEntry { ..was, run_up: 2 },
+      CueEntry { ..was, ring_out: 1 },
+      CueEntry { ..was, silences: "9" },
+    )
+    for other in [copy today.eli, copy today.lou] {
+      expect other.send(Server.cues.change(today.film, today.cue, Edit.of(was, wanted))) fails e
+        and e.kind is :forbidden
+    }
+
+    expect today.shown().entry == was
   })
 }
 

@@ -1,7 +1,7 @@
 // A recording session for scenes to start from, with a method for each thing that people do in it.
 import calls { Edit, ExportCall, Seen }
 import server/scenarios { TestClient }
-import ../share/music { Bar, Piece, bars }
+import ../share/music { Bar, Margin, Piece, bars, piece }
 import ../share/take_entry { NextTake, TakeEntry }
 import ./approvals
 import ./crew { Studio, studio }
@@ -40,6 +40,12 @@ pub fn Session.rescore(self, length: Bar, join_points: Str) {
   _ = @ada.send(Server.cues.change(@film, @cue, change))
 }
 
+pub fn Session.set_margins(self, run_up: Margin, ring_out: Margin, silences: Str = "") {
+  was = @shown().entry
+  change = Edit.of(was, CueEntry { ..was, run_up, ring_out, silences })
+  _ = @ada.send(Server.cues.change(@film, @cue, change))
+}
+
 pub fn Session.set_cut(self, is_cut: Bool) {
   was = @shown().entry
   _ = @ada.send(Server.cues.change(@film, @cue, Edit.of(was, CueEntry { ..was, is_cut })))
@@ -58,5 +64,26 @@ pub fn covered_session() -> Session {
   today = session()
   today.record(1, 32, "20")
   today.record(9, 32)
+  today
+}
+
+// The cue has a run-up of 2 and a ring-out of 1, and take 1 went wrong in bar 12.
+pub fn pickup_session() -> Session {
+  today = session()
+  today.set_margins(2, 1)
+  today.record(1, 32, "12")
+  today
+}
+
+// Takes 1, 2 and 1, where take 2 stands in for bars 9–16.
+pub fn patched(take_number: Int = 2) -> List<Piece> {
+  [piece(1, 1, 8), piece(take_number, 9, 16), piece(1, 17, 32)]
+}
+
+// Take 2 was just bars 7–17, and she has approved the patched edit.
+pub fn patched_session() -> Session {
+  today = pickup_session()
+  today.record(7, 17)
+  today.ada.send(today.approving(patched()))
   today
 }

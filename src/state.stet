@@ -4,6 +4,7 @@ import server/members
 import server/private_rows { Private }
 import server/saved_state
 import server/store
+import ../share/music { Score }
 import ./crew_rules
 import ./cue { Cue }
 import ./cue_rules
@@ -95,10 +96,19 @@ pub fn State.add_cue(edit self, film_id: Str, id: Str, take added: Cue) {
 
 // Every change to a score or a take comes through here, so none has to remember that an approval
 // can lapse. None can give or withdraw one either.
-pub fn State.save_cue(edit self, film_id: Str, id: Str, take changed: Cue, now: Moment) {
-  proved require @saved_cue(film_id, id)?.approval == changed.approval
+pub fn State.save_cue(
+  edit self,
+  film_id: Str,
+  id: Str,
+  take changed: Cue,
+  earlier_score: Score,
+  now: Moment,
+) {
+  proved require @saved_cue(film_id, id) is some(was)
+    and was.approval == changed.approval
+    and identical(was.score, earlier_score)
 
-  changed.review_approval(now)
+  changed.review_approval(earlier_score, now)
   @cues.put((film_id, id), Private(film_id, changed))
 }
 
@@ -259,7 +269,7 @@ pub State is saved_state.Stored {
   // A new release also tests this on the rows that it starts with.
   fn invariants(before: State, after: State, edit checks: saved_state.Checks) {
     kept_edits = checks.keeps_rule(
-      "an approved edit covers its cue with clean takes, joined where that's permitted",
+      "an approved edit covers its cue with clean takes, joined where and as that's permitted",
       after.cues.all_changes(before.cues, (_, _, now) => cue_rules.approval_holds(opened(now))),
     )
     proved require kept_edits

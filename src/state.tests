@@ -1,6 +1,6 @@
 // These tests break each rule in `State.rules` on purpose. The mutations never do, so nothing else
 // would notice if a rule were weakened or removed.
-import ../share/music { Piece, Take, piece, played, score_of }
+import ../share/music { Piece, Take, piece, played, score_of, with_margins }
 import ./cue { Cause }
 
 pub fn empty_state() -> State { State {} }
@@ -27,6 +27,10 @@ fn new_cue() -> Cue {
 
 fn sample_cue() -> Cue {
   Cue { slate: "1M1", title: "Main Title", score: score_of(16, [9]), takes: sample_takes() }
+}
+
+fn sample_score(run_up: music.Margin, ring_out: music.Margin, silences: [Int] = []) -> Score {
+  with_margins(sample_cue().score, run_up, ring_out, silences)
 }
 
 fn may_save(user_id: Str, changed: Cue) -> Bool { may_change(user_id, sample_cue(), changed) }
@@ -131,6 +135,10 @@ test "only the arranger adds, changes or deletes a cue" {
   user_id = each("ada", "eli", "lou", "mal")
   is_arranger = user_id == "ada"
   expect may_save(user_id, Cue { ..sample_cue(), score: score_of(16, [5, 9]) }) == is_arranger
+  for score in [sample_score(1, 0), sample_score(0, 1), sample_score(0, 0, [9])] {
+    expect may_save(user_id, Cue { ..sample_cue(), score }) == is_arranger
+  }
+
   expect may_save(user_id, Cue { ..sample_cue(), slate: "1M2" }) == is_arranger
   expect may_save(user_id, Cue { ..sample_cue(), title: "Chase" }) == is_arranger
   expect may_save(user_id, Cue { ..sample_cue(), is_cut: true }) == is_arranger
@@ -274,6 +282,31 @@ test "a lapse can blame a shorter take, or a new score" {
   expect not may_change("eli", approved_cue(), lapsed(shorter, :not_played(2, 8)))
   expect not may_change("eli", approved_cue(), lapsed(shorter, each(:spoiled(2, 16), :new_score)))
   expect may_change("ada", approved_cue(), lapsed(Cue { ..sample_cue(), score: score_of(16, [5]) }))
+}
+
+// The approved edit has a run-up of 2 and a ring-out of 1, and take 2 begins at bar 7.
+fn cue_with_margins() -> Cue {
+  var overlapping = Cue { ..approved_cue(), score: sample_score(2, 1) }
+  overlapping.takes[1].played.first = 7
+  overlapping
+}
+
+test "a lapse can blame a take for its run-up, but only the last bar has to be clean" {
+  var (marked, shorter) = (cue_with_margins(), cue_with_margins())
+  marked.takes[1].spoiled = Set.of([7, 8])
+  shorter.takes[1].played.first = 8
+  expect not may_change("eli", cue_with_margins(), each(marked, shorter))
+  expect may_change("eli", cue_with_margins(), lapsed(marked, :spoiled(2, 8)))
+  expect not may_change("eli", cue_with_margins(), lapsed(marked, each(:spoiled(2, 7), :new_score)))
+  expect may_change("eli", cue_with_margins(), lapsed(shorter, :not_played(2, 7)))
+  expect not may_change("eli", cue_with_margins(), lapsed(shorter, :not_played(2, 6)))
+}
+
+test "no take is blamed for a run-up that has only just been asked for" {
+  longer = Cue { ..cue_with_margins(), score: sample_score(3, 1) }
+  expect not may_change("ada", cue_with_margins(), longer)
+  expect not may_change("ada", cue_with_margins(), lapsed(longer, :not_played(2, 6)))
+  expect may_change("ada", cue_with_margins(), lapsed(longer, :new_score))
 }
 
 test "only an approval that was given can lapse, and it's dated when it does" {

@@ -3,8 +3,8 @@ import calls { Edit, Seen }
 import server/backend { Tx, User }
 import ../share/bar_list_rules { lists }
 import ../share/bar_lists
-import ../share/edit_rules { is_edit }
-import ../share/music { Piece }
+import ../share/edit_rules { is_edit, must_be_clean, must_be_played }
+import ../share/music { Piece, Score }
 import ../share/take_entry { NextTake, TakeEntry }
 import ./access
 import ./cue
@@ -57,7 +57,7 @@ export mutation log(
   )
 
   saved.takes.push(entry.read(saved.score, tx.now))
-  db.save_cue(film_id, cue_id, saved, tx.now)
+  db.save_cue(film_id, cue_id, saved, saved.score, tx.now)
 }
 
 // This is how bars are marked as spoiled after a playback, and how a slip is put right.
@@ -86,10 +86,11 @@ export mutation correct(
       and result.describes(now.takes[number - 1])
   }
 
-  // Marking a bar that the approved edit has from this take ends the approval there and then.
+  // Costing the approved edit a bar that it needs of this take ends the approval there and then.
   claim if succeeds
-      and earlier?.approval is some(:given(pieces, _))
-      and uses_a_marked_bar(pieces, number, result.spoiled) {
+      and earlier is some(was)
+      and was.approval is :given(pieces, _)
+      and loses_a_bar(was.score, pieces, number, result) {
     db.saved_cue(film_id, cue_id)?.approval is some(:lapsed(_, _))
   }
 
@@ -105,21 +106,22 @@ export mutation correct(
   corrected = change.over(take_entry.entry_of(logged)).read(saved.score, logged.logged_at)
   saved.takes[number - 1] = corrected
   reply = take_entry.entry_of(corrected)
-  prove if saved.approval is :given(pieces, _)
-      and uses_a_marked_bar(pieces, number, reply.spoiled) {
+  prove if saved.approval is :given(pieces, _) and loses_a_bar(saved.score, pieces, number, reply) {
     not is_edit(saved.score, saved.takes, pieces)
   }
 
   spec new_log = saved.takes
   prove earlier is some(was) and new_log.size == was.takes.size
-  db.save_cue(film_id, cue_id, saved, tx.now)
+  db.save_cue(film_id, cue_id, saved, saved.score, tx.now)
   prove db.saved_cue(film_id, cue_id) is some(now) and identical(now.takes, new_log)
   reply
 }
 
-spec fn uses_a_marked_bar(pieces: [Piece], take_number: Int, marks: Str) -> Bool {
+spec fn loses_a_bar(score: Score, pieces: [Piece], take_number: Int, entry: TakeEntry) -> Bool {
   any piece in pieces {
-    piece.take_number == take_number
-      and any bar in piece.bars.first..=piece.bars.last { lists(marks, bar) }
+    piece.take_number == take_number and any bar: Int {
+      (must_be_clean(score, piece.bars, bar) and lists(entry.spoiled, bar))
+        or (must_be_played(score, piece.bars, bar) and not (entry.first <= bar <= entry.last))
+    }
   }
 }

@@ -41,6 +41,6 @@ fn explain(cause: Cause) -> Text {
   match cause {
     :spoiled(number, bar) => "bar {bar} of take {number} was marked as spoiled"
     :not_played(number, bar) => "take {number} turned out not to include bar {bar}"
-    :new_score => "the cue's length or join points were changed"
+    :new_score => "the cue was changed"
   }
 }
