@@ -8,6 +8,7 @@ import ../share/coverage
 import ../share/edit_rules { is_edit }
 import ../share/edits
 import ../share/music { Bar, Margin, Piece, Score, Stretch, Take }
+import ../share/pickups
 import ./access { Viewer }
 import ./cue { Approval, Cue, Slate }
 import ./state { State, Title }
@@ -64,7 +65,8 @@ pub data ShownCue {
   entry: CueEntry,
   score: Score,
   takes: List<Take>,
-  to_record: List<Stretch>,
+  to_record: List<Stretch>,  // the gaps
+  to_play: List<Stretch>,  // the calls for them
   choice: Choice,
 }
 
@@ -86,12 +88,14 @@ fn entry_of(saved: Cue) -> CueEntry {
 }
 
 fn shown(id: Str, saved: Cue) -> ShownCue {
+  to_record = coverage.gaps(saved.score, saved.takes)
   ShownCue {
     id,
     entry: entry_of(saved),
     score: saved.score,
     takes: saved.takes,
-    to_record: coverage.gaps(saved.score, saved.takes),
+    to_play: pickups.to_play(saved.score, to_record),
+    to_record,
     choice: choice_for(saved),
   }
 }
@@ -110,6 +114,7 @@ export query one(user: User, db: State, film_id: Text, id: Text) -> ShownCue {
       and result.score == saved.score
       and result.takes == saved.takes
       and result.to_record == coverage.gaps(saved.score, saved.takes)
+      and result.to_play == pickups.to_play(saved.score, result.to_record)
       and result.choice.proposed == edits.best_edit(saved.score, saved.takes)
       and result.choice.approval == saved.approval
   }

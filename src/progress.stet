@@ -3,6 +3,7 @@ import server/backend { User }
 import ../share/coverage { Run }
 import ../share/edits
 import ../share/music { Bar, Stretch }
+import ../share/pickups
 import ./access { Viewer }
 import ./cue { Cue }
 import ./state { State }
@@ -20,7 +21,8 @@ pub data ListedCue {
   take_count: Int,
   last_played_at: Moment?,
   runs: List<Run>,
-  to_record: List<Stretch>,
+  to_record: List<Stretch>,  // the gaps
+  to_play: List<Stretch>,    // the calls for them
 }
 
 // `up_next` is none when there's nothing left to record.
@@ -65,6 +67,7 @@ spec fn ListedCue.shows(self, saved: Cue) -> Bool {
     and @last_played_at == saved.takes.last()?.logged_at
     and @runs == coverage.runs(saved.score, saved.takes)
     and @to_record == coverage.gaps(saved.score, saved.takes)
+    and @to_play == pickups.to_play(saved.score, @to_record)
     and @has_lapsed == (saved.approval is :lapsed(_, _))
     and @could_have_fewer_joins == saved.has_edit_with_fewer_joins()
     and (@status == :cut) == saved.is_cut
@@ -88,6 +91,7 @@ fn listed(id: Str, saved: Cue) -> ListedCue {
     take_count: saved.takes.size,
     last_played_at: saved.takes.last()?.logged_at,
     runs: coverage.runs(saved.score, saved.takes),
+    to_play: pickups.to_play(saved.score, to_record),
     to_record,
   }
 }

@@ -25,7 +25,7 @@ pub view CueStatus(cue: ShownCue, may_approve: Bool) {
         "There's nothing more to record. The edit is waiting for {if may_approve { "your" } else { "the arranger's" }} approval."
       </Verdict>
     } else {
-      <NextCard to_record={cue.to_record} take_number={cue.takes.size + 1}/>
+      <NextCard to_play={cue.to_play} gaps={cue.to_record} take_number={cue.takes.size + 1}/>
     }
   </div>
 }

@@ -60,7 +60,7 @@ view FilmScreen(film_id: Text) at "/films/{film_id}" in Shell {
 }
 
 view UpNext(film_id: Text, cue: ListedCue) {
-  <NextCard to_record={cue.to_record} take_number={cue.take_count + 1}>
+  <NextCard to_play={cue.to_play} gaps={cue.to_record} take_number={cue.take_count + 1}>
     <a class="up-next" href="/films/{film_id}/cues/{cue.id}" aria-label="Go to {cue.slate}">
       "{cue.slate} {cue.title}"
     </a>

@@ -29,11 +29,12 @@ view StandScreen(film_id: Text) at "/films/{film_id}/stand" in Layout {
 }
 
 view Call(cue: ListedCue) {
-  next = cue.to_record.first() else return
+  next = cue.to_play.first() else return
 
   <h1><span class="slate">{cue.slate}</span> " {cue.title}"</h1>
   <p class="take">"Take {cue.take_count + 1}"</p>
   <p class="bars">{bar_lists.named(next)}</p>
+  if next_card.purpose(next, cue.to_record) is some(text) { <p class="purpose">{text}</p> }
   <CoverageTrack runs={cue.runs} length={cue.bars}/>
-  if cue.to_record.size > 1 { <p class="then">{next_card.afterward(cue.to_record)}</p> }
+  if cue.to_play.size > 1 { <p class="then">{next_card.afterward(cue.to_play)}</p> }
 }

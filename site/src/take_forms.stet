@@ -12,11 +12,11 @@ import ../../src/takes
 import ./bar_picker { BarPicker }
 import ./layout { Field }
 
-// It starts with the proposed stretch, so a take that went to plan is one press. If someone else
-// changes that stretch, the orchestra may have played either, so the next press is stopped.
+// It starts with the bars to play, so a take that went to plan is one press. If someone else
+// changes those, the orchestra may have played either, so the next press is stopped.
 pub view LogTakeForm(film_id: Text, cue: ShownCue) {
   live number = cue.takes.size + 1
-  live planned = cue.to_record.first() else Stretch { first: 1, last: cue.score.bars }
+  live planned = cue.to_play.first() else Stretch { first: 1, last: cue.score.bars }
   live decision = calls.deciding_on(NextTake { number: @number, bars: @planned })
   var draft = Draft<TakeEntry>.blank().preset((edit new) => {
     new.first.set(@planned.first)

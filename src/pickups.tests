@@ -1,0 +1,108 @@
+// What the screens call for, in a cue that has a run-up and a ring-out.
+import calls { Edit }
+import test_tabs { BrowserTab, css }
+import server/scenarios { becomes_true, wait }
+import ../share/music { bars, piece }
+import ./cues { CueEntry }
+import ./main { play }
+import ./sessions { Session, patched, pickup_session, session }
+
+with scenarios, test_tabs
+
+// Three screens that stay open throughout, and are never reloaded.
+data Screens { booth: BrowserTab, film: BrowserTab, display: BrowserTab }
+
+fn screens_for(today: Session) -> Screens {
+  Screens {
+    booth: today.eli.open_tab(today.address()),
+    film: today.lou.open_tab("/films/{today.film}"),
+    display: today.lou.open_tab("/films/{today.film}/stand"),
+  }
+}
+
+fn Screens.expect_call(self, number: Int, to_play: Str, beneath: List<Text> = []) {
+  on_card: List<Text> = ["Take {number}, bars {to_play}"] + beneath
+  on_display: List<Text> = ["Bars {to_play}"] + beneath
+  expect becomes_true(10s, () => @booth.texts(css(".call, .call ~ p")) == on_card)
+  expect becomes_true(10s, () => @film.texts(css(".call, .call ~ p")) == on_card)
+  expect becomes_true(10s, () => @display.texts(css(".bars, .bars ~ p")) == on_display)
+}
+
+fn Screens.bars_to_record(self) -> Text { copy @film.texts(css(".stats dd"))[0] }
+
+test "the call is for the gap with its run-up and ring-out, and one press logs those bars" {
+  play(() => {
+    today = session()
+    today.set_margins(2, 1)
+    screens = screens_for(today)
+    screens.expect_call(1, "1–32")
+    screens.booth.click("Bar 12")
+    screens.booth.click("Log take 1")
+
+    screens.expect_call(2, "7–17", ["for bars 9–16"])
+    expect (screens.booth.value("From bar"), screens.booth.value("To bar")) == ("7", "17")
+    expect screens.bars_to_record() == "8 of 32" and screens.film.is_visible("8 bars to go")
+    screens.booth.type("Spoiled bars", "7, 17")
+    screens.booth.click("Log take 2")
+    expect today.shown().choice.proposed == some(patched())
+  })
+}
+
+test "a spoiled bar that rings over a join costs the bars after it, unless there's a silence" {
+  play(() => {
+    today = pickup_session()
+    today.correct(1, 1, 32, "16")
+    screens = screens_for(today)
+    screens.expect_call(2, "7–25", ["for bars 9–24"])
+    today.set_margins(2, 1, "17")
+    screens.expect_call(2, "7–16", ["for bars 9–16"])
+    today.set_margins(2, 1, "9, 17")
+    screens.expect_call(2, "9–16")
+  })
+}
+
+test "calls that touch become one, and only the gaps count as bars to record" {
+  play(() => {
+    today = pickup_session()
+    today.rescore(32, "5, 9, 13, 17, 21, 25, 29")
+    today.correct(1, 1, 32, "6, 14, 30")
+    screens = screens_for(today)
+    screens.expect_call(2, "3–9", ["for bars 5–8", "Then bars 11–17 and bars 27–32."])
+    today.set_margins(2, 2)
+    screens.expect_call(2, "3–18", ["for bars 5–8 and 13–16", "Then bars 27–32."])
+    expect screens.bars_to_record() == "12 of 32"
+
+    today.record(3, 18)
+    screens.expect_call(3, "27–32", ["for bars 29–32"])
+    today.record(27, 32)
+    expect today.shown().choice.proposed
+      == some([piece(1, 1, 4), piece(2, 5, 16), piece(1, 17, 28), piece(3, 29, 32)])
+  })
+}
+
+test "the engineer is stopped once if someone changes the bars to play, though not the gap" {
+  play(() => {
+    today = pickup_session()
+    booth = today.eli.open_tab(today.address())
+    today.set_margins(3, 1)
+    wait(10s)
+    booth.click("Log take 2")
+    expect today.shown().takes.size == 1 and booth.has_text(css("body"), "has changed")
+    booth.click("Log take 2")
+    expect today.shown().takes[1].played == bars(6, 17)
+  })
+}
+
+test "he isn't stopped if the gap changes, and the bars to play don't" {
+  play(() => {
+    today = pickup_session()
+    today.set_margins(2, 1, "17")
+    booth = today.eli.open_tab(today.address())
+    was = today.shown().entry
+    moved = CueEntry { ..was, join_points: "10, 17", run_up: 3 }
+    _ = today.ada.send(Server.cues.change(today.film, today.cue, Edit.of(was, moved)))
+    expect becomes_true(10s, () => booth.is_visible("for bars 10–16"))
+    booth.click("Log take 2")
+    expect today.shown().takes[1].played == bars(7, 16)
+  })
+}
