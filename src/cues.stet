@@ -66,7 +66,7 @@ pub data ShownCue {
   score: Score,
   takes: List<Take>,
   to_record: List<Stretch>,  // the gaps
-  to_play: List<Stretch>,  // the calls for them
+  to_play: List<Stretch>,    // the calls for them
   choice: Choice,
 }
 

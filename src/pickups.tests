@@ -6,6 +6,7 @@ import ../share/music { bars, piece }
 import ./cues { CueEntry }
 import ./main { play }
 import ./sessions { Session, patched, pickup_session, session }
+import ./timeline { lane }
 
 with scenarios, test_tabs
 
@@ -45,6 +46,42 @@ test "the call is for the gap with its run-up and ring-out, and one press logs t
     screens.booth.type("Spoiled bars", "7, 17")
     screens.booth.click("Log take 2")
     expect today.shown().choice.proposed == some(patched())
+  })
+}
+
+test "a clean pickup that starts cold or stops dead can only be used between silences" {
+  play(() => {
+    today = pickup_session()
+    (screens, desk) = (screens_for(today), today.ada.open_tab(today.address()))
+    for (first, last, spoiled) in [(9, 16, ""), (8, 17, ""), (7, 16, ""), (7, 17, "8")] {
+      today.record(first, last, spoiled)
+      number = today.shown().takes.size
+      screens.expect_call(number + 1, "7–17", ["for bars 9–16"])
+      expect lane(screens.booth, "Coverage")[1] == "Clean, but can't be joined: bars 9–16 at 9-16"
+      expect today.ada.send(today.approving(patched(number))) fails e
+        and e.message.contains("isn't an edit")
+    }
+
+    today.set_margins(2, 1, "9, 17")
+    expect today.shown().choice.proposed == some(patched(5))
+    expect becomes_true(10s, () => desk.is_visible("Approve this edit"))
+    expect desk.texts(css(".proposed option")) == ["Take 2", "Take 3", "Take 4", "Take 5"]
+    desk.type("Take from bar 9", "Take 3")
+    desk.click("Approve this edit")
+    expect today.approval() is :given(pieces, _) and pieces == patched(3)
+  })
+}
+
+test "she's only offered takes that have the run-up, and has to pick again if hers loses it" {
+  play(() => {
+    today = pickup_session()
+    for first in [7, 9, 6] { today.record(first, 17) }
+    desk = today.ada.open_tab(today.address())
+    expect desk.texts(css(".proposed option")) == ["Take 2", "Take 4"]
+    desk.type("Take from bar 9", "Take 2")
+    today.set_margins(3, 1)
+    expect becomes_true(10s, () => desk.is_disabled("Approve this edit"))
+    expect desk.has_text(css(".proposed .alert"), "lacks its run-up or ring-out")
   })
 }
 

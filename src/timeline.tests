@@ -1,8 +1,8 @@
 // Reads the drawing back, by its labels and by where its boxes are on the screen.
 import test_tabs { BrowserTab, css }
-import server/scenarios
+import server/scenarios { becomes_true }
 import ./main { play }
-import ./sessions { covered_session, session }
+import ./sessions { covered_session, pickup_session, session }
 
 with scenarios
 
@@ -58,6 +58,33 @@ test "an edit is drawn in its own lane, and over the takes that it uses" with te
     expect lane(tab, "Take 1")
       == ["Played: bars 1–32 at 1-32", "In the edit: bars 1–16 at 1-16", "Spoiled: bar 20 at 20-20"]
     expect lane(tab, "Take 2") == ["Played: bars 9–32 at 9-32", "In the edit: bars 17–32 at 17-32"]
+  })
+}
+
+// The bars of 32 that each of these marks is drawn over. A line lies between two bars.
+fn guides(tab: BrowserTab, class: Str) -> List<Text> {
+  track = tab.bounding_box(css(".coverage"))
+  tab.bounding_boxes(css(".guides {class}")).map(box => {
+    (from, to) = (barline_at(box.x, track), barline_at(box.x + box.width, track))
+    if from == to { "before {from + 1}" } else { "{from + 1}-{to}" }
+  })
+}
+
+test "a call's run-ups and ring-outs are drawn apart from its gaps, and silences from other joins"
+    with test_tabs {
+  play(() => {
+    today = pickup_session()
+    tab = today.lou.open_tab(today.address())
+    expect guides(tab, ".next") == ["9-16"] and guides(tab, ".margin") == ["7-8", "17-17"]
+    expect tab.is_visible("Run-up or ring-out") and not tab.is_visible("Silence")
+
+    today.rescore(32, "5, 9, 13, 17, 21, 25, 29")
+    today.correct(1, 1, 32, "6, 14, 30")
+    today.set_margins(2, 2, "17, 25")
+    expect becomes_true(10s, () => tab.is_visible("Silence"))
+    expect guides(tab, ".next") == ["5-8", "13-16"] and guides(tab, ".margin") == ["3-4", "9-12"]
+    expect guides(tab, ".join.silence") == ["before 17", "before 25"]
+    expect tab.count(css(".join:not(.silence)")) == 5
   })
 }
 

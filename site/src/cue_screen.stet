@@ -76,7 +76,8 @@ view TimelineAndEdits(film_id: Text, cue: ShownCue, may_approve: Bool) {
     score={cue.score}
     takes={cue.takes}
     pieces={@approved else @offered}
-    next={cue.to_record.first()}
+    call={cue.to_play.first()}
+    gaps={cue.to_record}
   />
   if @approved is some(pieces) {
     <ApprovedEdit

@@ -36,7 +36,7 @@ pub view ProposedEdit(
     </header>
     if not @is_good {
       <p class="alert warning" role="alert">
-        "A take that you picked is no longer clean there. Pick another."
+        "A take that you picked is no longer clean there, or lacks its run-up or ring-out. Pick another."
       </p>
     }
     <EditTable

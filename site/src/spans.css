@@ -37,3 +37,7 @@
 }
 
 .next { background: color-mix(in srgb, var(--primary) 11%, transparent); box-shadow: inset 0 3px var(--primary) }
+.margin {
+  background: repeating-linear-gradient(135deg, color-mix(in srgb, var(--primary) 22%, transparent) 0 1.5px, transparent 1.5px 6px);
+  box-shadow: inset 0 1px var(--primary);
+}

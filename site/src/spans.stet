@@ -3,7 +3,7 @@ import ../../share/bar_lists
 import ../../share/coverage { Cover, Run }
 import ../../share/music { Bar, Stretch }
 
-pub type Paint = covered | stranded | missing | clean | spoiled | used | piece | next
+pub type Paint = covered | stranded | missing | clean | spoiled | used | piece | next | margin
 
 // How far along a cue of this length the barline after `bars` is.
 pub fn percent(bars: Int, length: Bar) -> F64 { F64(bars) * 100.0 / F64(length) }

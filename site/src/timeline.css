@@ -14,6 +14,7 @@
 
 .guides { position: absolute; inset: 0 0 0 var(--name-width); pointer-events: none }
 .join { position: absolute; inset-block: 0; z-index: 1; border-left: 1px dashed var(--muted-foreground) }
+.join.silence { margin-left: -1px; border-left: 3px double var(--foreground) }
 
 .ruler span {
   position: absolute;
@@ -25,6 +26,7 @@
 }
 
 .join-key { padding-left: 0.45rem; border-left: 1px dashed }
+.join-key.silence { border-left: 3px double var(--foreground) }
 details { font-size: 0.85rem }
 
 /* The whole cue always fits, so a narrow ruler has room for only half of its numbers. */

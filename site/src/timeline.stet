@@ -2,15 +2,18 @@
 import ../../share/bar_lists
 import ../../share/coverage
 import ../../share/music { Bar, Piece, Score, Stretch, Take }
+import ../../share/pickups
 import ./spans { CoverageList, CoverageSwatches, CoverageTrack, NamedSpan, Span, Swatch, percent }
 
-// `pieces` is empty while there's no edit.
-pub view Timeline(score: Score, takes: [Take], pieces: [Piece], next: Stretch?) {
+// `pieces` is empty while there's no edit, and `call` is none once there is one.
+pub view Timeline(score: Score, takes: [Take], pieces: [Piece], call: Stretch?, gaps: [Stretch]) {
   live runs = coverage.runs(score, takes)
+  live called_gaps = call.map(bars => pickups.gaps_in(bars, gaps)) else []
+  live margins = call.map(bars => margins_of(bars, @called_gaps)) else []
 
   <section class="timeline card" aria-label="Timeline">
     <div class="lanes">
-      <Guides score={score} next={next}/>
+      <Guides score={score} gaps={@called_gaps} margins={@margins}/>
       <Lane name="Bar"><Ruler score={score}/></Lane>
       <Lane name="Coverage"><CoverageTrack runs={@runs} length={score.bars}/></Lane>
       if not pieces.is_empty() {
@@ -23,9 +26,23 @@ pub view Timeline(score: Score, takes: [Take], pieces: [Piece], next: Stretch?) 
         </Lane>
       }
     </div>
-    <Legend has_edit={not pieces.is_empty()}/>
+    <Legend
+      has_edit={not pieces.is_empty()}
+      has_margins={not @margins.is_empty()}
+      has_silences={score.silences.size > 0}
+    />
     <details><summary>"Coverage, bar by bar"</summary><CoverageList runs={@runs}/></details>
   </section>
+}
+
+// The bars of a call that are only there as run-up or ring-out.
+fn margins_of(call: Stretch, gaps: [Stretch]) -> List<Stretch> {
+  var bars = Set<Int>()
+  for bar in call.first..=call.last {
+    if not gaps.any(gap => gap.has(bar)) { bars.add(bar) }
+  }
+
+  bar_lists.stretches(bars)
 }
 
 view Lane(name: Str, children: view()) {
@@ -33,11 +50,18 @@ view Lane(name: Str, children: view()) {
 }
 
 // The marks that run down through every lane.
-view Guides(score: Score, next: Stretch?) {
+view Guides(score: Score, gaps: [Stretch], margins: [Stretch]) {
   <div class="guides" aria-hidden="true">
-    if next is some(bars) { <Span bars={bars} length={score.bars} paint={:next}/> }
+    for bars in gaps key bars.first { <Span bars={bars} length={score.bars} paint={:next}/> }
+    for bars in margins key bars.first {
+      <Span bars={bars} length={score.bars} paint={:margin}/>
+    }
     for bar in score.join_points.keys().sorted() {
-      <span class="join" style.left="{percent(bar - 1, score.bars)}%"></span>
+      <span
+        class="join"
+        class.silence={score.silences.has(bar)}
+        style.left="{percent(bar - 1, score.bars)}%"
+      ></span>
     }
   </div>
 }
@@ -92,7 +116,7 @@ view TakeTrack(recording: Take, used: [Piece], length: Bar) {
   </div>
 }
 
-view Legend(has_edit: Bool) {
+view Legend(has_edit: Bool, has_margins: Bool, has_silences: Bool) {
   <ul class="legend" aria-label="Legend">
     if has_edit {
       <Swatch paint={:used} label="In the edit"/>
@@ -101,6 +125,11 @@ view Legend(has_edit: Bool) {
     }
     <Swatch paint={:clean} label="Played clean"/>
     <Swatch paint={:spoiled} label="Spoiled"/>
+    if has_margins {
+      <Swatch paint={:next} label="Gap to record next"/>
+      <Swatch paint={:margin} label="Run-up or ring-out"/>
+    }
     <li class="join-key">"Join permitted"</li>
+    if has_silences { <li class="join-key silence">"Silence"</li> }
   </ul>
 }
