@@ -7,7 +7,7 @@ import ../share/take_entry { TakeEntry }
 import ./cues { CueEntry }
 import ./main { play }
 import ./progress { turn_to }
-import ./sessions { called, covered_session, session }
+import ./sessions { called, covered_session, patched_session, session }
 import ./takes
 import ./takes
 
@@ -42,6 +42,68 @@ test "the arranger approves, the engineer spoils a bar, and both see it lapse" w
     expect becomes_true(5s, () => verdict(desk) == ["Take 3, bars 17–24"])
     expect desk.has_text(css(".lapse"), "when bar 18 of take 2 was marked as spoiled.")
     expect desk.count(css(".approved, .proposed")) == 0
+  })
+}
+
+test "the engineer is warned of a mark that rings over a join, and of no other in the margins"
+    with test_tabs {
+  play(() => {
+    today = patched_session()
+    booth = today.eli.open_tab(today.address())
+    booth.click("Correct take 2")
+    for bar in ["7", "17"] { booth.click(css("dialog button", text: bar)) }
+    expect booth.count(css("dialog .alert")) == 0
+    booth.click("Save")
+    expect verdict(booth) == ["Approved"] and today.shown().takes[1].spoiled.size == 2
+
+    booth.click("Correct take 1")
+    booth.click(css("dialog button", text: "16"))
+    expect booth.has_text(css("dialog .alert"), "its approval will lapse")
+    booth.click("Save")
+    expect booth.has_text(css(".lapse"), "when bar 16 of take 1 was marked as spoiled.")
+    expect booth.texts(css(".call, .purpose")) == ["Take 3, bars 15–25", "for bars 17–24"]
+  })
+}
+
+test "he's warned too if a take turns out to lack its run-up" with test_tabs {
+  play(() => {
+    today = patched_session()
+    booth = today.eli.open_tab(today.address())
+    booth.click("Correct take 2")
+    booth.type(css("dialog .pair > :first-child input"), "8")
+    expect booth.has_text(css("dialog .alert"), "its approval will lapse")
+    booth.click("Save")
+    expect booth.has_text(css(".lapse"), "when take 2 turned out not to include bar 7.")
+  })
+}
+
+fn set_run_up(desk: BrowserTab, bars: Str) {
+  desk.click("Change cue")
+  desk.type("Run-up in bars", bars)
+  desk.click("Save")
+}
+
+test "her approval outlasts a shorter run-up, and lapses for good at a longer one" with test_tabs {
+  play(() => {
+    today = patched_session()
+    today.record(9, 32)
+    desk = today.ada.open_tab(today.address())
+    sheet = today.lou.open_tab("/films/{today.film}/edits")
+    expect sheet.count(css(".entry")) == 1 and sheet.count(css(".shorter")) == 0
+    desk.click("Change cue")
+    expect desk.has_text(css("dialog .alert"), "lapse if a longer run-up or ring-out")
+    desk.click("Cancel")
+
+    set_run_up(desk, "0")
+    expect verdict(desk) == ["Approved"]
+    expect becomes_true(10s, () => sheet.count(css(".shorter")) == 1)
+    expect sheet.has_text(css(".shorter"), "an edit with 1 join is possible")
+
+    set_run_up(desk, "3")
+    expect desk.has_text(css(".lapse"), "when the cue was changed.")
+    expect verdict(desk) == ["Take 4, bars 6–17"]
+    set_run_up(desk, "2")
+    expect verdict(desk) == ["Covered"] and today.approval() is :lapsed(:new_score, _)
   })
 }
 

@@ -138,6 +138,61 @@ test "the arranger lists a cue, picks its join points, changes it and deletes it
   })
 }
 
+test "a new cue starts with a run-up of 2 and a ring-out of 1, which the whole crew sees"
+    with scenarios, test_tabs {
+  play(() => {
+    Studio { film, ada, lou, .. } = studio()
+    desk = ada.open_tab("/films/{film}")
+    for (slate, silences) in [("1M1", "17, 9"), ("1M2", "")] {
+      desk.click("Add a cue")
+      expect (desk.value("Run-up in bars"), desk.value("Ring-out in bars")) == ("2", "1")
+      desk.type("Slate", slate)
+      desk.type("Title", "Chase")
+      desk.type("Length in bars", "32")
+      desk.click("Every 8 bars")
+      desk.type("Silences just before bars", silences)
+      if slate == "1M1" { desk.type("Run-up in bars", "8") }
+      desk.click("Add")
+    }
+
+    room = lou.open_tab("/films/{film}")
+    room.click("1M1 Chase")
+    expect room.is_visible(
+      "A run-up of 8 bars, a ring-out of 1 bar, and silences before bars 9, 17"
+    )
+    room.back()
+    room.click("1M2 Chase")
+    expect room.is_visible("A run-up of 2 bars, a ring-out of 1 bar, and no silences")
+  })
+}
+
+test "a bad run-up, ring-out or silence is refused at its field, and nothing is saved"
+    with scenarios, test_tabs {
+  set_time_limit(2m)
+  play(() => {
+    today = session()
+    today.set_margins(2, 1, "17")
+    saved = today.shown().entry
+    desk = today.ada.open_tab(today.address())
+    expect desk.is_visible("A run-up of 2 bars, a ring-out of 1 bar, and a silence before bar 17")
+
+    (silences, range) = ("Silences just before bars", "Enter a number from 0 to 8.")
+    mistake: (Str, Str, Str, Str) = each(
+      ("Run-up in bars", "9", "Run-up in bars", range),
+      ("Ring-out in bars", "-1", "Ring-out in bars", range),
+      (silences, "12", silences, "bar 12 isn't one"),
+      ("Joins may fall just before bars", "9, 25", silences, "bar 17 isn't one"),
+    )
+    (typed_in, text, refused_at, reason) = mistake
+    desk.click("Change cue")
+    desk.type(typed_in, text)
+    desk.click("Save")
+    expect desk.count(css(".field-error")) == 1 and desk.has_text(css(".field-error"), reason)
+    expect desk.attribute(refused_at, "aria-invalid") == "true"
+    expect today.shown().entry == saved
+  })
+}
+
 test "only the arranger is offered the buttons for cues" with scenarios, test_tabs {
   play(() => {
     Studio { film, ada, eli, .. } = studio()

@@ -10,7 +10,10 @@ import ./bar_picker { BarPicker }
 import ./layout { Field }
 
 pub view NewCueDialog(film_id: Text, on.close) {
-  var draft = Draft<CueEntry>.blank()
+  var draft = Draft<CueEntry>.blank().preset((edit new) => {
+    new.run_up.set(2)
+    new.ring_out.set(1)
+  })
 
   <dialog.AlertDialog aria-label="Add a cue" class="roomy" on.close={on.close()}>
     <form
@@ -57,6 +60,7 @@ pub view ChangeCueDialog(film_id: Text, cue: ShownCue, on.close) {
       if cue.choice.approval is :given(_, _) {
         <p class="alert warning">
           "Your approval will lapse if you change the length, or remove a join that the edit uses."
+          " It will also lapse if a longer run-up or ring-out, or the loss of a silence, needs a bar that one of its takes lacks or has spoiled."
         </p>
       }
       <label>
@@ -104,6 +108,14 @@ view CueFields(edit entry: Draft<CueEntry>) {
   }
   <p class="muted">
     "Pick the barlines where a change of take can't be heard. With none, the cue has to be clean in one take."
+  </p>
+  <div class="margin-fields">
+    <Field label="Run-up in bars" inputmode="numeric" value={edit @entry.run_up} required/>
+    <Field label="Ring-out in bars" inputmode="numeric" value={edit @entry.ring_out} required/>
+    <Field label="Silences just before bars" value={edit @entry.silences} placeholder="None"/>
+  </div>
+  <p class="muted">
+    "A take has to play the run-up before a join and the ring-out after one. Neither crosses a silence, which is a join point where nothing sounds across the barline."
   </p>
 }
 

@@ -29,6 +29,7 @@ view CueScreen(film_id: Text, id: Text) at "/films/{film_id}/cues/{id}" in Shell
         <p><a href="/films/{film_id}">{@film.title}</a></p>
         <h1><span class="slate">{@cue.entry.slate}</span> " {@cue.entry.title}"</h1>
         <p class="about">{about(@cue)}</p>
+        <p class="margins">{about_margins(@cue)}</p>
       </hgroup>
       if @cue.to_record.is_empty() or @cue.entry.is_cut { <OnwardLink film_id={film_id}/> }
       if @film.allowed.has(:arrange) {
@@ -105,4 +106,16 @@ fn about(cue: ShownCue) -> Text {
     1 => "{length}, with a join permitted before bar {cue.entry.join_points}"
     else => "{length}, with joins permitted before bars {cue.entry.join_points}"
   }
+}
+
+fn about_margins(cue: ShownCue) -> Text {
+  silences: Text = match cue.score.silences.size {
+    0 => "no silences"
+    1 => "a silence before bar {cue.entry.silences}"
+    else => "silences before bars {cue.entry.silences}"
+  }
+
+  run_up = cue.score.run_up.with_noun("bar", "bars")
+  ring_out = cue.score.ring_out.with_noun("bar", "bars")
+  "A run-up of {run_up}, a ring-out of {ring_out}, and {silences}"
 }
