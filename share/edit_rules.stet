@@ -39,9 +39,9 @@ pub spec fn must_be_clean(score: Score, stretch: Stretch, bar: Int) -> Bool {
     or (bar == stretch.first - 1 and is_in_run_up(score, stretch.first, bar))
 }
 
-// The piece's take has all that's needed of it.
+// The piece's take exists, and has all that's needed of it.
 pub spec fn is_supplied(score: Score, takes: [Take], piece: Piece) -> Bool {
-  every bar: Int {
+  1 <= piece.take_number <= takes.size and every bar: Int {
     (if must_be_played(score, piece.bars, bar) { is_played_in(takes, piece.take_number, bar) })
       and if must_be_clean(score, piece.bars, bar) { is_clean_in(takes, piece.take_number, bar) }
   }

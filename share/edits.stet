@@ -1,6 +1,7 @@
 // Works out how to join the clean takes.
 import ./edit_rules {
-  has_fewest_joins, is_clean_in, is_covered, is_edit, is_supplied, is_usable, leads_up_to,
+  has_fewest_joins, is_clean_in, is_covered, is_edit, is_played_in, is_supplied, is_usable,
+  leads_up_to,
 }
 import ./music { Bar, Piece, Score, Stretch, Take }
 
@@ -61,6 +62,16 @@ pub fn longest_piece(score: Score, takes: [Take], first: Bar) -> Piece? {
       }
     }
 
+    prove every other: Piece {
+      if other.take_number == index + 1
+          and is_usable(score, takes, other)
+          and other.bars.first <= first <= other.bars.last {
+        can_run(score, recording, first, other.bars.last)
+      }
+    } by {
+      may_enter_later(score, takes, other, first)
+    }
+
     last = last_exit(score, recording, first) else continue
     if longest is some(found) and found.bars.last > last { continue }
     longest = Piece { take_number: index + 1, bars: Stretch { first, last } }
@@ -92,6 +103,19 @@ spec fn can_run(score: Score, recording: Take, first: Bar, last: Bar) -> Bool {
     and has_run_up(score, recording, first)
     and has_ring_out(score, recording, last)
     and every bar in first..=last { recording.is_clean(bar) }
+}
+
+// A take that can supply a piece can also be entered partway through it.
+proof fn may_enter_later(score: Score, takes: [Take], piece: Piece, first: Bar) {
+  require is_usable(score, takes, piece) and piece.bars.first <= first <= piece.bars.last
+  claim 1 <= piece.take_number <= takes.size
+    and can_run(score, takes[piece.take_number - 1], first, piece.bars.last)
+
+  prove can_supply(score, takes, piece)
+
+  music.margins_keep_order(score, piece.bars.first, first)
+  prove is_played_in(takes, piece.take_number, score.with_margins(piece.bars).first)
+  prove is_played_in(takes, piece.take_number, score.with_margins(piece.bars).last)
 }
 
 // The take began in time, and is clean in the bar that would ring over a join at `first`.
@@ -150,6 +174,13 @@ pub fn can_supply(score: Score, takes: [Take], piece: Piece) -> Bool {
   recording = takes[piece.take_number - 1]
   for bar in first..=last {
     if not recording.is_clean(bar) { return false }
+  }
+
+  spec needed = score.with_margins(piece.bars)
+  prove if is_supplied(score, takes, piece) {
+    is_played_in(takes, piece.take_number, needed.first)
+      and is_played_in(takes, piece.take_number, needed.last)
+      and (needed.first == first or is_clean_in(takes, piece.take_number, first - 1))
   }
 
   has_run_up(score, recording, first) and has_ring_out(score, recording, last)

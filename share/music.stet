@@ -1,5 +1,5 @@
 // Bars, scores and takes, which the server and the page both work with. Bars count from 1.
-import ./edit_rules { is_in_ring_out, is_in_run_up }
+import ./edit_rules { is_in_ring_out, is_in_run_up, must_be_played }
 
 pub const max_bars = 999
 
@@ -52,7 +52,26 @@ pub fn Score.ring_out_end(self, last: Bar) -> Bar {
 
 // The stretch with its run-up and its ring-out.
 pub fn Score.with_margins(self, stretch: Stretch) -> Stretch {
+  claim result.first == @run_up_start(stretch.first) and result.last == @ring_out_end(stretch.last)
+  claim every bar: Int { result.has(bar) == must_be_played(self, stretch, bar) }
+
   Stretch { first: @run_up_start(stretch.first), last: @ring_out_end(stretch.last) }
+}
+
+// A later bar's run-up never begins sooner, and its ring-out never ends sooner.
+pub proof fn margins_keep_order(score: Score, earlier: Bar, later: Bar) {
+  require earlier <= later
+  claim score.run_up_start(earlier) <= score.run_up_start(later)
+  claim score.ring_out_end(earlier) <= score.ring_out_end(later)
+
+  (start, end) = (score.run_up_start(later), score.ring_out_end(earlier))
+  prove if start < earlier {
+    is_in_run_up(score, later, start) and is_in_run_up(score, earlier, start)
+  }
+
+  prove if later < end {
+    is_in_ring_out(score, earlier, end) and is_in_ring_out(score, later, end)
+  }
 }
 
 // `take` is a reserved word, so the code calls one of these a recording.

@@ -1,7 +1,7 @@
 // Works out what the orchestra is called to play, which is each gap with its run-up and ring-out.
 import ./coverage
-import ./edit_rules { is_covered, must_be_played }
-import ./music { Score, Stretch, Take }
+import ./edit_rules { is_covered, is_usable, must_be_played }
+import ./music { Piece, Score, Stretch, Take }
 
 // Returns the bars of each call, in order. Those that would overlap or touch are one call.
 pub fn to_play(score: Score, gaps: [Stretch]) -> List<Stretch> {
@@ -12,7 +12,26 @@ pub fn to_play(score: Score, gaps: [Stretch]) -> List<Stretch> {
   }
 
   var found = List<Stretch>()
-  for gap in gaps {
+  for done, gap in gaps {
+    invariant are_apart(found)
+    invariant if done == 0 {
+      found.is_empty()
+    } else {
+      found.last() is some(call)
+        and call.first <= score.run_up_start(gaps[done - 1].first)
+        and call.last == score.ring_out_end(gaps[done - 1].last)
+    }
+
+    invariant every bar: Int {
+      (any call in found { call.has(bar) })
+        == any i in 0..done { must_be_played(score, gaps[i], bar) }
+    }
+
+    proof if done > 0 {
+      music.margins_keep_order(score, gaps[done - 1].first, gap.first)
+      music.margins_keep_order(score, gaps[done - 1].last, gap.last)
+    }
+
     bars = score.with_margins(gap)
     if found.last() is some(previous) and bars.first <= previous.last + 1 {
       found[found.size - 1] = Stretch { first: previous.first, last: bars.last }
@@ -52,4 +71,42 @@ pub proof fn a_clean_call_covers_its_gaps(
     and recording.spoiled.size == 0
 
   claim is_covered(score, after, bar)
+
+  stays_in_call(score, gaps, call, gap)
+  prove is_usable(score, after, Piece { take_number: after.size, bars: gap })
+}
+
+// A gap's run-up and ring-out are in its own call, since the bars on either side of a call aren't
+// called at all.
+proof fn stays_in_call(score: Score, gaps: [Stretch], call: Stretch, gap: Stretch) {
+  require are_apart(gaps)
+    and to_play(score, gaps).has(call)
+    and gaps.has(gap)
+    and call.has(gap.first)
+  claim every bar: Int {
+    if must_be_played(score, gap, bar) { call.has(bar) }
+  }
+
+  spec calls = to_play(score, gaps)
+  prove every i in 0..calls.size {
+    every j in i + 1..calls.size { calls[i].last + 1 < calls[j].first }
+  } by {
+    all_are_apart(calls, i, j)
+  }
+
+  spec needed = score.with_margins(gap)
+  prove every other in calls {
+    not other.has(call.first - 1) and not other.has(call.last + 1)
+  }
+
+  prove not must_be_played(score, gap, call.first - 1)
+  prove not must_be_played(score, gap, call.last + 1)
+  prove not needed.has(call.first - 1) and not needed.has(call.last + 1)
+}
+
+proof fn all_are_apart(stretches: [Stretch], i: Int, j: Int) {
+  require are_apart(stretches) and 0 <= i < j < stretches.size
+  claim stretches[i].last + 1 < stretches[j].first
+
+  if j > i + 1 { all_are_apart(stretches, i, j - 1) }
 }

@@ -80,12 +80,9 @@ pub spec fn Cue.is_fewest_joins(self, joins: Int) -> Bool {
 // Ends the approval if its edit is no longer good. The lapse is saved, and not worked out when the
 // cue is read, so that taking a mark off again doesn't bring the approval back.
 pub fn Cue.review_approval(edit self, earlier_score: Score, now: Moment) {
-  claim if old @approval is :given(pieces, _) and not is_edit(@score, @takes, pieces) {
-    @approval is :lapsed(cause, at)
-      and at == now
-      and is_true_cause(cause, earlier_score, @takes, pieces)
-  } else {
-    @approval == old @approval
+  claim @has_reviewed(old @approval, earlier_score, now)
+  claim if old @approval is :given(pieces, _) and is_edit(earlier_score, @takes, pieces) {
+    @approval == old @approval or @approval == :lapsed(:new_score, now)
   }
 
   if @approval is :given(pieces, _) and not edits.holds(@score, @takes, pieces) {
@@ -93,10 +90,22 @@ pub fn Cue.review_approval(edit self, earlier_score: Score, now: Moment) {
   }
 }
 
+// The approval is as it was, unless that was of an edit that's no longer good.
+pub spec fn Cue.has_reviewed(self, earlier: Approval, earlier_score: Score, now: Moment) -> Bool {
+  if earlier is :given(pieces, _) and not is_edit(@score, @takes, pieces) {
+    @approval is :lapsed(cause, at)
+      and at == now
+      and is_true_cause(cause, earlier_score, @takes, pieces)
+  } else {
+    @approval == earlier
+  }
+}
+
 // A take is judged by the score from before the change, so that it isn't blamed for a bar that the
 // arranger has only just asked for.
 fn cause_of_lapse(earlier_score: Score, takes: [Take], pieces: [Piece]) -> Cause {
   claim is_true_cause(result, earlier_score, takes, pieces)
+  claim if is_edit(earlier_score, takes, pieces) { result == :new_score }
 
   for done, piece in pieces {
     invariant every i in 0..done { is_supplied(earlier_score, takes, pieces[i]) }

@@ -7,7 +7,7 @@ import ../share/edit_rules { is_edit, must_be_clean, must_be_played }
 import ../share/music { Piece, Score }
 import ../share/take_entry { NextTake, TakeEntry }
 import ./access
-import ./cue
+import ./cue { Cue }
 import ./state { State }
 
 const max_takes = 200
@@ -84,6 +84,13 @@ export mutation correct(
       and (every i in 0..was.takes.size { i == number - 1 or now.takes[i] == was.takes[i] })
       and change.over(take_entry.entry_of(was.takes[number - 1])).describes(now.takes[number - 1])
       and result.describes(now.takes[number - 1])
+  }
+
+  // Nothing else about the cue changes, but that its approval lapses if the edit is no longer good.
+  claim if succeeds {
+    (earlier, db.saved_cue(film_id, cue_id)) is (some(was), some(now))
+      and identical(now, Cue { ..was, takes: now.takes, approval: now.approval })
+      and now.has_reviewed(was.approval, was.score, tx.now)
   }
 
   // Costing the approved edit a bar that it needs of this take ends the approval there and then.
