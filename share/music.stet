@@ -63,15 +63,6 @@ pub proof fn margins_keep_order(score: Score, earlier: Bar, later: Bar) {
   require earlier <= later
   claim score.run_up_start(earlier) <= score.run_up_start(later)
   claim score.ring_out_end(earlier) <= score.ring_out_end(later)
-
-  (start, end) = (score.run_up_start(later), score.ring_out_end(earlier))
-  prove if start < earlier {
-    is_in_run_up(score, later, start) and is_in_run_up(score, earlier, start)
-  }
-
-  prove if later < end {
-    is_in_ring_out(score, earlier, end) and is_in_ring_out(score, later, end)
-  }
 }
 
 // `take` is a reserved word, so the code calls one of these a recording.

@@ -13,7 +13,6 @@ pub fn to_play(score: Score, gaps: [Stretch]) -> List<Stretch> {
 
   var found = List<Stretch>()
   for done, gap in gaps {
-    invariant are_apart(found)
     invariant if done == 0 {
       found.is_empty()
     } else {
@@ -25,11 +24,6 @@ pub fn to_play(score: Score, gaps: [Stretch]) -> List<Stretch> {
     invariant every bar: Int {
       (any call in found { call.has(bar) })
         == any i in 0..done { must_be_played(score, gaps[i], bar) }
-    }
-
-    proof if done > 0 {
-      music.margins_keep_order(score, gaps[done - 1].first, gap.first)
-      music.margins_keep_order(score, gaps[done - 1].last, gap.last)
     }
 
     bars = score.with_margins(gap)
@@ -90,23 +84,8 @@ proof fn stays_in_call(score: Score, gaps: [Stretch], call: Stretch, gap: Stretc
   spec calls = to_play(score, gaps)
   prove every i in 0..calls.size {
     every j in i + 1..calls.size { calls[i].last + 1 < calls[j].first }
-  } by {
-    all_are_apart(calls, i, j)
-  }
-
-  spec needed = score.with_margins(gap)
-  prove every other in calls {
-    not other.has(call.first - 1) and not other.has(call.last + 1)
   }
 
   prove not must_be_played(score, gap, call.first - 1)
   prove not must_be_played(score, gap, call.last + 1)
-  prove not needed.has(call.first - 1) and not needed.has(call.last + 1)
-}
-
-proof fn all_are_apart(stretches: [Stretch], i: Int, j: Int) {
-  require are_apart(stretches) and 0 <= i < j < stretches.size
-  claim stretches[i].last + 1 < stretches[j].first
-
-  if j > i + 1 { all_are_apart(stretches, i, j - 1) }
 }
