@@ -44,6 +44,8 @@ spec fn are_apart(stretches: [Stretch]) -> Bool {
 
 // Returns the gaps that a call is for.
 pub fn gaps_in(call: Stretch, gaps: [Stretch]) -> List<Stretch> {
+  claim every gap in gaps { result.has(gap) == (call.first <= gap.first <= call.last) }
+
   gaps.filter(gap => call.has(gap.first))
 }
 
