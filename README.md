@@ -2,7 +2,7 @@
 
 A studio log that tells a film orchestra which bars to record next, and works out how to join the clean takes.
 
-An **arranger** starts a film, invites its crew, and lists its cues with the places where a join can't be heard. After each take, an **engineer** logs which bars were played and which were spoiled. Every screen follows along, including a large display for the studio floor. Once a cue is covered, the app proposes the edit with the fewest joins. The arranger can swap in other clean takes, and approves it, and it goes on the film's printable edit sheet. If an edit with fewer joins turns up later, the sheet and the film's screen say so. NOTES.md has the rules.
+An **arranger** starts a film, invites its crew, and lists its cues with the places where a join can't be heard, and the run-up and ring-out that a take needs around one. After each take, an **engineer** logs which bars were played and which were spoiled. Every screen follows along, including a large display for the studio floor, and calls for the next gap with its run-up and ring-out. Once a cue is covered, the app proposes the edit with the fewest joins. The arranger can swap in other clean takes, and approves it, and it goes on the film's printable edit sheet. If an edit with fewer joins turns up later, the sheet and the film's screen say so. NOTES.md has the rules.
 
 ## Starting it
 It's written in Stet. Its tests and `stet run --watch` need Node 22.15 or later, and the page's tests need Chromium.
@@ -31,8 +31,9 @@ Stop it, and start it again on the same data with ADMIN_EMAIL and ADMIN_PASSWORD
 
 ## What's proved
 For any cue and any takes (share/edit_rules.stet defines the terms):
-- The proposed edit has every bar once, from a take that's clean there, and changes takes only at permitted places. No such edit has fewer joins, and one is found whenever one exists.
-- The stretches to record are just the bars that no edit could use yet, and each runs from one permitted place to another. There are none exactly when there's an edit.
+- The proposed edit has every bar once, from a take that's clean there, and changes takes only at permitted places. Each piece's take played its whole run-up and ring-out, and is clean in the bar that rings over the join. No such edit has fewer joins, and one is found whenever one exists.
+- The gaps are just the bars that no edit could use yet, and each runs from one permitted place to another. There are none exactly when there's an edit.
+- The calls have just the gaps' bars with their run-ups and ring-outs, in order, and no two overlap or touch. A clean take of just a call's bars covers every gap that it's for.
 - The check behind Approve accepts just the edits that have the fewest joins.
 - The coverage that's worked out for drawing has every bar once, as covered, clean but not joinable, or missing, whichever it is.
 
@@ -41,17 +42,17 @@ For any list of bars, such as "5, 9-12" (share/bar_list_rules.stet says what one
 
 For every change that the server can make (`State.rules` and `State.invariants`, which are also checked on each save):
 - Only a film's arranger approves an edit, and it has the fewest joins at that moment. Giving or withdrawing an approval changes nothing else about the cue, and the compiler checks that only Approve and Withdraw can save one.
-- An approved edit never has a spoiled bar or a forbidden join. Nobody but the arranger can end an approval while its edit is good.
-- An edit that stops being good is saved as lapsed, with the time and a true cause: a take and a bar that it used and has lost, or the score if no take is at fault. The lapse stays until she approves again.
+- An approved edit never has a spoiled bar, a forbidden join, a missing run-up or ring-out, or a spoiled bar that rings over a join. Nobody but the arranger can end an approval while its edit is good.
+- An edit that stops being good is saved as lapsed, with the time and a true cause: a take and a bar that it needed before the change and has lost, or the changed cue if no take is at fault. The lapse stays until she approves again.
 - Only an engineer logs or corrects a take, and a change touches just one of a cue's takes. No take is erased or renumbered. A film that has cues isn't deleted, and keeps its arranger.
 - Only the arranger changes the film or its cues' details, invites people or removes others. A film's arranger is whoever started it, and everyone else joined its crew by using up an invitation to their address. Only she or the invitee ends an invitation, and she can't make a new one to an address that already has 30 of hers.
 
 For each request, whatever is saved when it comes:
-- Logging or correcting a take succeeds just when an engineer sends one that fits the cue, from a form that's up to date, and the log has room. The saved take has the bars, marks and note that were sent, and no other take or cue changes. Marking a bar that the approved edit has from that take lapses the approval.
+- Logging or correcting a take succeeds just when an engineer sends one that fits the cue, from a form that's up to date, and the log has room. The saved take has the bars, marks and note that were sent, and no other take or cue changes. A correction lapses the approval just when it leaves the edit no longer good, as by spoiling or leaving out a bar that the edit needs of that take.
 - Approving succeeds just when the arranger sends an edit with the fewest joins, from a screen that's up to date. The saved edit is the one that she sent. Withdrawing succeeds just when she has an approval to withdraw, and her screen is up to date.
-- A valid cue, or a valid change to one, is accepted from the arranger, and saved with the length and join points that she listed. A new one needs room in the film, and either is refused if another of the film's cues has its slate. Deleting a cue touches no other.
+- A valid cue, or a valid change to one, is accepted from the arranger, and saved with the length, join points, run-up, ring-out and silences that she gave. A silence that isn't a join point is refused. Her change leaves an approval standing while its edit is good, and otherwise lapses it and blames no take. A new one needs room in the film, and either is refused if another of the film's cues has its slate. Deleting a cue touches no other.
 - An invitation is saved with the address and the part that she sent. The invitee can answer it, and accepting gives them that part unless they're already on the crew.
-- A cue's screen, the film's list of cues and the edit sheet are sent what's saved, and the edit, gaps and coverage above. The list has every cue once. The sheet has just the approvals that stand, with their saved edits, and names the cues that are waiting. Both of its lists leave out cues that are cut. The cue that's up next still needs recording, and there's one whenever any does.
+- A cue's screen, the film's list of cues and the edit sheet are sent what's saved, and the edit, gaps, calls and coverage above. The list has every cue once. The sheet has just the approvals that stand, with their saved edits, and names the cues that are waiting. Both of its lists leave out cues that are cut. The cue that's up next still needs recording, and there's one whenever any does.
 - The list of cues and the sheet are told that fewer joins are possible exactly when a cue is approved, isn't cut, and has an edit with fewer joins than the approved one. The number that the sheet is sent is the fewest that any edit has. The cue is still listed as approved, with its approved edit.
 - Someone who isn't on a film's crew gets one and the same refusal from each export that src/privacy.stet lists, whatever is saved and whether or not the film exists. That's all that take a film's id but the answer to an invitation, which gives one refusal to anyone who wasn't invited. Leaving or being removed takes a person off the crew, a removal takes nobody else, and only the arranger is shown who has been invited.
 
@@ -65,8 +66,9 @@ For each request, whatever is saved when it comes:
 - That nothing about a film leaks some other way, such as through a reply about a film of one's own. The compiler checks that only src/access.stet and the store's rules can open a film's title, cues and takes. Any code can read who is on a crew or invited to it. Tests play a scene with and without a secret, for strangers, admins, invitees and people who have left. Not every route is tried in every way, and `stet test` lists those gaps.
 - That spaces and dashes in a list of bars are tidied as a typist would expect, since the claims tidy them in the same steps as the code. Also that the longest list and note fit back in their form.
 - The running order, and which of the unfinished cues is up next. That only two kinds of move take the orchestra off its cue is tested against a plain model, on generated sessions and on every move of four cues. Which cue was played last goes by the server's clock.
+- Which of several lost bars a lapse names, and that a cue from before run-ups opens as it was (test/old_cue.py).
 - The totals, that each of one's films and invitations is listed, and which of two equally good takes is proposed.
-- The page, including that it sends the edit and the marks that are on the screen. Tests read back its figures, tables and drawings. Three things there are proved: the takes that she's offered for a piece are just the usable ones, picking one moves no join, and the edit on offer has each pick whose bars are still one of its pieces. Keeping her picks in the tab is only tested.
+- The page, including that it sends the edit and the marks that are on the screen, which gaps it names beneath a call, and its warnings of a lapse. Tests read back its figures, tables and drawings. Three things there are proved: the takes that she's offered for a piece are just the usable ones, picking one moves no join, and the edit on offer has each pick whose bars are still one of its pieces. Keeping her picks in the tab is only tested.
 - Old screens, people acting at once, lost replies, crashes and restarts. One test compares the server with a plain model, over generated sessions.
 - That a request stays within its memory, however large the film is.
 - That nobody gets an account but by staff's invitation or the admin's settings. It's proved that asking to join never gets as far as signing up, and the compiler checks that only those two places invite someone or add an admin. The rest is tested, including that a refusal mails nothing.
@@ -74,7 +76,7 @@ For each request, whatever is saved when it comes:
 - That only staff set someone else's name is checked on each save, and isn't proved.
 
 ## Finding your way
-- share/ has the music, which both sides use. Start with music.stet, edits.stet and coverage.stet.
+- share/ has the music, which both sides use. Start with music.stet, edits.stet, coverage.stet and pickups.stet.
 - src/ is the server. state.stet has the saved data and its rules, access.stet says who may do what, cue.stet gives and lapses an approval, and privacy.stet has the proof about outsiders. Run `stet accept` after changing a saved type.
 - site/src/ is the page, which starts in app.stet.
 

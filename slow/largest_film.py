@@ -53,6 +53,7 @@ def check_largest_film(log):
     whole_cue = dict(first=1, last=999)
     for position in range(CUES):
         entry = dict(slate=f"M{position}", title="Chase", bars=999, join_points="2-999")
+        entry.update(run_up=8, ring_out=8, silences="500-999")
         cue = ada("cues/add", film_id=film, entry=entry)
         for number in range(1, TAKES + 1):
             take = dict(whole_cue, spoiled="1-999" if number > 1 else "", note="𝄞" * 300)
