@@ -1,7 +1,7 @@
 # Notes
 
 ## Open questions
-There are none.
+- May she move a join to where its takes are clean, but lack their run-up or ring-out? The ticket says "any join point at which its two takes are clean in the bars that they'd then supply". But every edit needs its run-ups and ring-outs, so she could never approve that one. For now such a place isn't listed.
 
 ## Rules that always hold
 
@@ -45,6 +45,14 @@ Those two count even while the cue that it last played is covered or cut. So if 
 - No edit has fewer joins than the one that is proposed, or than one that is being approved.
 - A cue is covered exactly when it has an edit.
 
+### Moving a join
+- Only the arranger moves a join, in the proposed edit or in a shorter one that's offered beside her approval. Everyone else sees the proposal, with no choices.
+- A join's places are the join points at which its two takes are clean in the bars that they'd then supply, and have that join's ring-out and run-up. Each piece keeps at least a bar.
+- Moving a join changes only the bars of the two pieces beside it, and never a take, another join or the number of joins. Picking a take moves no join.
+- Once she has moved a join, the whole edit is her version, and later takes don't alter it. It's offered whenever the proposal has the same number of joins, and otherwise the proposal is.
+- If her version stops being good, she's told, and can't approve it until she has put it right.
+- Nothing that she moves is saved, or seen by anyone else, until she approves it. From then on it's an approved edit like any other.
+
 ### The call
 - The orchestra is called for the first gap with its run-up and ring-out. Where those bars overlap or touch the next gap's, they're one call, and so on.
 - It's asked for bars that an edit could already use only as run-up or ring-out.
@@ -69,8 +77,12 @@ Those two count even while the cue that it last played is covered or cut. So if 
 - The screens give the bars to play, and beneath them, if different, every gap that they're for. Later calls are named by their bars to play. The engineer's form starts with the bars to play.
 - Whenever the orchestra isn't staying on the cue that it last played, it's called to the first unfinished cue in the running order, where new cues go last. The next take that's logged puts it on that take's cue.
 - The proposed edit stays in each take for as long as it can, and prefers the latest of equally long ones.
-- If the proposed edit changes or goes while the arranger has its screen open, her next press of Approve is stopped once.
-- A take that the arranger picks stays picked whenever the proposed edit has a piece of just those bars. A pick is kept only in her browser's tab, and goes when she closes that or signs out. Anywhere else, even after a lapse, she's offered the latest takes again.
+- If the proposed edit changes or goes while the arranger has its screen open, her next press of Approve is stopped once, even if she's looking at her own version.
+- Unless her version is on offer, a take that the arranger picks stays picked whenever the proposed edit has a piece of just those bars. Her picks and her version are kept only in her browser's tab, even after she approves, and go when she closes that or signs out. Anywhere else, even after a lapse, she's offered the proposal again.
+- A join's places are listed in order, with silences marked. Where there's no other place, it's plain text. If it's at a place that's no longer good, that has a ✕. A run-up, ring-out or join point that's lost at another join doesn't hold it back, so she can put them right one at a time.
+- She has one version of a cue. While the proposal has another number of joins, picking a take leaves that version alone, and moving a join replaces it.
+- Her version stays hers even if she moves the join back. If the cue's length changes, it's no longer good, and she has to go back to the proposal.
+- "Back to the proposal" shows whenever the edit on offer differs from the proposal, and drops all her moves and picks for that cue.
 - An edit's own bars are those of the takes that it uses, where it uses them. Spoiling bar 12 of take 3 leaves the approval alone if the edit has bar 12 from take 5, unless it joins to take 3 at bar 13 with a run-up.
 - If a correction costs the edit several bars, the lapse names the earliest of the first piece that has lost any. The engineer is warned before he saves such a correction. While a cue is approved, her form says which changes would end that.
 - An approval also lapses if the cue's length changes, or if a join that it uses is no longer permitted.
