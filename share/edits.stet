@@ -119,13 +119,13 @@ proof fn may_enter_later(score: Score, takes: [Take], piece: Piece, first: Bar) 
 }
 
 // The take began in time, and is clean in the bar that would ring over a join at `first`.
-fn has_run_up(score: Score, recording: Take, first: Bar) -> Bool {
+pub fn has_run_up(score: Score, recording: Take, first: Bar) -> Bool {
   start = score.run_up_start(first)
   recording.played.first <= start and (start == first or recording.is_clean(first - 1))
 }
 
 // The take went on for long enough after `last`. Only near its end do the silences matter.
-fn has_ring_out(score: Score, recording: Take, last: Bar) -> Bool {
+pub fn has_ring_out(score: Score, recording: Take, last: Bar) -> Bool {
   claim result == (score.ring_out_end(last) <= recording.played.last)
 
   last + score.ring_out <= recording.played.last
