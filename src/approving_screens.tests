@@ -13,7 +13,7 @@ import ./takes
 
 with scenarios
 
-fn rows(tab: BrowserTab, section: Str) -> List<Text> {
+pub fn rows(tab: BrowserTab, section: Str) -> List<Text> {
   tab.texts(css(".{section} tbody tr:has(td + td)"))
 }
 

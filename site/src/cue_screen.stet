@@ -2,6 +2,7 @@
 import calls
 import icons { Icon }
 import storage
+import ../../share/music { Piece }
 import ../../src/approvals
 import ../../src/cues { ShownCue }
 import ../../src/films
@@ -9,6 +10,7 @@ import ../../src/progress
 import ./cue_forms { ChangeCueDialog }
 import ./cue_status { CueStatus }
 import ./edit_sections { ApprovedEdit, ProposedEdit }
+import ./edit_table { Move }
 import ./layout { Shell }
 import ./swaps { Swaps }
 import ./take_forms { LogTakeForm }
@@ -66,12 +68,23 @@ view OnwardLink(film_id: Text) {
 // The timeline draws the approved edit, or else the one that's on offer.
 view TimelineAndEdits(film_id: Text, cue: ShownCue, may_approve: Bool) {
   live picks = storage.slot("picks/{cue.id}", Swaps {}, area: :session)
-  live offered = swaps.applied(@picks.value, cue.choice.proposed else [])
+  live proposed = cue.choice.proposed else []
+  live offered = @picks.value.offered(@proposed)
   live approved = if cue.choice.approval is :given(pieces, _) { some(pieces) } else { none }
   live is_better = @approved.map(pieces => @offered.size < pieces.size) else true
 
   // This is here, and not beside the buttons, so that it remembers an edit that has gone.
   live decision = calls.deciding_on(cue.choice)
+
+  fn pick(piece: Piece) {
+    proposal = @proposed
+    @picks.change(it => it.pick(proposal, piece))
+  }
+
+  fn move_join(move: Move) {
+    proposal = @proposed
+    @picks.change(it => it.move_join(proposal, move.join, move.bar))
+  }
 
   <Timeline
     score={cue.score}
@@ -93,7 +106,8 @@ view TimelineAndEdits(film_id: Text, cue: ShownCue, may_approve: Bool) {
       cue={cue}
       pieces={@offered}
       may_approve={may_approve}
-      on.pick={@picks.change(it => it.pick(value))}
+      on.pick={pick(value)}
+      on.move={move_join(value)}
       on.approve={await Server.approvals.approve(film_id, cue.id, @decision.seen, @offered)}
     />
   }

@@ -3,16 +3,18 @@ import widgets/dialog
 import ../../share/edits
 import ../../share/music { Piece }
 import ../../src/cues { ShownCue }
-import ./edit_table { EditTable }
+import ./edit_table { EditTable, Move, Place }
+import ./joins
 import ./swaps
 import ./wording
 
-// `pieces` is the proposal with her own picks in it.
+// `pieces` is her version, or else the proposal with her own picks in it.
 pub view ProposedEdit(
   cue: ShownCue,
   pieces: List<Piece>,
   may_approve: Bool,
   on.pick: Piece,
+  on.move: Move,
   on.approve,
 ) {
   live is_replacement = cue.choice.approval is :given(_, _)
@@ -22,6 +24,8 @@ pub view ProposedEdit(
   } else {
     []
   }
+
+  live places: List<List<Place>> = if may_approve { places_of(cue, pieces) } else { [] }
 
   <section class="proposed">
     <header class="row">
@@ -44,7 +48,9 @@ pub view ProposedEdit(
       pieces={pieces}
       notes={notes_of(cue)}
       candidates={@candidates}
+      places={@places}
       on.pick={on.pick(value)}
+      on.move={on.move(value)}
     />
   </section>
 }
@@ -64,6 +70,16 @@ pub view ApprovedEdit(cue: ShownCue, pieces: [Piece], may_approve: Bool, on.with
     </header>
     <EditTable label="Approved edit" pieces={pieces} notes={notes_of(cue)}/>
   </section>
+}
+
+fn places_of(cue: ShownCue, pieces: [Piece]) -> List<List<Place>> {
+  var found = List<List<Place>>()
+  for join in 1..pieces.size {
+    bars = joins.places(cue.score, cue.takes, pieces[join - 1], pieces[join])
+    found.push(bars.map(bar => Place { bar, is_silence: cue.score.silences.has(bar) }))
+  }
+
+  found
 }
 
 fn notes_of(cue: ShownCue) -> List<Text> { cue.takes.map(recording => recording.note) }

@@ -1,21 +1,41 @@
 // Where several takes are clean for the same piece, the arranger may prefer another to the proposed
-// one. That never adds a join.
+// one, and she may move a join. Neither adds a join.
 import json { Json }
 import ../../share/edit_rules { is_usable }
 import ../../share/edits
-import ../../share/music { Piece, Score, Take }
+import ../../share/music { Bar, Piece, Score, Take }
+import ./joins
 
-// The pieces that she has picked. Each stands in for whichever take is proposed for its bars.
-pub data Swaps { picked: List<Piece> = [] }
+pub data Swaps {
+  picked: List<Piece> = [],   // Each stands in for whichever take is proposed for its bars.
+  version: List<Piece> = [],  // The whole edit as she has it, once she has moved a join.
+}
 
 pub Swaps is Json
 
-pub fn Swaps.pick(edit self, piece: Piece) {
+// An edit with more joins than the proposal couldn't be approved, and one with fewer can't be good.
+pub fn Swaps.has_version_for(self, proposed: [Piece]) -> Bool {
+  not @version.is_empty() and @version.size == proposed.size
+}
+
+// The edit that's on her screen.
+pub fn Swaps.offered(self, proposed: [Piece]) -> List<Piece> {
+  if @has_version_for(proposed) { @version } else { applied(self, proposed) }
+}
+
+pub fn Swaps.move_join(edit self, proposed: [Piece], join: Int, bar: Bar) {
+  @version = joins.moved(@offered(proposed), join, bar)
+}
+
+pub fn Swaps.pick(edit self, proposed: [Piece], piece: Piece) {
   claim @picked.has(piece)
   claim every other in @picked { other == piece or other.bars != piece.bars }
   claim every other in old @picked { other.bars == piece.bars or @picked.has(other) }
 
   @picked = @picked.filter(other => other.bars != piece.bars) + [piece]
+  if @has_version_for(proposed) {
+    @version = @version.map(other => if other.bars == piece.bars { piece } else { other })
+  }
 }
 
 pub fn candidates(score: Score, takes: [Take], piece: Piece) -> List<Int> {
@@ -35,7 +55,7 @@ pub fn candidates(score: Score, takes: [Take], piece: Piece) -> List<Int> {
 
 // A pick stays even if its take has been spoiled there since. Changing it behind her back could
 // have her approve a take that she hasn't chosen.
-pub fn applied(picks: Swaps, proposed: [Piece]) -> List<Piece> {
+fn applied(picks: Swaps, proposed: [Piece]) -> List<Piece> {
   claim result.size == proposed.size
     and every i in 0..result.size { result[i].bars == proposed[i].bars }
   claim every i in 0..result.size {

@@ -1,0 +1,218 @@
+// The arranger moves the joins of the edit that she's offered.
+import test_tabs { BrowserTab, css }
+import server/scenarios { becomes_true, wait }
+import ../share/music { Piece, piece }
+import ./approving_screens { rows }
+import ./main { play }
+import ./sessions { Session, session }
+
+with scenarios
+
+// With a run-up of 2 and a ring-out of 1, the proposal goes from take 1 to take 2 at bar 25.
+fn two_takes(first_spoiled: Str = "28", second_spoiled: Str = "4") -> Session {
+  today = session()
+  today.set_margins(2, 1)
+  today.record(1, 32, first_spoiled)
+  today.record(1, 32, second_spoiled)
+  today
+}
+
+fn places(tab: BrowserTab, join: Int = 1) -> List<Text> {
+  tab.texts(css("select[aria-label='Join {join}'] option"))
+}
+
+fn before(bars: [Int]) -> List<Text> { bars.map(bar => "Join before bar {bar}") }
+
+fn move_join(desk: BrowserTab, bar: Int, join: Int = 1) {
+  desk.type("Join {join}", "Join before bar {bar}")
+}
+
+// Reads the edit on offer from its table, whether or not each take is a choice.
+fn offered(tab: BrowserTab) -> List<Text> {
+  tab.texts(css(".proposed tbody td:first-child:not(:last-child)")).map(bars => {
+    choice: Text = "Take from bar {bars.cut_text("–").0}"
+    source: Text = if tab.is_visible(choice) {
+      "Take {tab.value(choice)}"
+    } else {
+      tab.texts(test_tabs.in_row(bars, css(".proposed td strong"))).join("")
+    }
+
+    "{bars} {source}"
+  })
+}
+
+fn drawn(tab: BrowserTab) -> List<Text> {
+  List.filled_by(tab.count(css(".span.piece")), i => {
+    tab.name_of(css(".span.piece:nth-child({i + 1})"))
+  })
+}
+
+fn sheet_of(today: Session) -> BrowserTab { today.lou.open_tab("/films/{today.film}/edits") }
+
+test "she moves the join to a silence, and nobody else sees that until she approves"
+    with test_tabs {
+  play(() => {
+    today = two_takes()
+    today.set_margins(2, 1, "17")
+    desk = today.ada.open_tab(today.address())
+    others = [today.eli.open_tab(today.address()), today.lou.open_tab(today.address())]
+    expect places(desk)
+      == ["Join before bar 9", "Join before bar 17 (silence)", "Join before bar 25"]
+    expect desk.value("Join 1") == "25"
+
+    saved = today.shown()
+    desk.type("Join 1", "Join before bar 17 (silence)")
+    for _ in 0..2 {
+      expect offered(desk) == ["1–16 Take 1", "17–32 Take 2"] and desk.value("Join 1") == "17"
+      expect drawn(desk) == ["Take 1: bars 1–16", "Take 2: bars 17–32"]
+      desk.reload()
+    }
+
+    wait(10s)
+    expect today.shown() == saved
+    for tab in others {
+      expect rows(tab, "proposed") == ["1–24 Take 1 Join before bar 25", "25–32 Take 2 End"]
+      expect drawn(tab) == ["Take 1: bars 1–24", "Take 2: bars 25–32"]
+      expect tab.count(css(".proposed select, .proposed header button")) == 0
+    }
+
+    desk.click("Approve this edit")
+    hers: List<Text> = ["1–16 Take 1 Join before bar 17", "17–32 Take 2 End"]
+    for tab in [desk, others[0], others[1]] {
+      expect becomes_true(5s, () => rows(tab, "approved") == hers)
+      expect tab.count(css(".proposed, .approved select")) == 0
+    }
+
+    sheet = sheet_of(today)
+    expect rows(sheet, "entry") == hers and sheet.count(css(".shorter")) == 0
+    sheet.visit("/films/{today.film}")
+    expect sheet.has_text(css("main"), "Main Title") and not sheet.has_text(css("main"), "Fewer")
+  })
+}
+
+test "a spoiled bar takes places away, and a join that has no other is plain text" with test_tabs {
+  play(() => {
+    today = two_takes(second_spoiled: "12")
+    desk = today.ada.open_tab(today.address())
+    expect places(desk) == before([17, 25])
+
+    today.correct(2, 1, 32, "20")
+    expect becomes_true(5s, () => places(desk).is_empty())
+    expect desk.is_visible(css(".proposed td", text: "Join before bar 25"))
+  })
+}
+
+test "a place where both takes are clean isn't listed if one lacks its run-up" with test_tabs {
+  play(() => {
+    today = two_takes()
+    today.correct(2, each(8, 9), 32)
+    expect places(today.ada.open_tab(today.address())) == before([17, 25])
+  })
+}
+
+test "each of two joins moves by itself" with test_tabs {
+  play(() => {
+    today = two_takes("14", "2, 26")
+    today.rescore(32, "5, 9, 13, 17, 21, 25, 29")
+    desk = today.ada.open_tab(today.address())
+    expect offered(desk) == ["1–12 Take 1", "13–24 Take 2", "25–32 Take 1"]
+    expect places(desk, 1) == before([5, 9, 13]) and places(desk, 2) == before([17, 21, 25])
+
+    move_join(desk, 17, join: 2)
+    expect offered(desk) == ["1–12 Take 1", "13–16 Take 2", "17–32 Take 1"]
+    move_join(desk, 9, join: 1)
+    desk.click("Approve this edit")
+    expect rows(sheet_of(today), "entry")
+      == ["1–8 Take 1 Join before bar 9", "9–16 Take 2 Join before bar 17", "17–32 Take 1 End"]
+  })
+}
+
+test "later takes don't alter her version, which is offered while it has the fewest joins"
+    with test_tabs {
+  play(() => {
+    today = two_takes()
+    (desk, booth) = (today.ada.open_tab(today.address()), today.eli.open_tab(today.address()))
+    move_join(desk, 9)
+    today.record(15, 32)
+    expect becomes_true(5s, () => offered(booth) == ["1–24 Take 1", "25–32 Take 3"])
+    expect becomes_true(5s, () => desk.is_visible(css(".lane[aria-label='Take 3']")))
+    expect offered(desk) == ["1–8 Take 1", "9–32 Take 2"]
+
+    today.record(1, 32)
+    expect becomes_true(5s, () => offered(desk) == ["1–32 Take 4"])
+    today.correct(4, 1, 32, "1-32")
+    expect becomes_true(5s, () => offered(desk) == ["1–8 Take 1", "9–32 Take 2"])
+  })
+}
+
+test "her next press is stopped once if the proposal changes behind her version" with test_tabs {
+  play(() => {
+    today = two_takes()
+    desk = today.ada.open_tab(today.address())
+    move_join(desk, 9)
+    today.record(15, 32)
+    wait(10s)
+    desk.click("Approve this edit")
+    expect today.approval() is :not_given and desk.has_text(css("body"), "has changed")
+    desk.click("Approve this edit")
+    expect today.approval() is :given(pieces, _) and pieces == [piece(1, 1, 8), piece(2, 9, 32)]
+  })
+}
+
+test "once it's approved, her version lapses for its own bars, and not the proposal's"
+    with test_tabs {
+  play(() => {
+    today = two_takes()
+    (desk, booth) = (today.ada.open_tab(today.address()), today.eli.open_tab(today.address()))
+    move_join(desk, 9)
+    desk.click("Approve this edit")
+    expect becomes_true(5s, () => booth.is_visible("Approved edit, with 1 join"))
+
+    booth.click("Correct take 1")
+    booth.click(css("dialog button", text: "20"))
+    expect booth.count(css("dialog .alert")) == 0
+    booth.click("Save")
+    expect today.shown().takes[0].spoiled.has(20) and today.approval() is :given(_, _)
+
+    booth.click("Correct take 2")
+    booth.click(css("dialog button", text: "12"))
+    expect booth.has_text(css("dialog .alert"), "its approval will lapse")
+    booth.click("Save")
+    expect booth.has_text(css(".lapse"), "when bar 12 of take 2 was marked as spoiled.")
+  })
+}
+
+test "she moves the join of a shorter edit, and the approved one stands meanwhile" with test_tabs {
+  play(() => {
+    today = two_takes(first_spoiled: "20")
+    today.correct(2, 15, 25)
+    today.approve()
+    today.record(1, 32, "4")
+    (desk, sheet) = (today.ada.open_tab(today.address()), sheet_of(today))
+    expect offered(desk) == ["1–16 Take 1", "17–32 Take 3"] and places(desk) == before([9, 17])
+
+    move_join(desk, 9)
+    wait(10s)
+    expect offered(desk) == ["1–8 Take 1", "9–32 Take 3"]
+    expect drawn(desk) == ["Take 1: bars 1–16", "Take 2: bars 17–24", "Take 1: bars 25–32"]
+    expect rows(sheet, "entry")
+      == ["1–16 Take 1 Join before bar 17", "17–24 Take 2 Join before bar 25", "25–32 Take 1 End"]
+
+    desk.click("Approve this instead")
+    hers: List<Text> = ["1–8 Take 1 Join before bar 9", "9–32 Take 3 End"]
+    expect becomes_true(5s, () => rows(sheet, "entry") == hers)
+  })
+}
+
+test "her version stays in its own tab, and needs no server" with test_tabs {
+  play(() => {
+    today = two_takes()
+    desk = today.ada.open_tab(today.address())
+    desk.set_network(:offline)
+    move_join(desk, 9)
+    expect offered(desk) == ["1–8 Take 1", "9–32 Take 2"]
+    desk.set_network(:ok)
+    wait(1m)
+    expect offered(today.ada.open_tab(today.address())) == ["1–24 Take 1", "25–32 Take 2"]
+  })
+}
