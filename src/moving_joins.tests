@@ -4,6 +4,7 @@ import server/scenarios { becomes_true, wait }
 import ../share/music { Piece, piece }
 import ./approving_screens { rows }
 import ./main { play }
+import ./progress { turn_to }
 import ./sessions { Session, session }
 
 with scenarios
@@ -214,5 +215,60 @@ test "her version stays in its own tab, and needs no server" with test_tabs {
     desk.set_network(:ok)
     wait(1m)
     expect offered(today.ada.open_tab(today.address())) == ["1–24 Take 1", "25–32 Take 2"]
+  })
+}
+
+const back = "Back to the proposal"
+
+test "the takes to pick follow a join, and she can go back to the proposal" with test_tabs {
+  play(() => {
+    today = two_takes()
+    today.record(1, 12)
+    desk = today.ada.open_tab(today.address())
+    expect not desk.is_visible(back) and not desk.is_visible("Take from bar 1")
+
+    move_join(desk, 9)
+    expect desk.texts(css("select[aria-label='Take from bar 1'] option")) == ["Take 1", "Take 3"]
+    desk.type("Take from bar 1", "Take 3")
+    expect offered(desk) == ["1–8 Take 3", "9–32 Take 2"] and places(desk).is_empty()
+    expect desk.is_visible(css(".proposed td", text: "Join before bar 9"))
+
+    desk.click(back)
+    for _ in 0..2 {
+      expect offered(desk) == ["1–24 Take 1", "25–32 Take 2"] and desk.value("Join 1") == "25"
+      expect not desk.is_visible(back)
+      desk.reload()
+    }
+  })
+}
+
+test "going back drops a pick too, and leaves her other cues alone" with test_tabs {
+  play(() => {
+    today = session()
+    other = turn_to(today, "1M2", "Chase")
+    for _ in 0..2 { today.record(1, 32) }
+    for spoiled in ["28", "4"] { other.record(1, 32, spoiled) }
+    desk = today.ada.open_tab(other.address())
+    move_join(desk, 9)
+
+    desk.visit(today.address())
+    desk.type("Take from bar 1", "Take 1")
+    desk.click(back)
+    expect offered(desk) == ["1–32 Take 2"] and not desk.is_visible(back)
+    desk.visit(other.address())
+    expect offered(desk) == ["1–8 Take 1", "9–32 Take 2"]
+  })
+}
+
+test "a join that she moves back is still her version, and the button shows once that differs"
+    with test_tabs {
+  play(() => {
+    today = two_takes()
+    desk = today.ada.open_tab(today.address())
+    for bar in [9, 25] { move_join(desk, bar) }
+    expect not desk.is_visible(back)
+    today.record(15, 32)
+    expect becomes_true(5s, () => desk.is_visible(back))
+    expect offered(desk) == ["1–24 Take 1", "25–32 Take 2"]
   })
 }

@@ -108,6 +108,7 @@ view TimelineAndEdits(film_id: Text, cue: ShownCue, may_approve: Bool) {
       may_approve={may_approve}
       on.pick={pick(value)}
       on.move={move_join(value)}
+      on.reset={@picks.set(Swaps {})}
       on.approve={await Server.approvals.approve(film_id, cue.id, @decision.seen, @offered)}
     />
   }

@@ -15,6 +15,7 @@ pub view ProposedEdit(
   may_approve: Bool,
   on.pick: Piece,
   on.move: Move,
+  on.reset,
   on.approve,
 ) {
   live is_replacement = cue.choice.approval is :given(_, _)
@@ -33,9 +34,14 @@ pub view ProposedEdit(
         "{if @is_replacement { "Shorter edit" } else { "Proposed edit" }}, with {wording.joins(pieces)}"
       </h2>
       if may_approve {
-        <button class="primary end" disabled={not @is_good} on.click={await on.approve()}>
-          if @is_replacement { "Approve this instead" } else { "Approve this edit" }
-        </button>
+        <div class="row end">
+          if cue.choice.proposed != pieces {
+            <button on.click={on.reset()}>"Back to the proposal"</button>
+          }
+          <button class="primary" disabled={not @is_good} on.click={await on.approve()}>
+            if @is_replacement { "Approve this instead" } else { "Approve this edit" }
+          </button>
+        </div>
       }
     </header>
     if not @is_good {
