@@ -1,7 +1,7 @@
 // The arranger moves the joins of the edit that she's offered.
 import test_tabs { BrowserTab, css }
 import server/scenarios { becomes_true, wait }
-import ../share/music { Piece, piece }
+import ../share/music { Bar, piece }
 import ./approving_screens { rows }
 import ./main { play }
 import ./progress { turn_to }
@@ -270,5 +270,70 @@ test "a join that she moves back is still her version, and the button shows once
     today.record(15, 32)
     expect becomes_true(5s, () => desk.is_visible(back))
     expect offered(desk) == ["1–24 Take 1", "25–32 Take 2"]
+  })
+}
+
+fn is_held_back(desk: BrowserTab) -> Bool {
+  desk.has_text(css(".proposed"), "Your version is no longer good")
+    and desk.is_disabled("Approve this edit")
+}
+
+// What can spoil a version whose join is before bar 9.
+type Setback = spoiled_bar | spoiled_run_up | late_start | forbidden_join
+
+test "if her version stops being good, she's told, and has to put it right" with test_tabs {
+  set_time_limit(2m)
+  play(() => {
+    today = two_takes()
+    desk = today.ada.open_tab(today.address())
+    move_join(desk, 9)
+    match each(Setback.all) {
+      :spoiled_bar => today.correct(2, 1, 32, "4, 12")
+      :spoiled_run_up => today.correct(2, 1, 32, "4, 8")
+      :late_start => today.correct(2, 8, 32)
+      :forbidden_join => today.rescore(32, "17, 25")
+    }
+
+    expect becomes_true(5s, () => is_held_back(desk))
+    expect offered(desk) == ["1–8 Take 1", "9–32 Take 2"] and desk.value("Join 1") == "9"
+    expect places(desk) == ["Join before bar 9 ✕", "Join before bar 17", "Join before bar 25"]
+
+    move_join(desk, 17)
+    expect desk.count(css(".proposed .alert")) == 0 and places(desk) == before([17, 25])
+    desk.click("Approve this edit")
+    expect today.approval() is :given(pieces, _) and pieces == [piece(1, 1, 16), piece(2, 17, 32)]
+  })
+}
+
+test "she can put two joins right that are both no longer permitted" with test_tabs {
+  play(() => {
+    today = two_takes("14", "2, 26")
+    desk = today.ada.open_tab(today.address())
+    move_join(desk, 17, join: 2)
+    today.rescore(32, "5, 21")
+    expect becomes_true(5s, () => is_held_back(desk))
+    move_join(desk, 5, join: 1)
+    expect is_held_back(desk)
+    move_join(desk, 21, join: 2)
+    expect desk.is_enabled("Approve this edit")
+    expect offered(desk) == ["1–4 Take 1", "5–20 Take 2", "21–32 Take 1"]
+  })
+}
+
+test "a version for a cue of another length is no longer good, and stays within the screen"
+    with test_tabs {
+  play(() => {
+    today = two_takes(first_spoiled: "20")
+    desk = today.ada.open_tab(today.address())
+    move_join(desk, 9)
+    length: Bar = each(20, 40)
+    if length > 32 { today.rescore(length, "9, 17") }
+    today.correct(1, 1, length, "20")
+    today.correct(2, 1, length, "4")
+    today.rescore(length, "9, 17")
+    wait(10s)
+    expect is_held_back(desk) and not desk.overflows_horizontally(css(".timeline"))
+    desk.click(back)
+    expect offered(desk) == ["1–16 Take 1", "17–{length} Take 2"]
   })
 }

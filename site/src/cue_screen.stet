@@ -105,6 +105,7 @@ view TimelineAndEdits(film_id: Text, cue: ShownCue, may_approve: Bool) {
     <ProposedEdit
       cue={cue}
       pieces={@offered}
+      is_her_version={@picks.value.has_version_for(@proposed)}
       may_approve={may_approve}
       on.pick={pick(value)}
       on.move={move_join(value)}

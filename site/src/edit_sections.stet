@@ -12,6 +12,7 @@ import ./wording
 pub view ProposedEdit(
   cue: ShownCue,
   pieces: List<Piece>,
+  is_her_version: Bool,
   may_approve: Bool,
   on.pick: Piece,
   on.move: Move,
@@ -46,7 +47,11 @@ pub view ProposedEdit(
     </header>
     if not @is_good {
       <p class="alert warning" role="alert">
-        "A take that you picked is no longer clean there, or lacks its run-up or ring-out. Pick another."
+        if is_her_version {
+          "Your version is no longer good, since a take or the cue has changed. Move a join, pick another take, or go back to the proposal."
+        } else {
+          "A take that you picked is no longer clean there, or lacks its run-up or ring-out. Pick another."
+        }
       </p>
     }
     <EditTable

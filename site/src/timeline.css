@@ -6,6 +6,10 @@
   display: grid;
   gap: 0.4rem;
   padding-block: 0.3rem;
+
+  /* The arranger's version can run past the end of a cue that has since been shortened. */
+  overflow: clip;
+  overflow-clip-margin: 2px;
 }
 
 .lane { display: grid; grid-template-columns: var(--name-width) 1fr; align-items: center }
