@@ -2,6 +2,7 @@
 import test_tabs { BrowserTab, css }
 import server/scenarios { becomes_true, wait }
 import ../share/music { Bar, piece }
+import ./account { sign_in_by_form }
 import ./approving_screens { rows }
 import ./main { play }
 import ./progress { turn_to }
@@ -335,5 +336,21 @@ test "a version for a cue of another length is no longer good, and stays within 
     expect is_held_back(desk) and not desk.overflows_horizontally(css(".timeline"))
     desk.click(back)
     expect offered(desk) == ["1–16 Take 1", "17–{length} Take 2"]
+  })
+}
+
+test "someone else who signs in on her browser doesn't see her version" with test_tabs {
+  play(() => {
+    today = two_takes()
+    desk = today.ada.open_tab(today.address())
+    move_join(desk, 9)
+
+    // She may leave her version's tab open, and sign out in another.
+    door = if each(true, false) { desk } else { today.ada.open_tab("/") }
+    door.click("Sign out")
+    sign_in_by_form(door, "eli", "a-password")
+    wait(10s)
+    desk.visit(today.address())
+    expect rows(desk, "proposed") == ["1–24 Take 1 Join before bar 25", "25–32 Take 2 End"]
   })
 }
