@@ -80,6 +80,31 @@ pub spec fn has_fewest_joins(score: Score, takes: [Take], pieces: [Piece]) -> Bo
   }
 }
 
+// The join between these pieces could fall just before `next`. Each take is clean in the bars that
+// it would then supply, and has what's needed of it across that join.
+pub spec fn is_place(score: Score, takes: [Take], left: Piece, right: Piece, next: Int) -> Bool {
+  score.join_points.has(next)
+    and left.bars.first < next <= right.bars.last
+    and (every bar in left.bars.first..next { is_clean_in(takes, left.take_number, bar) })
+    and (every bar in next..=right.bars.last { is_clean_in(takes, right.take_number, bar) })
+    and (every bar: Int {
+      if is_in_ring_out(score, next - 1, bar) { is_played_in(takes, left.take_number, bar) }
+    })
+    and (every bar: Int {
+      if is_in_run_up(score, next, bar) { is_played_in(takes, right.take_number, bar) }
+    })
+    and if is_in_run_up(score, next, next - 1) { is_clean_in(takes, right.take_number, next - 1) }
+}
+
+// The join after the first `join` pieces is now just before `next`, and nothing else has changed.
+pub spec fn is_moved(was: [Piece], now: [Piece], join: Int, next: Int) -> Bool {
+  now.size == was.size and every i in 0..now.size {
+    now[i].take_number == was[i].take_number
+      and now[i].bars.first == (if i == join { next } else { was[i].bars.first })
+      and now[i].bars.last == (if i == join - 1 { next - 1 } else { was[i].bars.last })
+  }
+}
+
 // Some usable piece has this bar. A bar can be clean and still not be covered, if its take goes
 // wrong before the next place to join, or lacks a run-up or a ring-out.
 pub spec fn is_covered(score: Score, takes: [Take], bar: Int) -> Bool {

@@ -1,7 +1,7 @@
 // Where several takes are clean for the same piece, the arranger may prefer another to the proposed
 // one, and she may move a join. Neither adds a join.
 import json { Json }
-import ../../share/edit_rules { is_usable }
+import ../../share/edit_rules { is_moved, is_usable }
 import ../../share/edits
 import ../../share/music { Bar, Piece, Score, Take }
 import ./joins
@@ -20,10 +20,16 @@ pub fn Swaps.has_version_for(self, proposed: [Piece]) -> Bool {
 
 // The edit that's on her screen.
 pub fn Swaps.offered(self, proposed: [Piece]) -> List<Piece> {
+  claim result.size == proposed.size
+  claim result == if @version.size == proposed.size { @version } else { applied(self, proposed) }
+
   if @has_version_for(proposed) { @version } else { applied(self, proposed) }
 }
 
 pub fn Swaps.move_join(edit self, proposed: [Piece], join: Int, bar: Bar) {
+  claim is_moved(old @offered(proposed), @offered(proposed), join, bar)
+  claim @version == @offered(proposed) and @picked == old @picked
+
   @version = joins.moved(@offered(proposed), join, bar)
 }
 
@@ -31,6 +37,13 @@ pub fn Swaps.pick(edit self, proposed: [Piece], piece: Piece) {
   claim @picked.has(piece)
   claim every other in @picked { other == piece or other.bars != piece.bars }
   claim every other in old @picked { other.bars == piece.bars or @picked.has(other) }
+  claim old @has_version_for(proposed) or @version == old @version
+
+  // On her screen, the piece that has those bars gets that take, and nothing else changes.
+  spec earlier = old @offered(proposed)
+  claim every i, now in @offered(proposed) {
+    now == if earlier[i].bars == piece.bars { piece } else { earlier[i] }
+  }
 
   @picked = @picked.filter(other => other.bars != piece.bars) + [piece]
   if @has_version_for(proposed) {
