@@ -79,7 +79,7 @@ Those two count even while the cue that it last played is covered or cut. So if 
 - The proposed edit stays in each take for as long as it can, and prefers the latest of equally long ones.
 - If the proposed edit changes or goes while the arranger has its screen open, her next press of Approve is stopped once, even if she's looking at her own version.
 - Unless her version is on offer, a take that the arranger picks stays picked whenever the proposed edit has a piece of just those bars. Her picks and her version are kept only in her browser's tab, even after she approves, and go when she closes that or signs out. Anywhere else, even after a lapse, she's offered the proposal again.
-- A join's places are listed in order, with silences marked. Where there's no other place, it's plain text. If it's at a place that's no longer good, that has a ✕. A run-up, ring-out or join point that's lost at another join doesn't hold it back, so she can put them right one at a time.
+- A join's places are listed in order, with silences marked. Where there's no other place, it's plain text. Otherwise, if it's at a place that's no longer good, that comes first, with a ✕. A run-up, ring-out or join point that's lost at another join doesn't hold it back, so she can put them right one at a time.
 - She has one version of a cue. While the proposal has another number of joins, picking a take leaves that version alone, and moving a join replaces it.
 - Her version stays hers even if she moves the join back. If the cue's length changes, it's no longer good, and she has to go back to the proposal.
 - "Back to the proposal" shows whenever the edit on offer differs from the proposal, and drops all her moves and picks for that cue.

@@ -2,7 +2,7 @@
 
 A studio log that tells a film orchestra which bars to record next, and works out how to join the clean takes.
 
-An **arranger** starts a film, invites its crew, and lists its cues with the places where a join can't be heard, and the run-up and ring-out that a take needs around one. After each take, an **engineer** logs which bars were played and which were spoiled. Every screen follows along, including a large display for the studio floor, and calls for the next gap with its run-up and ring-out. Once a cue is covered, the app proposes the edit with the fewest joins. The arranger can swap in other clean takes, and approves it, and it goes on the film's printable edit sheet. If an edit with fewer joins turns up later, the sheet and the film's screen say so. NOTES.md has the rules.
+An **arranger** starts a film, invites its crew, and lists its cues with the places where a join can't be heard, and the run-up and ring-out that a take needs around one. After each take, an **engineer** logs which bars were played and which were spoiled. Every screen follows along, including a large display for the studio floor, and calls for the next gap with its run-up and ring-out. Once a cue is covered, the app proposes the edit with the fewest joins. The arranger can swap in other clean takes and move its joins, and approves it, and it goes on the film's printable edit sheet. If an edit with fewer joins turns up later, the sheet and the film's screen say so. NOTES.md has the rules.
 
 ## Starting it
 It's written in Stet. Its tests and `stet run --watch` need Node 22.15 or later, and the page's tests need Chromium.
@@ -37,6 +37,12 @@ For any cue and any takes (share/edit_rules.stet defines the terms):
 - The check behind Approve accepts just the edits that have the fewest joins.
 - The coverage that's worked out for drawing has every bar once, as covered, clean but not joinable, or missing, whichever it is.
 
+For the edit that the page works out for the arranger (site/src/joins.stet and swaps.stet):
+- A join's places are, in order, just the join points at which both takes are clean in the bars that they'd supply, and have that join's ring-out and run-up. In a good edit, those are exactly the moves that keep it good.
+- Moving a join puts it where she chose, and changes only the bars of the two pieces beside it. It changes no take, no other join, and not the number of joins.
+- After a move the whole edit is her version, which is offered unchanged whenever the proposal has as many joins. Otherwise she's offered the proposal, with each pick whose bars are one of its pieces.
+- The takes that she's offered for a piece are just the usable ones. Picking one changes only that piece's take, and moves no join.
+
 For any list of bars, such as "5, 9-12" (share/bar_list_rules.stet says what one means):
 - It's read as just the bars that it names, and refused if it has anything else. A list that the app writes, as the grid of bars and the forms do, reads back as the same bars.
 
@@ -68,7 +74,8 @@ For each request, whatever is saved when it comes:
 - The running order, and which of the unfinished cues is up next. That only two kinds of move take the orchestra off its cue is tested against a plain model, on generated sessions and on every move of four cues. Which cue was played last goes by the server's clock.
 - Which of several lost bars a lapse names, and that a cue from before run-ups opens as it was (test/old_cue.py).
 - The totals, that each of one's films and invitations is listed, and which of two equally good takes is proposed.
-- The page, including that it sends the edit and the marks that are on the screen, which gaps it names beneath a call, and its warnings of a lapse. Tests read back its figures, tables and drawings. Three things there are proved: the takes that she's offered for a piece are just the usable ones, picking one moves no join, and the edit on offer has each pick whose bars are still one of its pieces. Keeping her picks in the tab is only tested.
+- The page, including that it sends the edit and the marks that are on the screen, which gaps it names beneath a call, and its warnings of a lapse. Tests read back its figures, tables and drawings.
+- That her picks and her version stay in her tab, and that nothing of them is saved or shown to anyone else until she approves. Also that her controls list the places and takes above and act on the right piece, the marks for silences, the warning that her version is no longer good, and "Back to the proposal".
 - Old screens, people acting at once, lost replies, crashes and restarts. One test compares the server with a plain model, over generated sessions.
 - That a request stays within its memory, however large the film is.
 - That nobody gets an account but by staff's invitation or the admin's settings. It's proved that asking to join never gets as far as signing up, and the compiler checks that only those two places invite someone or add an admin. The rest is tested, including that a refusal mails nothing.
@@ -83,6 +90,7 @@ For each request, whatever is saved when it comes:
 The page uses Stet's look, data_table, sortable, dialog, toasts, tooltips, relative_time, avatar and icons. It leaves these parts:
 - tabs, since a film's sections are links with their own addresses.
 - range_slider and combobox's MultiSelect, since an engineer needs an exact bar out of hundreds. Bars are typed, or pressed in a grid.
+- combobox for a piece's take and a join's place, since a plain select suits a short list in a table's cell.
 - zoomable, since it would enlarge the lanes' names and heights too. The timeline fits the whole cue, and gives exact bars in tooltips and in a list below it.
 - data_table for the list of cues, since its rows can't be dragged.
 
