@@ -32,16 +32,18 @@ Stop it, and start it again on the same data with ADMIN_EMAIL and ADMIN_PASSWORD
 ## What's proved
 For any cue and any takes (share/edit_rules.stet defines the terms):
 - The proposed edit has every bar once, from a take that's clean there, and changes takes only at permitted places. Each piece's take played its whole run-up and ring-out, and is clean in the bar that rings over the join. No such edit has fewer joins, and one is found whenever one exists.
-- The gaps are just the bars that no edit could use yet, and each runs from one permitted place to another. There are none exactly when there's an edit.
-- The calls have just the gaps' bars with their run-ups and ring-outs, in order, and no two overlap or touch. A clean take of just a call's bars covers every gap that it's for.
+- The gaps are just the bars that no take could yet supply as part of an edit, and each runs from one permitted place to another. A cue has no gaps exactly when it has an edit.
+- The orchestra is called for just the gaps, with their run-ups and ring-outs. The calls are in order, and no two overlap or touch. A clean take of just a call's bars covers every gap that it's for.
 - The check behind Approve accepts just the edits that have the fewest joins.
 - The coverage that's worked out for drawing has every bar once, as covered, clean but not joinable, or missing, whichever it is.
 
-For the edit that the page works out for the arranger (site/src/joins.stet and swaps.stet):
+For each move or pick that the page makes for the arranger (site/src/joins.stet and swaps.stet):
 - A join's places are, in order, just the join points at which both takes are clean in the bars that they'd supply, and have that join's ring-out and run-up. In a good edit, those are exactly the moves that keep it good.
-- Moving a join puts it where she chose, and changes only the bars of the two pieces beside it. It changes no take, no other join, and not the number of joins.
-- After a move the whole edit is her version, which is offered unchanged whenever the proposal has as many joins. Otherwise she's offered the proposal, with each pick whose bars are one of its pieces.
+- Moving a join puts it at the chosen place, and changes only the bars of the two pieces beside it. It changes no take, no other join, and not the number of joins.
+- After a move, the whole edit is her version. Until the next move or pick, it's offered unchanged whenever the proposal has the same number of joins. Otherwise she's offered the proposal, with any take that was picked for just the bars of one of its pieces.
 - The takes that she's offered for a piece are just the usable ones. Picking one changes only that piece's take, and moves no join.
+
+**It isn't proved that the page moves or picks only when she does, and today that can fail.** If the proposal changes while she's on another screen, the browser's Back can repeat her choice on the new one, and replace her version. REVIEWS.md has the steps.
 
 For any list of bars, such as "5, 9-12" (share/bar_list_rules.stet says what one means):
 - It's read as just the bars that it names, and refused if it has anything else. A list that the app writes, as the grid of bars and the forms do, reads back as the same bars.
@@ -51,19 +53,23 @@ For every change that the server can make (`State.rules` and `State.invariants`,
 - An approved edit never has a spoiled bar, a forbidden join, a missing run-up or ring-out, or a spoiled bar that rings over a join. Nobody but the arranger can end an approval while its edit is good.
 - An edit that stops being good is saved as lapsed, with the time and a true cause: a take and a bar that it needed before the change and has lost, or the changed cue if no take is at fault. The lapse stays until she approves again.
 - Only an engineer logs or corrects a take, and a change touches just one of a cue's takes. No take is erased or renumbered. A film that has cues isn't deleted, and keeps its arranger.
-- Only the arranger changes the film or its cues' details, invites people or removes others. A film's arranger is whoever started it, and everyone else joined its crew by using up an invitation to their address. Only she or the invitee ends an invitation, and she can't make a new one to an address that already has 30 of hers.
+- A film's arranger is whoever started it. Only she changes the film or its cues' details, invites people or removes others.
+- Everyone else joined its crew by using up an invitation to their address. Only she or the invitee ends an invitation, and she can't make a new one to an address that already has 30 of hers. Looking up a person's address, and counting her invitations, are only tested.
 
 For each request, whatever is saved when it comes:
-- Logging or correcting a take succeeds just when an engineer sends one that fits the cue, from a form that's up to date, and the log has room. The saved take has the bars, marks and note that were sent, and no other take or cue changes. A correction lapses the approval just when it leaves the edit no longer good, as by spoiling or leaving out a bar that the edit needs of that take.
-- Approving succeeds just when the arranger sends an edit with the fewest joins, from a screen that's up to date. The saved edit is the one that she sent. Withdrawing succeeds just when she has an approval to withdraw, and her screen is up to date.
-- A valid cue, or a valid change to one, is accepted from the arranger, and saved with the length, join points, run-up, ring-out and silences that she gave. A silence that isn't a join point is refused. Her change leaves an approval standing while its edit is good, and otherwise lapses it and blames no take. A new one needs room in the film, and either is refused if another of the film's cues has its slate. Deleting a cue touches no other.
-- An invitation is saved with the address and the part that she sent. The invitee can answer it, and accepting gives them that part unless they're already on the crew.
+- Logging a take succeeds just when an engineer sends one that fits the cue and has the next number, and the log has room. Correcting one succeeds just when he sends one that fits, from a form that's up to date. The saved take has the bars, marks and note that were sent, and no other take or cue changes. A correction lapses the approval just when it leaves the edit no longer good, as by spoiling or leaving out a bar that the edit needs of that take.
+- Approving succeeds just when the arranger sends an edit with the fewest joins, and her screen has the current proposal and approval. The saved edit is the one that she sent. Withdrawing succeeds just when she has an approval to withdraw, and her screen is current too.
+- A valid change to a cue is accepted from the arranger, and so is a valid new cue while the film has room. It's saved with the length, join points, run-up, ring-out and silences that she gave. It's refused if a silence isn't a join point, or if another of the film's cues has its slate. Deleting a cue touches no other.
+- Her change to a cue leaves its approval standing while the edit is good, and otherwise lapses it and blames no take.
+- If an invitation is saved, it has the address and the part that she sent. The invitee can answer it, and accepting gives them that part unless they're already on the crew.
 - A cue's screen, the film's list of cues and the edit sheet are sent what's saved, and the edit, gaps, calls and coverage above. The list has every cue once. The sheet has just the approvals that stand, with their saved edits, and names the cues that are waiting. Both of its lists leave out cues that are cut. The cue that's up next still needs recording, and there's one whenever any does.
 - The list of cues and the sheet are told that fewer joins are possible exactly when a cue is approved, isn't cut, and has an edit with fewer joins than the approved one. The number that the sheet is sent is the fewest that any edit has. The cue is still listed as approved, with its approved edit.
-- Someone who isn't on a film's crew gets one and the same refusal from each export that src/privacy.stet lists, whatever is saved and whether or not the film exists. That's all that take a film's id but the answer to an invitation, which gives one refusal to anyone who wasn't invited. Leaving or being removed takes a person off the crew, a removal takes nobody else, and only the arranger is shown who has been invited.
+- Someone who isn't on a film's crew gets the same refusal to every request about it, whether or not the film exists. src/privacy.stet lists those requests. Answering an invitation has its own refusal, which is the same for anyone who wasn't invited.
+- Leaving or being removed takes a person off the crew, and a removal takes nobody else. Only the arranger is shown who has been invited.
 
 ### Where the proofs stop
-- They start at an export's arguments and end at its result. They take Stet's store, accounts and requests on trust, including that `calls.Edit` gives what was typed.
+- None covers what the page draws or sends, or when it stops a press.
+- The server's proofs start at an export's arguments and end at its result. They take Stet's store, accounts and requests on trust, including that `calls.Edit` gives what was typed.
 - They're about calls that return. Approving and withdrawing are also proved not to panic. So are logging and correcting, except in naming a lapse's cause and in writing a saved take back into its form.
 - That the list of cues, the sheet, a change to a cue and an answer to an invitation aren't refused supposes that the film's rows can be opened. `State.invariants` keeps that so for each change, and checks it when a new release starts.
 - A new export is under the rules about changes at once, but under the proof about outsiders only when it's added to src/privacy.stet.
@@ -73,8 +79,8 @@ For each request, whatever is saved when it comes:
 - That spaces and dashes in a list of bars are tidied as a typist would expect, since the claims tidy them in the same steps as the code. Also that the longest list and note fit back in their form.
 - The running order, and which of the unfinished cues is up next. That only two kinds of move take the orchestra off its cue is tested against a plain model, on generated sessions and on every move of four cues. Which cue was played last goes by the server's clock.
 - Which of several lost bars a lapse names, and that a cue from before run-ups opens as it was (test/old_cue.py).
-- The totals, that each of one's films and invitations is listed, and which of two equally good takes is proposed.
-- The page, including that it sends the edit and the marks that are on the screen, which gaps it names beneath a call, and its warnings of a lapse. Tests read back its figures, tables and drawings.
+- The totals, that a valid invitation can be made, that each of one's films and invitations is listed, and which of two equally good takes is proposed.
+- The page, including that it sends the edit and the marks that are on the screen, which gaps it names beneath a call, its warnings of a lapse, and that it stops a press once if someone else has changed the proposal or the bars to play. Tests read back its figures, tables and drawings.
 - That her picks and her version stay in her tab, and that nothing of them is saved or shown to anyone else until she approves. Also that her controls list the places and takes above and act on the right piece, the marks for silences, the warning that her version is no longer good, and "Back to the proposal".
 - Old screens, people acting at once, lost replies, crashes and restarts. One test compares the server with a plain model, over generated sessions.
 - That a request stays within its memory, however large the film is.
