@@ -39,3 +39,38 @@ I saw each of these. NOTES.md allows the first four, but they could hurt someone
 - A cue of 999 bars, 200 takes and 998 joins. The server approved it in under 0.1 s, and her screen took about 10 s to open on a busy machine.
 
 I didn't run slow/largest_film.py or set the server's clock back. A script that tries the selects has to use real input: with synthetic `change` events, a reload can bring back an old choice, which a user wouldn't see.
+
+## 2027-01-09, a second look at the same code (0734174)
+This looked where the review above didn't: the engineer's forms, the running order, the largest film and the saved data. That review's bug is still open.
+
+In each example the cue has 32 bars, joins permitted at 9, 17 and 25, a run-up of 2 and a ring-out of 1. Take 1 is bars 1–32 with bar 12 spoiled, so the orchestra is called for take 2, bars 7–17.
+
+### Bug: a reload or Back loses the spoiled bars that were pressed in the grid, without a word
+Seen on the built server in Chromium, and in a scene with `booth.click("Bar 10")` and then `booth.reload()` or `booth.back()`.
+
+1. The engineer presses bar 10 in the grid of his form. "Spoiled bars" shows 10.
+2. He reloads, or follows the link to the film and presses Back. Nobody has changed anything.
+   - **Right:** "Spoiled bars" still has 10, as it does if he types the 10. At the least, he's told that it's gone. NOTES.md has his typing come back unless "the take or its bars have changed", and the form itself says "Press a bar that went wrong".
+   - **Seen:** the form has take 2, bars 7–17, with **no spoiled bars and no notice**.
+3. He presses "Log take 2". It's saved as all clean, and the cue is "Covered". The arranger is offered 9–16 from take 2, **with the spoiled bar in it**.
+
+One press in the grid also keeps what he typed from coming back, though the take and its bars are the same:
+- He presses bar 10, types the note "Horn", and reloads or goes Back. The form has neither. A notice says "This page has changed" and quotes only “Horn”, so he can retype all that it lists and still lose the mark.
+- He types 12 in "To bar", presses "Spoil them all", and reloads or goes Back. The form has 7–17, all clean, and the notice quotes only “12”.
+
+### For the owner to decide
+I saw each of these.
+- **After a reload or Back, the engineer isn't stopped though someone else has changed the bars to play.** While 7–17 is being played, the arranger leaves only join point 25. He reloads, or comes Back from the film's screen, and one press logs take 2 as 1–25, all clean. The form does show those bars, but NOTES.md promises the stop with no exception.
+- **Once he has logged a take, a reload doesn't put the next one's typing back.** It's only quoted, since the take has changed "since the form appeared". NOTES.md allows that, but it's the usual case in a session.
+- **A take that's logged on the wrong cue takes the orchestra there, even once it's marked as wholly spoiled.** The studio display stays on the wrong cue until the next take is logged, or the arranger moves a cue.
+- **If the server's clock is set back, the orchestra can be called to the wrong cue.** In a scene, a take of 1M3 was logged, the clock went back an hour, and a take of 1M2 was logged. Both were unfinished, and 1M3 stayed up next. README.md names this gap.
+
+### What else I tried, and found no bug in
+- Double clicks, double taps and a held Enter on "Log take". Pressing it again after a minute of lost replies, from a hidden tab, and after signing in again. Odd numbers in "From bar".
+- Two engineers correcting one take, an approval that comes while he's correcting, and a take that comes while she's deleting its cue.
+- A reload, a link and Back after "Back to the proposal", after a move with a pick, and between two cues. A join's list that's open as the proposal changes.
+- Moving cues by mouse and keyboard, also while a take or a cue arrives. Ten tabs on plain http at a local name. Open screens of someone who is removed, invited back or disabled.
+- slow/largest_film.py, which passed in 16 minutes. With 300 cues of 200 nearly clean takes each, the list of cues took under 0.5 s. Printing an edit of 300 pieces.
+- A second server on the same data, data reached through a link, and a journal that's missing or cut short. The server refuses a damaged one, and starts with a warning if the cut looks like a crash's.
+
+`stet release` passed. I couldn't try `--verify`, `stet deploy docker` or out/backup, since this toolchain lacks their tools.
