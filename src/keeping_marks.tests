@@ -1,17 +1,18 @@
 // What the engineer has entered for a take outlasts a reload or Back, or else he's told of it.
+import random { Rng }
 import test_tabs { BrowserTab, css }
 import server/scenarios { wait }
-import ../share/take_entry { TakeEntry }
+import ../share/music { bars }
+import ../share/take_entry { NextTake, TakeEntry }
 import ./main { play }
-import ./sessions { pickup_session }
-import ./trips { Trip, go_and_return }
+import ./sessions { Session, pickup_session }
+import ./trips { Trip, go, go_and_return }
 
 with scenarios, test_tabs
 
-// From bar, To bar, Spoiled bars and Note.
-pub fn form_of(booth: BrowserTab) -> List<Text> {
-  ["From bar", "To bar", "Spoiled bars", "Note"].map(label => booth.value(label))
-}
+const labels: List<Text> = ["From bar", "To bar", "Spoiled bars", "Note"]
+
+pub fn form_of(booth: BrowserTab) -> List<Text> { labels.map(label => booth.value(label)) }
 
 // Stet's notices, whether they're beside the form or at the foot of the window.
 fn notices(booth: BrowserTab) -> Text { booth.texts(css("aside .draft, #notices")).join(" ") }
@@ -61,5 +62,70 @@ test "a pressed bar is quoted if another engineer has logged that take" {
     go_and_return(booth, :reload)
     expect booth.is_visible("Log take 3") and form_of(booth) == ["7", "17", "", ""]
     expect notices(booth).contains("Spoiled bars 10")
+  })
+}
+
+pub fn next_take(today: Session) -> NextTake {
+  cue = today.shown()
+  NextTake { number: cue.takes.size + 1, bars: cue.to_play.first() else bars(1, 32) }
+}
+
+// Uses any one of the form's controls, and leaves it with a take that could be logged.
+pub fn enter_at_random(booth: BrowserTab, edit rng: Rng) {
+  first = booth.value("From bar").to_int() else panic("it has a number")
+  last = booth.value("To bar").to_int() else panic("it has a number")
+  bar = rng.between(first, last)
+  match rng.below(6) {
+    0 => booth.click("Spoil them all")
+    1 => booth.type("Spoiled bars", "{bar}")
+    2 => booth.type("Note", "Desk {rng.below(1000)}")
+    3 if first > 1 and rng.chance(0.5) => booth.type("From bar", "{first - 1}")
+    3 if last < 32 => booth.type("To bar", "{last + 1}")
+    else => booth.click("Bar {bar}")
+  }
+}
+
+fn unmarked(called: NextTake) -> List<Text> {
+  ["{called.bars.first}", "{called.bars.last}", "", ""]
+}
+
+test "in any session, his form comes back as he left it if the call is the same, or else is quoted" {
+  set_time_limit(5m)
+  play(() => {
+    var rng = random.new(each(0..4))
+    today = pickup_session()
+    booth = today.eli.open_tab(today.address())
+    for _ in 0..8 {
+      called = next_take(today)
+      for _ in 0..rng.below(4) { enter_at_random(booth, edit rng) }
+      entered = form_of(booth)
+      go(booth, Trip.all[rng.below(4)], () => {
+        if rng.chance(0.5) { today.change_at_random(edit rng) }
+      })
+
+      if next_take(today) == called {
+        expect form_of(booth) == entered and notices(booth) == ""
+      } else {
+        expect form_of(booth) == unmarked(next_take(today))
+        for i, label in labels {
+          is_his = entered[i] != unmarked(called)[i]
+          expect notices(booth).contains("{label} {entered[i]}") == is_his
+        }
+
+        if entered != unmarked(called) { booth.click("Discard") }
+      }
+
+      if rng.chance(0.4) {
+        // The first press may be stopped.
+        button: Text = "Log take {next_take(today).number}"
+        for _ in 0..2 {
+          if booth.is_visible(button) { booth.click(button) }
+        }
+
+        go_and_return(booth, Trip.all[rng.below(4)])
+        expect not booth.is_visible(button)
+        expect form_of(booth) == unmarked(next_take(today)) and notices(booth) == ""
+      }
+    }
   })
 }

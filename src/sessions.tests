@@ -1,5 +1,6 @@
 // A recording session for scenes to start from, with a method for each thing that people do in it.
 import calls { Edit, ExportCall, Seen }
+import random { Rng }
 import server/scenarios { TestClient }
 import ../share/music { Bar, Margin, Piece, bars, piece }
 import ../share/take_entry { NextTake, TakeEntry }
@@ -49,6 +50,16 @@ pub fn Session.set_margins(self, run_up: Margin, ring_out: Margin, silences: Str
 pub fn Session.set_cut(self, is_cut: Bool) {
   was = @shown().entry
   _ = @ada.send(Server.cues.change(@film, @cue, Edit.of(was, CueEntry { ..was, is_cut })))
+}
+
+// One of the things that someone can do to a cue that has a take, which may change its call.
+pub fn Session.change_at_random(self, edit rng: Rng) {
+  join_points: [Str] = ["9, 17, 25", "9, 25", "5, 9, 13, 17, 21, 25, 29"]
+  match rng.below(3) {
+    0 => @rescore(32, join_points[rng.below(3)])
+    1 => @correct(rng.between(1, @shown().takes.size), 1, 32, "12, {rng.between(1, 32)}")
+    else => @record(7, 17, "11")
+  }
 }
 
 pub fn Session.approving(self, pieces: List<Piece>) -> ExportCall<()> {

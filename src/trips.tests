@@ -6,7 +6,7 @@ pub type Trip = reload | back | link | forward
 
 // The cue's screen sees nothing of `meanwhile` until it's back, unless the trip is a reload.
 pub fn go(tab: BrowserTab, trip: Trip, meanwhile: fn()) {
-  to_cue = css("li a", text: "Main Title")
+  to_cue = css(".cue-name a")
   if trip is not :reload { tab.click("Harbor Lights") }
   if trip is :forward {
     tab.click(to_cue)
