@@ -4,6 +4,8 @@ import test_tabs { BrowserTab, css }
 import server/scenarios { wait }
 import ../share/music { bars }
 import ../share/take_entry { NextTake, TakeEntry }
+import ./account { sign_in_by_form }
+import ./crew { hired }
 import ./main { play }
 import ./sessions { Session, pickup_session }
 import ./trips { Trip, go, go_and_return }
@@ -62,6 +64,62 @@ test "a pressed bar is quoted if another engineer has logged that take" {
     go_and_return(booth, :reload)
     expect booth.is_visible("Log take 3") and form_of(booth) == ["7", "17", "", ""]
     expect notices(booth).contains("Spoiled bars 10")
+  })
+}
+
+test "if the call changes as he's entering a take, it comes back only if he has gone on with it" {
+  play(() => {
+    today = pickup_session()
+    booth = today.eli.open_tab(today.address())
+    booth.click("Bar 10")
+    today.rescore(32, "25")
+    wait(5s)
+    expect form_of(booth) == ["7", "17", "10", ""]
+
+    goes_on = each(true, false)
+    if goes_on { booth.click("Bar 12") }
+    for trip in [Trip.back, :reload] {
+      go_and_return(booth, trip)
+      if goes_on {
+        expect form_of(booth) == ["7", "17", "10, 12", ""] and notices(booth) == ""
+      } else {
+        expect form_of(booth) == ["1", "25", "", ""] and notices(booth).contains("Spoiled bars 10")
+      }
+    }
+  })
+}
+
+test "if he reloads as a take is being sent, its marks come back just if it wasn't logged" {
+  play(() => {
+    today = pickup_session()
+    booth = today.eli.open_tab(today.address())
+    booth.click("Bar 10")
+    arrives = each(true, false)
+    booth.set_network(if arrives { :lost_reply(1) } else { :lost_request(1) })
+    booth.click("Log take 2")
+    booth.reload()
+    wait(20s)
+    expect today.shown().takes.size == if arrives { 2 } else { 1 }
+    expect booth.value("Spoiled bars") == if arrives { "" } else { "10" }
+    expect notices(booth).contains(if arrives { "was saved" } else { "wasn't saved" })
+    expect not notices(booth).contains("10")
+  })
+}
+
+test "a closed tab's marks come back to him with a notice, and to nobody else" {
+  play(() => {
+    today = pickup_session()
+    _ = hired(today.ada, today.film, "kim", :engineer)
+    closed = today.eli.open_tab(today.address())
+    closed.click("Bar 10")
+    closed.close()
+    booth = today.eli.open_tab(today.address())
+    expect booth.value("Spoiled bars") == "10" and notices(booth).contains("hasn't been saved")
+
+    booth.click("Sign out")
+    sign_in_by_form(booth, "kim", "a-password")
+    booth.visit(today.address())
+    expect form_of(booth) == ["7", "17", "", ""] and notices(booth) == ""
   })
 }
 

@@ -189,7 +189,7 @@ test "after leaving, typing goes back in the form just if the call is the same, 
     if booth.texts(css(".call")) == called {
       expect booth.value("Note") == "Steadier"
     } else {
-      expect booth.value("Note") == "" and booth.has_text(css("#notices"), "Steadier")
+      expect booth.value("Note") == "" and booth.has_text(css("aside .draft"), "Steadier")
     }
   })
 }

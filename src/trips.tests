@@ -25,4 +25,6 @@ pub fn go(tab: BrowserTab, trip: Trip, meanwhile: fn()) {
   wait(2s)
 }
 
-pub fn go_and_return(tab: BrowserTab, trip: Trip) { go(tab, trip, () => {}) }
+pub fn go_and_return(tab: BrowserTab, trip: Trip) {
+  go(tab, trip, () => {})
+}

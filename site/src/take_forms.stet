@@ -1,6 +1,8 @@
 // The engineer's forms, which log a take and correct one.
 import calls
+import drafts
 import editing { Draft }
+import form_state
 import widgets/dialog
 import widgets/toasts
 import ../../share/bar_lists
@@ -11,36 +13,42 @@ import ../../src/cues { ShownCue }
 import ../../src/takes
 import ./bar_picker { BarPicker }
 import ./layout { Field }
+import ./take_drafts { form_start }
 
 // It starts with the bars to play, so a take that went to plan is one press. If someone else
 // changes those, the orchestra may have played either, so the next press is stopped.
 pub view LogTakeForm(film_id: Text, cue: ShownCue) {
   live number = cue.takes.size + 1
   live planned = cue.to_play.first() else Stretch { first: 1, last: cue.score.bars }
-  live decision = calls.deciding_on(NextTake { number: @number, bars: @planned })
+  live called = NextTake { number: @number, bars: @planned }
+  live decision = calls.deciding_on(@called)
+  live start = form_start(cue.id, @called, form_state.is_dirty("log-take"))
   var draft = Draft<TakeEntry>.blank().preset((edit new) => {
-    new.first.set(@planned.first)
-    new.last.set(@planned.last)
+    new.first.set(@start.value.bars.first)
+    new.last.set(@start.value.bars.last)
   })
 
-  // After a reload or Back, typing only returns to a form with the same key, and is otherwise
-  // quoted. This doesn't follow the call, since a new key would clear the form as they type.
-  var first_call: Text = "{cue.id}, take {@number}, {bar_lists.named(@planned)}"
-
+  <div class="quoted"><drafts.UnsavedDrafts/></div>
   <form
+    id="log-take"
     class="card"
     aria-label="Log a take"
     edits={edit @draft}
-    key={@first_call}
+    key={cue.id}
+    on.input={@start.note_entry()}
     on.submit={
       logged = copy @number
       await Server.takes.log(film_id, cue.id, @decision.seen, form)
+      @start.let_go()
       form.reset()
       toasts.show("Take {logged} is in the log.", kind: :success)
     }
   >
     <h2>"Take {@number}"</h2>
-    <TakeFields entry={edit @draft} cue={cue}/>
+    <TakeFields entry={edit @draft} cue={cue} on.press={@start.note_entry()}/>
+    <div hidden={@start.is_resumed and not take_drafts.has_news}>
+      <drafts.Autosave name={take_drafts.name(@start.value)}/>
+    </div>
     <button class="primary">"Log take {@number}"</button>
   </form>
 }
@@ -82,7 +90,13 @@ fn would_lapse(cue: ShownCue, number: Int, entry: TakeEntry) -> Bool {
   not edits.holds(cue.score, corrected, pieces)
 }
 
-view TakeFields(edit entry: Draft<TakeEntry>, cue: ShownCue) {
+// `on.press` is for bars that are marked by a button, which sends no input event.
+view TakeFields(edit entry: Draft<TakeEntry>, cue: ShownCue, on.press) {
+  fn mark(spoiled: Str) {
+    @entry.spoiled.set(spoiled)
+    on.press()
+  }
+
   <div class="pair">
     <Field label="From bar" inputmode="numeric" value={edit @entry.first} required/>
     <Field label="To bar" inputmode="numeric" value={edit @entry.last} required/>
@@ -92,19 +106,10 @@ view TakeFields(edit entry: Draft<TakeEntry>, cue: ShownCue) {
       and @entry.last.value() is some(last)
       and first <= last <= cue.score.bars {
     played = Stretch { first, last }
-    <BarPicker
-      bars={played}
-      typed={@entry.spoiled.text()}
-      mark={:spoiled}
-      on.change={@entry.spoiled.set(value)}
-    />
+    <BarPicker bars={played} typed={@entry.spoiled.text()} mark={:spoiled} on.change={mark(value)}/>
     <div class="row hint">
       <small class="muted">"Press a bar that went wrong."</small>
-      <button
-        type="button"
-        class="small ghost end"
-        on.click={@entry.spoiled.set(bar_lists.numbers(played))}
-      >
+      <button type="button" class="small ghost end" on.click={mark(bar_lists.numbers(played))}>
         "Spoil them all"
       </button>
     </div>
