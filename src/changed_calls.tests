@@ -1,8 +1,10 @@
 // The engineer's press is stopped once if the bars that his form starts with have changed.
+import random
 import test_tabs { BrowserTab, css }
 import server/scenarios { wait }
+import ../share/bar_lists
 import ../share/music { Stretch, bars }
-import ./keeping_marks { form_of }
+import ./keeping_marks { enter_at_random, form_of, next_take }
 import ./main { play }
 import ./sessions { Session, pickup_session }
 import ./trips { Trip, go, go_and_return }
@@ -60,5 +62,47 @@ test "he's stopped though he has reloaded, or was away when the bars changed" {
     expect form_of(booth) == ["1", "25", "", ""]
     expect press(today, booth) is none and is_told(booth, "bars 7–17")
     expect press(today, booth) == bars(1, 25)
+  })
+}
+
+type Step = entry | own_correction | change | trip | change_while_away
+
+test "in any session, a press is stopped just if his form has changed under him since the last" {
+  set_time_limit(5m)
+  play(() => {
+    var rng = random.new(each(0..4))
+    today = pickup_session()
+    booth = today.eli.open_tab(today.address())
+    for _ in 0..12 {
+      var earlier_calls = List<Stretch>(), has_other_bars = false, is_renumbered = false
+      for _ in 0..rng.below(4) {
+        (called, shown) = (next_take(today), form_of(booth))
+        step = Step.all[rng.below(5)]
+        trip = Trip.all[rng.below(4)]
+        match step {
+          :entry => enter_at_random(booth, edit rng)
+          :own_correction => mark_take_one(booth, rng.between(1, 32))
+          :change => today.change_at_random(edit rng)
+          :trip => go_and_return(booth, trip)
+          :change_while_away => go(booth, trip, () => today.change_at_random(edit rng))
+        }
+
+        wait(2s)
+        now = next_take(today)
+        if now.bars != called.bars { earlier_calls.push(called.bars) }
+        if step is not :entry and form_of(booth)[..2] != shown[..2] { has_other_bars = true }
+
+        // A new number alone only stops him if it came as he watched.
+        if now.number != called.number { is_renumbered = true }
+        if step is :trip | :change_while_away { is_renumbered = false }
+      }
+
+      shown = form_of(booth)
+      logged = press(today, booth)
+      expect (logged is none) == (has_other_bars or is_renumbered or not earlier_calls.is_empty())
+      for earlier in earlier_calls { expect is_told(booth, bar_lists.named(earlier)) }
+      if logged is some(played) { expect shown[..2] == ["{played.first}", "{played.last}"] }
+      wait(2s)
+    }
   })
 }

@@ -55,10 +55,11 @@ pub fn Session.set_cut(self, is_cut: Bool) {
 // One of the things that someone can do to a cue that has a take, which may change its call.
 pub fn Session.change_at_random(self, edit rng: Rng) {
   join_points: [Str] = ["9, 17, 25", "9, 25", "5, 9, 13, 17, 21, 25, 29"]
-  match rng.below(3) {
+  match rng.below(5) {
     0 => @rescore(32, join_points[rng.below(3)])
     1 => @correct(rng.between(1, @shown().takes.size), 1, 32, "12, {rng.between(1, 32)}")
-    else => @record(7, 17, "11")
+    2 => @record(7, 17, "11")
+    else => @set_margins(rng.below(4), rng.below(3))
   }
 }
 
