@@ -30,6 +30,7 @@ A person has at most one part on each film, and it can differ from film to film.
 ### The engineer's form for logging
 - No reload or Back takes anything off it without telling him. It has all that he typed or pressed, if the take and the bars to play are the same as at his last entry. Otherwise a notice quotes each field that he changed.
 - What he has logged never comes back.
+- If the bars on it have changed under him, one press never logs a take. Whenever the bars that it starts with change, other than by his logging a take from it, his next press is stopped once, and he's told which bars it had before. That holds whoever changed them, and after a reload, a link or Back in that tab.
 
 ### The running order
 A cue is unfinished if it has bars to record and isn't cut. The orchestra stays on the cue that it last played, while that's unfinished, through every move but these two:
@@ -91,8 +92,9 @@ Those two count even while the cue that it last played is covered or cut. So if 
 - If a correction costs the edit several bars, the lapse names the earliest of the first piece that has lost any. The engineer is warned before he saves such a correction. While a cue is approved, her form says which changes would end that.
 - An approval also lapses if the cue's length changes, or if a join that it uses is no longer permitted.
 - An approval stands when an edit with fewer joins becomes possible, since she has heard the one that she approved. The cue's screen offers her the shorter one, its row on the film's screen says "Fewer joins possible", and its entry on the edit sheet says how many joins the shortest has. The sheet still lists the approved edit, and the cue still counts as approved. A cut cue has neither notice.
-- Takes are numbered from 1 in each cue. An engineer whose form has a number that's just been used is stopped, and asked to check the log. One is also stopped once if someone else has changed the bars to play, since the orchestra may have played either. A take that was logged by mistake is marked as wholly spoiled.
+- Takes are numbered from 1 in each cue. An engineer whose form has a number that's just been used is stopped, and asked to check the log. A take that was logged by mistake is marked as wholly spoiled.
 - Once the engineer has entered something, his form keeps its bars though the call changes. If he goes on entering, all that it has counts as entered for the new call.
+- One stop names all the bars that his form has had since his last press, even if they've changed back. A double click, tap or Enter is one press. He's stopped again if a reload or Back then replaces bars that his entries had kept on the form. If he reloads before hearing that his take was logged, the next take's bars stop him as anyone else's change would.
 - What he has entered stays on his device, for his account alone, until he logs or discards it, even if he signs out. So does a notice that quotes it. If the take and its bars become the same again, it goes back in the form, which says so. A closed tab's entries come back in that way too, and an open tab's are listed in his others.
 - A cue can be deleted only while it has no takes. Otherwise it's marked as cut, which leaves it out of the totals, the edit sheet and what's up next. A film can be deleted only while it has no cues.
 - A cue can't be shortened to before the last bar of any take, since the log would no longer match the score. The arranger cuts the old cue and lists a new one.

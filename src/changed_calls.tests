@@ -65,6 +65,73 @@ test "he's stopped though he has reloaded, or was away when the bars changed" {
   })
 }
 
+test "he's stopped if the bars change and then change back, but not in a new tab" {
+  play(() => {
+    today = pickup_session()
+    booth = today.eli.open_tab(today.address())
+    for join_points in ["25", "9, 17, 25"] {
+      today.rescore(32, join_points)
+      wait(2s)
+    }
+
+    go_and_return(booth, :reload)
+    if each(true, false) {
+      expect press(today, booth) is none and is_told(booth, "bars 1–25")
+    } else {
+      expect press(today, today.eli.open_tab(today.address())) == bars(7, 17)
+    }
+  })
+}
+
+test "he's stopped again if a reload takes away the bars that his entries had kept on the form" {
+  play(() => {
+    today = pickup_session()
+    booth = today.eli.open_tab(today.address())
+    booth.type("To bar", "12")
+    if each(true, false) { today.rescore(32, "25") } else { today.record(7, 17, "11") }
+    wait(2s)
+    expect press(today, booth) is none and booth.value("To bar") == "12"
+    go_and_return(booth, :reload)
+    expect press(today, booth) is none and is_told(booth, "bars 7–12")
+    expect press(today, booth) is not none
+  })
+}
+
+type Double = click | tap | enter
+
+test "a double press doesn't get past the stop" {
+  play(() => {
+    today = pickup_session()
+    booth = today.eli.open_tab(today.address())
+    today.rescore(32, "25")
+    wait(2s)
+    match each(Double.all) {
+      :click => booth.double_click("Log take 2")
+      :tap => for _ in 0..2 { booth.tap("Log take 2") }
+      :enter => for _ in 0..2 { booth.press_in("Note", "enter") }
+    }
+
+    wait(2s)
+    expect today.shown().takes.size == 1 and is_told(booth, "bars 7–17")
+    booth.press_in("Note", "enter")
+    expect today.shown().takes.size == 2
+  })
+}
+
+test "if the server says that his number was used, he's stopped again only for other bars" {
+  play(() => {
+    today = pickup_session()
+    booth = today.eli.open_tab(today.address())
+    booth.set_network(:late_request(1s))
+    booth.click("Log take 2")
+    is_same_call = each(true, false)
+    today.record(7, 17, if is_same_call { "11" } else { "" })
+    wait(5s)
+    expect is_told(booth, "The log has moved on")
+    expect press(today, booth) == if is_same_call { some(bars(7, 17)) } else { none }
+  })
+}
+
 type Step = entry | own_correction | change | trip | change_while_away
 
 test "in any session, a press is stopped just if his form has changed under him since the last" {

@@ -64,6 +64,8 @@ test "the engineer marks a bar as spoiled after a playback" with test_tabs {
     expect (booth.value("From bar"), booth.value("To bar")) == ("1", "8")
     wait(1m)
     booth.click("Log take 3")
+    expect today.shown().takes.size == 2 and booth.has_text(css("aside"), "had bars 25–32 before")
+    booth.click("Log take 3")
     expect call(booth) == ["Take 4, bars 25–32"]
   })
 }

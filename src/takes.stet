@@ -13,9 +13,9 @@ import ./state { State }
 const max_takes = 200
 
 // `called` is the take on the engineer's form, whose number is also how the recording is labeled.
-// If that's no longer the next, this refuses, so that two engineers don't log one take twice. Its
-// bars are there so that the page stops a press if they've changed on the screen. A change that
-// hasn't reached the screen does no harm, since the form still has what was played.
+// If that's no longer the next, this refuses, so that two engineers don't log one take twice. It's
+// the page that stops a press if the bars have changed on the screen. A change that hasn't reached
+// the screen does no harm, since the form still has what was played.
 export mutation log(
   user: User,
   edit db: State,

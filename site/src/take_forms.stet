@@ -12,21 +12,25 @@ import ../../share/take_entry { NextTake, TakeEntry }
 import ../../src/cues { ShownCue }
 import ../../src/takes
 import ./bar_picker { BarPicker }
+import ./call_watch { Glance, watch_call }
 import ./layout { Field }
 import ./take_drafts { form_start }
 
-// It starts with the bars to play, so a take that went to plan is one press. If someone else
-// changes those, the orchestra may have played either, so the next press is stopped.
+// It starts with the bars to play, so a take that went to plan is one press. If those change,
+// the orchestra may have played either, so the next press is stopped.
 pub view LogTakeForm(film_id: Text, cue: ShownCue) {
   live number = cue.takes.size + 1
   live planned = cue.to_play.first() else Stretch { first: 1, last: cue.score.bars }
   live called = NextTake { number: @number, bars: @planned }
-  live decision = calls.deciding_on(@called)
   live start = form_start(cue.id, @called, form_state.is_dirty("log-take"))
   var draft = Draft<TakeEntry>.blank().preset((edit new) => {
     new.first.set(@start.value.bars.first)
     new.last.set(@start.value.bars.last)
   })
+
+  live bars = played_in(@draft) else @start.value.bars
+  live watch =
+    watch_call(cue.id, @number, Glance { to_play: @planned, start: @start.value, bars: @bars })
 
   <div class="quoted"><drafts.UnsavedDrafts/></div>
   <form
@@ -37,8 +41,16 @@ pub view LogTakeForm(film_id: Text, cue: ShownCue) {
     key={cue.id}
     on.input={@start.note_entry()}
     on.submit={
+      @watch.check_press()
       logged = copy @number
-      await Server.takes.log(film_id, cue.id, @decision.seen, form)
+
+      // allow(unchecked-edit): `check_press` has stopped him if the call has changed.
+      await Server.takes.log(film_id, cue.id, calls.Seen.of(@called), form) catch error {
+        if error.code == "changed_elsewhere" { @watch.accept_number() }
+        fail error
+      }
+
+      @watch.note_logged(logged)
       @start.let_go()
       form.reset()
       toasts.show("Take {logged} is in the log.", kind: :success)
@@ -49,7 +61,9 @@ pub view LogTakeForm(film_id: Text, cue: ShownCue) {
     <div hidden={@start.is_resumed and not take_drafts.has_news}>
       <drafts.Autosave name={take_drafts.name(@start.value)}/>
     </div>
-    <button class="primary">"Log take {@number}"</button>
+    <button class="primary" on.click={if @watch.is_double(event) { event.prevent_default() }}>
+      "Log take {@number}"
+    </button>
   </form>
 }
 
@@ -90,6 +104,11 @@ fn would_lapse(cue: ShownCue, number: Int, entry: TakeEntry) -> Bool {
   not edits.holds(cue.score, corrected, pieces)
 }
 
+fn played_in(entry: Draft<TakeEntry>) -> Stretch? {
+  (first, last) = (try entry.first.value(), try entry.last.value())
+  if first <= last { Stretch { first, last } } else { none }
+}
+
 // `on.press` is for bars that are marked by a button, which sends no input event.
 view TakeFields(edit entry: Draft<TakeEntry>, cue: ShownCue, on.press) {
   fn mark(spoiled: Str) {
@@ -102,10 +121,7 @@ view TakeFields(edit entry: Draft<TakeEntry>, cue: ShownCue, on.press) {
     <Field label="To bar" inputmode="numeric" value={edit @entry.last} required/>
   </div>
   <Field label="Spoiled bars" value={edit @entry.spoiled} placeholder="None" autocomplete="off"/>
-  if @entry.first.value() is some(first)
-      and @entry.last.value() is some(last)
-      and first <= last <= cue.score.bars {
-    played = Stretch { first, last }
+  if played_in(@entry) is some(played) and played.last <= cue.score.bars {
     <BarPicker bars={played} typed={@entry.spoiled.text()} mark={:spoiled} on.change={mark(value)}/>
     <div class="row hint">
       <small class="muted">"Press a bar that went wrong."</small>
