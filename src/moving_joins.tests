@@ -11,7 +11,7 @@ import ./sessions { Session, session }
 with scenarios
 
 // With a run-up of 2 and a ring-out of 1, the proposal goes from take 1 to take 2 at bar 25.
-fn two_takes(first_spoiled: Str = "28", second_spoiled: Str = "4") -> Session {
+pub fn two_takes(first_spoiled: Str = "28", second_spoiled: Str = "4") -> Session {
   today = session()
   today.set_margins(2, 1)
   today.record(1, 32, first_spoiled)
@@ -25,12 +25,12 @@ fn places(tab: BrowserTab, join: Int = 1) -> List<Text> {
 
 fn before(bars: [Int]) -> List<Text> { bars.map(bar => "Join before bar {bar}") }
 
-fn move_join(desk: BrowserTab, bar: Int, join: Int = 1) {
+pub fn move_join(desk: BrowserTab, bar: Int, join: Int = 1) {
   desk.type("Join {join}", "Join before bar {bar}")
 }
 
 // Reads the edit on offer from its table, whether or not each take is a choice.
-fn offered(tab: BrowserTab) -> List<Text> {
+pub fn offered(tab: BrowserTab) -> List<Text> {
   tab.texts(css(".proposed tbody td:first-child:not(:last-child)")).map(bars => {
     choice: Text = "Take from bar {bars.cut_text("–").0}"
     source: Text = if tab.is_visible(choice) {
