@@ -1,4 +1,5 @@
 // Leaving the cue's screen and coming back never moves a join or picks a take.
+import random
 import test_tabs { css }
 import server/scenarios { wait }
 import ./main { play }
@@ -75,5 +76,41 @@ test "Back doesn't make her pick again for other bars" {
     })
 
     expect offered(desk) == ["1–16 Take 2", "17–32 Take 3"]
+  })
+}
+
+test "in any session, a tab that comes and goes has the edit and the version of one that stays" {
+  set_time_limit(5m)
+  play(() => {
+    trip = each(Trip.all)
+    var rng = random.new(Int(trip))
+    today = two_takes()
+    for spoiled in ["28", "4"] { today.record(1, 32, spoiled) }
+    (staying, roaming) = (today.ada.open_tab(today.address()), today.ada.open_tab(today.address()))
+    controls: List<Text> = ["Join 1", "Join 2"] + [1, 9, 17, 25].map(bar => "Take from bar {bar}")
+    kept: Text = "picks/{today.cue}"  // This has her version even while it isn't on offer.
+    for _ in 0..6 {
+      label = rng.choice(controls.filter(control => staying.is_visible(control))) else break
+      options = staying.texts(css("select[aria-label='{label}'] option"))
+      ending: Text = " {staying.value(label)}"
+      others = options.filter(option => not option.ends_with(ending))
+
+      // She tries another option, and then goes back to the one that she had.
+      for option in rng.sample(others, 1) + options.filter(other => other.ends_with(ending)) {
+        if staying.texts(css("select[aria-label='{label}'] option")).has(option) {
+          for desk in [staying, roaming] { desk.type(label, option) }
+        }
+
+        go(roaming, trip, () => {
+          if rng.chance(0.3) { today.change_at_random(edit rng) }
+        })
+
+        expect offered(roaming) == offered(staying)
+        expect roaming.texts(css(".proposed")) == staying.texts(css(".proposed"))
+        expect roaming.stored(:session, kept) == staying.stored(:session, kept)
+      }
+    }
+
+    expect staying.stored(:session, kept) is not none
   })
 }
