@@ -52,6 +52,7 @@ Those two count even while the cue that it last played is covered or cut. So if 
 
 ### Moving a join
 - Only the arranger moves a join, in the proposed edit or in a shorter one that's offered beside her approval. Everyone else sees the proposal, with no choices.
+- A join moves, or a take is picked, only when the arranger does it. After any reload, link, Back or Forward, she has just the edit and the version that she'd have had by staying on the screen.
 - A join's places are the join points at which its two takes are clean in the bars that they'd then supply, and have that join's ring-out and run-up. Each piece keeps at least a bar.
 - Moving a join changes only the bars of the two pieces beside it, and never a take, another join or the number of joins. Picking a take moves no join.
 - Once she has moved a join, the whole edit is her version, and later takes don't alter it. It's offered whenever the proposal has the same number of joins, and otherwise the proposal is.

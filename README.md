@@ -43,8 +43,6 @@ For each move or pick that the page makes for the arranger (site/src/joins.stet 
 - After a move, the whole edit is her version. Until the next move or pick, it's offered unchanged whenever the proposal has the same number of joins. Otherwise she's offered the proposal, with any take that was picked for just the bars of one of its pieces.
 - The takes that she's offered for a piece are just the usable ones. Picking one changes only that piece's take, and moves no join.
 
-**It isn't proved that the page moves or picks only when she does, and today that can fail.** If the proposal changes while she's on another screen, the browser's Back can repeat her choice on the new one, and replace her version. REVIEWS.md has the steps.
-
 For any list of bars, such as "5, 9-12" (share/bar_list_rules.stet says what one means):
 - It's read as just the bars that it names, and refused if it has anything else. A list that the app writes, as the grid of bars and the forms do, reads back as the same bars.
 

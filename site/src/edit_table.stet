@@ -1,5 +1,6 @@
 // Lists which take to use for each stretch of a cue.
 import fields
+import page
 import extra/data_table
 import ../../share/bar_lists
 import ../../share/music { Bar, Piece }
@@ -29,7 +30,11 @@ pub view EditTable(
   live table =
     data_table.table(rows_of(pieces, notes), row => "{row.position}", @layout, is_paged: false)
 
-  <data_table.Table table={@table} label={label}>
+  // After a reload or Back, the page enters a select's last choice again and runs its handler,
+  // unless it's under another key. Her choices are kept already, so each visit has its own key.
+  var visit = page.uuid()
+
+  <data_table.Table key={@visit} table={@table} label={label}>
     view cell(row, field) {
       if field == "join"
           and pieces.get(row.position + 1) is some(next)
