@@ -1,0 +1,59 @@
+// The arranger is told that her version is no longer good, even when it isn't the edit on offer.
+import test_tabs { BrowserTab, css }
+import server/scenarios { wait }
+import ../share/music { piece }
+import ./main { play }
+import ./moving_joins { move_join, offered, two_takes }
+import ./sessions { Session }
+
+with scenarios, test_tabs
+
+fn is_warned(tab: BrowserTab) -> Bool {
+  tab.count(css(".proposed .alert"), showing: "Your version is no longer good") > 0
+}
+
+// Her version is 1–8 from take 1 and 9–32 from take 2, until a mark gives the proposal two joins.
+fn spoiled_version() -> (Session, BrowserTab) {
+  today = two_takes(first_spoiled: "20")
+  desk = today.ada.open_tab(today.address())
+  move_join(desk, 9)
+  today.correct(2, 1, 32, "4, 28")
+  wait(5s)
+  (today, desk)
+}
+
+test "she alone is told if a mark spoils her version and adds a join, and she can still approve" {
+  play(() => {
+    (today, desk) = spoiled_version()
+    is_reloaded = each(false, true)
+    if is_reloaded { desk.reload() }
+    expect offered(desk) == ["1–16 Take 1", "17–24 Take 2", "25–32 Take 1"] and is_warned(desk)
+    for other in [today.eli, today.lou] { expect not is_warned(other.open_tab(today.address())) }
+
+    if not is_reloaded {
+      desk.click("Approve this edit")
+      expect today.approval() is :not_given and desk.has_text(css("body"), "has changed since")
+    }
+
+    desk.click("Approve this edit")
+    expect today.approval() is :given(pieces, _)
+      and pieces == [piece(1, 1, 16), piece(2, 17, 24), piece(1, 25, 32)]
+  })
+}
+
+test "once the mark is taken off she has her version again, unless she has dropped it" {
+  play(() => {
+    (today, desk) = spoiled_version()
+    is_dropped = each(false, true)
+    if is_dropped {
+      desk.click("Drop my version")
+      expect not is_warned(desk)
+    }
+
+    today.correct(2, 1, 32, "4")
+    wait(5s)
+    expect not is_warned(desk)
+    expect offered(desk)
+      == if is_dropped { ["1–16 Take 1", "17–32 Take 2"] } else { ["1–8 Take 1", "9–32 Take 2"] }
+  })
+}
