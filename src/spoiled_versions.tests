@@ -57,3 +57,31 @@ test "once the mark is taken off she has her version again, unless she has dropp
       == if is_dropped { ["1–16 Take 1", "17–32 Take 2"] } else { ["1–8 Take 1", "9–32 Take 2"] }
   })
 }
+
+test "whatever edit she's offered, she's warned just when her version is no longer good" {
+  set_time_limit(3m)
+  play(() => {
+    (today, desk) = spoiled_version()
+    today.record(1, 32)
+    var piece_counts = Set<Int>()
+    for join_points in ["9, 17, 25", "17, 25"] {
+      today.rescore(32, join_points)
+      for third in ["1-32", "", "12"] {
+        today.correct(3, 1, 32, third)
+        for (first, second) in [(20, 4), (20, 7), (20, 8), (20, 28), (8, 4), (9, 4)] {
+          today.correct(1, 1, 32, "20, {first}")
+          today.correct(2, 1, 32, "4, {second}")
+          wait(2s)
+          proposed = today.shown().choice.proposed else continue
+          piece_counts.add(proposed.size)
+
+          // Take 2's bar 8 rings over her join.
+          is_good = join_points.starts_with("9") and first > 8 and second < 8
+          expect is_warned(desk) == not is_good
+        }
+      }
+    }
+
+    expect piece_counts.keys().sorted() == [1, 2, 3]
+  })
+}
