@@ -56,7 +56,7 @@ Those two count even while the cue that it last played is covered or cut. So if 
 - A join's places are the join points at which its two takes are clean in the bars that they'd then supply, and have that join's ring-out and run-up. Each piece keeps at least a bar.
 - Moving a join changes only the bars of the two pieces beside it, and never a take, another join or the number of joins. Picking a take moves no join.
 - Once she has moved a join, the whole edit is her version, and later takes don't alter it. It's offered whenever the proposal has the same number of joins, and otherwise the proposal is.
-- If her version stops being good, she's told, and can't approve it until she has put it right.
+- If her version stops being good, she's told, and can't approve it until she has put it right. If she's offered the proposal in its place, she's told beside that, and can still approve the proposal.
 - Nothing that she moves is saved, or seen by anyone else, until she approves it. From then on it's an approved edit like any other.
 
 ### The call
@@ -89,6 +89,7 @@ Those two count even while the cue that it last played is covered or cut. So if 
 - She has one version of a cue. While the proposal has another number of joins, picking a take leaves that version alone, and moving a join replaces it.
 - Her version stays hers even if she moves the join back. If the cue's length changes, it's no longer good, and she has to go back to the proposal.
 - "Back to the proposal" shows whenever the edit on offer differs from the proposal, and drops all her moves and picks for that cue.
+- "Drop my version" shows while the proposal is offered in place of a version that's no longer good. It leaves her picks, and so the edit on offer.
 - An edit's own bars are those of the takes that it uses, where it uses them. Spoiling bar 12 of take 3 leaves the approval alone if the edit has bar 12 from take 5, unless it joins to take 3 at bar 13 with a run-up.
 - If a correction costs the edit several bars, the lapse names the earliest of the first piece that has lost any. The engineer is warned before he saves such a correction. While a cue is approved, her form says which changes would end that.
 - An approval also lapses if the cue's length changes, or if a join that it uses is no longer permitted.

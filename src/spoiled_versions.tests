@@ -58,6 +58,18 @@ test "once the mark is taken off she has her version again, unless she has dropp
   })
 }
 
+test "dropping her version leaves the takes that she has picked in the proposal" {
+  play(() => {
+    (today, desk) = spoiled_version()
+    today.record(15, 25)
+    wait(2s)
+    desk.type("Take from bar 17", "Take 2")
+    desk.click("Drop my version")
+    expect offered(desk) == ["1–16 Take 1", "17–24 Take 2", "25–32 Take 1"] and not is_warned(desk)
+    expect desk.is_visible("Back to the proposal")
+  })
+}
+
 test "whatever edit she's offered, she's warned just when her version is no longer good" {
   set_time_limit(3m)
   play(() => {

@@ -106,10 +106,12 @@ view TimelineAndEdits(film_id: Text, cue: ShownCue, may_approve: Bool) {
       cue={cue}
       pieces={@offered}
       is_her_version={@picks.value.has_version_for(@proposed)}
+      hides_bad_version={@picks.value.hides_bad_version(cue.score, cue.takes, @proposed)}
       may_approve={may_approve}
       on.pick={pick(value)}
       on.move={move_join(value)}
       on.reset={@picks.set(Swaps {})}
+      on.drop_version={@picks.change(it => it.version.clear())}
       on.approve={await Server.approvals.approve(film_id, cue.id, @decision.seen, @offered)}
     />
   }

@@ -13,10 +13,12 @@ pub view ProposedEdit(
   cue: ShownCue,
   pieces: List<Piece>,
   is_her_version: Bool,
+  hides_bad_version: Bool,
   may_approve: Bool,
   on.pick: Piece,
   on.move: Move,
   on.reset,
+  on.drop_version,
   on.approve,
 ) {
   live is_replacement = cue.choice.approval is :given(_, _)
@@ -45,6 +47,14 @@ pub view ProposedEdit(
         </div>
       }
     </header>
+    if hides_bad_version {
+      <div class="alert warning" role="alert">
+        <div class="row">
+          <span>"Your version is no longer good, since a take or the cue has changed. This is the proposal."</span>
+          <button class="small end" on.click={on.drop_version()}>"Drop my version"</button>
+        </div>
+      </div>
+    }
     if not @is_good {
       <p class="alert warning" role="alert">
         if is_her_version {

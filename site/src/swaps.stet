@@ -1,7 +1,7 @@
 // Where several takes are clean for the same piece, the arranger may prefer another to the proposed
 // one, and she may move a join. Neither adds a join.
 import json { Json }
-import ../../share/edit_rules { is_moved, is_usable }
+import ../../share/edit_rules { is_edit, is_moved, is_usable }
 import ../../share/edits
 import ../../share/music { Bar, Piece, Score, Take }
 import ./joins
@@ -16,6 +16,14 @@ pub Swaps is Json
 // An edit with more joins than the proposal couldn't be approved, and one with fewer can't be good.
 pub fn Swaps.has_version_for(self, proposed: [Piece]) -> Bool {
   not @version.is_empty() and @version.size == proposed.size
+}
+
+// Whether she's offered the proposal in place of a version that's no longer good.
+pub fn Swaps.hides_bad_version(self, score: Score, takes: [Take], proposed: [Piece]) -> Bool {
+  claim result
+    == (@version.size > 0 and @version.size != proposed.size and not is_edit(score, takes, @version))
+
+  not (@version.is_empty() or @has_version_for(proposed) or edits.holds(score, takes, @version))
 }
 
 // The edit that's on her screen.
