@@ -48,3 +48,39 @@ test "the studio display names four of 36 gaps, and the cue's screen names them 
       == ["Bars 3–34", "for bars 5–8, 13–16, 21–24, and 29–32"]
   })
 }
+
+// The ranges in a call's lists that are each on one line. One that's split is twice as tall.
+fn whole_ranges(tab: BrowserTab, list: Str) -> List<Text> {
+  ranges = css("{list} .range")
+  if tab.count(ranges) == 0 { return [] }
+  heights = tab.bounding_boxes(ranges).map(box => box.height)
+  var whole = List<Text>()
+  for i, text in tab.texts(ranges) {
+    if heights[i] < heights[0] * 1.5 { whole.push(text) }
+  }
+
+  whole
+}
+
+test "however many gaps there are, the display fits, and no screen splits a range" {
+  set_time_limit(3m)
+  play(() => {
+    today = session_with_gaps(1)
+    display = display_of(today)
+    cards = [today.address(), "/films/{today.film}"].map(address => today.ada.open_tab(address))
+    for count in 1..=35 {
+      // The last bar makes a second call, which takes another line of the display.
+      today.correct(1, 1, 300, "{every_nth(6, 8, count)}, 300")
+      wait(2s)
+      expect fits(display) and whole_ranges(display, ".then") == ["295–300"]
+      expect whole_ranges(display, ".purpose") == gaps(min(count, 4))
+      expect display.texts(css(".purpose"))[0].ends_with(" {count - 4} more") == (count > 4)
+      for tab in cards {
+        tab.resize(if count % 5 == 0 { 1280 } else { 320 + count * 3 }, 800)
+        expect whole_ranges(tab, ".purpose") == gaps(count)
+        expect whole_ranges(tab, ".later") == ["295–300"]
+        expect not tab.overflows_horizontally(css(".next"))
+      }
+    }
+  })
+}
