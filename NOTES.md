@@ -80,7 +80,7 @@ Those two count even while the cue that it last played is covered or cut. So if 
 - A join falls on a barline. Two takes needn't overlap at a silence, or in a cue with no run-up or ring-out.
 - A bar counts as covered only if one take could supply a piece from the join point before it to the one after it. Other clean bars are drawn as "Clean, but can't be joined", and are asked for again.
 - A gap is a run of bars that aren't covered, and "Bars to record" counts only those. Two gaps' bars are one call even if they only touch across a silence.
-- The screens give the bars to play, and beneath them, if different, every gap that they're for. Later calls are named by their bars to play. The engineer's form starts with the bars to play.
+- The screens give the bars to play, and beneath them, if different, every gap that they're for. The studio display names only the first four gaps, and counts the rest. Later calls are named by their bars to play. No range in those lists is split across lines. The engineer's form starts with the bars to play.
 - Whenever the orchestra isn't staying on the cue that it last played, it's called to the first unfinished cue in the running order, where new cues go last. The next take that's logged puts it on that take's cue.
 - The proposed edit stays in each take for as long as it can, and prefers the latest of equally long ones.
 - If the proposed edit changes or goes while the arranger has its screen open, her next press of Approve is stopped once, even if she's looking at her own version.

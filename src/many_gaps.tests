@@ -56,7 +56,7 @@ fn whole_ranges(tab: BrowserTab, list: Str) -> List<Text> {
   heights = tab.bounding_boxes(ranges).map(box => box.height)
   var whole = List<Text>()
   for i, text in tab.texts(ranges) {
-    if heights[i] < heights[0] * 1.5 { whole.push(text) }
+    if heights[i] < heights[0] * 1.5 { whole.push(text.replace(",", "").replace(".", "")) }
   }
 
   whole

@@ -12,26 +12,37 @@ pub view NextCard(to_play: [Stretch], gaps: [Stretch], take_number: Int, childre
     <p class="eyebrow">"Record next"</p>
     children()
     <p class="call">"Take {take_number}, {bar_lists.named(next)}"</p>
-    if purpose(next, gaps) is some(text) { <p class="purpose">{text}</p> }
+    if purpose(next, gaps, gaps.size) is some(text) { <p class="purpose"><WholeRanges text={text}/></p> }
     if to_play.size > 1 {
-      <p class="later">{afterward(to_play)}</p>
+      <p class="later"><WholeRanges text={afterward(to_play)}/></p>
     }
   </div>
 }
 
 // Names the gaps that a call is for, unless it's just the one gap.
-pub fn purpose(call: Stretch, gaps: [Stretch]) -> Text? {
+pub fn purpose(call: Stretch, gaps: [Stretch], most_named: Size) -> Text? {
   match pickups.gaps_in(call, gaps) {
     [gap] if gap == call => none
     [gap] => "for {bar_lists.named(gap)}"
-    several => "for bars {locale.list(several.map(bar_lists.numbers))}"
+    several => "for bars {first_few(several.map(bar_lists.numbers), most_named)}"
   }
 }
 
 // Names the few calls that follow the first.
 pub fn afterward(to_play: [Stretch]) -> Text {
-  named = min(to_play.size, 4)
-  var parts = to_play[1..named].map(bar_lists.named)
-  if to_play.size > named { parts.push("{to_play.size - named} more") }
-  "Then {locale.list(parts)}."
+  "Then {first_few(to_play[1..].map(bar_lists.named), 3)}."
+}
+
+// Lists up to `most` of the names, and counts the rest.
+fn first_few(names: [Text], most: Size) -> Text {
+  if names.size <= most { return locale.list(names) }
+  locale.list(names[..most] + ["{names.size - most} more"])
+}
+
+// A browser would break a line after the dash in "61–64".
+pub view WholeRanges(text: Str) {
+  for i, word in text.split(' ').list() key i {
+    if i > 0 { " " }
+    if word.contains("–") { <span class="range">{word}</span> } else { "{word}" }
+  }
 }

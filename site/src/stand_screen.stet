@@ -3,8 +3,10 @@ import ../../share/bar_lists
 import ../../src/films
 import ../../src/progress { ListedCue }
 import ./layout { Layout }
-import ./next_card
+import ./next_card { WholeRanges }
 import ./spans { CoverageTrack }
+
+const most_gaps_named = 4
 
 view StandScreen(film_id: Text) at "/films/{film_id}/stand" in Layout {
   live film = await Server.films.heading(film_id)
@@ -34,7 +36,7 @@ view Call(cue: ListedCue) {
   <h1><span class="slate">{cue.slate}</span> " {cue.title}"</h1>
   <p class="take">"Take {cue.take_count + 1}"</p>
   <p class="bars">{bar_lists.named(next)}</p>
-  if next_card.purpose(next, cue.to_record) is some(text) { <p class="purpose">{text}</p> }
+  if next_card.purpose(next, cue.to_record, most_gaps_named) is some(text) { <p class="purpose"><WholeRanges text={text}/></p> }
   <CoverageTrack runs={cue.runs} length={cue.bars}/>
-  if cue.to_play.size > 1 { <p class="then">{next_card.afterward(cue.to_play)}</p> }
+  if cue.to_play.size > 1 { <p class="then"><WholeRanges text={next_card.afterward(cue.to_play)}/></p> }
 }
