@@ -50,8 +50,10 @@ pub view ProposedEdit(
     if hides_bad_version {
       <div class="alert warning" role="alert">
         <div class="row">
-          <span>"Your version is no longer good, since a take or the cue has changed. This is the proposal."</span>
-          <button class="small end" on.click={on.drop_version()}>"Drop my version"</button>
+          <span>
+            "Your version is no longer good, since a take or the cue has changed. This is the proposal."
+          </span>
+          <button class="small" on.click={on.drop_version()}>"Drop my version"</button>
         </div>
       </div>
     }

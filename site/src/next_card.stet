@@ -12,7 +12,9 @@ pub view NextCard(to_play: [Stretch], gaps: [Stretch], take_number: Int, childre
     <p class="eyebrow">"Record next"</p>
     children()
     <p class="call">"Take {take_number}, {bar_lists.named(next)}"</p>
-    if purpose(next, gaps, gaps.size) is some(text) { <p class="purpose"><WholeRanges text={text}/></p> }
+    if purpose(next, gaps, gaps.size) is some(text) {
+      <p class="purpose"><WholeRanges text={text}/></p>
+    }
     if to_play.size > 1 {
       <p class="later"><WholeRanges text={afterward(to_play)}/></p>
     }

@@ -21,7 +21,9 @@ pub fn Swaps.has_version_for(self, proposed: [Piece]) -> Bool {
 // Whether she's offered the proposal in place of a version that's no longer good.
 pub fn Swaps.hides_bad_version(self, score: Score, takes: [Take], proposed: [Piece]) -> Bool {
   claim result
-    == (@version.size > 0 and @version.size != proposed.size and not is_edit(score, takes, @version))
+    == (@version.size > 0
+      and @version.size != proposed.size
+      and not is_edit(score, takes, @version))
 
   not (@version.is_empty() or @has_version_for(proposed) or edits.holds(score, takes, @version))
 }

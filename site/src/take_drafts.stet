@@ -15,6 +15,8 @@ LastEntry is Json
 // it, unless the call has changed since his last entry.
 pub helper form_start(cue_id: Text, called: NextTake, has_entries: Bool) {
   live last_entry = storage.slot<LastEntry?>("entry/{cue_id}", none, area: :session)
+
+  // Whether it opened just as he left it in this tab, which needs no notice.
   pub var is_resumed = @last_entry.value?.called == called
   var held = if @is_resumed { @last_entry.value?.start } else { none }
   pub live value = @held else called

@@ -58,7 +58,7 @@ pub view LogTakeForm(film_id: Text, cue: ShownCue) {
   >
     <h2>"Take {@number}"</h2>
     <TakeFields entry={edit @draft} cue={cue} on.press={@start.note_entry()}/>
-    <div hidden={@start.is_resumed and not take_drafts.has_news}>
+    <div class="news" hidden={@start.is_resumed and not take_drafts.has_news}>
       <drafts.Autosave name={take_drafts.name(@start.value)}/>
     </div>
     <button class="primary" on.click={if @watch.is_double(event) { event.prevent_default() }}>
