@@ -4,6 +4,8 @@ A studio log that tells a film orchestra which bars to record next, and works ou
 
 An **arranger** starts a film, invites its crew, and lists its cues with the places where a join can't be heard, and the run-up and ring-out that a take needs around one. After each take, an **engineer** logs which bars were played and which were spoiled. Every screen follows along, including a large display for the studio floor, and calls for the next gap with its run-up and ring-out. Once a cue is covered, the app proposes the edit with the fewest joins. The arranger can swap in other clean takes and move its joins, and approves it, and it goes on the film's printable edit sheet. If an edit with fewer joins turns up later, the sheet and the film's screen say so. NOTES.md has the rules.
 
+If the bars on an engineer's form change, his next press is stopped once, since the orchestra may have played either. It's his browser's tab that remembers the earlier bars. **A new tab can't know them, so its first press isn't stopped.** Nor can a tab after he has signed out, or if the bars changed and changed back while it wasn't showing the cue.
+
 ## Starting it
 It's written in Stet. Its tests and `stet run --watch` need Node 22.15 or later, and the page's tests need Chromium.
 
@@ -42,6 +44,7 @@ For each move or pick that the page makes for the arranger (site/src/joins.stet 
 - Moving a join puts it at the chosen place, and changes only the bars of the two pieces beside it. It changes no take, no other join, and not the number of joins.
 - After a move, the whole edit is her version. Until the next move or pick, it's offered unchanged whenever the proposal has the same number of joins. Otherwise she's offered the proposal, with any take that was picked for just the bars of one of its pieces.
 - The takes that she's offered for a piece are just the usable ones. Picking one changes only that piece's take, and moves no join.
+- The test behind the warning beside the proposal is true just when she has a version with another number of joins, and that's no longer good.
 
 For any list of bars, such as "5, 9-12" (share/bar_list_rules.stet says what one means):
 - It's read as just the bars that it names, and refused if it has anything else. A list that the app writes, as the grid of bars and the forms do, reads back as the same bars.
@@ -78,8 +81,10 @@ For each request, whatever is saved when it comes:
 - The running order, and which of the unfinished cues is up next. That only two kinds of move take the orchestra off its cue is tested against a plain model, on generated sessions and on every move of four cues. Which cue was played last goes by the server's clock.
 - Which of several lost bars a lapse names, and that a cue from before run-ups opens as it was (test/old_cue.py).
 - The totals, that a valid invitation can be made, that each of one's films and invitations is listed, and which of two equally good takes is proposed.
-- The page, including that it sends the edit and the marks that are on the screen, which gaps it names beneath a call, its warnings of a lapse, and that it stops a press once if someone else has changed the proposal or the bars to play. Tests read back its figures, tables and drawings.
-- That her picks and her version stay in her tab, and that nothing of them is saved or shown to anyone else until she approves. Also that her controls list the places and takes above and act on the right piece, the marks for silences, the warning that her version is no longer good, and "Back to the proposal".
+- The page, including that it sends the edit and the marks that are on the screen, which gaps it names beneath a call and that those fit, its warnings of a lapse, and that it stops Approve once if someone else has changed the proposal. Tests read back its figures, tables and drawings.
+- That the engineer's entries come back or are quoted after a reload, a link, Back or Forward, and that his press is stopped just when his form has changed under him. Both are tested on drawn sessions. All that's proved is that his tab's list of earlier bars gains those that are found to have been replaced, and loses none meanwhile.
+- That the page moves a join or picks a take only when she does. On drawn sessions, a tab that comes and goes is compared with one that stays.
+- That her picks and her version stay in her tab, and that nothing of them is saved or shown to anyone else until she approves. Also that her controls list the places and takes above and act on the right piece, the marks for silences, that she's shown the warning that her version is no longer good, "Drop my version" and "Back to the proposal".
 - Old screens, people acting at once, lost replies, crashes and restarts. One test compares the server with a plain model, over generated sessions.
 - That a request stays within its memory, however large the film is.
 - That nobody gets an account but by staff's invitation or the admin's settings. It's proved that asking to join never gets as far as signing up, and the compiler checks that only those two places invite someone or add an admin. The rest is tested, including that a refusal mails nothing.

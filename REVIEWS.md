@@ -1,4 +1,5 @@
 # Reviews
+Both bugs below have since been fixed, by "Keep the engineer's marks and the arranger's choices". That also settled the points about stopping the engineer's press, the next take's typing, and her version going without a word.
 
 ## 2027-01-09, after "Let the arranger move a join" (476f762)
 
