@@ -1,6 +1,6 @@
 .pair { display: grid; grid-template-columns: 1fr 1fr; gap: 0.75rem }
 .hint { margin-top: -0.6rem }
-.news:not(:has(*)) { display: none }
+.news:not([hidden]) { display: contents }
 
 /* What he entered for another call. */
 .quoted :global(.draft) {
