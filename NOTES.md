@@ -39,7 +39,7 @@ A person has at most one part on each film, and it can differ from film to film.
 ### The running order
 A cue is unfinished if it has bars to record and isn't cut. New cues go last in the running order.
 - Logging a take puts the orchestra on that cue, where it stays while the cue is unfinished. Otherwise it's called to the first unfinished cue.
-- Only two of the arranger's moves take it off its cue. One moves that cue to a later place. The other makes another cue the first unfinished one, by moving that cue.
+- Only two of the arranger's moves take it off its cue. She moves that cue itself to a later place, or she moves another unfinished cue ahead of the first unfinished one.
 - Those moves count even while its cue is covered or cut. So if that needs recording again later, it waits its turn.
 
 ### The engineer's form for logging
