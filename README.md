@@ -87,7 +87,7 @@ For each request, whatever is saved when it comes:
 - That her picks and her version stay in her tab, and that nothing of them is saved or shown to anyone else until she approves. Also that her controls list the places and takes above and act on the right piece, the marks for silences, that she's shown the warning that her version is no longer good, "Drop my version" and "Back to the proposal".
 - Old screens, people acting at once, lost replies, crashes and restarts. One test compares the server with a plain model, over generated sessions.
 - That a request stays within its memory, however large the film is.
-- That nobody gets an account but by staff's invitation or the admin's settings. It's proved that asking to join never gets as far as signing up, and the compiler checks that only those two places invite someone or add an admin. The rest is tested, including that a refusal mails nothing.
+- That nobody gets an account but by staff's invitation or the admin's settings. It's proved that asking to join always fails, and the compiler checks that nothing signs anyone up, and that only those two places invite someone or add an admin. The rest is tested, including that a refusal mails nothing.
 - That a new account's address could be invited to a crew. It's checked on each of staff's invitations, and as an admin is added.
 - That only staff set someone else's name is checked on each save, and isn't proved.
 

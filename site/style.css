@@ -41,7 +41,6 @@ dialog.roomy { width: min(44rem, 100% - 1.5rem); max-width: none; max-height: 90
 .sign-in-again[open] { display: grid; gap: 1rem }
 .sign-in-again > .row { order: -1 }
 .sign-in-again::backdrop { background: var(--background) }
-fieldset[name=code] { display: contents }
 
 /* A few fields and their button, on one line. The button stays level with the inputs when a field shows a message. */
 .inline-form { display: flex; flex-flow: row wrap; align-items: start; gap: 0.75rem; max-width: 44rem }

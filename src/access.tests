@@ -4,7 +4,7 @@ import server/request_search
 import server/scenarios { anonymous }
 import server/two_worlds
 import ../share/take_entry { TakeEntry }
-import ./account { joined, signed_in }
+import ./account { new_member, signed_in }
 import ./approvals
 import ./crew { address_of, hired, member_id }
 import ./cues { CueEntry, add_cue }
@@ -62,9 +62,9 @@ test "nobody outside the crew, not even an admin, can tell how a session is goin
   two_worlds.run(
     play,
     worlds => {
-      (today, invitee) = (session(), joined("kim"))
+      (today, invitee) = (session(), new_member("kim"))
       today.ada.send(Server.crew.invite(today.film, address_of("kim"), :listener))
-      outsiders = [joined("mal"), invitee, signed_in("admin"), anonymous()]
+      outsiders = [new_member("mal"), invitee, signed_in("admin"), anonymous()]
       _ = worlds.secretly(owner: today.eli, outsiders: outsiders, () => {
         entry = TakeEntry { first: 1, last: 32, spoiled: "7", note: "Horn split" }
         today.eli.post_call(Server.takes.log(today.film, today.cue, called(1), entry))
@@ -113,7 +113,7 @@ const not_for_listeners = """
 // This is called for each of two customers, on one server. A customer is a film's crew. If the test
 // can't make an export work, it prints a line to add here, and a release waits for that.
 fn set_up_users(name: Str) -> Customer {
-  (today, signed_out, admin) = (crew_for(name), joined("old-{name}"), signed_in("admin"))
+  (today, signed_out, admin) = (crew_for(name), new_member("old-{name}"), signed_in("admin"))
   expect signed_out.post("/_calls/sign_out", "").status() == 204
   ((clerk, _), (leaver, leaver_id)) =
     (invited("clerk-{name}", :staff), invited("left-{name}", :staff))
@@ -152,7 +152,7 @@ fn set_up_removal(name: Str) -> Customer {
 }
 
 fn crew_for(name: Str) -> Session {
-  ada = joined(name)
+  ada = new_member(name)
   film = ada.send(Server.films.start("Film of {name}"))
   (eli, lou) =
     (hired(ada, film, "eli-{name}", :engineer), hired(ada, film, "lou-{name}", :listener))

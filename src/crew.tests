@@ -1,6 +1,6 @@
 import test_tabs { css }
 import server/scenarios { TestClient, becomes_true }
-import ./account { joined }
+import ./account { new_member }
 import ./main { play }
 import ./films
 
@@ -8,14 +8,14 @@ import ./films
 pub data Studio { film: Text, ada: TestClient, eli: TestClient, lou: TestClient }
 
 pub fn studio() -> Studio {
-  ada = joined("ada")
+  ada = new_member("ada")
   film = ada.send(Server.films.start("Harbor Lights"))
   (eli, lou) = (hired(ada, film, "eli", :engineer), hired(ada, film, "lou", :listener))
   Studio { film, ada, eli, lou }
 }
 
 pub fn hired(arranger: TestClient, film: Str, name: Str, part: Part) -> TestClient {
-  newcomer = joined(name)
+  newcomer = new_member(name)
   arranger.send(Server.crew.invite(film, address_of(name), part))
   newcomer.send(Server.crew.answer(film, true))
   newcomer
@@ -32,7 +32,7 @@ test "an invitation waits for its address, however that was capitalized" with sc
   play(() => {
     Studio { film, ada, .. } = studio()
     ada.send(Server.crew.invite(film, address_of("Kim"), :engineer))
-    (kim, mal) = (joined(each("kim", "KIM")), joined("mal"))
+    (kim, mal) = (new_member(each("kim", "KIM")), new_member("mal"))
     expect kim.send(Server.crew.my_invitations())
       == [Invitation { film_id: film, title: "Harbor Lights", arranger: "ada", part: :engineer }]
     expect kim.send(Server.films.heading(film)) fails e and e.kind is :not_found
@@ -45,7 +45,7 @@ test "an invitation waits for its address, however that was capitalized" with sc
 
 test "an invitation can't be used once it's canceled, declined or spent" with scenarios {
   play(() => {
-    (Studio { film, ada, .. }, kim) = (studio(), joined("kim"))
+    (Studio { film, ada, .. }, kim) = (studio(), new_member("kim"))
     ada.send(Server.crew.invite(film, address_of("kim"), :engineer))
     match each("canceled", "declined", "spent") {
       "canceled" => ada.send(Server.crew.cancel_invitation(film, "kim@example.com"))
@@ -113,7 +113,7 @@ fn invite_to_new_film(arranger: TestClient, name: Str) -> Text? {
 
 test "a stranger can't bury someone's films under invitations" with scenarios {
   play(() => {
-    (mal, kim) = (joined("mal"), joined("kim"))
+    (mal, kim) = (new_member("mal"), new_member("kim"))
     for _ in 0..40 { _ = invite_to_new_film(mal, "kim") }
     expect kim.send(Server.crew.my_invitations()).size == 30
   })
@@ -122,7 +122,7 @@ test "a stranger can't bury someone's films under invitations" with scenarios {
 test "the limit on invitations only holds back that arranger, until one is answered"
     with scenarios {
   play(() => {
-    (ada, bea, kim) = (joined("ada"), joined("bea"), joined("kim"))
+    (ada, bea, kim) = (new_member("ada"), new_member("bea"), new_member("kim"))
     season = List.filled_by(30, _ => invite_to_new_film(ada, "kim") else panic("there's room"))
     sequel = ada.send(Server.films.start("Sequel"))
     inviting = Server.crew.invite(sequel, address_of("kim"), :engineer)
@@ -141,7 +141,7 @@ test "someone is invited, accepts, and loses the film when they're removed"
     with scenarios, test_tabs {
   play(() => {
     Studio { film, ada, .. } = studio()
-    (desk, kim) = (ada.open_tab("/films/{film}/crew"), joined("kim").open_tab("/"))
+    (desk, kim) = (ada.open_tab("/films/{film}/crew"), new_member("kim").open_tab("/"))
     desk.type("Email", "kim@example.com")
     desk.click("Invite")
     expect desk.texts(css(".who small"))

@@ -1,6 +1,6 @@
 import test_tabs { css, open_tab }
 import server/scenarios
-import ./account { join_by_form, joined }
+import ./account { new_member, sign_in_by_form }
 import ./crew { Studio, address_of, studio }
 import ./cues { add_cue }
 import ./main { play }
@@ -8,7 +8,8 @@ import ./main { play }
 test "a newcomer starts two films, and is their arranger" with scenarios, test_tabs {
   play(() => {
     tab = open_tab("/")
-    join_by_form(tab, "ada")
+    _ = new_member("ada")
+    sign_in_by_form(tab, "ada", "a-password")
     expect tab.has_text(css(".empty"), "You aren't on any film yet.")
     for title in ["Harbor Lights", "Fog"] {
       tab.visit("/")
@@ -26,14 +27,14 @@ test "a newcomer starts two films, and is their arranger" with scenarios, test_t
 
 test "a film isn't listed for someone who isn't on its crew" with scenarios {
   play(() => {
-    _ = joined("ada").send(Server.films.start("Harbor Lights"))
-    expect joined("mal").send(Server.films.mine()).is_empty()
+    _ = new_member("ada").send(Server.films.start("Harbor Lights"))
+    expect new_member("mal").send(Server.films.mine()).is_empty()
   })
 }
 
 test "the arranger deletes a film, along with its crew and invitations" with scenarios, test_tabs {
   play(() => {
-    (Studio { film, ada, eli, .. }, kim) = (studio(), joined("kim"))
+    (Studio { film, ada, eli, .. }, kim) = (studio(), new_member("kim"))
     ada.send(Server.crew.invite(film, address_of("kim"), :listener))
     expect eli.send(Server.films.delete(film)) fails e and e.kind is :forbidden
     tab = ada.open_tab("/films/{film}/crew")

@@ -36,7 +36,7 @@ claim never uses state.State.save_decision except [approvals.approve, approvals.
 // Nobody gets an account unless staff invite them, or the settings name them as an admin.
 claim never uses password_reset.invite except [people.Invitation.save]
 claim never uses members.add_admin_from_env_with except [people.add_first_admin]
-claim before backend.sign_up_with_code(_, _, _, _, _, _) { false }
+claim never uses backend.sign_up_with_code
 claim never uses backend.sign_up
 claim never uses members.add_account
 

@@ -4,7 +4,7 @@ import server/members
 import server/rules
 import server/saved_state
 import server/scenarios { TestClient, anonymous, checkpoint, start, wait }
-import ./account { joined, mailed_code, signed_in }
+import ./account { new_member, mailed_code, signed_in }
 import ./crew { address_of }
 import ./main { play, play_on }
 import ./people
@@ -58,7 +58,7 @@ test "staff can't give a role, or change their equals or an admin" with scenario
 
 test "a member can't withdraw someone's invitation to the site" with scenarios {
   play(() => {
-    (admin, ann) = (signed_in("admin"), joined("ann"))
+    (admin, ann) = (signed_in("admin"), new_member("ann"))
     admin.send(Server.people.invite("bo", "bo@example.com", :member))
     withdrawing = Server.people.withdraw(id_of(admin, "bo"))
     expect ann.send(withdrawing) fails e and e.kind is :forbidden
@@ -77,7 +77,7 @@ test "an admin can disable another, even the first, but not themselves" with sce
 
 test "staff can't invite an address that an arranger couldn't" with scenarios, test_tabs {
   play(() => {
-    ((clerk, _), ada) = (invited("clerk", :staff), joined("ada"))
+    ((clerk, _), ada) = (invited("clerk", :staff), new_member("ada"))
     (office, since) = (clerk.open_tab("/people"), checkpoint())
     everyone = clerk.send(Server.people.list())
     office.type("Their name", "Zoé")
