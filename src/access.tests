@@ -4,15 +4,16 @@ import server/request_search
 import server/scenarios { anonymous }
 import server/two_worlds
 import ../share/take_entry { TakeEntry }
-import ./account { new_member, signed_in }
 import ./approvals
-import ./crew { address_of, hired, member_id }
-import ./cues { CueEntry, add_cue }
-import ./main { play }
-import ./people { id_of, invited }
-import ./sessions { Session, called, session }
-import ./takes
+import ./crew
+import ./cues { CueEntry }
 import ./films
+import ./helpers/accounts { address_of, id_of, invited, new_member, signed_in }
+import ./helpers/sessions { Session, called, session }
+import ./helpers/studio { add_cue, hired, member_id }
+import ./main { play }
+import ./people
+import ./takes
 
 // This fails if a user can see or change what's another's, or use what's only for staff. It finds
 // each export by itself. Whatever the app is meant to share is listed here.

@@ -1,41 +1,16 @@
-// Scenes get their users from `new_member` and `signed_in`, and from people.tests.
-import test_tabs { BrowserTab, css, open_tab }
-import server/scenarios {
-  Checkpoint, Reply, TestClient, anonymous, as_user, becomes_true, checkpoint, last_as_reply, wait,
-}
-import ./cues { add_cue }
-import ./main { play }
-import ./people { invited }
-import ./reset
-import ./films
+import test_tabs { css, open_tab }
+import server/scenarios { Reply, anonymous, checkpoint, wait }
 import ./crew
-
-// `Server.FILE.NAME(…)` makes the call that the page would. A client's `send` sends it and returns
-// the result, or fails as it would on the page. `post_call` returns the whole reply.
-pub fn new_member(name: Str) -> TestClient { invited(name).0 }
+import ./cues
+import ./films
+import ./helpers/accounts { mailed_code, new_member, sign_in_by_form, signed_in }
+import ./helpers/studio { add_cue }
+import ./main { play }
+import ./people
+import ./reset
 
 fn post_join(name: Str, code: Text?) -> Reply {
   anonymous().post_call(Server.account.join(name, "{name}@example.com", "a-password", code))
-}
-
-// Returns the code in the newest mail to them, which starts with a link that ends in it.
-pub fn mailed_code(name: Str, since: Checkpoint) -> Text {
-  to_them: Text = "MAIL {name}@example.com"
-  expect becomes_true(20s, () => not since.outgoing_calls(to_them).is_empty())
-  link = copy last_as_reply(since.outgoing_calls(to_them)).body.lines()[0]
-  Text(link.cut('#').1 else panic("the link has a code"))
-}
-
-// The settings in `play` add an admin, who is `signed_in("admin")`.
-pub fn signed_in(name: Str) -> TestClient {
-  signing_in = Server.account.sign_in("{name}@example.com", "a-password")
-  as_user(name).with_login(anonymous().post_call(signing_in))
-}
-
-pub fn sign_in_by_form(tab: BrowserTab, name: Str, password: Str) {
-  tab.type("Email", "{name}@example.com")
-  tab.type("Password", password)
-  tab.click("Sign in")
 }
 
 test "signing in takes the right password, which its owner can change" with scenarios, test_tabs {

@@ -1,11 +1,11 @@
 import tasks
-import server/scenarios { TestClient, kill, start }
+import server/scenarios { kill, start }
 import ../share/music { Margin, SixBits, SmallSession, SmallTake, bars_in, piece }
 import ../share/take_entry { TakeEntry }
+import ./helpers/sessions { Session, covered_session, patched, patched_session, session }
 import ./main { play }
-import ./sessions { Session, covered_session, patched, patched_session, session }
-import ./takes
 import ./progress
+import ./takes
 
 fn two_pieces() -> List<Piece> { [piece(1, 1, 16), piece(2, 17, 32)] }
 

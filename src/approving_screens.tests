@@ -5,17 +5,12 @@ import server/scenarios { becomes_true, wait }
 import ../share/music { Piece, piece }
 import ../share/take_entry { TakeEntry }
 import ./cues { CueEntry }
+import ./helpers/edit_tables { rows }
+import ./helpers/sessions { called, covered_session, patched_session, session, turn_to }
 import ./main { play }
-import ./progress { turn_to }
-import ./sessions { called, covered_session, patched_session, session }
-import ./takes
 import ./takes
 
 with scenarios
-
-pub fn rows(tab: BrowserTab, section: Str) -> List<Text> {
-  tab.texts(css(".{section} tbody tr:has(td + td)"))
-}
 
 fn verdict(tab: BrowserTab) -> List<Text> { tab.texts(css(".verdict strong, .call")) }
 

@@ -4,10 +4,10 @@ import test_tabs { BrowserTab, css }
 import server/scenarios { wait }
 import ../share/bar_lists
 import ../share/music { Stretch, bars }
-import ./keeping_marks { enter_at_random, form_of, next_take }
+import ./helpers/booth { enter_at_random, form_of, next_take }
+import ./helpers/sessions { Session, pickup_session }
+import ./helpers/trips { Trip, go, go_and_return }
 import ./main { play }
-import ./sessions { Session, pickup_session }
-import ./trips { Trip, go, go_and_return }
 
 with scenarios, test_tabs
 

@@ -1,32 +1,9 @@
 import test_tabs { css }
 import server/scenarios { TestClient, becomes_true }
-import ./account { new_member }
-import ./main { play }
 import ./films
-
-// Ada arranges Harbor Lights. Eli is its engineer, and Lou listens.
-pub data Studio { film: Text, ada: TestClient, eli: TestClient, lou: TestClient }
-
-pub fn studio() -> Studio {
-  ada = new_member("ada")
-  film = ada.send(Server.films.start("Harbor Lights"))
-  (eli, lou) = (hired(ada, film, "eli", :engineer), hired(ada, film, "lou", :listener))
-  Studio { film, ada, eli, lou }
-}
-
-pub fn hired(arranger: TestClient, film: Str, name: Str, part: Part) -> TestClient {
-  newcomer = new_member(name)
-  arranger.send(Server.crew.invite(film, address_of(name), part))
-  newcomer.send(Server.crew.answer(film, true))
-  newcomer
-}
-
-pub fn address_of(name: Str) -> Email { Email.read("{name}@example.com") else panic("it's valid") }
-
-pub fn member_id(member: TestClient, film: Str, name: Str) -> Text {
-  members = member.send(Server.crew.list(film)).members
-  copy (members.first_where(it => it.name == name) else panic("not on the crew")).id
-}
+import ./helpers/accounts { address_of, new_member }
+import ./helpers/studio { Studio, member_id, studio }
+import ./main { play }
 
 test "an invitation waits for its address, however that was capitalized" with scenarios {
   play(() => {

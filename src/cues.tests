@@ -1,20 +1,9 @@
 import test_tabs { css }
-import server/scenarios { TestClient }
-import ./crew { Studio, studio }
-import ./main { play }
-import ./sessions { session }
+import server/scenarios
 import ./films
-
-// Lists a cue of 32 bars that can be joined at every eighth, and returns its id.
-pub fn add_cue(
-  arranger: TestClient,
-  film: Str,
-  slate: Slate = "1M1",
-  title: Title = "Main Title",
-) -> Text {
-  entry = CueEntry { slate, title, bars: 32, join_points: "9, 17, 25" }
-  arranger.send(Server.cues.add(film, entry))
-}
+import ./helpers/sessions { session }
+import ./helpers/studio { Studio, add_cue, studio }
+import ./main { play }
 
 test "a cue's join points are tidied, and bad ones are explained" with scenarios {
   play(() => {

@@ -2,8 +2,8 @@
 import test_tabs { BrowserTab, css }
 import server/scenarios { becomes_true }
 import ../share/music { piece }
+import ./helpers/sessions { Session, session }
 import ./main { play }
-import ./sessions { Session, session }
 
 with scenarios, test_tabs
 

@@ -1,8 +1,8 @@
 import test_tabs { css, open_tab }
 import server/scenarios
-import ./account { new_member, sign_in_by_form }
-import ./crew { Studio, address_of, studio }
-import ./cues { add_cue }
+import ./crew
+import ./helpers/accounts { address_of, new_member, sign_in_by_form }
+import ./helpers/studio { Studio, add_cue, studio }
 import ./main { play }
 
 test "a newcomer starts two films, and is their arranger" with scenarios, test_tabs {

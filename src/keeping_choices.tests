@@ -2,9 +2,10 @@
 import random
 import test_tabs { css }
 import server/scenarios { wait }
+import ./helpers/edit_tables { move_join, offered }
+import ./helpers/sessions { two_takes }
+import ./helpers/trips { Trip, go, go_and_return }
 import ./main { play }
-import ./moving_joins { move_join, offered, two_takes }
-import ./trips { Trip, go, go_and_return }
 
 with scenarios, test_tabs
 

@@ -1,23 +1,16 @@
 // What the engineer has entered for a take outlasts a reload or Back, or else he's told of it.
-import random { Rng }
-import test_tabs { BrowserTab, css }
+import random
+import test_tabs { css }
 import server/scenarios { wait }
-import ../share/music { bars }
 import ../share/take_entry { NextTake, TakeEntry }
-import ./account { sign_in_by_form }
-import ./crew { hired }
+import ./helpers/accounts { sign_in_by_form }
+import ./helpers/booth { enter_at_random, form_of, labels, next_take, notices }
+import ./helpers/sessions { pickup_session }
+import ./helpers/studio { hired }
+import ./helpers/trips { Trip, go, go_and_return }
 import ./main { play }
-import ./sessions { Session, pickup_session }
-import ./trips { Trip, go, go_and_return }
 
 with scenarios, test_tabs
-
-const labels: List<Text> = ["From bar", "To bar", "Spoiled bars", "Note"]
-
-pub fn form_of(booth: BrowserTab) -> List<Text> { labels.map(label => booth.value(label)) }
-
-// Stet's notices, whether they're beside the form or at the foot of the window.
-fn notices(booth: BrowserTab) -> Text { booth.texts(css("aside .draft, #notices")).join(" ") }
 
 test "pressed bars and a typed note come back, for each take, until he logs them" {
   play(() => {
@@ -121,26 +114,6 @@ test "a closed tab's marks come back to him with a notice, and to nobody else" {
     booth.visit(today.address())
     expect form_of(booth) == ["7", "17", "", ""] and notices(booth) == ""
   })
-}
-
-pub fn next_take(today: Session) -> NextTake {
-  cue = today.shown()
-  NextTake { number: cue.takes.size + 1, bars: cue.to_play.first() else bars(1, 32) }
-}
-
-// Uses any one of the form's controls, and leaves it with a take that could be logged.
-pub fn enter_at_random(booth: BrowserTab, edit rng: Rng) {
-  first = booth.value("From bar").to_int() else panic("it has a number")
-  last = booth.value("To bar").to_int() else panic("it has a number")
-  bar = rng.between(first, last)
-  match rng.below(6) {
-    0 => booth.click("Spoil them all")
-    1 => booth.type("Spoiled bars", "{bar}")
-    2 => booth.type("Note", "Desk {rng.below(1000)}")
-    3 if first > 1 and rng.chance(0.5) => booth.type("From bar", "{first - 1}")
-    3 if last < 32 => booth.type("To bar", "{last + 1}")
-    else => booth.click("Bar {bar}")
-  }
 }
 
 fn unmarked(called: NextTake) -> List<Text> {

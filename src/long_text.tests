@@ -2,10 +2,9 @@ import calls { Edit }
 import test_tabs { css }
 import server/scenarios
 import ../share/take_entry { TakeEntry }
-import ./main { play }
-import ./progress { turn_to }
-import ./sessions { called, session }
 import ./films
+import ./helpers/sessions { called, session, turn_to }
+import ./main { play }
 import ./takes
 
 test "the longest titles and notes fit each screen, on a phone and on paper"

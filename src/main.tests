@@ -1,7 +1,6 @@
 // Scenes run the real main on a simulated network, disk and clock.
 import server/scenarios
-import ./progress { turn_to }  // so that stet eval has it
-import ./sessions { session }  // so that stet eval has it
+import ./helpers/sessions { session, turn_to }  // so that stet eval has them
 
 // Starts the server and runs a scene.
 pub fn play(scene: fn()) { play_on(main, scene) }

@@ -1,8 +1,8 @@
 // A call that's for many gaps has to be readable on every screen.
 import test_tabs { BrowserTab, css }
 import server/scenarios { wait }
+import ./helpers/sessions { Session, session }
 import ./main { play }
-import ./sessions { Session, session }
 
 with scenarios, test_tabs
 

@@ -8,12 +8,12 @@ import ../share/bar_lists
 import ../share/music { score_of }
 import ../share/take_entry { TakeEntry }
 import ./cue { Cue }
-import ./cues { CueEntry }
-import ./main { play }
-import ./progress { turn_to }
-import ./sessions { Session, called, session }
-import ./state { Film, State, empty_state }
+import ./cues
 import ./films
+import ./helpers/sessions { Session, called, session, turn_to }
+import ./main { play }
+import ./progress
+import ./state { Film, State, empty_state }
 import ./takes
 
 // Lists 1M1 to 1M5, and logs a take of 1M3 that leaves bars 9–16 to record.

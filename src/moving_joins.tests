@@ -2,46 +2,18 @@
 import test_tabs { BrowserTab, css }
 import server/scenarios { becomes_true, wait }
 import ../share/music { Bar, piece }
-import ./account { sign_in_by_form }
-import ./approving_screens { rows }
+import ./helpers/accounts { sign_in_by_form }
+import ./helpers/edit_tables { move_join, offered, rows }
+import ./helpers/sessions { Session, session, turn_to, two_takes }
 import ./main { play }
-import ./progress { turn_to }
-import ./sessions { Session, session }
 
 with scenarios
-
-// With a run-up of 2 and a ring-out of 1, the proposal goes from take 1 to take 2 at bar 25.
-pub fn two_takes(first_spoiled: Str = "28", second_spoiled: Str = "4") -> Session {
-  today = session()
-  today.set_margins(2, 1)
-  today.record(1, 32, first_spoiled)
-  today.record(1, 32, second_spoiled)
-  today
-}
 
 fn places(tab: BrowserTab, join: Int = 1) -> List<Text> {
   tab.texts(css("select[aria-label='Join {join}'] option"))
 }
 
 fn before(bars: [Int]) -> List<Text> { bars.map(bar => "Join before bar {bar}") }
-
-pub fn move_join(desk: BrowserTab, bar: Int, join: Int = 1) {
-  desk.type("Join {join}", "Join before bar {bar}")
-}
-
-// Reads the edit on offer from its table, whether or not each take is a choice.
-pub fn offered(tab: BrowserTab) -> List<Text> {
-  tab.texts(css(".proposed tbody td:first-child:not(:last-child)")).map(bars => {
-    choice: Text = "Take from bar {bars.cut_text("–").0}"
-    source: Text = if tab.is_visible(choice) {
-      "Take {tab.value(choice)}"
-    } else {
-      tab.texts(test_tabs.in_row(bars, css(".proposed td strong"))).join("")
-    }
-
-    "{bars} {source}"
-  })
-}
 
 fn drawn(tab: BrowserTab) -> List<Text> {
   List.filled_by(tab.count(css(".span.piece")), i => {

@@ -1,29 +1,15 @@
 import email { Email }
-import test_tabs { css, open_tab }
+import test_tabs { css }
 import server/members
 import server/rules
 import server/saved_state
-import server/scenarios { TestClient, anonymous, checkpoint, start, wait }
-import ./account { new_member, mailed_code, signed_in }
-import ./crew { address_of }
+import server/scenarios { anonymous, checkpoint, start, wait }
+import ./crew
+import ./films
+import ./helpers/accounts { address_of, id_of, invited, mailed_code, new_member, signed_in }
 import ./main { play, play_on }
 import ./people
 import ./reset
-import ./roles { Role }
-import ./films
-
-// Returns someone whom the admin has invited, and their account's id.
-pub fn invited(name: Str, role: Role = :member) -> (TestClient, Text) {
-  (admin, since) = (signed_in("admin"), checkpoint())
-  admin.send(Server.people.invite(name, "{name}@example.com", role))
-  anonymous().send(Server.reset.set_password(mailed_code(name, since), "a-password"))
-  (signed_in(name), id_of(admin, name))
-}
-
-pub fn id_of(staff: TestClient, name: Str) -> Text {
-  everyone = staff.send(Server.people.list())
-  copy (everyone.first_where(it => it.email == "{name}@example.com") else panic("not listed")).id
-}
 
 test "an admin invites someone as staff, demotes them, and disables them"
     with scenarios, test_tabs {

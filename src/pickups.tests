@@ -4,9 +4,9 @@ import test_tabs { BrowserTab, css }
 import server/scenarios { becomes_true, wait }
 import ../share/music { bars, piece }
 import ./cues { CueEntry }
+import ./helpers/lanes { lane }
+import ./helpers/sessions { Session, patched, pickup_session, session }
 import ./main { play }
-import ./sessions { Session, patched, pickup_session, session }
-import ./timeline { lane }
 
 with scenarios, test_tabs
 

@@ -1,20 +1,14 @@
 import calls
 import test_tabs { BrowserTab, css }
-import server/scenarios { becomes_true, wait }
-import ./cues { CueEntry, add_cue }
-import ./main { play }
-import ./sessions { Session, covered_session, session }
+import server/scenarios { becomes_true }
+import ./cues
 import ./films
+import ./helpers/sessions { Session, covered_session, session, turn_to }
+import ./main { play }
 
 with scenarios
 
-// Lists another cue of 32 bars, and returns the same session with that cue on the stands.
-pub fn turn_to(today: Session, slate: cue.Slate, title: state.Title) -> Session {
-  wait(1m)
-  Session { ..today, cue: add_cue(today.ada, today.film, slate, title) }
-}
-
-pub fn slate_up_next(today: Session) -> Text? {
+fn slate_up_next(today: Session) -> Text? {
   today.lou.send(Server.progress.of_film(today.film)).up_next?.slate
 }
 

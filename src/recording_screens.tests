@@ -2,9 +2,9 @@
 import test_tabs { BrowserTab, css }
 import server/scenarios { becomes_true, wait }
 import ../share/music { Bar, bars }
-import ./crew { hired }
+import ./helpers/sessions { Session, session }
+import ./helpers/studio { hired }
 import ./main { play }
-import ./sessions { Session, session }
 
 with scenarios
 

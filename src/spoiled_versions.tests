@@ -2,9 +2,9 @@
 import test_tabs { BrowserTab, css }
 import server/scenarios { wait }
 import ../share/music { piece }
+import ./helpers/edit_tables { move_join, offered }
+import ./helpers/sessions { Session, two_takes }
 import ./main { play }
-import ./moving_joins { move_join, offered, two_takes }
-import ./sessions { Session }
 
 with scenarios, test_tabs
 

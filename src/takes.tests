@@ -1,10 +1,10 @@
 import tasks
-import server/scenarios { TestClient, kill, start }
+import server/scenarios { kill, start }
 import ../share/music { Take, bars }
-import ./crew { hired }
-import ./main { play }
-import ./sessions { Session, called, session }
 import ./cues
+import ./helpers/sessions { Session, called, session }
+import ./helpers/studio { hired }
+import ./main { play }
 
 const whole_cue = TakeEntry { first: 1, last: 32 }
 

@@ -1,14 +1,15 @@
 // A recording session for scenes to start from, with a method for each thing that people do in it.
 import calls { Edit, ExportCall, Seen }
 import random { Rng }
-import server/scenarios { TestClient }
-import ../share/music { Bar, Margin, Piece, bars, piece }
-import ../share/take_entry { NextTake, TakeEntry }
-import ./approvals
-import ./crew { Studio, studio }
-import ./cue { Approval }
-import ./cues { CueEntry, ShownCue, add_cue }
-import ./takes
+import server/scenarios { TestClient, wait }
+import ../../share/music { Bar, Margin, Piece, bars, piece }
+import ../../share/take_entry { NextTake, TakeEntry }
+import ../approvals
+import ../cue { Approval, Slate }
+import ../cues { CueEntry, ShownCue }
+import ../state { Title }
+import ../takes
+import ./studio { Studio, add_cue, studio }
 
 // The studio, with one cue of 32 bars that can be joined before bars 9, 17 and 25.
 pub data Session { film: Text, cue: Text, ada: TestClient, eli: TestClient, lou: TestClient }
@@ -16,6 +17,12 @@ pub data Session { film: Text, cue: Text, ada: TestClient, eli: TestClient, lou:
 pub fn session() -> Session {
   Studio { film, ada, eli, lou } = studio()
   Session { cue: add_cue(ada, film), film, ada, eli, lou }
+}
+
+// Lists another cue of 32 bars, and returns the same session with that cue on the stands.
+pub fn turn_to(today: Session, slate: Slate, title: Title) -> Session {
+  wait(1m)
+  Session { ..today, cue: add_cue(today.ada, today.film, slate, title) }
 }
 
 pub fn Session.shown(self) -> ShownCue { @lou.send(Server.cues.one(@film, @cue)) }
@@ -97,5 +104,14 @@ pub fn patched_session() -> Session {
   today = pickup_session()
   today.record(7, 17)
   today.ada.send(today.approving(patched()))
+  today
+}
+
+// With a run-up of 2 and a ring-out of 1, the proposal goes from take 1 to take 2 at bar 25.
+pub fn two_takes(first_spoiled: Str = "28", second_spoiled: Str = "4") -> Session {
+  today = session()
+  today.set_margins(2, 1)
+  today.record(1, 32, first_spoiled)
+  today.record(1, 32, second_spoiled)
   today
 }
