@@ -1,14 +1,15 @@
 // What the arranger does on a cue's screen, and what everyone else sees of it.
-import calls
 import test_tabs { BrowserTab, css }
 import server/scenarios { becomes_true, wait }
 import ../share/music { Piece, piece }
-import ../share/take_entry { TakeEntry }
-import ./cues { CueEntry }
+import ./helpers/booth {
+  correct_by_dialog, dialog_warnings, lapse_warning, open_correction, press_in_dialog,
+}
+import ./helpers/changes { Change, make_change }
 import ./helpers/edit_tables { rows }
-import ./helpers/sessions { called, covered_session, patched_session, session, turn_to }
+import ./helpers/sessions { Session, covered_session, patched_session, session, turn_to }
+import ./helpers/trips { Trip, go_and_return }
 import ./main { play }
-import ./takes
 
 with scenarios
 
@@ -28,11 +29,11 @@ test "the arranger approves, the engineer spoils a bar, and both see it lapse" w
     expect rows(booth, "approved") == the_edit and booth.count(css(".proposed")) == 0
     expect not booth.is_visible("Withdraw approval")
 
-    booth.click("Correct take 2")
-    booth.click(css("dialog button", text: "16"))
-    expect booth.count(css("dialog .alert")) == 0
-    booth.click(css("dialog button", text: "18"))
-    expect booth.has_text(css("dialog .alert"), "its approval will lapse")
+    open_correction(booth, 2)
+    press_in_dialog(booth, 16)
+    expect dialog_warnings(booth).is_empty()
+    press_in_dialog(booth, 18)
+    expect dialog_warnings(booth) == [lapse_warning]
     booth.click("Save")
     expect becomes_true(5s, () => verdict(desk) == ["Take 3, bars 17–24"])
     expect desk.has_text(css(".lapse"), "when bar 18 of take 2 was marked as spoiled.")
@@ -45,16 +46,10 @@ test "the engineer is warned of a mark that rings over a join, and of no other i
   play(() => {
     today = patched_session()
     booth = today.eli.open_tab(today.address())
-    booth.click("Correct take 2")
-    for bar in ["7", "17"] { booth.click(css("dialog button", text: bar)) }
-    expect booth.count(css("dialog .alert")) == 0
-    booth.click("Save")
+    expect correct_by_dialog(booth, 2, [7, 17]).is_empty()
     expect verdict(booth) == ["Approved"] and today.shown().takes[1].spoiled.size == 2
 
-    booth.click("Correct take 1")
-    booth.click(css("dialog button", text: "16"))
-    expect booth.has_text(css("dialog .alert"), "its approval will lapse")
-    booth.click("Save")
+    expect correct_by_dialog(booth, 1, [16]) == [lapse_warning]
     expect booth.has_text(css(".lapse"), "when bar 16 of take 1 was marked as spoiled.")
     expect booth.texts(css(".call, .purpose")) == ["Take 3, bars 15–25", "for bars 17–24"]
   })
@@ -64,9 +59,9 @@ test "he's warned too if a take turns out to lack its run-up" with test_tabs {
   play(() => {
     today = patched_session()
     booth = today.eli.open_tab(today.address())
-    booth.click("Correct take 2")
+    open_correction(booth, 2)
     booth.type(css("dialog .pair > :first-child input"), "8")
-    expect booth.has_text(css("dialog .alert"), "its approval will lapse")
+    expect dialog_warnings(booth) == [lapse_warning]
     booth.click("Save")
     expect booth.has_text(css(".lapse"), "when take 2 turned out not to include bar 7.")
   })
@@ -83,7 +78,7 @@ test "her approval outlasts a shorter run-up, and lapses for good at a longer on
     today = patched_session()
     today.record(9, 32)
     desk = today.ada.open_tab(today.address())
-    sheet = today.lou.open_tab("/films/{today.film}/edits")
+    sheet = today.open_sheet()
     expect sheet.count(css(".entry")) == 1 and sheet.count(css(".shorter")) == 0
     desk.click("Change cue")
     expect desk.has_text(css("dialog .alert"), "lapse if a longer run-up or ring-out")
@@ -147,41 +142,50 @@ test "the take that she picked stays when the engineer logs another" with test_t
   })
 }
 
-// What can happen between picking takes and approving them, without moving the edit's join.
-type Meanwhile = another_take | proposed_take_spoiled | reload | back | other_cue
+// Both cues have two takes of each half. She picks the earlier ones in the first cue.
+fn expect_picks_to_outlast(meanwhile: fn(Session, Session, BrowserTab)) {
+  today = session()
+  other = turn_to(today, "1M2", "Chase")
+  for cue in [copy today, copy other] {
+    for _ in 0..2 { cue.record(1, 16) }
+    for _ in 0..2 { cue.record(17, 32) }
+  }
 
-test "whatever happens meanwhile, she approves the takes that she picked" with test_tabs {
+  desk = today.ada.open_tab(today.address())
+  desk.type("Take from bar 1", "Take 1")
+  desk.type("Take from bar 17", "Take 3")
+  meanwhile(today, other, desk)
+
+  wait(5s)
+  desk.click("Approve this edit")
+  if desk.has_text(css("body"), "has changed") { desk.click("Approve this edit") }
+  expect today.approval() is :given(pieces, _) and pieces == [piece(1, 1, 16), piece(3, 17, 32)]
+}
+
+test "she approves the takes that she picked, though others are proposed meanwhile" with test_tabs {
+  set_time_limit(2m)
+  play(() => {
+    change: Change = each(:record(17, 32, ""), :correct(2, 1, 16, "5"))
+    expect_picks_to_outlast((today, _, _) => make_change(today, change))
+  })
+}
+
+test "she approves the takes that she picked, after leaving and coming straight back"
+    with test_tabs {
   set_time_limit(3m)
   play(() => {
-    today = session()
-    other = turn_to(today, "1M2", "Chase")
-    for cue in [copy today, copy other] {
-      for _ in 0..2 { cue.record(1, 16) }
-      for _ in 0..2 { cue.record(17, 32) }
-    }
+    trip = each(Trip.all)
+    expect_picks_to_outlast((_, _, desk) => go_and_return(desk, trip, pause: 0s))
+  })
+}
 
-    desk = today.ada.open_tab(today.address())
-    desk.type("Take from bar 1", "Take 1")
-    desk.type("Take from bar 17", "Take 3")
-    match each(Meanwhile.all) {
-      :another_take => today.record(17, 32)
-      :proposed_take_spoiled => today.correct(2, 1, 16, "5")
-      :reload => desk.reload()
-      :back => {
-        desk.click("Harbor Lights")
-        desk.back()
-      }
-      :other_cue => {
-        desk.visit(other.address())
-        expect desk.texts(css(".span.piece")) == ["T2", "T4"]
-        desk.visit(today.address())
-      }
-    }
-
-    wait(5s)
-    desk.click("Approve this edit")
-    if desk.has_text(css("body"), "has changed") { desk.click("Approve this edit") }
-    expect today.approval() is :given(pieces, _) and pieces == [piece(1, 1, 16), piece(3, 17, 32)]
+test "she approves the takes that she picked, and another cue doesn't get them" with test_tabs {
+  play(() => {
+    expect_picks_to_outlast((today, other, desk) => {
+      desk.visit(other.address())
+      expect desk.texts(css(".span.piece")) == ["T2", "T4"]
+      desk.visit(today.address())
+    })
   })
 }
 
@@ -267,7 +271,7 @@ test "the edit sheet has the edits as they were approved, and only while that st
     with test_tabs {
   play(() => {
     first = covered_session()
-    tab = first.lou.open_tab("/films/{first.film}/edits")
+    tab = first.open_sheet()
     expect tab.has_text(css(".empty"), "once the arranger has approved it")
 
     first.approve()
@@ -289,21 +293,14 @@ test "the edit sheet has the edits as they were approved, and only while that st
 test "the edit sheet has each take's own note, and leaves out a cue that's cut" with test_tabs {
   play(() => {
     today = session()
-    for number, entry in [
-      TakeEntry { first: 1, last: 8, note: "Warm" },
-      TakeEntry { first: 9, last: 32, note: "Brisk" },
-    ] {
-      today.eli.send(Server.takes.log(today.film, today.cue, called(number + 1), entry))
-    }
-
+    today.record(1, 8, note: "Warm")
+    today.record(9, 32, note: "Brisk")
     today.approve()
-    tab = today.lou.open_tab("/films/{today.film}/edits")
+    tab = today.open_sheet()
     expect rows(tab, "entry") == ["1–8 Take 1 Join before bar 9 Warm", "9–32 Take 2 End Brisk"]
     expect tab.is_visible("Every cue has an approved edit.")
 
-    was = today.shown().entry
-    cutting = calls.Edit.of(was, CueEntry { ..was, is_cut: true })
-    _ = today.ada.send(Server.cues.change(today.film, today.cue, cutting))
+    today.set_cut(true)
     expect becomes_true(5s, () => tab.count(css(".entry")) == 0)
   })
 }
@@ -326,10 +323,9 @@ test "the screen says why an approval lapsed, if it wasn't for a spoiled bar" wi
 test "a note with no spaces in it stays on the printed edit sheet" with test_tabs {
   play(() => {
     today = session()
-    entry = TakeEntry { first: 1, last: 32, note: "Sessions/Monday/Room_mics/".repeat(5) }
-    today.eli.send(Server.takes.log(today.film, today.cue, called(1), entry))
+    today.record(1, 32, note: "Sessions/Monday/Room_mics/".repeat(5))
     today.approve()
-    tab = today.lou.open_tab("/films/{today.film}/edits")
+    tab = today.open_sheet()
     tab.resize(720, 1000)
     tab.set_printing(true)
     expect tab.bounding_box(css(".entry table")).width <= 720.0

@@ -4,7 +4,8 @@ import test_tabs { BrowserTab, css }
 import server/scenarios { wait }
 import ../share/bar_lists
 import ../share/music { Stretch, bars }
-import ./helpers/booth { enter_at_random, form_of, next_take }
+import ./helpers/booth { correct_by_dialog, enter_at_random, form_of, next_take }
+import ./helpers/changes { change_at_random }
 import ./helpers/sessions { Session, pickup_session }
 import ./helpers/trips { Trip, go, go_and_return }
 import ./main { play }
@@ -20,18 +21,12 @@ fn press(today: Session, booth: BrowserTab) -> Stretch? {
 
 fn is_told(booth: BrowserTab, text: Str) -> Bool { booth.has_text(css("aside .form-error"), text) }
 
-fn mark_take_one(booth: BrowserTab, bar: Int) {
-  booth.click("Correct take 1")
-  booth.click(css("dialog button", text: "{bar}"))
-  booth.click("Save")
-  wait(2s)
-}
-
 test "his own correction stops his next press if it changes the bars to play" {
   play(() => {
     today = pickup_session()
     booth = today.eli.open_tab(today.address())
-    mark_take_one(booth, 3)
+    correct_by_dialog(booth, 1, [3])
+    wait(2s)
     expect form_of(booth) == ["1", "17", "", ""]
     expect press(today, booth) is none and is_told(booth, "bars 7–17")
 
@@ -47,7 +42,8 @@ test "a correction that leaves the bars to play alone doesn't stop him" {
   play(() => {
     today = pickup_session()
     booth = today.eli.open_tab(today.address())
-    mark_take_one(booth, 30)
+    correct_by_dialog(booth, 1, [30])
+    wait(2s)
     if each(false, true) { go_and_return(booth, :reload) }
     expect press(today, booth) == bars(7, 17)
   })
@@ -148,10 +144,10 @@ test "in any session, a press is stopped just if his form has changed under him 
         trip = Trip.all[rng.below(4)]
         match step {
           :entry => enter_at_random(booth, edit rng)
-          :own_correction => mark_take_one(booth, rng.between(1, 32))
-          :change => today.change_at_random(edit rng)
+          :own_correction => correct_by_dialog(booth, 1, [rng.between(1, 32)])
+          :change => change_at_random(today, edit rng)
           :trip => go_and_return(booth, trip)
-          :change_while_away => go(booth, trip, () => today.change_at_random(edit rng))
+          :change_while_away => go(booth, trip, () => change_at_random(today, edit rng))
         }
 
         wait(2s)

@@ -13,7 +13,7 @@ data Screens { film: BrowserTab, sheet: BrowserTab }
 fn screens_for(today: Session) -> Screens {
   Screens {
     film: today.lou.open_tab("/films/{today.film}"),
-    sheet: today.eli.open_tab("/films/{today.film}/edits"),
+    sheet: today.open_sheet(reader: today.eli),
   }
 }
 

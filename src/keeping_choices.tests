@@ -2,6 +2,7 @@
 import random
 import test_tabs { css }
 import server/scenarios { wait }
+import ./helpers/changes { change_at_random }
 import ./helpers/edit_tables { move_join, offered }
 import ./helpers/sessions { two_takes }
 import ./helpers/trips { Trip, go, go_and_return }
@@ -103,7 +104,7 @@ test "in any session, a tab that comes and goes has the edit and the version of 
         }
 
         go(roaming, trip, () => {
-          if rng.chance(0.3) { today.change_at_random(edit rng) }
+          if rng.chance(0.3) { change_at_random(today, edit rng) }
         })
 
         expect offered(roaming) == offered(staying)

@@ -5,6 +5,7 @@ import server/scenarios { wait }
 import ../share/take_entry { NextTake, TakeEntry }
 import ./helpers/accounts { sign_in_by_form }
 import ./helpers/booth { enter_at_random, form_of, labels, next_take, notices }
+import ./helpers/changes { change_at_random }
 import ./helpers/sessions { pickup_session }
 import ./helpers/studio { hired }
 import ./helpers/trips { Trip, go, go_and_return }
@@ -131,7 +132,7 @@ test "in any session, his form comes back as he left it if the call is the same,
       for _ in 0..rng.below(4) { enter_at_random(booth, edit rng) }
       entered = form_of(booth)
       go(booth, Trip.all[rng.below(4)], () => {
-        if rng.chance(0.5) { today.change_at_random(edit rng) }
+        if rng.chance(0.5) { change_at_random(today, edit rng) }
       })
 
       if next_take(today) == called {

@@ -1,11 +1,9 @@
 import calls { Edit }
 import test_tabs { css }
 import server/scenarios
-import ../share/take_entry { TakeEntry }
 import ./films
-import ./helpers/sessions { called, session, turn_to }
+import ./helpers/sessions { session, turn_to }
 import ./main { play }
-import ./takes
 
 test "the longest titles and notes fit each screen, on a phone and on paper"
     with scenarios, test_tabs {
@@ -14,8 +12,7 @@ test "the longest titles and notes fit each screen, on a phone and on paper"
     (title, note) = ("W".repeat(100), "W".repeat(300))
     today = turn_to(session(), "W".repeat(12), title)
     _ = today.ada.send(Server.films.rename(today.film, Edit.of("Harbor Lights", title)))
-    entry = TakeEntry { first: 1, last: 32, note }
-    today.eli.send(Server.takes.log(today.film, today.cue, called(1), entry))
+    today.record(1, 32, note: note)
     today.approve()
 
     tab = today.ada.open_tab("/")

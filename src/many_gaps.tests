@@ -22,7 +22,7 @@ fn session_with_gaps(count: Size) -> Session {
 fn gaps(count: Size) -> List<Text> { List.filled_by(count, i => "{5 + i * 8}–{8 + i * 8}") }
 
 fn display_of(today: Session) -> BrowserTab {
-  display = today.lou.open_tab("/films/{today.film}/stand")
+  display = today.open_display()
   display.resize(1280, 720)
   display
 }

@@ -3,8 +3,9 @@ import test_tabs { BrowserTab, css }
 import server/scenarios { becomes_true, wait }
 import ../share/music { Bar, piece }
 import ./helpers/accounts { sign_in_by_form }
+import ./helpers/booth { correct_by_dialog, lapse_warning }
 import ./helpers/edit_tables { move_join, offered, rows }
-import ./helpers/sessions { Session, session, turn_to, two_takes }
+import ./helpers/sessions { session, turn_to, two_takes }
 import ./main { play }
 
 with scenarios
@@ -20,8 +21,6 @@ fn drawn(tab: BrowserTab) -> List<Text> {
     tab.name_of(css(".span.piece:nth-child({i + 1})"))
   })
 }
-
-fn sheet_of(today: Session) -> BrowserTab { today.lou.open_tab("/films/{today.film}/edits") }
 
 test "she moves the join to a silence, and nobody else sees that until she approves"
     with test_tabs {
@@ -57,7 +56,7 @@ test "she moves the join to a silence, and nobody else sees that until she appro
       expect tab.count(css(".proposed, .approved select")) == 0
     }
 
-    sheet = sheet_of(today)
+    sheet = today.open_sheet()
     expect rows(sheet, "entry") == hers and sheet.count(css(".shorter")) == 0
     sheet.visit("/films/{today.film}")
     expect sheet.has_text(css("main"), "Main Title") and not sheet.has_text(css("main"), "Fewer")
@@ -96,7 +95,7 @@ test "each of two joins moves by itself" with test_tabs {
     expect offered(desk) == ["1–12 Take 1", "13–16 Take 2", "17–32 Take 1"]
     move_join(desk, 9, join: 1)
     desk.click("Approve this edit")
-    expect rows(sheet_of(today), "entry")
+    expect rows(today.open_sheet(), "entry")
       == ["1–8 Take 1 Join before bar 9", "9–16 Take 2 Join before bar 17", "17–32 Take 1 End"]
   })
 }
@@ -142,16 +141,10 @@ test "once it's approved, her version lapses for its own bars, and not the propo
     desk.click("Approve this edit")
     expect becomes_true(5s, () => booth.is_visible("Approved edit, with 1 join"))
 
-    booth.click("Correct take 1")
-    booth.click(css("dialog button", text: "20"))
-    expect booth.count(css("dialog .alert")) == 0
-    booth.click("Save")
+    expect correct_by_dialog(booth, 1, [20]).is_empty()
     expect today.shown().takes[0].spoiled.has(20) and today.approval() is :given(_, _)
 
-    booth.click("Correct take 2")
-    booth.click(css("dialog button", text: "12"))
-    expect booth.has_text(css("dialog .alert"), "its approval will lapse")
-    booth.click("Save")
+    expect correct_by_dialog(booth, 2, [12]) == [lapse_warning]
     expect booth.has_text(css(".lapse"), "when bar 12 of take 2 was marked as spoiled.")
   })
 }
@@ -162,7 +155,7 @@ test "she moves the join of a shorter edit, and the approved one stands meanwhil
     today.correct(2, 15, 25)
     today.approve()
     today.record(1, 32, "4")
-    (desk, sheet) = (today.ada.open_tab(today.address()), sheet_of(today))
+    (desk, sheet) = (today.ada.open_tab(today.address()), today.open_sheet())
     expect offered(desk) == ["1–16 Take 1", "17–32 Take 3"] and places(desk) == before([9, 17])
 
     move_join(desk, 9)

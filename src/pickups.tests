@@ -1,5 +1,4 @@
 // What the screens call for, in a cue that has a run-up and a ring-out.
-import calls { Edit }
 import test_tabs { BrowserTab, css }
 import server/scenarios { becomes_true, wait }
 import ../share/music { bars, piece }
@@ -17,7 +16,7 @@ fn screens_for(today: Session) -> Screens {
   Screens {
     booth: today.eli.open_tab(today.address()),
     film: today.lou.open_tab("/films/{today.film}"),
-    display: today.lou.open_tab("/films/{today.film}/stand"),
+    display: today.open_display(),
   }
 }
 
@@ -135,9 +134,7 @@ test "he isn't stopped if the gap changes, and the bars to play don't" {
     today = pickup_session()
     today.set_margins(2, 1, "17")
     booth = today.eli.open_tab(today.address())
-    was = today.shown().entry
-    moved = CueEntry { ..was, join_points: "10, 17", run_up: 3 }
-    _ = today.ada.send(Server.cues.change(today.film, today.cue, Edit.of(was, moved)))
+    today.change_cue(was => CueEntry { ..was, join_points: "10, 17", run_up: 3 })
     expect becomes_true(10s, () => booth.is_visible("for bars 10–16"))
     booth.click("Log take 2")
     expect today.shown().takes[1].played == bars(7, 16)

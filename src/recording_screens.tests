@@ -1,9 +1,12 @@
 // What the engineer does on a cue's screen, and what everyone else sees of it.
 import test_tabs { BrowserTab, css }
 import server/scenarios { becomes_true, wait }
-import ../share/music { Bar, bars }
-import ./helpers/sessions { Session, session }
+import ../share/music { bars }
+import ./helpers/booth { correct_by_dialog }
+import ./helpers/changes { Change, make_change }
+import ./helpers/sessions { session }
 import ./helpers/studio { hired }
+import ./helpers/trips { go }
 import ./main { play }
 
 with scenarios
@@ -56,9 +59,7 @@ test "the engineer marks a bar as spoiled after a playback" with test_tabs {
     today.record(1, 24)
     today.record(25, 32, "30")
     booth = today.eli.open_tab(today.address())
-    booth.click("Correct take 1")
-    booth.click(css("dialog button", text: "3"))
-    booth.click("Save")
+    correct_by_dialog(booth, 1, [3])
     expect log_rows(booth) == ["Take 2", "25–32", "30", "", "Take 1", "1–24", "3", ""]
     expect call(booth) == ["Take 3, bars 1–8", "Then bars 25–32."]
     expect (booth.value("From bar"), booth.value("To bar")) == ("1", "8")
@@ -129,20 +130,6 @@ test "bars that the orchestra wasn't asked for aren't logged by one press" with 
   })
 }
 
-// Each thing that someone else can do to a cue while a take is being played.
-type Interruption =
-  | rescore(bars: Bar, join_points: Text)
-  | mark_take_one(spoiled: Text)
-  | log_take(first: Bar, last: Bar)
-
-fn interrupt(today: Session, interruption: Interruption) {
-  match interruption {
-    :rescore(length, join_points) => today.rescore(length, join_points)
-    :mark_take_one(spoiled) => today.correct(1, 1, 32, spoiled)
-    :log_take(first, last) => today.record(first, last)
-  }
-}
-
 test "one press logs the take that was called, and is stopped just when the call has changed"
     with test_tabs {
   set_time_limit(3m)
@@ -152,16 +139,16 @@ test "one press logs the take that was called, and is stopped just when the call
     booth = hired(today.ada, today.film, "kim", :engineer).open_tab(today.address())
     called = booth.texts(css(".call"))
     if each(false, true) { booth.type("Note", "Steadier") }
-    interruption: Interruption = each(
+    change: Change = each(
       :rescore(40, "9, 17, 33"),
       :rescore(32, "9, 25"),
       :rescore(32, "9, 11, 17"),
-      :mark_take_one("12, 30"),
-      :mark_take_one("3, 12"),
-      :mark_take_one(""),
-      :log_take(1, 8),
+      :correct(1, 1, 32, "12, 30"),
+      :correct(1, 1, 32, "3, 12"),
+      :correct(1, 1, 32, ""),
+      :record(1, 8, ""),
     )
-    interrupt(today, interruption)
+    make_change(today, change)
     wait(10s)
 
     before = today.shown().takes
@@ -181,11 +168,8 @@ test "after leaving, typing goes back in the form just if the call is the same, 
     booth = hired(today.ada, today.film, "kim", :engineer).open_tab(today.address())
     called = booth.texts(css(".call"))
     booth.type("Note", "Steadier")
-    is_reload = each(true, false)
-    if not is_reload { booth.click("Harbor Lights") }
-    interrupt(today, each(:mark_take_one("12, 30"), :rescore(32, "9, 25"), :log_take(1, 8)))
-    wait(10s)
-    if is_reload { booth.reload() } else { booth.back() }
+    change: Change = each(:correct(1, 1, 32, "12, 30"), :rescore(32, "9, 25"), :record(1, 8, ""))
+    go(booth, each(:reload, :back), () => make_change(today, change), pause: 10s)
     wait(10s)
 
     if booth.texts(css(".call")) == called {

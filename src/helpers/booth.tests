@@ -32,3 +32,23 @@ pub fn enter_at_random(booth: BrowserTab, edit rng: Rng) {
     else => booth.click("Bar {bar}")
   }
 }
+
+pub fn open_correction(booth: BrowserTab, number: Int) { booth.click("Correct take {number}") }
+
+pub fn press_in_dialog(booth: BrowserTab, bar: Int) {
+  booth.click(css("dialog button", text: "{bar}"))
+}
+
+pub const lapse_warning =
+  "The approved edit uses these bars. If you save this, its approval will lapse."
+
+pub fn dialog_warnings(booth: BrowserTab) -> List<Text> { booth.texts(css("dialog .alert")) }
+
+// Presses these bars in a take's dialog, and saves. Returns the warnings that he had seen.
+pub fn correct_by_dialog(booth: BrowserTab, number: Int, pressed: [Int]) -> ignorable List<Text> {
+  open_correction(booth, number)
+  for bar in pressed { press_in_dialog(booth, bar) }
+  warnings = dialog_warnings(booth)
+  booth.click("Save")
+  warnings
+}

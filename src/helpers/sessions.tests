@@ -1,6 +1,6 @@
 // A recording session for scenes to start from, with a method for each thing that people do in it.
 import calls { Edit, ExportCall, Seen }
-import random { Rng }
+import test_tabs { BrowserTab }
 import server/scenarios { TestClient, wait }
 import ../../share/music { Bar, Margin, Piece, bars, piece }
 import ../../share/take_entry { NextTake, TakeEntry }
@@ -27,13 +27,20 @@ pub fn turn_to(today: Session, slate: Slate, title: Title) -> Session {
 
 pub fn Session.shown(self) -> ShownCue { @lou.send(Server.cues.one(@film, @cue)) }
 pub fn Session.address(self) -> Text { "/films/{@film}/cues/{@cue}" }
+pub fn Session.open_display(self) -> BrowserTab { @lou.open_tab("/films/{@film}/stand") }
+
+// Lou opens it, unless the test names someone else.
+pub fn Session.open_sheet(self, reader: TestClient? = none) -> BrowserTab {
+  (reader else @lou).open_tab("/films/{@film}/edits")
+}
 
 // What a form for this take was showing. The server only goes by its number.
 pub fn called(number: Int) -> Seen<NextTake> { Seen.of(NextTake { number, bars: bars(1, 32) }) }
 
-pub fn Session.record(self, first: Bar, last: Bar, spoiled: Str = "") {
+pub fn Session.record(self, first: Bar, last: Bar, spoiled: Str = "", note: Str = "") {
   number = @shown().takes.size + 1
-  @eli.send(Server.takes.log(@film, @cue, called(number), TakeEntry { first, last, spoiled }))
+  entry = TakeEntry { first, last, spoiled, note }
+  @eli.send(Server.takes.log(@film, @cue, called(number), entry))
 }
 
 pub fn Session.correct(self, number: Int, first: Bar, last: Bar, spoiled: Str = "") {
@@ -42,33 +49,20 @@ pub fn Session.correct(self, number: Int, first: Bar, last: Bar, spoiled: Str = 
   _ = @eli.send(Server.takes.correct(@film, @cue, number, change))
 }
 
-pub fn Session.rescore(self, length: Bar, join_points: Str) {
+pub fn Session.change_cue(self, changed: fn(CueEntry) -> CueEntry) {
   was = @shown().entry
-  change = Edit.of(was, CueEntry { ..was, bars: length, join_points })
-  _ = @ada.send(Server.cues.change(@film, @cue, change))
+  _ = @ada.send(Server.cues.change(@film, @cue, Edit.of(was, changed(was))))
+}
+
+pub fn Session.rescore(self, length: Bar, join_points: Str) {
+  @change_cue(was => CueEntry { ..was, bars: length, join_points })
 }
 
 pub fn Session.set_margins(self, run_up: Margin, ring_out: Margin, silences: Str = "") {
-  was = @shown().entry
-  change = Edit.of(was, CueEntry { ..was, run_up, ring_out, silences })
-  _ = @ada.send(Server.cues.change(@film, @cue, change))
+  @change_cue(was => CueEntry { ..was, run_up, ring_out, silences })
 }
 
-pub fn Session.set_cut(self, is_cut: Bool) {
-  was = @shown().entry
-  _ = @ada.send(Server.cues.change(@film, @cue, Edit.of(was, CueEntry { ..was, is_cut })))
-}
-
-// One of the things that someone can do to a cue that has a take, which may change its call.
-pub fn Session.change_at_random(self, edit rng: Rng) {
-  join_points: [Str] = ["9, 17, 25", "9, 25", "5, 9, 13, 17, 21, 25, 29"]
-  match rng.below(5) {
-    0 => @rescore(32, join_points[rng.below(3)])
-    1 => @correct(rng.between(1, @shown().takes.size), 1, 32, "12, {rng.between(1, 32)}")
-    2 => @record(7, 17, "11")
-    else => @set_margins(rng.below(4), rng.below(3))
-  }
-}
+pub fn Session.set_cut(self, is_cut: Bool) { @change_cue(was => CueEntry { ..was, is_cut }) }
 
 pub fn Session.approving(self, pieces: List<Piece>) -> ExportCall<()> {
   Server.approvals.approve(@film, @cue, Seen.of(@shown().choice), pieces)
