@@ -5,8 +5,8 @@ import server/scenarios { wait }
 import ../share/take_entry { NextTake, TakeEntry }
 import ./helpers/accounts { sign_in_by_form }
 import ./helpers/booth { enter_at_random, form_of, labels, next_take, notices }
-import ./helpers/changes { change_at_random }
-import ./helpers/sessions { pickup_session }
+import ./helpers/changes { Change, change_at_random, make_change }
+import ./helpers/sessions { pickup_session, session }
 import ./helpers/studio { hired }
 import ./helpers/trips { Trip, go, go_and_return }
 import ./main { play }
@@ -58,6 +58,37 @@ test "a pressed bar is quoted if another engineer has logged that take" {
     go_and_return(booth, :reload)
     expect booth.is_visible("Log take 3") and form_of(booth) == ["7", "17", "", ""]
     expect notices(booth).contains("Spoiled bars 10")
+  })
+}
+
+test "marks for a take that another has logged don't come back on the next one's form" {
+  play(() => {
+    today = session()
+    booth = hired(today.ada, today.film, "kim", :engineer).open_tab(today.address())
+    booth.type("Spoiled bars", "7")
+    today.record(1, 32, "7")
+    booth.reload()
+    expect booth.is_visible("Log take 2") and booth.value("Spoiled bars") == ""
+  })
+}
+
+test "after leaving, typing goes back in the form just if the call is the same, or else is quoted" {
+  set_time_limit(3m)
+  play(() => {
+    today = session()
+    today.record(1, 32, "12")
+    booth = hired(today.ada, today.film, "kim", :engineer).open_tab(today.address())
+    called = booth.texts(css(".call"))
+    booth.type("Note", "Steadier")
+    change: Change = each(:correct(1, 1, 32, "12, 30"), :rescore(32, "9, 25"), :record(1, 8, ""))
+    go(booth, each(:reload, :back), () => make_change(today, change), pause: 10s)
+    wait(10s)
+
+    if booth.texts(css(".call")) == called {
+      expect booth.value("Note") == "Steadier"
+    } else {
+      expect booth.value("Note") == "" and booth.has_text(css("aside .draft"), "Steadier")
+    }
   })
 }
 

@@ -1,8 +1,7 @@
 // What the screens call for, in a cue that has a run-up and a ring-out.
 import test_tabs { BrowserTab, css }
-import server/scenarios { becomes_true, wait }
+import server/scenarios { becomes_true }
 import ../share/music { bars, piece }
-import ./cues { CueEntry }
 import ./helpers/lanes { lane }
 import ./helpers/sessions { Session, patched, pickup_session, session }
 import ./main { play }
@@ -113,30 +112,5 @@ test "calls that touch become one, and only the gaps count as bars to record" {
     today.record(27, 32)
     expect today.shown().choice.proposed
       == some([piece(1, 1, 4), piece(2, 5, 16), piece(1, 17, 28), piece(3, 29, 32)])
-  })
-}
-
-test "the engineer is stopped once if someone changes the bars to play, though not the gap" {
-  play(() => {
-    today = pickup_session()
-    booth = today.eli.open_tab(today.address())
-    today.set_margins(3, 1)
-    wait(10s)
-    booth.click("Log take 2")
-    expect today.shown().takes.size == 1 and booth.has_text(css("body"), "has changed")
-    booth.click("Log take 2")
-    expect today.shown().takes[1].played == bars(6, 17)
-  })
-}
-
-test "he isn't stopped if the gap changes, and the bars to play don't" {
-  play(() => {
-    today = pickup_session()
-    today.set_margins(2, 1, "17")
-    booth = today.eli.open_tab(today.address())
-    today.change_cue(was => CueEntry { ..was, join_points: "10, 17", run_up: 3 })
-    expect becomes_true(10s, () => booth.is_visible("for bars 10–16"))
-    booth.click("Log take 2")
-    expect today.shown().takes[1].played == bars(7, 16)
   })
 }

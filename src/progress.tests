@@ -1,36 +1,11 @@
-import calls
 import test_tabs { BrowserTab, css }
 import server/scenarios { becomes_true }
-import ./cues
-import ./films
-import ./helpers/sessions { Session, covered_session, session, turn_to }
+import ./helpers/sessions { covered_session, session, turn_to }
 import ./main { play }
 
 with scenarios
 
-fn slate_up_next(today: Session) -> Text? {
-  today.lou.send(Server.progress.of_film(today.film)).up_next?.slate
-}
-
 fn figures(tab: BrowserTab) -> List<Text> { tab.texts(css(".stats dd")) }
-
-test "the orchestra finishes the cue that it's on, and then turns to the first unfinished one" {
-  play(() => {
-    first = session()
-    (second, third) = (turn_to(first, "1M2", "Chase"), turn_to(first, "1M3", "Dawn"))
-    expect slate_up_next(first) == "1M1"
-    second.record(1, 8)
-    third.record(1, 16)
-    expect slate_up_next(first) == "1M3"
-    third.record(17, 32)
-    expect slate_up_next(first) == "1M1"
-    first.record(1, 32)
-    second.record(9, 32)
-    expect slate_up_next(first) is none
-    third.correct(2, 17, 32, "18")
-    expect slate_up_next(first) == "1M3"
-  })
-}
 
 test "the film's screen adds up its cues, and leaves out one that's cut" with test_tabs {
   play(() => {
@@ -67,64 +42,6 @@ test "the film's screen adds up its cues, and leaves out one that's cut" with te
 
     tab.visit("/")
     expect tab.is_visible("1 of 4 cues approved")
-  })
-}
-
-test "the arranger drags a cue to the top, which moves the orchestra on" with test_tabs {
-  play(() => {
-    first = session()
-    (_, third) = (turn_to(first, "1M2", "Chase"), turn_to(first, "1M3", "Dawn"))
-    first.record(1, 8)
-    expect first.eli.send(Server.films.move_cue(first.film, third.cue, first.cue)) fails e
-      and e.kind is :forbidden
-
-    desk = first.ada.open_tab("/films/{first.film}")
-    desk.set_network(:late_request(2s))
-    desk.press_in(css("li:nth-child(3) button"), "space")
-    for key in ["up", "up", "space"] { desk.press(key) }
-    expect desk.texts(css(".cue-row .slate")) == ["1M3", "1M1", "1M2"]
-    expect becomes_true(10s, () => desk.is_visible("Go to 1M3"))
-
-    _ = turn_to(first, "1M4", "Pier")
-    expect first.lou.open_tab("/films/{first.film}").texts(css(".cue-row .slate"))
-      == ["1M3", "1M1", "1M2", "1M4"]
-    first.record(9, 16)
-    expect slate_up_next(first) == "1M1"
-  })
-}
-
-test "dragging a cue that has just been deleted leaves the orchestra where it is" {
-  play(() => {
-    first = session()
-    (second, third) = (turn_to(first, "1M2", "Chase"), turn_to(first, "1M3", "Dawn"))
-    third.record(1, 8)
-    first.ada.send(Server.cues.delete(first.film, second.cue, calls.Seen.of(second.shown().entry)))
-    first.ada.send(Server.films.move_cue(first.film, second.cue, first.cue))
-    expect slate_up_next(first) == "1M3"
-  })
-}
-
-test "each move puts its cue in place, and moves the orchestra on just if it puts another cue first" {
-  play(() => {
-    first = session()
-    (second, third) = (turn_to(first, "1M2", "Chase"), turn_to(first, "1M3", "Dawn"))
-    third.record(1, 8)
-    ids: List<Text> = [first.cue, second.cue, third.cue]
-    moved = each(ids + ["deleted"])
-    before: Text? = each(ids.map(id => some(id)) + [none])
-    first.ada.send(Server.films.move_cue(first.film, moved, before))
-
-    so_far = first.lou.send(Server.progress.of_film(first.film))
-    order = so_far.cues.map(cue => cue.id)
-    expect order.filter(id => id != moved) == ids.filter(id => id != moved)
-    if before == moved {
-      expect order == ids
-    } else if order.find(moved) is some(at) {
-      expect order.get(at + 1) == before
-    }
-
-    is_put_first = moved == second.cue and order[0] == second.cue
-    expect so_far.up_next?.id == if is_put_first { second.cue } else { third.cue }
   })
 }
 

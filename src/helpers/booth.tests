@@ -1,7 +1,7 @@
 // Reads and works the engineer's forms, in his tab on a cue's screen.
 import random { Rng }
 import test_tabs { BrowserTab, css }
-import ../../share/music { bars }
+import ../../share/music { Stretch, bars }
 import ../../share/take_entry { NextTake }
 import ./sessions { Session }
 
@@ -9,8 +9,20 @@ pub const labels: List<Text> = ["From bar", "To bar", "Spoiled bars", "Note"]
 
 pub fn form_of(booth: BrowserTab) -> List<Text> { labels.map(label => booth.value(label)) }
 
+// The call on a cue's screen, and any line about those that follow it.
+pub fn call(tab: BrowserTab) -> List<Text> { tab.texts(css(".call, .later")) }
+
 // Stet's notices, whether they're beside the form or at the foot of the window.
 pub fn notices(booth: BrowserTab) -> Text { booth.texts(css("aside .draft, #notices")).join(" ") }
+
+// Presses "Log take" once, and returns the bars of any take that was logged.
+pub fn press(today: Session, booth: BrowserTab) -> Stretch? {
+  count = today.shown().takes.size
+  booth.click(css("aside button.primary"))
+  today.shown().takes.get(count)?.played
+}
+
+pub fn is_told(booth: BrowserTab, text: Str) -> Bool { booth.has_text(css("aside .form-error"), text) }
 
 // The plain model of what his form should start from.
 pub fn next_take(today: Session) -> NextTake {

@@ -1,9 +1,10 @@
-// What a move in the running order does to the cue that's called for.
+// Which cue the orchestra is called to, and what a move in the running order does to that.
 import calls { Edit }
+import test_tabs { css }
 import server/backend { fake_user }
 import server/private_rows { Private }
 import server/saved_state
-import server/scenarios
+import server/scenarios { becomes_true }
 import ../share/bar_lists
 import ../share/music { score_of }
 import ../share/take_entry { TakeEntry }
@@ -32,6 +33,29 @@ fn move(moved: Session, above: Session?) {
 fn call(today: Session) -> Text {
   next = today.lou.send(Server.progress.of_film(today.film)).up_next else return "nothing"
   "{next.slate}, {bar_lists.named(next.to_record[0])}"
+}
+
+fn slate_up_next(today: Session) -> Text? {
+  today.lou.send(Server.progress.of_film(today.film)).up_next?.slate
+}
+
+test "the orchestra finishes the cue that it's on, and then turns to the first unfinished one"
+    with scenarios {
+  play(() => {
+    first = session()
+    (second, third) = (turn_to(first, "1M2", "Chase"), turn_to(first, "1M3", "Dawn"))
+    expect slate_up_next(first) == "1M1"
+    second.record(1, 8)
+    third.record(1, 16)
+    expect slate_up_next(first) == "1M3"
+    third.record(17, 32)
+    expect slate_up_next(first) == "1M1"
+    first.record(1, 32)
+    second.record(9, 32)
+    expect slate_up_next(first) is none
+    third.correct(2, 17, 32, "18")
+    expect slate_up_next(first) == "1M3"
+  })
 }
 
 test "tidying the other cues leaves the orchestra on its own" with scenarios {
@@ -65,6 +89,65 @@ test "the orchestra turns to a cue that's made the first unfinished one, but not
     expect call(m1) == "1M3, bars 9–16"
     move(m5, m2)
     expect call(m1) == "1M5, bars 1–32"
+  })
+}
+
+test "the arranger drags a cue to the top, which moves the orchestra on" with scenarios, test_tabs {
+  play(() => {
+    first = session()
+    (_, third) = (turn_to(first, "1M2", "Chase"), turn_to(first, "1M3", "Dawn"))
+    first.record(1, 8)
+    expect first.eli.send(Server.films.move_cue(first.film, third.cue, first.cue)) fails e
+      and e.kind is :forbidden
+
+    desk = first.ada.open_tab("/films/{first.film}")
+    desk.set_network(:late_request(2s))
+    desk.press_in(css("li:nth-child(3) button"), "space")
+    for key in ["up", "up", "space"] { desk.press(key) }
+    expect desk.texts(css(".cue-row .slate")) == ["1M3", "1M1", "1M2"]
+    expect becomes_true(10s, () => desk.is_visible("Go to 1M3"))
+
+    _ = turn_to(first, "1M4", "Pier")
+    expect first.lou.open_tab("/films/{first.film}").texts(css(".cue-row .slate"))
+      == ["1M3", "1M1", "1M2", "1M4"]
+    first.record(9, 16)
+    expect slate_up_next(first) == "1M1"
+  })
+}
+
+test "dragging a cue that has just been deleted leaves the orchestra where it is" with scenarios {
+  play(() => {
+    first = session()
+    (second, third) = (turn_to(first, "1M2", "Chase"), turn_to(first, "1M3", "Dawn"))
+    third.record(1, 8)
+    first.ada.send(Server.cues.delete(first.film, second.cue, calls.Seen.of(second.shown().entry)))
+    first.ada.send(Server.films.move_cue(first.film, second.cue, first.cue))
+    expect slate_up_next(first) == "1M3"
+  })
+}
+
+test "each move puts its cue in place, and moves the orchestra on just if it puts another cue first"
+    with scenarios {
+  play(() => {
+    first = session()
+    (second, third) = (turn_to(first, "1M2", "Chase"), turn_to(first, "1M3", "Dawn"))
+    third.record(1, 8)
+    ids: List<Text> = [first.cue, second.cue, third.cue]
+    moved = each(ids + ["deleted"])
+    before: Text? = each(ids.map(id => some(id)) + [none])
+    first.ada.send(Server.films.move_cue(first.film, moved, before))
+
+    so_far = first.lou.send(Server.progress.of_film(first.film))
+    order = so_far.cues.map(cue => cue.id)
+    expect order.filter(id => id != moved) == ids.filter(id => id != moved)
+    if before == moved {
+      expect order == ids
+    } else if order.find(moved) is some(at) {
+      expect order.get(at + 1) == before
+    }
+
+    is_put_first = moved == second.cue and order[0] == second.cue
+    expect so_far.up_next?.id == if is_put_first { second.cue } else { third.cue }
   })
 }
 

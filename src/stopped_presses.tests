@@ -1,25 +1,98 @@
-// The engineer's press is stopped once if the bars that his form starts with have changed.
+// Every test of when the engineer's press is stopped, because his form has changed under him.
 import random
-import test_tabs { BrowserTab, css }
-import server/scenarios { wait }
+import test_tabs { css }
+import server/scenarios { becomes_true, wait }
 import ../share/bar_lists
 import ../share/music { Stretch, bars }
-import ./helpers/booth { correct_by_dialog, enter_at_random, form_of, next_take }
-import ./helpers/changes { change_at_random }
-import ./helpers/sessions { Session, pickup_session }
+import ./cues { CueEntry }
+import ./helpers/booth {
+  call, correct_by_dialog, enter_at_random, form_of, is_told, next_take, press,
+}
+import ./helpers/changes { Change, change_at_random, make_change }
+import ./helpers/sessions { pickup_session, session }
+import ./helpers/studio { hired }
 import ./helpers/trips { Trip, go, go_and_return }
 import ./main { play }
 
 with scenarios, test_tabs
 
-// Presses "Log take" once, and returns the bars of any take that was logged.
-fn press(today: Session, booth: BrowserTab) -> Stretch? {
-  count = today.shown().takes.size
-  booth.click(css("aside button.primary"))
-  today.shown().takes.get(count)?.played
+// ## When someone else changes the bars
+
+test "bars that the orchestra wasn't asked for aren't logged by one press" {
+  play(() => {
+    today = session()
+    today.record(1, 32, "12")
+    booth = today.eli.open_tab(today.address())
+    expect call(booth) == ["Take 2, bars 9–16"]
+
+    // While those bars are being played, the arranger takes out two join points.
+    today.rescore(32, "25")
+    expect becomes_true(5s, () => call(booth) == ["Take 2, bars 1–24"])
+    wait(1m)
+    booth.click("Log take 2")
+    expect today.shown().takes.size == 1 and booth.has_text(css("body"), "has changed")
+
+    booth.type("From bar", "9")
+    booth.type("To bar", "16")
+    booth.click("Log take 2")
+    expect today.shown().takes[1].played == bars(9, 16)
+  })
 }
 
-fn is_told(booth: BrowserTab, text: Str) -> Bool { booth.has_text(css("aside .form-error"), text) }
+test "the engineer is stopped once if someone changes the bars to play, though not the gap" {
+  play(() => {
+    today = pickup_session()
+    booth = today.eli.open_tab(today.address())
+    today.set_margins(3, 1)
+    wait(10s)
+    booth.click("Log take 2")
+    expect today.shown().takes.size == 1 and booth.has_text(css("body"), "has changed")
+    booth.click("Log take 2")
+    expect today.shown().takes[1].played == bars(6, 17)
+  })
+}
+
+test "he isn't stopped if the gap changes, and the bars to play don't" {
+  play(() => {
+    today = pickup_session()
+    today.set_margins(2, 1, "17")
+    booth = today.eli.open_tab(today.address())
+    today.change_cue(was => CueEntry { ..was, join_points: "10, 17", run_up: 3 })
+    expect becomes_true(10s, () => booth.is_visible("for bars 10–16"))
+    booth.click("Log take 2")
+    expect today.shown().takes[1].played == bars(7, 16)
+  })
+}
+
+test "one press logs the take that was called, and is stopped just when the call has changed" {
+  set_time_limit(3m)
+  play(() => {
+    today = session()
+    today.record(1, 32, "12")
+    booth = hired(today.ada, today.film, "kim", :engineer).open_tab(today.address())
+    called = booth.texts(css(".call"))
+    if each(false, true) { booth.type("Note", "Steadier") }
+    change: Change = each(
+      :rescore(40, "9, 17, 33"),
+      :rescore(32, "9, 25"),
+      :rescore(32, "9, 11, 17"),
+      :correct(1, 1, 32, "12, 30"),
+      :correct(1, 1, 32, "3, 12"),
+      :correct(1, 1, 32, ""),
+      :record(1, 8, ""),
+    )
+    make_change(today, change)
+    wait(10s)
+
+    before = today.shown().takes
+    is_same_call = booth.texts(css(".call")) == called
+    booth.click(css("aside button.primary"))
+    logged = today.shown().takes[before.size..].map(recording => recording.played)
+    expect logged == if is_same_call { [bars(9, 16)] } else { [] }
+  })
+}
+
+// ## When he changes them himself
 
 test "his own correction stops his next press if it changes the bars to play" {
   play(() => {
@@ -38,6 +111,19 @@ test "his own correction stops his next press if it changes the bars to play" {
   })
 }
 
+test "he's stopped though his own correction was a minute ago" {
+  play(() => {
+    today = session()
+    today.record(1, 24)
+    today.record(25, 32, "30")
+    booth = today.eli.open_tab(today.address())
+    correct_by_dialog(booth, 1, [3])
+    wait(1m)
+    expect press(today, booth) is none and is_told(booth, "had bars 25–32 before")
+    expect press(today, booth) == bars(1, 8) and call(booth) == ["Take 4, bars 25–32"]
+  })
+}
+
 test "a correction that leaves the bars to play alone doesn't stop him" {
   play(() => {
     today = pickup_session()
@@ -48,6 +134,37 @@ test "a correction that leaves the bars to play alone doesn't stop him" {
     expect press(today, booth) == bars(7, 17)
   })
 }
+
+// ## When his take's number has been used
+
+test "an engineer who is writing up a take is stopped once if another logs it first" {
+  play(() => {
+    today = session()
+    booth = hired(today.ada, today.film, "kim", :engineer).open_tab(today.address())
+    booth.type("Spoiled bars", "7")
+    today.record(1, 32, "7")
+    expect becomes_true(5s, () => booth.is_visible("Log take 2"))
+    booth.click("Log take 2")
+    expect today.shown().takes.size == 1 and booth.has_text(css("body"), "has changed")
+    expect booth.value("Spoiled bars") == "7"
+  })
+}
+
+test "if the server says that his number was used, he's stopped again only for other bars" {
+  play(() => {
+    today = pickup_session()
+    booth = today.eli.open_tab(today.address())
+    booth.set_network(:late_request(1s))
+    booth.click("Log take 2")
+    is_same_call = each(true, false)
+    today.record(7, 17, if is_same_call { "11" } else { "" })
+    wait(5s)
+    expect is_told(booth, "The log has moved on")
+    expect press(today, booth) == if is_same_call { some(bars(7, 17)) } else { none }
+  })
+}
+
+// ## After a reload, a link or Back
 
 test "he's stopped though he has reloaded, or was away when the bars changed" {
   set_time_limit(2m)
@@ -93,6 +210,8 @@ test "he's stopped again if a reload takes away the bars that his entries had ke
   })
 }
 
+// ## Pressing twice
+
 type Double = click | tap | enter
 
 test "a double press doesn't get past the stop" {
@@ -114,19 +233,7 @@ test "a double press doesn't get past the stop" {
   })
 }
 
-test "if the server says that his number was used, he's stopped again only for other bars" {
-  play(() => {
-    today = pickup_session()
-    booth = today.eli.open_tab(today.address())
-    booth.set_network(:late_request(1s))
-    booth.click("Log take 2")
-    is_same_call = each(true, false)
-    today.record(7, 17, if is_same_call { "11" } else { "" })
-    wait(5s)
-    expect is_told(booth, "The log has moved on")
-    expect press(today, booth) == if is_same_call { some(bars(7, 17)) } else { none }
-  })
-}
+// ## Against a plain model
 
 type Step = entry | own_correction | change | trip | change_while_away
 
