@@ -2,11 +2,12 @@
 import random
 import test_tabs { css }
 import server/scenarios { wait }
+import ../share/music { bars }
 import ../share/take_entry { NextTake, TakeEntry }
 import ./helpers/accounts { sign_in_by_form }
-import ./helpers/booth { enter_at_random, form_of, labels, next_take, notices }
+import ./helpers/booth { enter_at_random, form_of, is_told, labels, next_take, notices, press }
 import ./helpers/changes { Change, change_at_random, make_change }
-import ./helpers/sessions { pickup_session, session }
+import ./helpers/sessions { pickup_session, session, turn_to }
 import ./helpers/studio { hired }
 import ./helpers/trips { Trip, go, go_and_return }
 import ./main { play }
@@ -128,6 +129,75 @@ test "if he reloads as a take is being sent, its marks come back just if it wasn
     expect booth.value("Spoiled bars") == if arrives { "" } else { "10" }
     expect notices(booth).contains(if arrives { "was saved" } else { "wasn't saved" })
     expect not notices(booth).contains("10")
+  })
+}
+
+test "each cue's form keeps its own marks" {
+  play(() => {
+    today = session()
+    other = turn_to(today, "1M2", "Chase")
+    for cue in [copy today, copy other] { cue.set_margins(2, 1) }
+    booth = today.eli.open_tab(today.address())
+    booth.click("Bar 10")
+    for link in ["Harbor Lights", "1M2 Chase"] { booth.click(link) }
+    expect form_of(booth) == ["1", "32", "", ""] and notices(booth) == ""
+
+    booth.click("Bar 3")
+    for link in ["Harbor Lights", "1M1 Main Title"] { booth.click(link) }
+    expect form_of(booth) == ["1", "32", "10", ""] and press(today, booth) == bars(1, 32)
+    expect today.shown().takes[0].spoiled.keys() == [10]
+    for link in ["Harbor Lights", "1M2 Chase"] { booth.click(link) }
+    expect form_of(booth) == ["1", "32", "3", ""]
+  })
+}
+
+test "a bar that was refused comes back, and putting it right takes one press" {
+  play(() => {
+    today = pickup_session()
+    booth = today.eli.open_tab(today.address())
+    booth.type("To bar", "40")
+    expect press(today, booth) is none and booth.is_visible("The cue ends at bar 32.")
+    booth.reload()
+    expect form_of(booth) == ["7", "40", "", ""]
+    booth.type("To bar", "17")
+    expect press(today, booth) == bars(7, 17)
+  })
+}
+
+// What an earlier release stored, once he had gone on with bars 7–17 under a call for 1–25.
+const stored_entry = `
+  {
+    "called": {"number": 2, "bars": {"first": 1, "last": 25}},
+    "start": {"number": 2, "bars": {"first": 7, "last": 17}}
+  }
+  `
+
+const stored_bars = `
+  {
+    "latest": {
+      "to_play": {"first": 1, "last": 25},
+      "start": {"number": 2, "bars": {"first": 7, "last": 17}},
+      "bars": {"first": 7, "last": 17}
+    },
+    "untold": [{"first": 7, "last": 17}]
+  }
+  `
+
+test "a tab that was left by an earlier release keeps his entries, and still stops him" {
+  play(() => {
+    today = pickup_session()
+    booth = today.eli.open_tab(today.address())
+    booth.click("Bar 10")
+    go(booth, :back, () => {
+      today.rescore(32, "25")
+      booth.store(:session, "entry/{today.cue}", stored_entry)
+      booth.store(:session, "bars/{today.cue}", stored_bars)
+      booth.reload()
+    })
+
+    expect form_of(booth) == ["7", "17", "10", ""] and notices(booth) == ""
+    expect press(today, booth) is none and is_told(booth, "This form had bars 7–17 before.")
+    expect press(today, booth) == bars(7, 17)
   })
 }
 

@@ -1,10 +1,10 @@
 // Which cue the orchestra is called to, and what a move in the running order does to that.
 import calls { Edit }
-import test_tabs { css }
+import test_tabs { BrowserTab, css }
 import server/backend { fake_user }
 import server/private_rows { Private }
 import server/saved_state
-import server/scenarios { becomes_true }
+import server/scenarios { becomes_true, wait }
 import ../share/bar_lists
 import ../share/music { score_of }
 import ../share/take_entry { TakeEntry }
@@ -33,6 +33,10 @@ fn move(moved: Session, above: Session?) {
 fn call(today: Session) -> Text {
   next = today.lou.send(Server.progress.of_film(today.film)).up_next else return "nothing"
   "{next.slate}, {bar_lists.named(next.to_record[0])}"
+}
+
+fn displayed_call(display: BrowserTab) -> Text {
+  display.texts(css(".board h1, .take, .bars")).join(", ")
 }
 
 fn slate_up_next(today: Session) -> Text? {
@@ -148,6 +152,24 @@ test "each move puts its cue in place, and moves the orchestra on just if it put
 
     is_put_first = moved == second.cue and order[0] == second.cue
     expect so_far.up_next?.id == if is_put_first { second.cue } else { third.cue }
+  })
+}
+
+test "the display leaves a cue while it's cut, and goes back once it's restored"
+    with scenarios, test_tabs {
+  play(() => {
+    first = session()
+    second = turn_to(first, "1M2", "Chase")
+    for cue in [copy first, copy second] { cue.set_margins(2, 1) }
+    second.record(1, 32, "12")
+    display = first.open_display()
+    (pickup, opening) = ("1M2 Chase, Take 2, bars 7–17", "1M1 Main Title, Take 1, bars 1–32")
+    expect displayed_call(display) == pickup
+    for is_cut in [true, false] {
+      second.set_cut(is_cut)
+      wait(5s)
+      expect displayed_call(display) == if is_cut { opening } else { pickup }
+    }
   })
 }
 

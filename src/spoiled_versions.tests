@@ -70,6 +70,60 @@ test "dropping her version leaves the takes that she has picked in the proposal"
   })
 }
 
+test "her version outlasts the lapse of its approval, in her own tab alone" {
+  play(() => {
+    today = two_takes()
+    desk = today.ada.open_tab(today.address())
+    move_join(desk, 9)
+    desk.click("Approve this edit")
+    hers: List<Text> = ["1–8 Take 1", "9–32 Take 2"]
+    today.correct(2, 1, 32, "4, 12")
+    wait(5s)
+    expect desk.is_visible(css(".lapse")) and offered(desk) == hers and is_warned(desk)
+
+    today.correct(2, 1, 32, "4")
+    wait(5s)
+    expect desk.is_visible(css(".lapse")) and offered(desk) == hers and not is_warned(desk)
+    expect offered(today.ada.open_tab(today.address())) == ["1–24 Take 1", "25–32 Take 2"]
+  })
+}
+
+test "a spoiled pick stays while it's on offer, and then she has her version again" {
+  play(() => {
+    today = two_takes()
+    desk = today.ada.open_tab(today.address())
+    move_join(desk, 9)
+    for _ in 0..2 { today.record(1, 32) }
+    wait(5s)
+    expect offered(desk) == ["1–32 Take 4"]
+
+    desk.type("Take from bar 1", "Take 3")
+    today.correct(3, 1, 32, "1-32")
+    wait(5s)
+    expect offered(desk) == ["1–32 Take 3"]
+    expect desk.texts(css(".proposed option")) == ["Take 3 ✕", "Take 4"]
+    expect desk.has_text(css(".proposed .alert"), "Pick another.") and not is_warned(desk)
+
+    today.correct(4, 1, 32, "1-32")
+    wait(5s)
+    expect offered(desk) == ["1–8 Take 1", "9–32 Take 2"] and desk.count(css(".alert")) == 0
+  })
+}
+
+test "she's warned of a spoiled pick and of her spoiled version at once" {
+  play(() => {
+    (today, desk) = spoiled_version()
+    today.record(15, 25)
+    wait(2s)
+    desk.type("Take from bar 17", "Take 2")
+    today.correct(2, 1, 32, "4, 20, 28")
+    wait(5s)
+    [of_version, of_pick] = desk.texts(css(".proposed .alert")) else panic("there are two")
+    expect of_version.contains("This is the proposal.") and of_pick.ends_with("Pick another.")
+    expect desk.is_disabled("Approve this edit")
+  })
+}
+
 test "whatever edit she's offered, she's warned just when her version is no longer good" {
   set_time_limit(3m)
   play(() => {

@@ -6,7 +6,7 @@ import ../share/bar_lists
 import ../share/music { Stretch, bars }
 import ./cues { CueEntry }
 import ./helpers/booth {
-  call, correct_by_dialog, enter_at_random, form_of, is_told, next_take, press,
+  call, correct_by_dialog, enter_at_random, form_of, is_told, next_take, notices, press,
 }
 import ./helpers/changes { Change, change_at_random, make_change }
 import ./helpers/sessions { pickup_session, session }
@@ -61,6 +61,18 @@ test "he isn't stopped if the gap changes, and the bars to play don't" {
     expect becomes_true(10s, () => booth.is_visible("for bars 10–16"))
     booth.click("Log take 2")
     expect today.shown().takes[1].played == bars(7, 16)
+  })
+}
+
+test "a form whose mark he has taken off again follows the call, and he's stopped" {
+  play(() => {
+    today = pickup_session()
+    booth = today.eli.open_tab(today.address())
+    for _ in 0..2 { booth.click("Bar 10") }
+    today.rescore(32, "25")
+    wait(2s)
+    expect form_of(booth) == ["1", "25", "", ""]
+    expect press(today, booth) is none and is_told(booth, "This form had bars 7–17 before.")
   })
 }
 
@@ -207,6 +219,23 @@ test "he's stopped again if a reload takes away the bars that his entries had ke
     go_and_return(booth, :reload)
     expect press(today, booth) is none and is_told(booth, "bars 7–12")
     expect press(today, booth) is not none
+  })
+}
+
+test "if the call changes back, so does his quoted mark, and one stop names both calls" {
+  play(() => {
+    today = pickup_session()
+    booth = today.eli.open_tab(today.address())
+    booth.click("Bar 10")
+    go(booth, :reload, () => today.rescore(32, "25"))
+    expect form_of(booth) == ["1", "25", "", ""] and notices(booth).contains("Spoiled bars 10")
+
+    today.rescore(32, "9, 17, 25")
+    wait(2s)
+    expect form_of(booth) == ["7", "17", "10", ""] and notices(booth).contains("typed this earlier")
+    expect press(today, booth) is none
+    expect is_told(booth, "This form had bars 7–17 and bars 1–25 before.")
+    expect press(today, booth) == bars(7, 17) and today.shown().takes[1].spoiled.keys() == [10]
   })
 }
 
