@@ -78,12 +78,12 @@ pub data Run { bars: Stretch, cover: Cover }
 pub fn runs(score: Score, takes: [Take]) -> List<Run> {
   claim draws_up_to(score, takes, result, score.bars + 1)
 
-  to_record = gaps(score, takes)
+  uncovered = gaps(score, takes)
   var found = List<Run>()
   for bar in 1..score.bars + 1 {
     invariant draws_up_to(score, takes, found, bar)
 
-    cover = cover_of(bar, to_record, takes)
+    cover = cover_of(bar, uncovered, takes)
     prove cover == true_cover(score, takes, bar)
     if found.last() is some(run) and run.cover == cover {
       found[found.size - 1].bars = Stretch { first: run.bars.first, last: bar }
@@ -117,7 +117,7 @@ spec fn true_cover(score: Score, takes: [Take], bar: Int) -> Cover {
   if (any i in 0..takes.size { is_clean_in(takes, i + 1, bar) }) { :stranded } else { :missing }
 }
 
-fn cover_of(bar: Bar, to_record: [Stretch], takes: [Take]) -> Cover {
-  if not to_record.any(gap => gap.has(bar)) { return :covered }
+fn cover_of(bar: Bar, uncovered: [Stretch], takes: [Take]) -> Cover {
+  if not uncovered.any(gap => gap.has(bar)) { return :covered }
   if takes.any(recording => recording.is_clean(bar)) { :stranded } else { :missing }
 }

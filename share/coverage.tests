@@ -28,12 +28,12 @@ test "clean bars that can't be joined are stranded, and are asked for again" {
 
 test "playing each proposal cleanly finishes the cue, and no sooner" (session: SmallSession) {
   var takes = session.takes()
-  to_record = gaps(session.score(), takes)
-  expect to_record.is_empty() == (session.fewest_joins() is not none)
-  called = pickups.to_play(session.score(), to_record)
+  found = gaps(session.score(), takes)
+  expect found.is_empty() == (session.fewest_joins() is not none)
+  called = pickups.calls_for(session.score(), found)
   for done, call in called {
     expect gaps(session.score(), takes)
-      == called[done..].flat_map(later => pickups.gaps_in(later, to_record))
+      == called[done..].flat_map(later => pickups.gaps_in(later, found))
     takes.push(played(call.first, call.last))
   }
 

@@ -4,7 +4,7 @@ import ./edit_rules { is_covered, is_usable, must_be_played }
 import ./music { Piece, Score, Stretch, Take }
 
 // Returns the bars of each call, in order. Those that would overlap or touch are one call.
-pub fn to_play(score: Score, gaps: [Stretch]) -> List<Stretch> {
+pub fn calls_for(score: Score, gaps: [Stretch]) -> List<Stretch> {
   proved require are_apart(gaps)
   claim are_apart(result)
   claim every bar: Int {
@@ -61,7 +61,7 @@ pub proof fn a_clean_call_covers_its_gaps(
 ) {
   spec gaps = coverage.gaps(score, before)
 
-  require to_play(score, gaps).has(call) and gaps_in(call, gaps).has(gap) and gap.has(bar)
+  require calls_for(score, gaps).has(call) and gaps_in(call, gaps).has(gap) and gap.has(bar)
   require after.last() is some(recording)
     and recording.played == call
     and recording.spoiled.size == 0
@@ -76,14 +76,14 @@ pub proof fn a_clean_call_covers_its_gaps(
 // called at all.
 proof fn stays_in_call(score: Score, gaps: [Stretch], call: Stretch, gap: Stretch) {
   require are_apart(gaps)
-    and to_play(score, gaps).has(call)
+    and calls_for(score, gaps).has(call)
     and gaps.has(gap)
     and call.has(gap.first)
   claim every bar: Int {
     if must_be_played(score, gap, bar) { call.has(bar) }
   }
 
-  spec calls = to_play(score, gaps)
+  spec calls = calls_for(score, gaps)
   prove every i in 0..calls.size {
     every j in i + 1..calls.size { calls[i].last + 1 < calls[j].first }
   }

@@ -1,12 +1,12 @@
 import ./music { SmallSession, bars, bars_in, played, score_of, with_margins }
 
 fn calls_after(score: Score, spoiled: [Int]) -> List<Stretch> {
-  to_play(score, coverage.gaps(score, [played(1, 32, spoiled)]))
+  calls_for(score, coverage.gaps(score, [played(1, 32, spoiled)]))
 }
 
 test "a call has its gap's run-up and ring-out, up to the cue's ends or a silence" {
   score = with_margins(score_of(32, [9, 17, 25]), 2, 1)
-  expect to_play(score, coverage.gaps(score, [])) == [bars(1, 32)]
+  expect calls_for(score, coverage.gaps(score, [])) == [bars(1, 32)]
   expect calls_after(score, []).is_empty()
   expect calls_after(score, [12]) == [bars(7, 17)]
 
@@ -28,7 +28,7 @@ test "gaps are one call if their bars to play overlap or touch, and not if a bar
 
 test "the bars that are called are those that a plain model asks for" (session: SmallSession) {
   gaps = coverage.gaps(session.score(), session.takes())
-  called = to_play(session.score(), gaps)
+  called = calls_for(session.score(), gaps)
   for bar in bars_in(63) {
     is_needed = gaps.any(gap => {
       gap.has(bar)

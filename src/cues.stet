@@ -1,5 +1,6 @@
 // A film's cues, which its arranger lists.
 import calls { Edit, Seen }
+import json { Json }
 import unicode
 import server/backend { Tx, User }
 import ../share/bar_list_rules { is_list, lists }
@@ -65,9 +66,15 @@ pub data ShownCue {
   entry: CueEntry,
   score: Score,
   takes: List<Take>,
-  to_record: List<Stretch>,  // the gaps
-  to_play: List<Stretch>,    // the calls for them
+  gaps: List<Stretch>,
+  calls: List<Stretch>,
   choice: Choice,
+}
+
+// A tab that stays open across a release still reads these fields by their earlier names.
+pub ShownCue is Json {
+  gaps as "to_record"
+  calls as "to_play"
 }
 
 // A change starts from this, so changing only the title keeps the whole score.
@@ -88,14 +95,14 @@ fn entry_of(saved: Cue) -> CueEntry {
 }
 
 fn shown(id: Str, saved: Cue) -> ShownCue {
-  to_record = coverage.gaps(saved.score, saved.takes)
+  gaps = coverage.gaps(saved.score, saved.takes)
   ShownCue {
     id,
     entry: entry_of(saved),
     score: saved.score,
     takes: saved.takes,
-    to_play: pickups.to_play(saved.score, to_record),
-    to_record,
+    calls: pickups.calls_for(saved.score, gaps),
+    gaps,
     choice: choice_for(saved),
   }
 }
@@ -113,8 +120,8 @@ export query one(user: User, db: State, film_id: Text, id: Text) -> ShownCue {
       and result.entry.describes(saved)
       and result.score == saved.score
       and result.takes == saved.takes
-      and result.to_record == coverage.gaps(saved.score, saved.takes)
-      and result.to_play == pickups.to_play(saved.score, result.to_record)
+      and result.gaps == coverage.gaps(saved.score, saved.takes)
+      and result.calls == pickups.calls_for(saved.score, result.gaps)
       and result.choice.proposed == edits.best_edit(saved.score, saved.takes)
       and result.choice.approval == saved.approval
   }

@@ -19,9 +19,9 @@ fn screens_for(today: Session) -> Screens {
   }
 }
 
-fn Screens.expect_call(self, number: Int, to_play: Str, beneath: List<Text> = []) {
-  on_card: List<Text> = ["Take {number}, bars {to_play}"] + beneath
-  on_display: List<Text> = ["Bars {to_play}"] + beneath
+fn Screens.expect_call(self, number: Int, called: Str, beneath: List<Text> = []) {
+  on_card: List<Text> = ["Take {number}, bars {called}"] + beneath
+  on_display: List<Text> = ["Bars {called}"] + beneath
   expect becomes_true(10s, () => @booth.texts(css(".call, .call ~ p")) == on_card)
   expect becomes_true(10s, () => @film.texts(css(".call, .call ~ p")) == on_card)
   expect becomes_true(10s, () => @display.texts(css(".bars, .bars ~ p")) == on_display)

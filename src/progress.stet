@@ -1,4 +1,5 @@
 // How far a film's recording has got, and which cue the orchestra should turn to.
+import json { Json }
 import server/backend { User }
 import ../share/coverage { Run }
 import ../share/edits
@@ -21,8 +22,14 @@ pub data ListedCue {
   take_count: Int,
   last_played_at: Moment?,
   runs: List<Run>,
-  to_record: List<Stretch>,  // the gaps
-  to_play: List<Stretch>,    // the calls for them
+  gaps: List<Stretch>,
+  calls: List<Stretch>,
+}
+
+// A tab that stays open across a release still reads these fields by their earlier names.
+pub ListedCue is Json {
+  gaps as "to_record"
+  calls as "to_play"
 }
 
 // `up_next` is none when there's nothing left to record.
@@ -66,8 +73,8 @@ spec fn ListedCue.shows(self, saved: Cue) -> Bool {
     and @take_count == saved.takes.size
     and @last_played_at == saved.takes.last()?.logged_at
     and @runs == coverage.runs(saved.score, saved.takes)
-    and @to_record == coverage.gaps(saved.score, saved.takes)
-    and @to_play == pickups.to_play(saved.score, @to_record)
+    and @gaps == coverage.gaps(saved.score, saved.takes)
+    and @calls == pickups.calls_for(saved.score, @gaps)
     and @has_lapsed == (saved.approval is :lapsed(_, _))
     and @could_have_fewer_joins == saved.has_edit_with_fewer_joins()
     and (@status == :cut) == saved.is_cut
@@ -78,21 +85,21 @@ spec fn ListedCue.shows(self, saved: Cue) -> Bool {
 fn listed(id: Str, saved: Cue) -> ListedCue {
   claim result.id == id and result.shows(saved)
 
-  to_record = coverage.gaps(saved.score, saved.takes)
+  gaps = coverage.gaps(saved.score, saved.takes)
   proof coverage.done_means_there_is_an_edit(saved.score, saved.takes)
   ListedCue {
     id,
     slate: saved.slate,
     title: saved.title,
     bars: saved.score.bars,
-    status: status_of(saved.is_cut, saved.approval is :given(_, _), to_record.is_empty()),
+    status: status_of(saved.is_cut, saved.approval is :given(_, _), gaps.is_empty()),
     has_lapsed: saved.approval is :lapsed(_, _),
     could_have_fewer_joins: saved.fewer_joins() is not none,
     take_count: saved.takes.size,
     last_played_at: saved.takes.last()?.logged_at,
     runs: coverage.runs(saved.score, saved.takes),
-    to_play: pickups.to_play(saved.score, to_record),
-    to_record,
+    calls: pickups.calls_for(saved.score, gaps),
+    gaps,
   }
 }
 

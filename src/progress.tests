@@ -1,6 +1,7 @@
 import test_tabs { BrowserTab, css }
 import server/scenarios { becomes_true }
-import ./helpers/sessions { covered_session, session, turn_to }
+import ./cues
+import ./helpers/sessions { covered_session, pickup_session, session, turn_to }
 import ./main { play }
 
 with scenarios
@@ -75,5 +76,14 @@ test "a covered cue leads the engineer on to the next" with test_tabs {
     booth.click("Log take 1")
     booth.click("Next: 1M2")
     expect booth.address() == second.address() and booth.is_visible("Log take 1")
+  })
+}
+
+test "the gaps and the calls are sent under the names that an earlier release's page reads" {
+  play(() => {
+    today = pickup_session()
+    sent = `"to_record":[{"first":9,"last":16}],"to_play":[{"first":7,"last":17}]`
+    expect today.lou.post_call(Server.progress.of_film(today.film)).contains(sent)
+    expect today.lou.post_call(Server.cues.one(today.film, today.cue)).contains(sent)
   })
 }

@@ -32,7 +32,7 @@ fn move(moved: Session, above: Session?) {
 
 fn call(today: Session) -> Text {
   next = today.lou.send(Server.progress.of_film(today.film)).up_next else return "nothing"
-  "{next.slate}, {bar_lists.named(next.to_record[0])}"
+  "{next.slate}, {bar_lists.named(next.gaps[0])}"
 }
 
 fn displayed_call(display: BrowserTab) -> Text {

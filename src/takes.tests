@@ -12,11 +12,11 @@ test "what's left to record follows each take and correction" with scenarios {
   play(() => {
     today = session()
     today.record(1, 20, "3")
-    expect today.shown().to_record == [bars(1, 8), bars(17, 32)]
+    expect today.shown().gaps == [bars(1, 8), bars(17, 32)]
     today.record(17, 32)
-    expect today.shown().to_record == [bars(1, 8)]
+    expect today.shown().gaps == [bars(1, 8)]
     today.correct(1, 1, 20, "10")
-    expect today.shown().to_record == [bars(9, 16)]
+    expect today.shown().gaps == [bars(9, 16)]
   })
 }
 
@@ -97,7 +97,7 @@ test "a cue isn't deleted, or cut short, from under its takes" with scenarios {
     expect today.ada.send(deleting) fails e and e.message.contains("has takes")
     expect today.rescore(29, "9") fails e and e.message == "A take has already played up to bar 30."
     today.rescore(30, "9")
-    expect today.shown().to_record.is_empty()
+    expect today.shown().gaps.is_empty()
   })
 }
 

@@ -62,7 +62,7 @@ pub view StatusBadge(cue: ListedCue) {
     :to_approve => <span class="badge primary">"To approve"</span>
     :to_record if cue.take_count == 0 => <span class="badge">"Not begun"</span>
     :to_record => {
-      left = cue.to_record.sum(gap => gap.bar_count())
+      left = cue.gaps.sum(gap => gap.bar_count())
       <span class="badge warning">"{left.with_noun("bar", "bars")} to go"</span>
     }
   }

@@ -33,7 +33,7 @@ view CueScreen(film_id: Text, id: Text) at "/films/{film_id}/cues/{id}" in Shell
         <p class="about">{about(@cue)}</p>
         <p class="margins">{about_margins(@cue)}</p>
       </hgroup>
-      if @cue.to_record.is_empty() or @cue.entry.is_cut { <OnwardLink film_id={film_id}/> }
+      if @cue.gaps.is_empty() or @cue.entry.is_cut { <OnwardLink film_id={film_id}/> }
       if @film.allowed.has(:arrange) {
         <button on.click={@is_changing = true}>"Change cue"</button>
       }
@@ -90,8 +90,8 @@ view TimelineAndEdits(film_id: Text, cue: ShownCue, may_approve: Bool) {
     score={cue.score}
     takes={cue.takes}
     pieces={@approved else @offered}
-    call={cue.to_play.first()}
-    gaps={cue.to_record}
+    call={cue.calls.first()}
+    gaps={cue.gaps}
   />
   if @approved is some(pieces) {
     <ApprovedEdit

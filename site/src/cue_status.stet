@@ -20,12 +20,12 @@ pub view CueStatus(cue: ShownCue, may_approve: Bool) {
       <Verdict title="Approved" class="verdict card done">
         "The arranger approved the edit on {locale.date_time(at)}."
       </Verdict>
-    } else if cue.to_record.is_empty() {
+    } else if cue.gaps.is_empty() {
       <Verdict title="Covered" class="verdict card">
         "There's nothing more to record. The edit is waiting for {if may_approve { "your" } else { "the arranger's" }} approval."
       </Verdict>
     } else {
-      <NextCard to_play={cue.to_play} gaps={cue.to_record} take_number={cue.takes.size + 1}/>
+      <NextCard to_play={cue.calls} gaps={cue.gaps} take_number={cue.takes.size + 1}/>
     }
   </div>
 }

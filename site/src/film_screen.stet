@@ -60,7 +60,7 @@ view FilmScreen(film_id: Text) at "/films/{film_id}" in Shell {
 }
 
 view UpNext(film_id: Text, cue: ListedCue) {
-  <NextCard to_play={cue.to_play} gaps={cue.to_record} take_number={cue.take_count + 1}>
+  <NextCard to_play={cue.calls} gaps={cue.gaps} take_number={cue.take_count + 1}>
     <a class="up-next" href="/films/{film_id}/cues/{cue.id}" aria-label="Go to {cue.slate}">
       "{cue.slate} {cue.title}"
     </a>
@@ -70,7 +70,7 @@ view UpNext(film_id: Text, cue: ListedCue) {
 // Cues that have been cut don't count.
 view Totals(cues: [ListedCue]) {
   live kept = cues.filter(cue => cue.status != :cut)
-  live bars_left = @kept.sum(cue => cue.to_record.sum(gap => gap.bar_count()))
+  live bars_left = @kept.sum(cue => cue.gaps.sum(gap => gap.bar_count()))
 
   <dl class="stats">
     <div>

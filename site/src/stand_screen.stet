@@ -31,16 +31,16 @@ view StandScreen(film_id: Text) at "/films/{film_id}/stand" in Layout {
 }
 
 view Call(cue: ListedCue) {
-  next = cue.to_play.first() else return
+  next = cue.calls.first() else return
 
   <h1><span class="slate">{cue.slate}</span> " {cue.title}"</h1>
   <p class="take">"Take {cue.take_count + 1}"</p>
   <p class="bars">{bar_lists.named(next)}</p>
-  if next_card.purpose(next, cue.to_record, most_gaps_named) is some(text) {
+  if next_card.purpose(next, cue.gaps, most_gaps_named) is some(text) {
     <p class="purpose"><WholeRanges text={text}/></p>
   }
   <CoverageTrack runs={cue.runs} length={cue.bars}/>
-  if cue.to_play.size > 1 {
-    <p class="then"><WholeRanges text={next_card.afterward(cue.to_play)}/></p>
+  if cue.calls.size > 1 {
+    <p class="then"><WholeRanges text={next_card.afterward(cue.calls)}/></p>
   }
 }

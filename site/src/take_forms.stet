@@ -20,7 +20,7 @@ import ./take_drafts { form_start }
 // the orchestra may have played either, so the next press is stopped.
 pub view LogTakeForm(film_id: Text, cue: ShownCue) {
   live number = cue.takes.size + 1
-  live planned = cue.to_play.first() else Stretch { first: 1, last: cue.score.bars }
+  live planned = cue.calls.first() else Stretch { first: 1, last: cue.score.bars }
   live called = NextTake { number: @number, bars: @planned }
   live start = form_start(cue.id, @called, form_state.is_dirty("log-take"))
   var draft = Draft<TakeEntry>.blank().preset((edit new) => {

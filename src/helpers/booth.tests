@@ -22,12 +22,14 @@ pub fn press(today: Session, booth: BrowserTab) -> Stretch? {
   today.shown().takes.get(count)?.played
 }
 
-pub fn is_told(booth: BrowserTab, text: Str) -> Bool { booth.has_text(css("aside .form-error"), text) }
+pub fn is_told(booth: BrowserTab, text: Str) -> Bool {
+  booth.has_text(css("aside .form-error"), text)
+}
 
 // The plain model of what his form should start from.
 pub fn next_take(today: Session) -> NextTake {
   cue = today.shown()
-  NextTake { number: cue.takes.size + 1, bars: cue.to_play.first() else bars(1, 32) }
+  NextTake { number: cue.takes.size + 1, bars: cue.calls.first() else bars(1, 32) }
 }
 
 // Uses any one of the form's controls, and leaves it with a take that could be logged.
