@@ -12,6 +12,7 @@ import ./cue_status { CueStatus }
 import ./edit_sections { ApprovedEdit, ProposedEdit }
 import ./edit_table { Move }
 import ./layout { Shell }
+import ./next_call
 import ./swaps { Swaps }
 import ./take_forms { LogTakeForm }
 import ./take_log { TakeLog }
@@ -90,8 +91,7 @@ view TimelineAndEdits(film_id: Text, cue: ShownCue, may_approve: Bool) {
     score={cue.score}
     takes={cue.takes}
     pieces={@approved else @offered}
-    call={cue.calls.first()}
-    gaps={cue.gaps}
+    call={next_call.of_shown(cue)}
   />
   if @approved is some(pieces) {
     <ApprovedEdit

@@ -3,6 +3,7 @@ import icons { Icon }
 import locale
 import ../../src/cue { Cause }
 import ../../src/cues { ShownCue }
+import ./next_call
 import ./next_card { NextCard }
 
 pub view CueStatus(cue: ShownCue, may_approve: Bool) {
@@ -25,7 +26,7 @@ pub view CueStatus(cue: ShownCue, may_approve: Bool) {
         "There's nothing more to record. The edit is waiting for {if may_approve { "your" } else { "the arranger's" }} approval."
       </Verdict>
     } else {
-      <NextCard to_play={cue.calls} gaps={cue.gaps} take_number={cue.takes.size + 1}/>
+      <NextCard call={next_call.of_shown(cue)}/>
     }
   </div>
 }

@@ -6,6 +6,7 @@ import ./cue_forms { NewCueDialog }
 import ./cue_list { CueList, SortableCueList }
 import ./film_header { FilmHeader }
 import ./layout { Shell }
+import ./next_call
 import ./next_card { NextCard }
 import ./spans { CoverageSwatches }
 
@@ -60,7 +61,7 @@ view FilmScreen(film_id: Text) at "/films/{film_id}" in Shell {
 }
 
 view UpNext(film_id: Text, cue: ListedCue) {
-  <NextCard to_play={cue.calls} gaps={cue.gaps} take_number={cue.take_count + 1}>
+  <NextCard call={next_call.of_listed(cue)}>
     <a class="up-next" href="/films/{film_id}/cues/{cue.id}" aria-label="Go to {cue.slate}">
       "{cue.slate} {cue.title}"
     </a>

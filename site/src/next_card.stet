@@ -1,38 +1,34 @@
 // What the orchestra should play next.
 import locale
 import ../../share/bar_lists
-import ../../share/music { Stretch }
-import ../../share/pickups
+import ./next_call { Call }
 
 // `children` says which cue it's from, where that isn't plain.
-pub view NextCard(to_play: [Stretch], gaps: [Stretch], take_number: Int, children: view()) {
-  next = to_play.first() else return
-
+pub view NextCard(call: Call, children: view()) {
   <div class="next card" role="status">
     <p class="eyebrow">"Record next"</p>
     children()
-    <p class="call">"Take {take_number}, {bar_lists.named(next)}"</p>
-    if purpose(next, gaps, gaps.size) is some(text) {
+    <p class="call">"Take {call.next.number}, {bar_lists.named(call.next.bars)}"</p>
+    if purpose(call, call.gaps.size) is some(text) {
       <p class="purpose"><WholeRanges text={text}/></p>
     }
-    if to_play.size > 1 {
-      <p class="later"><WholeRanges text={afterward(to_play)}/></p>
-    }
+    if afterward(call) is some(text) { <p class="later"><WholeRanges text={text}/></p> }
   </div>
 }
 
 // Names the gaps that a call is for, unless it's just the one gap.
-pub fn purpose(call: Stretch, gaps: [Stretch], most_named: Size) -> Text? {
-  match pickups.gaps_in(call, gaps) {
-    [gap] if gap == call => none
+pub fn purpose(call: Call, most_named: Size) -> Text? {
+  match call.gaps {
+    [gap] if gap == call.next.bars => none
     [gap] => "for {bar_lists.named(gap)}"
     several => "for bars {first_few(several.map(bar_lists.numbers), most_named)}"
   }
 }
 
-// Names the few calls that follow the first.
-pub fn afterward(to_play: [Stretch]) -> Text {
-  "Then {first_few(to_play[1..].map(bar_lists.named), 3)}."
+// Names the few calls that follow this one, if any do.
+pub fn afterward(call: Call) -> Text? {
+  if call.later.is_empty() { return none }
+  "Then {first_few(call.later.map(bar_lists.named), 3)}."
 }
 
 // Lists up to `most` of the names, and counts the rest.

@@ -3,6 +3,7 @@ import ../../share/bar_lists
 import ../../src/films
 import ../../src/progress { ListedCue }
 import ./layout { Layout }
+import ./next_call
 import ./next_card { WholeRanges }
 import ./spans { CoverageTrack }
 
@@ -19,7 +20,7 @@ view StandScreen(film_id: Text) at "/films/{film_id}/stand" in Layout {
     <a href="/films/{film_id}">"← {@film.title}"</a>
     <div class="board" role="status">
       if @so_far.up_next is some(cue) {
-        <Call cue={cue}/>
+        <CueOnStands cue={cue}/>
       } else if @so_far.cues.all(cue => cue.status is :cut) {
         <h1>"No cues yet"</h1>
       } else {
@@ -30,17 +31,15 @@ view StandScreen(film_id: Text) at "/films/{film_id}/stand" in Layout {
   </main>
 }
 
-view Call(cue: ListedCue) {
-  next = cue.calls.first() else return
+view CueOnStands(cue: ListedCue) {
+  call = next_call.of_listed(cue)
 
   <h1><span class="slate">{cue.slate}</span> " {cue.title}"</h1>
-  <p class="take">"Take {cue.take_count + 1}"</p>
-  <p class="bars">{bar_lists.named(next)}</p>
-  if next_card.purpose(next, cue.gaps, most_gaps_named) is some(text) {
+  <p class="take">"Take {call.next.number}"</p>
+  <p class="bars">{bar_lists.named(call.next.bars)}</p>
+  if next_card.purpose(call, most_gaps_named) is some(text) {
     <p class="purpose"><WholeRanges text={text}/></p>
   }
   <CoverageTrack runs={cue.runs} length={cue.bars}/>
-  if cue.calls.size > 1 {
-    <p class="then"><WholeRanges text={next_card.afterward(cue.calls)}/></p>
-  }
+  if next_card.afterward(call) is some(text) { <p class="then"><WholeRanges text={text}/></p> }
 }

@@ -8,20 +8,20 @@ import widgets/toasts
 import ../../share/bar_lists
 import ../../share/edits
 import ../../share/music { Stretch, Take }
-import ../../share/take_entry { NextTake, TakeEntry }
+import ../../share/take_entry { TakeEntry }
 import ../../src/cues { ShownCue }
 import ../../src/takes
 import ./bar_picker { BarPicker }
 import ./call_watch { Glance, watch_call }
 import ./layout { Field }
+import ./next_call
 import ./take_drafts { form_start }
 
 // It starts with the bars to play, so a take that went to plan is one press. If those change,
 // the orchestra may have played either, so the next press is stopped.
 pub view LogTakeForm(film_id: Text, cue: ShownCue) {
-  live number = cue.takes.size + 1
-  live planned = cue.calls.first() else Stretch { first: 1, last: cue.score.bars }
-  live called = NextTake { number: @number, bars: @planned }
+  live called = next_call.of_shown(cue).next
+  live number = @called.number
   live start = form_start(cue.id, @called, form_state.is_dirty("log-take"))
   var draft = Draft<TakeEntry>.blank().preset((edit new) => {
     new.first.set(@start.value.bars.first)
@@ -30,7 +30,7 @@ pub view LogTakeForm(film_id: Text, cue: ShownCue) {
 
   live bars = played_in(@draft) else @start.value.bars
   live watch =
-    watch_call(cue.id, @number, Glance { to_play: @planned, start: @start.value, bars: @bars })
+    watch_call(cue.id, @number, Glance { to_play: @called.bars, start: @start.value, bars: @bars })
 
   <div class="quoted"><drafts.UnsavedDrafts/></div>
   <form

@@ -2,18 +2,17 @@
 import ../../share/bar_lists
 import ../../share/coverage
 import ../../share/music { Bar, Piece, Score, Stretch, Take }
-import ../../share/pickups
+import ./next_call { Call }
 import ./spans { CoverageList, CoverageSwatches, CoverageTrack, NamedSpan, Span, Swatch, percent }
 
-// `pieces` is empty while there's no edit, and `call` is none once there is one.
-pub view Timeline(score: Score, takes: [Take], pieces: [Piece], call: Stretch?, gaps: [Stretch]) {
+// `pieces` is empty while there's no edit.
+pub view Timeline(score: Score, takes: [Take], pieces: [Piece], call: Call) {
   live runs = coverage.runs(score, takes)
-  live called_gaps = call.map(bars => pickups.gaps_in(bars, gaps)) else []
-  live margins = call.map(bars => margins_of(bars, @called_gaps)) else []
+  live margins = margins_of(call)
 
   <section class="timeline card" aria-label="Timeline">
     <div class="lanes">
-      <Guides score={score} gaps={@called_gaps} margins={@margins}/>
+      <Guides score={score} gaps={call.gaps} margins={@margins}/>
       <Lane name="Bar"><Ruler score={score}/></Lane>
       <Lane name="Coverage"><CoverageTrack runs={@runs} length={score.bars}/></Lane>
       if not pieces.is_empty() {
@@ -36,10 +35,11 @@ pub view Timeline(score: Score, takes: [Take], pieces: [Piece], call: Stretch?, 
 }
 
 // The bars of a call that are only there as run-up or ring-out.
-fn margins_of(call: Stretch, gaps: [Stretch]) -> List<Stretch> {
+fn margins_of(call: Call) -> List<Stretch> {
+  if call.gaps.is_empty() { return [] }
   var bars = Set<Int>()
-  for bar in call.first..=call.last {
-    if not gaps.any(gap => gap.has(bar)) { bars.add(bar) }
+  for bar in call.next.bars.first..=call.next.bars.last {
+    if not call.gaps.any(gap => gap.has(bar)) { bars.add(bar) }
   }
 
   bar_lists.stretches(bars)
