@@ -3,9 +3,9 @@ import calls { Edit }
 import server/backend { Tx, User }
 import server/private_rows { Private }
 import ../share/running_order
-import ./access { Action, Viewer }
-import ./progress
+import ./access { Action }
 import ./state { Film, Part, State, Title }
+import ./up_next
 
 // The counts leave out cues that have been cut.
 pub data ListedFilm {
@@ -84,28 +84,8 @@ export mutation move_cue(user: User, edit db: State, film_id: Text, cue_id: Text
   var film = Film { ..access.film(db, viewer), running_order: earlier }
   running_order.move(edit film.running_order, cue_id, before)
   (some(from), some(to)) = (earlier.find(cue_id), film.running_order.find(cue_id)) else return
-
-  if progress.last_take(db, viewer, earlier) is some(latest) {
-    // Any other move is just tidying, and leaves the orchestra on the cue that it last played.
-    moves_on = if cue_id == latest.cue_id {
-      to > from
-    } else {
-      puts_first(db, viewer, earlier, from, to)
-    }
-
-    // The time of the move wouldn't do, since the next take may be logged in the same millisecond.
-    if moves_on { film.moved_on_after = latest.at }
-  }
-
+  up_next.note_move(edit film, db, viewer, earlier, from, to)
   db.films.put(film_id, Private(film_id, film))
-}
-
-// Whether the cue at `from` is unfinished, and passes the first unfinished one on its way to `to`.
-fn puts_first(db: State, viewer: Viewer, ids: [Text], from: Int, to: Int) -> Bool {
-  to < from
-    and progress.is_unfinished(access.cue(db, viewer, ids[from]))
-    and ids.find_where(id => progress.is_unfinished(access.cue(db, viewer, id))) is some(first)
-    and to <= first < from
 }
 
 // This is for a film that was started by mistake, so it can't take any work with it.

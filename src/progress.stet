@@ -1,13 +1,14 @@
-// How far a film's recording has got, and which cue the orchestra should turn to.
+// How far a film's recording has got, cue by cue.
 import json { Json }
 import server/backend { User }
 import ../share/coverage { Run }
 import ../share/edits
 import ../share/music { Bar, Stretch }
 import ../share/pickups
-import ./access { Viewer }
+import ./access
 import ./cue { Cue }
 import ./state { State }
+import ./up_next
 
 pub type Status = to_record | to_approve | approved | cut
 
@@ -61,7 +62,7 @@ export query of_film(user: User, db: State, film_id: Text) -> Progress {
 
   viewer = access.viewer(db, user, film_id)
   cues = access.cue_ids(db, viewer).map(id => listed(id, access.cue(db, viewer, id)))
-  Progress { up_next: up_next(cues, access.film(db, viewer).moved_on_after), cues }
+  Progress { up_next: up_next.choose(access.film(db, viewer), cues), cues }
 }
 
 spec fn ListedCue.shows(self, saved: Cue) -> Bool {
@@ -108,35 +109,6 @@ table status_of(is_cut: Bool, is_approved: Bool, is_covered: Bool) -> Status {
   false | true  | _     => :approved
   false | false | true  => :to_approve
   false | false | false => :to_record
-}
-
-// The orchestra finishes the cue that's on its stands before it turns to the first unfinished one.
-fn up_next(cues: [ListedCue], moved_on_after: Moment?) -> ListedCue? {
-  claim (result is none) == (every cue in cues { cue.status != :to_record })
-  claim if result is some(cue) { cues.has(cue) and cue.status == :to_record }
-
-  last_takes = cues.filter_map(cue => cue.last_played_at.map(at => LastTake { at, cue_id: cue.id }))
-  if last_takes.max() is some(latest)
-      and latest.at > (moved_on_after else Moment.epoch())
-      and cues.first_where(cue => cue.id == latest.cue_id) is some(played)
-      and played.status is :to_record {
-    return played
-  }
-
-  cues.first_where(cue => cue.status is :to_record)
-}
-
-// The greatest of these is for the cue that was played last. A tie goes by the cues' ids, so that
-// the running order has no say in it.
-pub data LastTake { at: Moment, cue_id: Text }
-pub LastTake is Ordered
-
-pub fn last_take(db: State, viewer: Viewer, cue_ids: [Text]) -> LastTake? {
-  last_takes = cue_ids.filter_map(cue_id => {
-    access.cue(db, viewer, cue_id).takes.last().map(last => LastTake { at: last.logged_at, cue_id })
-  })
-
-  last_takes.max()
 }
 
 // Whether `listed` would give it the status `:to_record`, with as little work as possible.

@@ -21,9 +21,12 @@ pub type Title = Text
 pub type Part = arranger | engineer | listener
 
 // `running_order` has the cues' ids as the arranger last ordered them. Newer cues come after those.
-// Takes that were logged up to `moved_on_after` no longer keep the orchestra on their cue.
+// Takes that were logged up to `moved_on_after` no longer keep the orchestra on their cue, as
+// up_next.stet decides.
 pub data Film { title: Title, running_order: List<Text> = [], moved_on_after: Moment? = none }
 
+// The field once held the time of her last move, and is saved under the name that it had then. Such
+// a time still means what it did, since it follows just the takes that she had moved on from.
 pub Film is store.Row { moved_on_after as "reordered_at" }
 
 // An unreleased film is confidential, so its rows are private. Their owner is the film's id.
