@@ -2,7 +2,9 @@
 import test_tabs { BrowserTab, css }
 import server/scenarios { becomes_true, wait }
 import ../share/music { Piece, piece }
-import ./helpers/booth { correct_by_dialog, dialog_warnings, lapse_warning, open_correction, press_in_dialog }
+import ./helpers/booth {
+  correct_by_dialog, dialog_warnings, lapse_warning, open_correction, press_in_dialog,
+}
 import ./helpers/changes { Change, make_change }
 import ./helpers/edit_tables { rows }
 import ./helpers/sessions { Session, covered_session, patched_session, session, turn_to }

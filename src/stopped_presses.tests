@@ -5,7 +5,9 @@ import server/scenarios { becomes_true, wait }
 import ../share/bar_lists
 import ../share/music { Stretch, bars }
 import ./cues { CueEntry }
-import ./helpers/booth { call, correct_by_dialog, enter_at_random, form_of, is_told, next_take, notices, press }
+import ./helpers/booth {
+  call, correct_by_dialog, enter_at_random, form_of, is_told, next_take, notices, press,
+}
 import ./helpers/changes { Change, change_at_random, make_change }
 import ./helpers/sessions { pickup_session, session }
 import ./helpers/studio { hired }

@@ -24,7 +24,11 @@ pub fn choose(film: Film, cues: [ListedCue]) -> ListedCue? {
 pub fn note_move(edit film: Film, db: State, viewer: Viewer, ids: [Text], from: Int, to: Int) {
   times = ids.map(id => (id, access.cue(db, viewer, id).takes.last()?.logged_at))
   latest = last_take(times) else return
-  moves_on = if ids[from] == latest.cue_id { to > from } else { puts_first(db, viewer, ids, from, to) }
+  moves_on = if ids[from] == latest.cue_id {
+    to > from
+  } else {
+    puts_first(db, viewer, ids, from, to)
+  }
 
   // The time of the move wouldn't do, since the next take may be logged in the same millisecond.
   if moves_on { film.moved_on_after = latest.at }

@@ -16,7 +16,9 @@ pub fn of_shown(cue: ShownCue) -> Call {
   first_call(cue.score.bars, cue.takes.size, cue.gaps, cue.calls)
 }
 
-pub fn of_listed(cue: ListedCue) -> Call { first_call(cue.bars, cue.take_count, cue.gaps, cue.calls) }
+pub fn of_listed(cue: ListedCue) -> Call {
+  first_call(cue.bars, cue.take_count, cue.gaps, cue.calls)
+}
 
 // A covered cue can still have another take, which is of all its bars and is for no gap.
 fn first_call(length: Bar, take_count: Int, gaps: [Stretch], calls: [Stretch]) -> Call {
