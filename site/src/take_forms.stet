@@ -8,29 +8,30 @@ import widgets/toasts
 import ../../share/bar_lists
 import ../../share/edits
 import ../../share/music { Stretch, Take }
-import ../../share/take_entry { TakeEntry }
+import ../../share/take_entry { NextTake, TakeEntry }
 import ../../src/cues { ShownCue }
 import ../../src/takes
 import ./bar_picker { BarPicker }
-import ./call_watch { Glance, watch_call }
+import ./form_memory { form_memory }
 import ./layout { Field }
 import ./next_call
-import ./take_drafts { form_start }
 
-// It starts with the bars to play, so a take that went to plan is one press. If those change,
-// the orchestra may have played either, so the next press is stopped.
+// It starts with the call's bars, so a take that went to plan is one press. form_memory.stet says
+// what happens if those change.
 pub view LogTakeForm(film_id: Text, cue: ShownCue) {
-  live called = next_call.of_shown(cue).next
-  live number = @called.number
-  live start = form_start(cue.id, @called, form_state.is_dirty("log-take"))
+  live call = next_call.of_shown(cue).next
+  live memory = form_memory(cue.id, @call, form_state.is_dirty("log-take"))
   var draft = Draft<TakeEntry>.blank().preset((edit new) => {
-    new.first.set(@start.value.bars.first)
-    new.last.set(@start.value.bars.last)
+    new.first.set(@memory.start.bars.first)
+    new.last.set(@memory.start.bars.last)
   })
 
-  live bars = played_in(@draft) else @start.value.bars
-  live watch =
-    watch_call(cue.id, @number, Glance { to_play: @called.bars, start: @start.value, bars: @bars })
+  // The memory can't take these as an argument, since the draft's first value depends on it.
+  task report_fields {
+    restart on played_in(@draft)
+
+    @memory.note_fields(played_in(@draft))
+  }
 
   <div class="quoted"><drafts.UnsavedDrafts/></div>
   <form
@@ -39,33 +40,40 @@ pub view LogTakeForm(film_id: Text, cue: ShownCue) {
     aria-label="Log a take"
     edits={edit @draft}
     key={cue.id}
-    on.input={@start.note_entry()}
+    on.input={@memory.note_entry()}
     on.submit={
-      @watch.check_press()
-      logged = copy @number
+      @memory.check_press()
+      number = copy @call.number
 
       // allow(unchecked-edit): `check_press` has stopped him if the call has changed.
-      await Server.takes.log(film_id, cue.id, calls.Seen.of(@called), form) catch error {
-        if error.code == "changed_elsewhere" { @watch.accept_number() }
+      await Server.takes.log(film_id, cue.id, calls.Seen.of(@call), form) catch error {
+        @memory.note_refusal(error)
         fail error
       }
 
-      @watch.note_logged(logged)
-      @start.let_go()
+      @memory.note_logged(number)
       form.reset()
-      toasts.show("Take {logged} is in the log.", kind: :success)
+      toasts.show("Take {number} is in the log.", kind: :success)
     }
   >
-    <h2>"Take {@number}"</h2>
-    <TakeFields entry={edit @draft} cue={cue} on.press={@start.note_entry()}/>
-    <div class="news" hidden={@start.is_resumed and not take_drafts.has_news}>
-      <drafts.Autosave name={take_drafts.name(@start.value)}/>
+    <h2>"Take {@call.number}"</h2>
+    <TakeFields entry={edit @draft} cue={cue} on.press={@memory.note_entry()}/>
+    <div class="news" hidden={@memory.is_resumed and not @has_draft_news}>
+      <drafts.Autosave name={draft_name(@memory.start)}/>
     </div>
-    <button class="primary" on.click={if @watch.is_double(event) { event.prevent_default() }}>
-      "Log take {@number}"
+    <button class="primary" on.click={@memory.drop_if_double(event)}>
+      "Log take {@call.number}"
     </button>
   </form>
 }
+
+// A draft only returns to a form of the same name, and `drafts.UnsavedDrafts` quotes any other.
+fn draft_name(start: NextTake) -> Text { "take {start.number}, {bar_lists.named(start.bars)}" }
+
+// Whether there's more to tell him than that his draft is back, such as that sending it failed.
+live has_draft_news = drafts.all.any(draft => {
+  draft.has_form and (draft.status is not :editing | :restored or not draft.unshown.is_empty())
+})
 
 pub view CorrectTakeDialog(film_id: Text, cue: ShownCue, number: Int, recording: Take, on.close) {
   var draft = Draft.of(take_entry.entry_of(recording))
