@@ -9,6 +9,9 @@ pub type Note = Text where it.char_count() <= 300, "Keep the note to 300 charact
 // The take that the orchestra is called to play, which the engineer's form starts from.
 pub data NextTake { number: Int, bars: Stretch }
 
+// The code of the server's refusal to log a take whose number isn't the next.
+pub const number_was_used = "changed_elsewhere"
+
 pub data TakeEntry { first: Bar, last: Bar, spoiled: BarList = "", note: Note = "" }
 
 // The take has just the bars, the marks and the note that were written down.

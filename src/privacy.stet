@@ -30,7 +30,7 @@ pub type Request =
   | add_cue(CueEntry)
   | change_cue(Text, Edit<CueEntry>)
   | delete_cue(Text, Seen<CueEntry>)
-  | log(Text, Seen<NextTake>, TakeEntry)
+  | log(Text, NextTake, TakeEntry)
   | correct(Text, Int, Edit<TakeEntry>)
   | sheet
   | approve(Text, Seen<Choice>, List<Piece>)

@@ -1,5 +1,5 @@
 // The engineer's log of takes.
-import calls { Edit, Seen }
+import calls { Edit }
 import server/backend { Tx, User }
 import ../share/bar_list_rules { lists }
 import ../share/bar_lists
@@ -22,22 +22,22 @@ export mutation log(
   edit tx: Tx,
   film_id: Text,
   cue_id: Text,
-  called: Seen<NextTake>,
+  called: NextTake,
   entry: TakeEntry,
 ) {
   spec earlier = (old db).saved_cue(film_id, cue_id)
   claim succeeds
     == ((old db).part_of(film_id, user.id) == :engineer
       and earlier is some(was)
-      and called.value.number == was.takes.size + 1 <= 200
+      and called.number == was.takes.size + 1 <= 200
       and entry.fits(was.score))
 
   claim if succeeds {
     (earlier, db.saved_cue(film_id, cue_id)) is (some(was), some(now))
-      and now.takes.size == called.value.number
+      and now.takes.size == called.number
       and now.takes[..was.takes.size] == was.takes
-      and entry.describes(now.takes[called.value.number - 1])
-      and now.takes[called.value.number - 1].logged_at == tx.now
+      and entry.describes(now.takes[called.number - 1])
+      and now.takes[called.number - 1].logged_at == tx.now
   }
 
   claim db.differs_only_in_cue(old db, film_id, cue_id)
@@ -51,10 +51,11 @@ export mutation log(
   }
 
   next = saved.takes.size + 1
-  called.check_unchanged(
-    NextTake { ..called.value, number: next },
-    "The log has moved on, and the next take is {next}. Check that yours isn't in it already.",
-  )
+  if called.number != next {
+    reason: Text =
+      "The log has moved on, and the next take is {next}. Check that yours isn't in it already."
+    fail calls.invalid(reason).with_code(take_entry.number_was_used)
+  }
 
   saved.takes.push(entry.read(saved.score, tx.now))
   db.save_cue(film_id, cue_id, saved, saved.score, tx.now)

@@ -93,7 +93,7 @@ test "a cue isn't deleted, or cut short, from under its takes" with scenarios {
   play(() => {
     today = session()
     today.record(1, 30)
-    deleting = Server.cues.delete(today.film, today.cue, Seen.of(today.shown().entry))
+    deleting = Server.cues.delete(today.film, today.cue, calls.Seen.of(today.shown().entry))
     expect today.ada.send(deleting) fails e and e.message.contains("has takes")
     expect today.rescore(29, "9") fails e and e.message == "A take has already played up to bar 30."
     today.rescore(30, "9")

@@ -161,7 +161,7 @@ pub helper form_memory(cue_id: Text, call: NextTake, has_entries: Bool) {
 
   // If the server has told him that his number was used, he needn't hear that again.
   pub fn note_refusal(error: CallError) {
-    if error.code == "changed_elsewhere" { @expected_number = none }
+    if error.code == take_entry.number_was_used { @expected_number = none }
   }
 
   // His own take changes the call, and that stops nothing.

@@ -1,5 +1,4 @@
 // The engineer's forms, which log a take and correct one.
-import calls
 import drafts
 import editing { Draft }
 import form_state
@@ -44,9 +43,7 @@ pub view LogTakeForm(film_id: Text, cue: ShownCue) {
     on.submit={
       @memory.check_press()
       number = copy @call.number
-
-      // allow(unchecked-edit): `check_press` has stopped him if the call has changed.
-      await Server.takes.log(film_id, cue.id, calls.Seen.of(@call), form) catch error {
+      await Server.takes.log(film_id, cue.id, @call, form) catch error {
         @memory.note_refusal(error)
         fail error
       }

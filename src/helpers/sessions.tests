@@ -35,7 +35,7 @@ pub fn Session.open_sheet(self, reader: TestClient? = none) -> BrowserTab {
 }
 
 // What a form for this take was showing. The server only goes by its number.
-pub fn called(number: Int) -> Seen<NextTake> { Seen.of(NextTake { number, bars: bars(1, 32) }) }
+pub fn called(number: Int) -> NextTake { NextTake { number, bars: bars(1, 32) } }
 
 pub fn Session.record(self, first: Bar, last: Bar, spoiled: Str = "", note: Str = "") {
   number = @shown().takes.size + 1
