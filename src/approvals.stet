@@ -81,8 +81,8 @@ spec fn Sheet.accounts_for(self, id: Str, saved: Cue) -> Bool {
   saved.is_cut or any entry in @approved { entry.id == id }
 }
 
-// She may have swapped in other takes than the proposed ones, so the page sends the pieces that are
-// on her screen, and only those can be saved.
+// She may have picked other takes than the proposal's, or moved its joins, and only her tab knows
+// that. So the page sends the pieces that are on her screen, and only those can be saved.
 export mutation approve(
   user: User,
   edit db: State,

@@ -1,19 +1,14 @@
 // One cue: what to record next, its takes, and its edit.
-import calls
 import icons { Icon }
-import storage
-import ../../share/music { Piece }
-import ../../src/approvals
 import ../../src/cues { ShownCue }
 import ../../src/films
 import ../../src/progress
+import ./choices { kept_choices }
 import ./cue_forms { ChangeCueDialog }
 import ./cue_status { CueStatus }
-import ./edit_sections { ApprovedEdit, ProposedEdit }
-import ./edit_table { Move }
+import ./edit_sections { Edits }
 import ./layout { Shell }
 import ./next_call
-import ./swaps { Swaps }
 import ./take_forms { LogTakeForm }
 import ./take_log { TakeLog }
 import ./timeline { Timeline }
@@ -23,6 +18,7 @@ view CueScreen(film_id: Text, id: Text) at "/films/{film_id}/cues/{id}" in Shell
   live cue = await Server.cues.one(film_id, id)
   live may_record = @film.allowed.has(:record)
   live may_approve = @film.allowed.has(:approve)
+  live choices = kept_choices(id, @cue.choice.proposed else [])
   var is_changing = false
 
   <title>"{@cue.entry.slate} {@cue.entry.title}"</title>
@@ -45,7 +41,13 @@ view CueScreen(film_id: Text, id: Text) at "/films/{film_id}/cues/{id}" in Shell
         <aside><LogTakeForm key={@cue.id} film_id={film_id} cue={@cue}/></aside>
       }
       <div class="records">
-        <TimelineAndEdits film_id={film_id} cue={@cue} may_approve={@may_approve}/>
+        <Timeline
+          score={@cue.score}
+          takes={@cue.takes}
+          pieces={edit_sections.approved_edit(@cue) else @choices.offered}
+          call={next_call.of_shown(@cue)}
+        />
+        <Edits film_id={film_id} cue={@cue} choices={@choices} may_approve={@may_approve}/>
         <TakeLog film_id={film_id} cue={@cue} may_record={@may_record}/>
       </div>
     </div>
@@ -63,57 +65,6 @@ view OnwardLink(film_id: Text) {
     <a class="button" href="/films/{film_id}/cues/{next.id}">
       "Next: {next.slate}"<Icon name={icons.arrow_right}/>
     </a>
-  }
-}
-
-// The timeline draws the approved edit, or else the one that's on offer.
-view TimelineAndEdits(film_id: Text, cue: ShownCue, may_approve: Bool) {
-  live picks = storage.slot("picks/{cue.id}", Swaps {}, area: :session)
-  live proposed = cue.choice.proposed else []
-  live offered = @picks.value.offered(@proposed)
-  live approved = if cue.choice.approval is :given(pieces, _) { some(pieces) } else { none }
-  live is_better = @approved.map(pieces => @offered.size < pieces.size) else true
-
-  // This is here, and not beside the buttons, so that it remembers an edit that has gone.
-  live decision = calls.deciding_on(cue.choice)
-
-  fn pick(piece: Piece) {
-    proposal = @proposed
-    @picks.change(it => it.pick(proposal, piece))
-  }
-
-  fn move_join(move: Move) {
-    proposal = @proposed
-    @picks.change(it => it.move_join(proposal, move.join, move.bar))
-  }
-
-  <Timeline
-    score={cue.score}
-    takes={cue.takes}
-    pieces={@approved else @offered}
-    call={next_call.of_shown(cue)}
-  />
-  if @approved is some(pieces) {
-    <ApprovedEdit
-      cue={cue}
-      pieces={pieces}
-      may_approve={may_approve}
-      on.withdraw={await Server.approvals.withdraw(film_id, cue.id, @decision.seen)}
-    />
-  }
-  if not @offered.is_empty() and @is_better {
-    <ProposedEdit
-      cue={cue}
-      pieces={@offered}
-      is_her_version={@picks.value.has_version_for(@proposed)}
-      hides_bad_version={@picks.value.hides_bad_version(cue.score, cue.takes, @proposed)}
-      may_approve={may_approve}
-      on.pick={pick(value)}
-      on.move={move_join(value)}
-      on.reset={@picks.set(Swaps {})}
-      on.drop_version={@picks.change(it => it.version.clear())}
-      on.approve={await Server.approvals.approve(film_id, cue.id, @decision.seen, @offered)}
-    />
   }
 }
 

@@ -1,53 +1,81 @@
 // A cue's proposed edit and its approved one, with the arranger's buttons.
+import calls
 import widgets/dialog
-import ../../share/edits
 import ../../share/music { Piece }
+import ../../src/approvals
 import ../../src/cues { ShownCue }
-import ./edit_table { EditTable, Move, Place }
-import ./joins
-import ./swaps
+import ./choices { Warning, kept_choices, stops_approval }
+import ./edit_table { EditTable, TableWithChoices, notes_of }
 import ./wording
 
-// `pieces` is her version, or else the proposal with her own picks in it.
-pub view ProposedEdit(
-  cue: ShownCue,
-  pieces: List<Piece>,
-  is_her_version: Bool,
-  hides_bad_version: Bool,
-  may_approve: Bool,
-  on.pick: Piece,
-  on.move: Move,
-  on.reset,
-  on.drop_version,
-  on.approve,
-) {
-  live is_replacement = cue.choice.approval is :given(_, _)
-  live is_good = edits.holds(cue.score, cue.takes, pieces)
-  live candidates: List<List<Int>> = if may_approve {
-    pieces.map(piece => swaps.candidates(cue.score, cue.takes, piece))
-  } else {
-    []
-  }
+pub fn approved_edit(cue: ShownCue) -> List<Piece>? {
+  if cue.choice.approval is :given(pieces, _) { some(pieces) } else { none }
+}
 
-  live places: List<List<Place>> = if may_approve { places_of(cue, pieces) } else { [] }
+// Once an edit is approved, another is only offered if it's shorter.
+pub view Edits(film_id: Text, cue: ShownCue, choices: kept_choices, may_approve: Bool) {
+  live approved = approved_edit(cue)
+  live is_better = @approved.map(pieces => choices.offered.size < pieces.size) else true
+
+  // This is here, and not beside the buttons, so that it remembers an edit that has gone.
+  live decision = calls.deciding_on(cue.choice)
+
+  if @approved is some(pieces) {
+    <ApprovedEdit
+      cue={cue}
+      pieces={pieces}
+      may_approve={may_approve}
+      on.withdraw={await Server.approvals.withdraw(film_id, cue.id, @decision.seen)}
+    />
+  }
+  if not choices.offered.is_empty() and @is_better {
+    <ProposedEdit
+      cue={cue}
+      choices={choices}
+      may_approve={may_approve}
+      on.approve={await Server.approvals.approve(film_id, cue.id, @decision.seen, choices.offered)}
+    />
+  }
+}
+
+view ProposedEdit(cue: ShownCue, choices: kept_choices, may_approve: Bool, on.approve) {
+  live is_replacement = cue.choice.approval is :given(_, _)
+  live warnings = choices.value.warnings(cue.score, cue.takes, cue.choice.proposed else [])
 
   <section class="proposed">
     <header class="row">
       <h2>
-        "{if @is_replacement { "Shorter edit" } else { "Proposed edit" }}, with {wording.joins(pieces)}"
+        "{if @is_replacement { "Shorter edit" } else { "Proposed edit" }}, with {wording.joins(choices.offered)}"
       </h2>
       if may_approve {
         <div class="row end">
-          if cue.choice.proposed != pieces {
-            <button on.click={on.reset()}>"Back to the proposal"</button>
+          if cue.choice.proposed != choices.offered {
+            <button on.click={choices.drop_all()}>"Back to the proposal"</button>
           }
-          <button class="primary" disabled={not @is_good} on.click={await on.approve()}>
+          <button
+            class="primary"
+            disabled={@warnings.any(stops_approval)}
+            on.click={await on.approve()}
+          >
             if @is_replacement { "Approve this instead" } else { "Approve this edit" }
           </button>
         </div>
       }
     </header>
-    if hides_bad_version {
+    for warning in @warnings key warning.name {
+      <WarningNotice warning={warning} on.drop_version={choices.drop_version()}/>
+    }
+    if may_approve {
+      <TableWithChoices label="Proposed edit" cue={cue} choices={choices}/>
+    } else {
+      <EditTable label="Proposed edit" pieces={choices.offered} notes={notes_of(cue)}/>
+    }
+  </section>
+}
+
+view WarningNotice(warning: Warning, on.drop_version) {
+  match warning {
+    :hidden_bad_version => {
       <div class="alert warning" role="alert">
         <div class="row">
           <span>
@@ -57,28 +85,20 @@ pub view ProposedEdit(
         </div>
       </div>
     }
-    if not @is_good {
+    :bad_version => {
       <p class="alert warning" role="alert">
-        if is_her_version {
-          "Your version is no longer good, since a take or the cue has changed. Move a join, pick another take, or go back to the proposal."
-        } else {
-          "A take that you picked is no longer clean there, or lacks its run-up or ring-out. Pick another."
-        }
+        "Your version is no longer good, since a take or the cue has changed. Move a join, pick another take, or go back to the proposal."
       </p>
     }
-    <EditTable
-      label="Proposed edit"
-      pieces={pieces}
-      notes={notes_of(cue)}
-      candidates={@candidates}
-      places={@places}
-      on.pick={on.pick(value)}
-      on.move={on.move(value)}
-    />
-  </section>
+    :bad_pick => {
+      <p class="alert warning" role="alert">
+        "A take that you picked is no longer clean there, or lacks its run-up or ring-out. Pick another."
+      </p>
+    }
+  }
 }
 
-pub view ApprovedEdit(cue: ShownCue, pieces: [Piece], may_approve: Bool, on.withdraw) {
+view ApprovedEdit(cue: ShownCue, pieces: [Piece], may_approve: Bool, on.withdraw) {
   fn withdraw() {
     detail = "The edit will wait for you to approve it again."
     if await dialog.confirm("Withdraw your approval?", detail, "Withdraw") { await on.withdraw() }
@@ -94,15 +114,3 @@ pub view ApprovedEdit(cue: ShownCue, pieces: [Piece], may_approve: Bool, on.with
     <EditTable label="Approved edit" pieces={pieces} notes={notes_of(cue)}/>
   </section>
 }
-
-fn places_of(cue: ShownCue, pieces: [Piece]) -> List<List<Place>> {
-  var found = List<List<Place>>()
-  for join in 1..pieces.size {
-    bars = joins.places(cue.score, cue.takes, pieces[join - 1], pieces[join])
-    found.push(bars.map(bar => Place { bar, is_silence: cue.score.silences.has(bar) }))
-  }
-
-  found
-}
-
-fn notes_of(cue: ShownCue) -> List<Text> { cue.takes.map(recording => recording.note) }

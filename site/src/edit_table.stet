@@ -4,31 +4,46 @@ import page
 import extra/data_table
 import ../../share/bar_lists
 import ../../share/music { Bar, Piece }
+import ../../src/cues { ShownCue }
+import ./choices { candidates, kept_choices }
+import ./joins
 
 data EditRow { position: Int, bars: Text, source: Text, join: Text, note: Text }
 
 EditRow is fields.Fields
 
-// Where a join can fall, named by the bar that would follow it.
-pub data Place { bar: Bar, is_silence: Bool }
+// `notes` has one for each of the cue's takes.
+pub view EditTable(label: Str, pieces: [Piece], notes: [Text]) {
+  live table = data_table.table(
+    rows_of(pieces, notes),
+    row => "{row.position}",
+    columns(false),
+    is_paged: false,
+  )
 
-// Joins are numbered from 1.
-pub data Move { join: Int, bar: Bar }
+  <data_table.Table table={@table} label={label}>
+    view cell(row, field) {
+      if field == "source" {
+        <strong>{row.source}</strong>
+      } else {
+        "{@table.cell_text(row, field)}"
+      }
+    }
+  </data_table.Table>
+}
 
-// `notes` has one for each of the cue's takes. `candidates` has the takes that can be picked for
-// each piece, and `places` has those of each join. Without them, the edit is only shown.
-pub view EditTable(
-  label: Str,
-  pieces: [Piece],
-  notes: [Text],
-  candidates: [List<Int>] = [],
-  places: [List<Place>] = [],
-  on.pick: Piece,
-  on.move: Move,
-) {
-  live layout = columns(not places.is_empty())
-  live table =
-    data_table.table(rows_of(pieces, notes), row => "{row.position}", @layout, is_paged: false)
+// The arranger's table of the edit on offer, with a select wherever she has a choice.
+pub view TableWithChoices(label: Str, cue: ShownCue, choices: kept_choices) {
+  live pieces = choices.offered
+  live take_numbers = @pieces.map(piece => candidates(cue.score, cue.takes, piece))
+  live places = places_of(cue, @pieces)
+  live layout = columns(not @places.is_empty())
+  live table = data_table.table(
+    rows_of(@pieces, notes_of(cue)),
+    row => "{row.position}",
+    @layout,
+    is_paged: false,
+  )
 
   // After a reload or Back, the page enters a select's last choice again and runs its handler,
   // unless it's under another key. Her choices are kept already, so each visit has its own key.
@@ -37,30 +52,45 @@ pub view EditTable(
   <data_table.Table key={@visit} table={@table} label={label}>
     view cell(row, field) {
       if field == "join"
-          and pieces.get(row.position + 1) is some(next)
-          and places.get(row.position) is some(choices)
-          and choices.any(place => place.bar != next.bars.first) {
+          and @pieces.get(row.position + 1) is some(next)
+          and @places.get(row.position) is some(options)
+          and options.any(place => place.bar != next.bars.first) {
         <PlaceChoice
           join={row.position + 1}
           bar={next.bars.first}
-          places={choices}
-          on.move={on.move(Move { join: row.position + 1, bar: value })}
+          places={options}
+          on.move={choices.move_join(row.position + 1, value)}
         />
       } else if field != "source" {
         "{@table.cell_text(row, field)}"
-      } else if pieces.get(row.position) is some(piece)
-          and candidates.get(row.position) is some(numbers)
+      } else if @pieces.get(row.position) is some(piece)
+          and @take_numbers.get(row.position) is some(numbers)
           and numbers != [piece.take_number] {
         <TakeChoice
           piece={piece}
           numbers={numbers}
-          on.pick={on.pick(Piece { ..piece, take_number: value })}
+          on.pick={choices.pick(Piece { ..piece, take_number: value })}
         />
       } else {
         <strong>{row.source}</strong>
       }
     }
   </data_table.Table>
+}
+
+pub fn notes_of(cue: ShownCue) -> List<Text> { cue.takes.map(recording => recording.note) }
+
+// Where a join can fall, named by the bar that would follow it.
+data Place { bar: Bar, is_silence: Bool }
+
+fn places_of(cue: ShownCue, pieces: [Piece]) -> List<List<Place>> {
+  var found = List<List<Place>>()
+  for join in 1..pieces.size {
+    bars = joins.places(cue.score, cue.takes, pieces[join - 1], pieces[join])
+    found.push(bars.map(bar => Place { bar, is_silence: cue.score.silences.has(bar) }))
+  }
+
+  found
 }
 
 view TakeChoice(piece: Piece, numbers: [Int], on.pick: Int) {
