@@ -167,7 +167,7 @@ fn use_the_film(today: Session, name: Str) {
   today.record(17, 32)
   today.correct(2, 9, 32)
   today.approve()
-  ada.send(Server.approvals.withdraw(film, today.cue, Seen.of(today.shown().choice)))
+  ada.send(Server.approvals.withdraw(film, today.cue, Seen.of(today.shown().edit_status)))
   today.rescore(32, "9, 17")
   today.set_margins(2, 1, "9")
   today.approve()

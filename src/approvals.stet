@@ -6,7 +6,7 @@ import ../share/edits
 import ../share/music { Piece }
 import ./access
 import ./cue { Cue }
-import ./cues { Choice }
+import ./cues { EditStatus }
 import ./state { State }
 
 pub data ApprovedCue {
@@ -89,7 +89,7 @@ export mutation approve(
   edit tx: Tx,
   film_id: Text,
   cue_id: Text,
-  seen: Seen<Choice>,
+  seen: Seen<EditStatus>,
   pieces: List<Piece>,
 ) {
   spec earlier = (old db).saved_cue(film_id, cue_id)
@@ -110,7 +110,7 @@ export mutation approve(
   claim never panics
 
   var saved = access.cue(db, access.permit(db, user, film_id, :approve), cue_id)
-  seen.check_unchanged(cues.choice_for(saved), changed_meanwhile)
+  seen.check_unchanged(cues.edit_status_of(saved), changed_meanwhile)
   saved.approve(pieces, tx.now)
   db.save_decision(film_id, cue_id, saved)
 }
@@ -120,7 +120,7 @@ export mutation withdraw(
   edit db: State,
   film_id: Text,
   cue_id: Text,
-  seen: Seen<Choice>,
+  seen: Seen<EditStatus>,
 ) {
   spec earlier = (old db).saved_cue(film_id, cue_id)
   claim succeeds
@@ -139,7 +139,7 @@ export mutation withdraw(
   claim never panics
 
   var saved = access.cue(db, access.permit(db, user, film_id, :approve), cue_id)
-  seen.check_unchanged(cues.choice_for(saved), changed_meanwhile)
+  seen.check_unchanged(cues.edit_status_of(saved), changed_meanwhile)
   if saved.approval is not :given(_, _) { fail calls.invalid("There's no approval to withdraw.") }
 
   saved.approval = :not_given
@@ -147,7 +147,7 @@ export mutation withdraw(
 }
 
 // Neither the proposal nor the approval has changed since her screen was drawn.
-spec fn is_up_to_date(seen: Choice, saved: Cue) -> Bool {
+spec fn is_up_to_date(seen: EditStatus, saved: Cue) -> Bool {
   seen.proposed == edits.best_edit(saved.score, saved.takes) and seen.approval == saved.approval
 }
 

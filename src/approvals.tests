@@ -18,7 +18,8 @@ test "only the arranger approves an edit, or withdraws her approval" with scenar
     today.approve()
     expect today.approval() is :given(pieces, _) and pieces == two_pieces()
 
-    withdrawing = Server.approvals.withdraw(today.film, today.cue, Seen.of(today.shown().choice))
+    withdrawing =
+      Server.approvals.withdraw(today.film, today.cue, Seen.of(today.shown().edit_status))
     expect other.send(withdrawing) fails e and e.kind is :forbidden
     today.ada.send(withdrawing)
     expect today.approval() is :not_given
@@ -67,10 +68,10 @@ test "withdrawing doesn't wipe a lapse, and needs an approval to withdraw" with 
       today.correct(2, 9, 32, "32")
     }
 
-    choice = today.shown().choice
-    expect today.ada.send(Server.approvals.withdraw(today.film, today.cue, Seen.of(choice))) fails e
+    seen = today.shown().edit_status
+    expect today.ada.send(Server.approvals.withdraw(today.film, today.cue, Seen.of(seen))) fails e
       and e.message == "There's no approval to withdraw."
-    expect today.approval() == choice.approval
+    expect today.approval() == seen.approval
   })
 }
 
@@ -80,7 +81,7 @@ test "an approval lapses even if another take could stand in" with scenarios {
     today.approve()
     today.correct(1, 1, 32, "16, 20")
     expect today.approval() is :lapsed(:spoiled(1, 16), _)
-    expect today.shown().choice.proposed == some([piece(1, 1, 8), piece(2, 9, 32)])
+    expect today.shown().edit_status.proposed == some([piece(1, 1, 8), piece(2, 9, 32)])
   })
 }
 
@@ -93,7 +94,7 @@ test "an approval outlasts whatever leaves its edit good" with scenarios {
     today.rescore(32, "5, 17")
     today.record(1, 32)
     expect today.approval() is :given(pieces, _) and pieces == two_pieces()
-    expect today.shown().choice.proposed == some([piece(3, 1, 32)])
+    expect today.shown().edit_status.proposed == some([piece(3, 1, 32)])
   })
 }
 
@@ -248,14 +249,14 @@ test "the server agrees with a plain model of one cue" (steps: Steps) with scena
           today.set_margins(run_up, ring_out, typed(silences))
           model = SmallSession { ..model, run_up, ring_out, silences }
         }
-        :approve => if today.shown().choice.proposed is some(pieces) {
+        :approve => if today.shown().edit_status.proposed is some(pieces) {
           today.approve()
           verdict = :given(take_for_each_bar(pieces))
           expect is_good(model, take_for_each_bar(pieces))
         }
         :withdraw => {
           withdrawing =
-            Server.approvals.withdraw(today.film, today.cue, Seen.of(today.shown().choice))
+            Server.approvals.withdraw(today.film, today.cue, Seen.of(today.shown().edit_status))
           expect (today.ada.post_call(withdrawing).status() == 200) == (verdict is :given(_))
           if verdict is :given(_) { verdict = :not_given }
         }
@@ -270,7 +271,8 @@ test "the server agrees with a plain model of one cue" (steps: Steps) with scena
       }
 
       expect verdict_shown(today) == verdict
-      expect today.shown().choice.proposed.map(pieces => pieces.size - 1) == model.fewest_joins()
+      expect today.shown().edit_status.proposed.map(pieces => pieces.size - 1)
+        == model.fewest_joins()
 
       is_roundabout = verdict is :given(numbers)
         and [1, 2, 3, 4, 5].count(i => numbers[i] != numbers[i - 1]) != model.fewest_joins()

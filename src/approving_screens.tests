@@ -239,11 +239,11 @@ test "her press is stopped just when the proposal has changed since she was firs
     today.record(1, 32, each("", "30"))
     today.record(1, 32, "1-32")
     desk = today.ada.open_tab(today.address())
-    var proposals: List<List<Piece>?> = [today.shown().choice.proposed]
+    var proposals: List<List<Piece>?> = [today.shown().edit_status.proposed]
     for (number, spoiled) in [each((1, "30"), (1, "")), each((2, ""), (1, ""))] {
       today.correct(number, 1, 32, spoiled)
       wait(10s)
-      proposals.push(today.shown().choice.proposed)
+      proposals.push(today.shown().edit_status.proposed)
     }
 
     first_offer = proposals.find_where(proposed => proposed is not none) else panic("it's covered")

@@ -59,7 +59,7 @@ spec fn CueEntry.has_valid_lists(self) -> Bool {
 }
 
 // What the arranger decides on. `proposed` is none until the cue is covered.
-pub data Choice { proposed: List<Piece>?, approval: Approval }
+pub data EditStatus { proposed: List<Piece>?, approval: Approval }
 
 pub data ShownCue {
   key id: Text,
@@ -68,13 +68,14 @@ pub data ShownCue {
   takes: List<Take>,
   gaps: List<Stretch>,
   calls: List<Stretch>,
-  choice: Choice,
+  edit_status: EditStatus,
 }
 
 // A tab that stays open across a release still reads these fields by their earlier names.
 pub ShownCue is Json {
   gaps as "to_record"
   calls as "to_play"
+  edit_status as "choice"
 }
 
 // A change starts from this, so changing only the title keeps the whole score.
@@ -103,12 +104,12 @@ fn shown(id: Str, saved: Cue) -> ShownCue {
     takes: saved.takes,
     calls: pickups.calls_for(saved.score, gaps),
     gaps,
-    choice: choice_for(saved),
+    edit_status: edit_status_of(saved),
   }
 }
 
-pub fn choice_for(saved: Cue) -> Choice {
-  Choice { proposed: edits.best_edit(saved.score, saved.takes), approval: saved.approval }
+pub fn edit_status_of(saved: Cue) -> EditStatus {
+  EditStatus { proposed: edits.best_edit(saved.score, saved.takes), approval: saved.approval }
 }
 
 export query one(user: User, db: State, film_id: Text, id: Text) -> ShownCue {
@@ -122,8 +123,8 @@ export query one(user: User, db: State, film_id: Text, id: Text) -> ShownCue {
       and result.takes == saved.takes
       and result.gaps == coverage.gaps(saved.score, saved.takes)
       and result.calls == pickups.calls_for(saved.score, result.gaps)
-      and result.choice.proposed == edits.best_edit(saved.score, saved.takes)
-      and result.choice.approval == saved.approval
+      and result.edit_status.proposed == edits.best_edit(saved.score, saved.takes)
+      and result.edit_status.approval == saved.approval
   }
 
   shown(id, access.cue(db, access.viewer(db, user, film_id), id))

@@ -43,7 +43,7 @@ test "the call is for the gap with its run-up and ring-out, and one press logs t
     expect screens.bars_to_record() == "8 of 32" and screens.film.is_visible("8 bars to go")
     screens.booth.type("Spoiled bars", "7, 17")
     screens.booth.click("Log take 2")
-    expect today.shown().choice.proposed == some(patched())
+    expect today.shown().edit_status.proposed == some(patched())
   })
 }
 
@@ -61,7 +61,7 @@ test "a clean pickup that starts cold or stops dead can only be used between sil
     }
 
     today.set_margins(2, 1, "9, 17")
-    expect today.shown().choice.proposed == some(patched(5))
+    expect today.shown().edit_status.proposed == some(patched(5))
     expect becomes_true(10s, () => desk.is_visible("Approve this edit"))
     expect desk.texts(css(".proposed option")) == ["Take 2", "Take 3", "Take 4", "Take 5"]
     desk.type("Take from bar 9", "Take 3")
@@ -110,7 +110,7 @@ test "calls that touch become one, and only the gaps count as bars to record" {
     today.record(3, 18)
     screens.expect_call(3, "27–32", ["for bars 29–32"])
     today.record(27, 32)
-    expect today.shown().choice.proposed
+    expect today.shown().edit_status.proposed
       == some([piece(1, 1, 4), piece(2, 5, 16), piece(1, 17, 28), piece(3, 29, 32)])
   })
 }

@@ -7,7 +7,7 @@ import ../share/music { Piece }
 import ../share/take_entry { NextTake, TakeEntry }
 import ./approvals
 import ./crew
-import ./cues { Choice, CueEntry }
+import ./cues { EditStatus, CueEntry }
 import ./films
 import ./progress
 import ./state { Part, State, Title }
@@ -33,8 +33,8 @@ pub type Request =
   | log(Text, NextTake, TakeEntry)
   | correct(Text, Int, Edit<TakeEntry>)
   | sheet
-  | approve(Text, Seen<Choice>, List<Piece>)
-  | withdraw(Text, Seen<Choice>)
+  | approve(Text, Seen<EditStatus>, List<Piece>)
+  | withdraw(Text, Seen<EditStatus>)
 
 pub fn send(user: User, edit db: State, edit tx: Tx, film_id: Text, request: Request) {
   match request {

@@ -138,7 +138,7 @@ test "whatever edit she's offered, she's warned just when her version is no long
           today.correct(1, 1, 32, "20, {first}")
           today.correct(2, 1, 32, "4, {second}")
           wait(2s)
-          proposed = today.shown().choice.proposed else continue
+          proposed = today.shown().edit_status.proposed else continue
           piece_counts.add(proposed.size)
 
           // Take 2's bar 8 rings over her join.

@@ -57,7 +57,7 @@ pub view ChangeCueDialog(film_id: Text, cue: ShownCue, on.close) {
     >
       <h2>"Change {cue.entry.slate}"</h2>
       <CueFields entry={edit @draft}/>
-      if cue.choice.approval is :given(_, _) {
+      if cue.edit_status.approval is :given(_, _) {
         <p class="alert warning">
           "Your approval will lapse if you change the length, or remove a join that the edit uses."
           " It will also lapse if a longer run-up or ring-out, or the loss of a silence, needs a bar that one of its takes lacks or has spoiled."

@@ -18,7 +18,7 @@ view CueScreen(film_id: Text, id: Text) at "/films/{film_id}/cues/{id}" in Shell
   live cue = await Server.cues.one(film_id, id)
   live may_record = @film.allowed.has(:record)
   live may_approve = @film.allowed.has(:approve)
-  live choices = kept_choices(id, @cue.choice.proposed else [])
+  live choices = kept_choices(id, @cue.edit_status.proposed else [])
   var is_changing = false
 
   <title>"{@cue.entry.slate} {@cue.entry.title}"</title>

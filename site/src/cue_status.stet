@@ -8,7 +8,7 @@ import ./next_card { NextCard }
 
 pub view CueStatus(cue: ShownCue, may_approve: Bool) {
   <div class="stack">
-    if cue.choice.approval is :lapsed(cause, at) {
+    if cue.edit_status.approval is :lapsed(cause, at) {
       <p class="alert danger lapse" role="alert">
         "The approval lapsed on {locale.date_time(at)}, when {explain(cause)}."
       </p>
@@ -17,7 +17,7 @@ pub view CueStatus(cue: ShownCue, may_approve: Bool) {
       <p class="alert">
         "This cue has been cut from the film, so the orchestra isn't asked for it."
       </p>
-    } else if cue.choice.approval is :given(_, at) {
+    } else if cue.edit_status.approval is :given(_, at) {
       <Verdict title="Approved" class="verdict card done">
         "The arranger approved the edit on {locale.date_time(at)}."
       </Verdict>

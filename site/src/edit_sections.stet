@@ -9,7 +9,7 @@ import ./edit_table { EditTable, TableWithChoices, notes_of }
 import ./wording
 
 pub fn approved_edit(cue: ShownCue) -> List<Piece>? {
-  if cue.choice.approval is :given(pieces, _) { some(pieces) } else { none }
+  if cue.edit_status.approval is :given(pieces, _) { some(pieces) } else { none }
 }
 
 // Once an edit is approved, another is only offered if it's shorter.
@@ -18,7 +18,7 @@ pub view Edits(film_id: Text, cue: ShownCue, choices: kept_choices, may_approve:
   live is_better = @approved.map(pieces => choices.offered.size < pieces.size) else true
 
   // This is here, and not beside the buttons, so that it remembers an edit that has gone.
-  live decision = calls.deciding_on(cue.choice)
+  live decision = calls.deciding_on(cue.edit_status)
 
   if @approved is some(pieces) {
     <ApprovedEdit
@@ -39,8 +39,8 @@ pub view Edits(film_id: Text, cue: ShownCue, choices: kept_choices, may_approve:
 }
 
 view ProposedEdit(cue: ShownCue, choices: kept_choices, may_approve: Bool, on.approve) {
-  live is_replacement = cue.choice.approval is :given(_, _)
-  live warnings = choices.value.warnings(cue.score, cue.takes, cue.choice.proposed else [])
+  live is_replacement = cue.edit_status.approval is :given(_, _)
+  live warnings = choices.value.warnings(cue.score, cue.takes, cue.edit_status.proposed else [])
 
   <section class="proposed">
     <header class="row">
@@ -49,7 +49,7 @@ view ProposedEdit(cue: ShownCue, choices: kept_choices, may_approve: Bool, on.ap
       </h2>
       if may_approve {
         <div class="row end">
-          if cue.choice.proposed != choices.offered {
+          if cue.edit_status.proposed != choices.offered {
             <button on.click={choices.drop_all()}>"Back to the proposal"</button>
           }
           <button

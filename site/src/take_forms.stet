@@ -100,7 +100,7 @@ pub view CorrectTakeDialog(film_id: Text, cue: ShownCue, number: Int, recording:
 }
 
 fn would_lapse(cue: ShownCue, number: Int, entry: TakeEntry) -> Bool {
-  :given(pieces, _) = cue.choice.approval else return false
+  :given(pieces, _) = cue.edit_status.approval else return false
   var corrected = copy cue.takes
   corrected[number - 1] = entry.read(cue.score, corrected[number - 1].logged_at) catch _ {
     return false

@@ -65,12 +65,12 @@ pub fn Session.set_margins(self, run_up: Margin, ring_out: Margin, silences: Str
 pub fn Session.set_cut(self, is_cut: Bool) { @change_cue(was => CueEntry { ..was, is_cut }) }
 
 pub fn Session.approving(self, pieces: List<Piece>) -> ExportCall<()> {
-  Server.approvals.approve(@film, @cue, Seen.of(@shown().choice), pieces)
+  Server.approvals.approve(@film, @cue, Seen.of(@shown().edit_status), pieces)
 }
 
-pub fn Session.approve(self) { @ada.send(@approving(@shown().choice.proposed else [])) }
+pub fn Session.approve(self) { @ada.send(@approving(@shown().edit_status.proposed else [])) }
 
-pub fn Session.approval(self) -> Approval { @shown().choice.approval }
+pub fn Session.approval(self) -> Approval { @shown().edit_status.approval }
 
 // Take 1 went wrong in bar 20, so the proposed edit goes over to take 2 at bar 17.
 pub fn covered_session() -> Session {
